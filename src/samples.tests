@@ -1,0 +1,24 @@
+// Masonry for the tests.
+import ./masonry { Course, RecordedStone, Wall }
+
+// A wall with stones of these lengths, in courses 300 mm high, with joints of 10 mm.
+pub fn wall_of(courses: [List<Int>]) -> Wall {
+  Wall {
+    joint_mm: 10,
+    courses: courses.map(lengths => Course {
+      height_mm: 300,
+      stones: lengths.map(length_mm => RecordedStone { length_mm, depth_mm: 400 }),
+    }),
+  }
+}
+
+// Its stones are at these places, and 3/2 is structural:
+//
+//     [  3/1  ][  3/2  ][  3/3  ][  3/4  ]
+//     [2/1][  2/2  ][  2/3  ][    2/4    ]
+//     [  1/1  ][  1/2  ][  1/3  ][  1/4  ]
+pub fn pier() -> Wall {
+  var wall = wall_of([[600, 600, 600, 600], [300, 600, 600, 900], [600, 600, 600, 600]])
+  wall.courses[2].stones[1].structural = true
+  wall
+}

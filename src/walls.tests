@@ -1,0 +1,39 @@
+import server/scenarios { anonymous, kill, start }
+import ./samples { pier, wall_of }
+import ./scenes { sign_up, with_server }
+
+with scenarios
+
+test "a wall is recorded, corrected and kept through a crash" {
+  with_server(() => {
+    caretaker = sign_up("cat")
+    expect caretaker.put("/walls/pier", json.encode(wall_of([[600]]))).status() == 201
+    expect caretaker.put("/walls/pier", json.encode(pier())).status() == 200
+
+    kill()
+    start([])
+    expect caretaker.get("/walls/pier").body == json.encode(pier())
+    expect caretaker.get("/walls").body == `{"walls":[{"name":"pier","courses":3,"stones":12}]}`
+    expect caretaker.get("/walls/arch").status() == 404
+    expect anonymous().get("/walls/pier").status() == 401
+  })
+}
+
+test "a wall that can't be right is refused" {
+  with_server(() => {
+    caretaker = sign_up("cat")
+    good = json.encode(wall_of([[600]]))
+    for bad in [
+      good.replace("600", "0"),
+      good.replace(`"opening_before_mm":0`, `"opening_before_mm":10`),
+      good.replace("structural", "structual"),
+      `{"joint_mm":10,"courses":[]}`,
+      `{"joint_mm":10,"courses":[{"height_mm":300,"stones":[]}]}`,
+    ] {
+      expect caretaker.put("/walls/pier", bad).status() == 400
+    }
+
+    expect caretaker.put("/walls/Pier", good).status() == 404
+    expect caretaker.get("/walls").int_at("walls.size") == 0
+  })
+}
