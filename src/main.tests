@@ -4,14 +4,27 @@ import server/access_test { Customer }
 import server/request_search
 import server/scenarios
 import ./samples { pier }
-import ./scenes { sign_up, with_server }
+import ./scenes { hire, signed_in, with_server }
 
 with scenarios
 
 fn set_up_team(name: Str) -> Customer {
-  caretaker = sign_up(name)
+  caretaker = hire("{name}-caretaker", :caretaker)
   expect caretaker.put("/walls/{name}", json.encode(pier())).status() == 201
-  Customer { people: [caretaker] }
+  (engineer, surveyor) = (hire("{name}-engineer", :engineer), hire("{name}-surveyor", :surveyor))
+  (admin, mason) = (signed_in("admin"), hire("{name}-mason", :mason))
+  own_account = "/login /logout /me/password"
+  Customer {
+    people: [engineer, surveyor, caretaker, mason],
+    staff: [admin],
+    staff_only: ["/people/*"],
+    refused: [
+      (admin, "POST PUT DELETE /* except {own_account} /people/*"),
+      (caretaker, "POST PUT DELETE /* except {own_account} /walls/*"),
+      (surveyor, "POST PUT DELETE /* except {own_account}"),
+      (mason, "POST PUT DELETE /* except {own_account}"),
+    ],
+  }
 }
 
 // Everyone works on the same viaduct, so all of the data is shared.

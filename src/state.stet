@@ -1,6 +1,7 @@
 // The stored data, and the rules that every change to it follows.
 import server/saved_state { Tx }
 import server/store
+import ./access { may }
 import ./masonry { Wall }
 
 pub type State {
@@ -19,6 +20,12 @@ pub State is saved_state.Stored {
   fn rules(before: State, after: State, edit tx: Tx) {
     // A new table won't compile until it's listed here.
     State { walls } = after
+
+    kept_walls = tx.keeps_rule(
+      "only a caretaker or an engineer records a wall",
+      walls.all_changes(before.walls, (_, _, _) => may(tx.role, :record_walls)),
+    )
+    proved require kept_walls
 
     tx.guard_rule(
       "there are at most 500 walls",

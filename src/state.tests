@@ -1,16 +1,27 @@
 // These tests break each rule in `State.rules` on purpose. The routes never do, so nothing else
 // would notice if a rule were weakened or removed.
+import ./access { Role }
 import ./samples { wall_of }
 
-fn is_allowed(before: State, make_edit: fn(edit State)) -> Bool {
-  var after = copy before, tx = saved_state.fake_tx("ann", Moment.epoch())
+fn is_allowed(before: State, role: Role, make_edit: fn(edit State)) -> Bool {
+  var after = copy before, tx = saved_state.fake_tx("ann", Moment.epoch(), role.rank)
   make_edit(edit after)
   saved_state.run_rules(before, after, edit tx)
   tx.broken_rule is none
 }
 
+test "only a caretaker or an engineer records a wall" {
+  role = each(Role.all)
+  expect is_allowed(State {}, role, state => state.walls.put("pier", wall_of([[600]])))
+    == (role is :caretaker | :engineer)
+}
+
 test "there are at most 500 walls" {
   wall = wall_of([[600]])
-  expect is_allowed(State {}, state => for i in 0..500 { state.walls.put("{i}", wall) })
-  expect not is_allowed(State {}, state => for i in 0..501 { state.walls.put("{i}", wall) })
+  expect is_allowed(State {}, :caretaker, state => for i in 0..500 { state.walls.put("{i}", wall) })
+  expect not is_allowed(
+    State {},
+    :caretaker,
+    state => for i in 0..501 { state.walls.put("{i}", wall) },
+  )
 }

@@ -3,6 +3,7 @@ import error
 import json { Json }
 import server/http { Request, Response, SignedIn }
 import server/verbs { Verbs }
+import ./access
 import ./masonry { Wall, WallName }
 import ./state { database }
 
@@ -33,7 +34,8 @@ fn show(_: SignedIn<Text>, request: Request, name: WallName) -> Wall {
 }
 
 fn record(caller: SignedIn<Text>, request: Request, name: WallName, wall: Wall) -> Response {
-  database.write(request, caller, (state, _) => {
+  database.write(request, caller, (state, tx) => {
+    access.permit(tx.role, :record_walls)
     is_new = not state.walls.has(name)
     state.walls.put(name, wall)
     http.json_of(if is_new { 201 } else { 200 }, summary(name, wall))

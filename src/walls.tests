@@ -1,12 +1,12 @@
 import server/scenarios { anonymous, kill, start }
 import ./samples { pier, wall_of }
-import ./scenes { sign_up, with_server }
+import ./scenes { hire, with_server }
 
 with scenarios
 
 test "a wall is recorded, corrected and kept through a crash" {
   with_server(() => {
-    caretaker = sign_up("cat")
+    caretaker = hire("cat", :caretaker)
     expect caretaker.put("/walls/pier", json.encode(wall_of([[600]]))).status() == 201
     expect caretaker.put("/walls/pier", json.encode(pier())).status() == 200
 
@@ -21,7 +21,7 @@ test "a wall is recorded, corrected and kept through a crash" {
 
 test "a wall that can't be right is refused" {
   with_server(() => {
-    caretaker = sign_up("cat")
+    caretaker = hire("cat", :caretaker)
     good = json.encode(wall_of([[600]]))
     for bad in [
       good.replace("600", "0"),

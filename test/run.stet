@@ -6,23 +6,45 @@ import unix
 import web
 
 data Login is Json { name: Text, password: Text }
-data Joined is Json { token: Text }
+data Session is Json { token: Text }
+data NewPerson is Json { name: Text, password: Text, role: Text }
+
+const password = "a long password"
 
 // Starts the server, and waits until it says that it's ready.
 fn start() -> exec.Child {
   program = settings.program("PROGRAM") else panic("PROGRAM isn't set")
-  options = exec.Start { output: :pipe, error: :inherit, overrides: exec.any_environment() }
+  options = exec.Start {
+    output: :pipe,
+    error: :inherit,
+    overrides: exec.any_environment(),
+    env: [
+      exec.Variable { name: "ADMIN_NAME", value: "admin" },
+      exec.Variable { name: "ADMIN_PASSWORD", value: password },
+    ],
+  }
+
   :started(server) = exec.start(program, options) else panic("the server didn't start")
   if Exec.stream(server, :output)?.next() is none { panic("the server didn't start") }
   server
 }
 
-fn main() {
+fn log_in(name: Str) -> web.Client {
   url = settings.url("URL") else panic("URL isn't set")
-  var api = web.Client { site: web.site(url) }, server = start()
-  login = Login { name: "ann", password: "a long password" }
-  token = api.post_json<Joined>("/join", json.encode(login)).token
-  api.auth = web.bearer_from_secret(copy token, url)
+  var api = web.Client { site: web.site(url) }
+  session = api.post_json<Session>("/login", json.encode(Login { name, password }))
+  api.auth = web.bearer_from_secret(copy session.token, url)
+  api
+}
+
+fn hire(role: Str) -> web.Client {
+  _ = log_in("admin").post("/people", :json(json.encode(NewPerson { name: role, password, role })))
+  log_in(role)
+}
+
+fn main() {
+  var server = start()
+  api = hire("caretaker")
   wall = `{"joint_mm":10,"courses":[{"height_mm":300,"stones":[{"length_mm":600,"depth_mm":400}]}]}`
   _ = api.request("/walls/pier", web.Request { method: "PUT", body: :json(wall) })
 

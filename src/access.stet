@@ -1,0 +1,33 @@
+// Who may do what. Everyone who is signed in may read the walls, the limits and the packages.
+import error
+import json { Json }
+
+// `rank` is what the accounts library saves as a member's role, so don't change one. A higher rank
+// doesn't include the lower ones: the admin manages accounts, and can't approve anything.
+pub table Role | rank: Int {
+  mason        | 0
+  caretaker    | 1
+  surveyor     | 2
+  engineer     | 3
+  admin        | 4
+}
+
+pub Role is Json
+
+pub fn role_of(rank: Int) -> Role {
+  Role.all.first_where(role => role.rank == rank) else panic("every member has a Role's rank")
+}
+
+pub type Action = record_walls
+
+pub fn may(rank: Int, action: Action) -> Bool {
+  match action {
+    :record_walls => rank == Role.caretaker.rank or rank == Role.engineer.rank
+  }
+}
+
+pub fn permit(rank: Int, action: Action) {
+  if not may(rank, action) {
+    fail error.forbidden("your role can't do that", code: "wrong_role")
+  }
+}
