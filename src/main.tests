@@ -11,6 +11,7 @@ with scenarios
 fn set_up_team(name: Str) -> Customer {
   caretaker = hire("{name}-caretaker", :caretaker)
   expect caretaker.put("/walls/{name}", json.encode(pier())).status() == 201
+  expect caretaker.get("/walls/{name}/stones/1/1").status() == 200
   (engineer, surveyor) = (hire("{name}-engineer", :engineer), hire("{name}-surveyor", :surveyor))
   (admin, mason) = (signed_in("admin"), hire("{name}-mason", :mason))
   own_account = "/login /logout /me/password"

@@ -4,12 +4,14 @@ import json { Json }
 import server/http { Request, Response, SignedIn }
 import server/verbs { Verbs }
 import ./access
+import ./layout { Contacts, Place, Stone }
 import ./masonry { Wall, WallName }
 import ./state { database }
 
 pub fn add_routes(edit router: http.Router<Text>) {
   router.read("GET /walls", list)
   router.read("GET /walls/:name", show)
+  router.read("GET /walls/:name/stones/:course/:position", show_stone)
   router.with(http.Options { max_body: 4 << 20, cpu: 2s }, group => {
     // allow(mass-assignment): a Wall has only what its caretaker records.
     group.write("PUT /walls/:name", record)
@@ -31,6 +33,35 @@ fn list(_: SignedIn<Text>, request: Request) -> WallList {
 
 fn show(_: SignedIn<Text>, request: Request, name: WallName) -> Wall {
   database.read(request, state => error.found(state.walls.get(name)))
+}
+
+data StoneView is Json {
+  stone: Text,
+  length_mm: Int,
+  height_mm: Int,
+  depth_mm: Int,
+  structural: Bool,
+  from_left_mm: Int,
+  from_bottom_mm: Int,
+  contacts: Contacts,
+}
+
+fn stone_view(name: Str, wall: Wall, stone: Stone) -> StoneView {
+  StoneView {
+    stone: layout.mark(name, stone.place),
+    length_mm: stone.length_mm,
+    height_mm: stone.height_mm,
+    depth_mm: stone.depth_mm,
+    structural: stone.is_structural,
+    from_left_mm: stone.outline.left,
+    from_bottom_mm: stone.outline.bottom,
+    contacts: layout.contacts(name, wall, stone),
+  }
+}
+
+fn show_stone(_: SignedIn<Text>, name: WallName, course: Int, position: Int) -> StoneView {
+  wall = error.found(database.state().walls.get(name))
+  stone_view(name, wall, error.found(layout.stone_at(wall, Place { course, position })))
 }
 
 fn record(caller: SignedIn<Text>, request: Request, name: WallName, wall: Wall) -> Response {

@@ -37,3 +37,15 @@ test "a wall that can't be right is refused" {
     expect caretaker.get("/walls").int_at("walls.size") == 0
   })
 }
+
+test "a stone shows where it is, and what is around it" {
+  with_server(() => {
+    caretaker = hire("cat", :caretaker)
+    _ = caretaker.put("/walls/pier", json.encode(pier()))
+    stone = caretaker.get("/walls/pier/stones/3/2")
+    expect stone.int_at("from_left_mm") == 610 and stone.int_at("from_bottom_mm") == 620
+    expect stone.json_at("structural") == "true"
+    expect stone.json_at("contacts.rests_on") == `["pier/2/2","pier/2/3"]`
+    expect caretaker.get("/walls/pier/stones/3/5").status() == 404
+  })
+}

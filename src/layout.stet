@@ -1,0 +1,122 @@
+// Where each stone lies in its wall, and which stones touch or rest on one another.
+import json { Json }
+import ./masonry { Joint, Course, StoneSize, Wall }
+
+// Courses are counted from the bottom and positions from the left, both from 1.
+pub data Place is Json { course: Int, position: Int }
+
+// What is painted on a stone, as in north-pier/3/12.
+pub fn mark(wall: Str, place: Place) -> Text { "{wall}/{place.course}/{place.position}" }
+
+// Millimeters along a wall's face. The largest wall that can be recorded is well within this.
+pub type Distance = Int where 0 <= it <= 1_000_000_000
+
+// A stone's face, with the joint to its right and the one above it. So the outlines of two stones
+// meet if only a joint is between them.
+pub data Outline { left: Distance, right: Distance, bottom: Distance, top: Distance }
+
+pub data Stone {
+  place: Place,
+  outline: Outline,
+  length_mm: StoneSize,
+  height_mm: StoneSize,
+  depth_mm: StoneSize,
+  is_structural: Bool,
+}
+
+// Whether the two are at most `gap` apart, both along the wall and up it.
+pub fn Outline.is_within(self, gap: Distance, other: Outline) -> Bool {
+  claim result
+    == (max(@left - other.right, other.left - @right) <= gap
+      and max(@bottom - other.top, other.bottom - @top) <= gap)
+
+  @left <= other.right + gap
+    and other.left <= @right + gap
+    and @bottom <= other.top + gap
+    and other.bottom <= @top + gap
+}
+
+// Meeting at a corner counts.
+pub fn Stone.touches(self, other: Stone) -> Bool { @outline.is_within(0, other.outline) }
+
+pub fn Stone.rests_on(self, lower: Stone) -> Bool {
+  @place.course > lower.place.course
+    and @outline.bottom == lower.outline.top
+    and @outline.left < lower.outline.right
+    and lower.outline.left < @outline.right
+}
+
+// Returns the stones of a course from left to right. It's empty if the wall has no such course.
+pub fn course_stones(wall: Wall, number: Int) -> List<Stone> {
+  if not (1 <= number <= wall.courses.size) { return [] }
+  bottom = wall.courses[..number - 1].sum(course => course.height_mm + wall.joint_mm)
+  lay(wall.courses[number - 1], number, bottom, wall.joint_mm)
+}
+
+fn lay(course: Course, number: Int, bottom: Distance, joint: Joint) -> List<Stone> {
+  claim result.size == course.stones.size
+  claim every at, stone in result {
+    stone.place == Place { course: number, position: at + 1 }
+      and stone.is_structural == course.stones[at].structural
+  }
+
+  claim every at in 1..result.size {
+    result[at].touches(result[at - 1]) == (course.stones[at].opening_before_mm == 0)
+  }
+
+  top = bottom + course.height_mm + joint
+  var stones = List<Stone>(), right: Int = course.offset_mm
+  for at, recorded in course.stones {
+    invariant stones.size == at
+    invariant if at > 0 { stones[at - 1].outline.right == right }
+    invariant every stone in stones {
+      stone.outline.bottom == bottom
+        and stone.outline.top == top
+        and stone.outline.left < stone.outline.right
+    }
+
+    left = right + recorded.opening_before_mm
+    right = left + recorded.length_mm + joint
+    stones.push(Stone {
+      place: Place { course: number, position: at + 1 },
+      outline: Outline { left, right, bottom, top },
+      length_mm: recorded.length_mm,
+      height_mm: course.height_mm,
+      depth_mm: recorded.depth_mm,
+      is_structural: recorded.structural,
+    })
+  }
+
+  stones
+}
+
+pub fn stone_at(wall: Wall, place: Place) -> Stone? {
+  claim (result is not none)
+    == (1 <= place.course <= wall.courses.size
+      and 1 <= place.position <= wall.courses[place.course - 1].stones.size)
+  claim if result is some(stone) {
+    stone.place == place
+      and stone.is_structural
+        == wall.courses[place.course - 1].stones[place.position - 1].structural
+  }
+
+  stones = course_stones(wall, place.course)
+  if 1 <= place.position <= stones.size { stones[place.position - 1] } else { none }
+}
+
+// Marks of the stones around one. `touches` includes the other two lists.
+pub data Contacts is Json { touches: List<Text>, rests_on: List<Text>, carries: List<Text> }
+
+pub fn contacts(name: Str, wall: Wall, stone: Stone) -> Contacts {
+  var touching = List<Stone>()
+  for number in stone.place.course - 1..=stone.place.course + 1 {
+    touching += course_stones(wall, number)
+      .filter(other => other.place != stone.place and other.touches(stone))
+  }
+
+  Contacts {
+    touches: touching.map(other => mark(name, other.place)),
+    rests_on: touching.filter(other => stone.rests_on(other)).map(other => mark(name, other.place)),
+    carries: touching.filter(other => other.rests_on(stone)).map(other => mark(name, other.place)),
+  }
+}
