@@ -10,12 +10,14 @@ import server/members
 import server/saved_state
 import ./access { Role }
 import ./accounts
+import ./engineering
 import ./state { database }
 import ./walls
 
 fn add_routes(edit router: http.Router<Text>) {
   accounts.add_routes(edit router)
   walls.add_routes(edit router)
+  engineering.add_routes(edit router)
   router.health("/healthz", () => true)
 }
 

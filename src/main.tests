@@ -3,7 +3,7 @@ import json
 import server/access_test { Customer }
 import server/request_search
 import server/scenarios
-import ./samples { pier }
+import ./samples { pier, usual_limits }
 import ./scenes { hire, signed_in, with_server }
 
 with scenarios
@@ -14,6 +14,8 @@ fn set_up_team(name: Str) -> Customer {
   expect caretaker.get("/walls/{name}/stones/1/1").status() == 200
   (engineer, surveyor) = (hire("{name}-engineer", :engineer), hire("{name}-surveyor", :surveyor))
   (admin, mason) = (signed_in("admin"), hire("{name}-mason", :mason))
+  expect engineer.put("/limits", json.encode(usual_limits)).status() == 200
+
   own_account = "/login /logout /me/password"
   Customer {
     people: [engineer, surveyor, caretaker, mason],

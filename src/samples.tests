@@ -1,4 +1,6 @@
 // Masonry for the tests.
+import ./layout { Place, Stone }
+import ./limits { Limits }
 import ./masonry { Course, RecordedStone, Wall }
 
 // A wall with stones of these lengths, in courses 300 mm high, with joints of 10 mm.
@@ -22,3 +24,10 @@ pub fn pier() -> Wall {
   wall.courses[2].stones[1].structural = true
   wall
 }
+
+pub fn stone_of(wall: Wall, course: Int, position: Int) -> Stone {
+  layout.stone_at(wall, Place { course, position }) else panic("it's in the wall")
+}
+
+// Under these, touching stones are two weeks apart.
+pub const usual_limits = Limits { clearance_mm: 0, max_out_per_wall: 4, curing_days: 7 }

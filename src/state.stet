@@ -2,10 +2,12 @@
 import server/saved_state { Tx }
 import server/store
 import ./access { may }
+import ./limits { Limits }
 import ./masonry { Wall }
 
 pub type State {
   pub walls: store.Table<Text, Wall> = store.Table(),  // by name
+  pub limits: Limits? = none,
 }
 
 pub State is store.Tables
@@ -19,13 +21,19 @@ pub State is saved_state.Stored {
 
   fn rules(before: State, after: State, edit tx: Tx) {
     // A new table won't compile until it's listed here.
-    State { walls } = after
+    State { walls, limits: _ } = after
 
     kept_walls = tx.keeps_rule(
       "only a caretaker or an engineer records a wall",
       walls.all_changes(before.walls, (_, _, _) => may(tx.role, :record_walls)),
     )
     proved require kept_walls
+
+    kept_limits = tx.keeps_rule(
+      "only an engineer sets the limits",
+      after.limits == before.limits or may(tx.role, :set_limits),
+    )
+    proved require kept_limits
 
     tx.guard_rule(
       "there are at most 500 walls",

@@ -1,7 +1,7 @@
 // These tests break each rule in `State.rules` on purpose. The routes never do, so nothing else
 // would notice if a rule were weakened or removed.
 import ./access { Role }
-import ./samples { wall_of }
+import ./samples { usual_limits, wall_of }
 
 fn is_allowed(before: State, role: Role, make_edit: fn(edit State)) -> Bool {
   var after = copy before, tx = saved_state.fake_tx("ann", Moment.epoch(), role.rank)
@@ -14,6 +14,11 @@ test "only a caretaker or an engineer records a wall" {
   role = each(Role.all)
   expect is_allowed(State {}, role, state => state.walls.put("pier", wall_of([[600]])))
     == (role is :caretaker | :engineer)
+}
+
+test "only an engineer sets the limits" {
+  role = each(Role.all)
+  expect is_allowed(State {}, role, state => state.limits = usual_limits) == (role is :engineer)
 }
 
 test "there are at most 500 walls" {
