@@ -1,0 +1,176 @@
+// Divides stones into stages. It works up from the bottom course, and gives each stone the first
+// week that the limits allow. That's always safe, but isn't always the fewest stages.
+import server/store
+import ./layout { Stone }
+import ./limits { Limits, Removal, are_apart, cures_before, number_out }
+import ./weeks { Week }
+
+pub data WallStone { wall: Text, stone: Stone }
+
+pub type Plan { pub readonly limits: Limits, pub readonly removals: List<Removal> }
+  // No stone is there twice, and no neighbors are out together or before the other has cured.
+  // allow(slow-guard): a plan has no more stones than one survey.
+  claim every i, a in @removals {
+    every j, b in @removals {
+      i == j or (not is_same_stone(a, b) and are_apart(a, b, @limits.clearance_mm))
+    }
+  }
+  // A new stone is never laid on one that is still to be replaced.
+  // allow(slow-guard): as above.
+  claim every upper in @removals {
+    every lower in @removals { waits_for_support(upper, lower) }
+  }
+
+pub Plan is store.Row
+
+pub spec fn is_same_stone(a: Removal, b: Removal) -> Bool {
+  a.stone.place == b.stone.place and a.wall == b.wall
+}
+
+spec fn waits_for_support(upper: Removal, lower: Removal) -> Bool {
+  not upper.stone.rests_on(lower.stone) or upper.wall != lower.wall or cures_before(lower, upper)
+}
+
+// Whether the plan keeps to its limits when the removals that are `booked` are counted too.
+pub spec fn fits_with(plan: Plan, booked: [Removal]) -> Bool {
+  every removal in plan.removals {
+    (every other in booked { are_apart(removal, other, plan.limits.clearance_mm) })
+      and number_out(booked, removal.wall, removal.week)
+          + number_out(plan.removals, removal.wall, removal.week)
+        <= plan.limits.max_out_per_wall
+  }
+}
+
+pub spec fn stones_in(removals: [Removal]) -> [WallStone] {
+  removals.map(removal => WallStone { wall: removal.wall, stone: removal.stone })
+}
+
+pub spec fn are_distinct(stones: [WallStone]) -> Bool {
+  every i, a in stones {
+    every j, b in stones { i == j or a.stone.place != b.stone.place or a.wall != b.wall }
+  }
+}
+
+// The work wouldn't end before the calendar does.
+pub data TooLate {}
+
+pub fn make_plan(stones: [WallStone], booked: [Removal], limits: Limits, start: Week) -> Plan {
+  proved require are_distinct(stones)
+  claim if succeeds { result.limits == limits and fits_with(result, booked) }
+  claim if succeeds { is_permutation(stones_in(result.removals), stones) }
+  claim if succeeds {
+    every removal in result.removals {
+      removal.week >= start and removal.curing_days == limits.curing_days
+    }
+  }
+
+  ordered = stones.sorted_by(each => each.stone.place.course)
+  var calendar = Calendar {}, removals = List<Removal>()
+  for at, removal in booked {
+    invariant calendar.removals == booked[..at]
+
+    calendar.add(removal)
+  }
+
+  for at, next in ordered {
+    invariant calendar.removals == booked + removals
+    invariant removals.size == at
+    invariant every i, done in removals {
+      done.wall == ordered[i].wall and done.stone == ordered[i].stone
+    }
+
+    invariant every done in removals {
+      every other in booked { are_apart(done, other, limits.clearance_mm) }
+    }
+
+    invariant every done in removals {
+      number_out(booked, done.wall, done.week) + number_out(removals, done.wall, done.week)
+        <= limits.max_out_per_wall
+    }
+
+    earliest = after_supports(next, removals, start)
+    removal = calendar.first_fit(next, limits, earliest)
+    calendar.add(removal)
+    removals.push(removal)
+  }
+
+  prove stones_in(removals) == ordered
+  Plan { limits, removals }
+}
+
+// The first week from `start` on in which all of the `planned` stones under this one have cured.
+fn after_supports(next: WallStone, planned: [Removal], start: Week) -> Int {
+  claim result >= start
+  claim every lower in planned {
+    if next.stone.rests_on(lower.stone) and next.wall == lower.wall { lower.cured_week() <= result }
+  }
+
+  var week: Int = start
+  for lower in planned {
+    if next.stone.rests_on(lower.stone) and next.wall == lower.wall {
+      week = max(week, lower.cured_week())
+    }
+  }
+
+  week
+}
+
+// The removals so far, and how many each wall has in each week.
+type Calendar { removals: List<Removal> = [], counts: Map<(Text, Int), Int> = Map() }
+  claim every wall: Text {
+    every week: Int {
+      (@counts.get((wall, week)) else 0) == number_out(@removals, wall, week)
+    }
+  }
+
+fn Calendar.add(edit self, removal: Removal) {
+  claim @removals == old @removals + [removal]
+
+  @counts.increment((removal.wall, removal.week))
+  @removals.push(removal)
+}
+
+fn Calendar.week_with_room(self, wall: Text, from: Int, limits: Limits) -> Week {
+  claim if succeeds {
+    result >= from and number_out(@removals, wall, result) < limits.max_out_per_wall
+  }
+
+  var week = from
+  while (@counts.get((wall, week)) else 0) >= limits.max_out_per_wall { week += 1 }
+  Week.of(week) else fail TooLate {}
+}
+
+fn Calendar.first_fit(self, next: WallStone, limits: Limits, earliest: Int) -> Removal {
+  claim if succeeds {
+    result.wall == next.wall
+      and result.stone == next.stone
+      and result.week >= earliest
+      and result.curing_days == limits.curing_days
+      and number_out(@removals, next.wall, result.week) < limits.max_out_per_wall
+  }
+
+  claim if succeeds {
+    every other in @removals { are_apart(result, other, limits.clearance_mm) }
+  }
+
+  WallStone { wall, stone } = next
+  var neighbors = @removals.filter(other => other.is_near(wall, stone, limits.clearance_mm))
+  neighbors.sort_by_int(other => other.week)
+
+  // One pass is enough. Once the stone would be done before a neighbor starts, it would be done
+  // before all of the later ones, so it isn't moved again.
+  var removal = Removal {
+    wall,
+    stone,
+    week: @week_with_room(wall, earliest, limits),
+    curing_days: limits.curing_days,
+  }
+
+  for other in neighbors {
+    if removal.clashes_with(other, limits.clearance_mm) {
+      removal.week = @week_with_room(wall, other.cured_week(), limits)
+    }
+  }
+
+  removal
+}
