@@ -1,7 +1,8 @@
 // Masonry for the tests.
 import ./layout { Place, Stone }
-import ./limits { Limits }
+import ./limits { Limits, StoneId }
 import ./masonry { Course, RecordedStone, Wall }
+import ./survey { Entry }
 
 // A wall with stones of these lengths, in courses 300 mm high, with joints of 10 mm.
 pub fn wall_of(courses: [List<Int>]) -> Wall {
@@ -31,3 +32,11 @@ pub fn stone_of(wall: Wall, course: Int, position: Int) -> Stone {
 
 // Under these, touching stones are two weeks apart.
 pub const usual_limits = Limits { clearance_mm: 0, max_out_per_wall: 4, curing_days: 7 }
+
+// These name a stone of the pier.
+
+pub fn entry(course: Int, position: Int) -> Entry { Entry { wall: "pier", course, position } }
+
+pub fn id_of(course: Int, position: Int) -> StoneId {
+  StoneId { place: Place { course, position }, wall: "pier" }
+}

@@ -2,10 +2,12 @@
 // week that the limits allow. That's always safe, but isn't always the fewest stages.
 import server/store
 import ./layout { Stone }
-import ./limits { Limits, Removal, are_apart, cures_before, number_out }
+import ./limits { Limits, Removal, StoneId, are_apart, cures_before, number_out }
 import ./weeks { Week }
 
 pub data WallStone { wall: Text, stone: Stone }
+
+pub fn WallStone.id(self) -> StoneId { StoneId { place: @stone.place, wall: @wall } }
 
 pub type Plan { pub readonly limits: Limits, pub readonly removals: List<Removal> }
   // No stone is there twice, and no neighbors are out together or before the other has cured.
