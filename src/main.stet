@@ -11,12 +11,14 @@ import server/saved_state
 import ./access { Role }
 import ./accounts
 import ./engineering
+import ./packages
 import ./state { database }
 import ./walls
 
 fn add_routes(edit router: http.Router<Text>) {
   accounts.add_routes(edit router)
   walls.add_routes(edit router)
+  packages.add_routes(edit router)
   engineering.add_routes(edit router)
   router.health("/healthz", () => true)
 }

@@ -1,21 +1,20 @@
 // Tests of the whole server, which find each route by themselves.
-import json
 import server/access_test { Customer }
 import server/request_search
 import server/scenarios
-import ./samples { pier, usual_limits }
-import ./scenes { hire, signed_in, with_server }
+import ./scenes { Team, new_team, signed_in, with_server }
+import ./survey { Entry }
 
 with scenarios
 
 fn set_up_team(name: Str) -> Customer {
-  caretaker = hire("{name}-caretaker", :caretaker)
-  expect caretaker.put("/walls/{name}", json.encode(pier())).status() == 201
-  expect caretaker.get("/walls/{name}/stones/1/1").status() == 200
-  (engineer, surveyor) = (hire("{name}-engineer", :engineer), hire("{name}-surveyor", :surveyor))
-  (admin, mason) = (signed_in("admin"), hire("{name}-mason", :mason))
-  expect engineer.put("/limits", json.encode(usual_limits)).status() == 200
+  team = new_team("{name}-")
+  Team { caretaker, surveyor, engineer, mason } = team
+  wall = "{name}-pier"
+  expect mason.get("/walls/{wall}/stones/1/1").status() == 200
+  _ = team.upload([Entry { wall, course: 1, position: 1 }, Entry { wall, course: 3, position: 2 }])
 
+  admin = signed_in("admin")
   own_account = "/login /logout /me/password"
   Customer {
     people: [engineer, surveyor, caretaker, mason],
@@ -24,7 +23,7 @@ fn set_up_team(name: Str) -> Customer {
     refused: [
       (admin, "POST PUT DELETE /* except {own_account} /people/*"),
       (caretaker, "POST PUT DELETE /* except {own_account} /walls/*"),
-      (surveyor, "POST PUT DELETE /* except {own_account}"),
+      (surveyor, "POST PUT DELETE /* except {own_account} /packages"),
       (mason, "POST PUT DELETE /* except {own_account}"),
     ],
   }

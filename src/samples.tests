@@ -1,8 +1,11 @@
 // Masonry for the tests.
+import server/store
 import ./layout { Place, Stone }
 import ./limits { Limits, StoneId }
 import ./masonry { Course, RecordedStone, Wall }
-import ./survey { Entry }
+import ./repair { Package, Signature, Site, Upload }
+import ./survey { Entry, Walls }
+import ./weeks { Week }
 
 // A wall with stones of these lengths, in courses 300 mm high, with joints of 10 mm.
 pub fn wall_of(courses: [List<Int>]) -> Wall {
@@ -39,4 +42,14 @@ pub fn entry(course: Int, position: Int) -> Entry { Entry { wall: "pier", course
 
 pub fn id_of(course: Int, position: Int) -> StoneId {
   StoneId { place: Place { course, position }, wall: "pier" }
+}
+
+pub const signature = Signature { member_id: "ann", name: "Ann", at: Moment.epoch() }
+
+// A package for the pier, planned as if there were no other work.
+pub fn draft_of(entries: [Entry], start: Week = 10) -> Package {
+  var walls: Walls = store.Table()
+  walls.put("pier", pier())
+  upload = Upload { title: "Frost damage", by: signature, survey: survey.merge(entries) }
+  repair.draft(upload, Site { walls, limits: usual_limits, booked: [] }, start)
 }

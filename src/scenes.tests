@@ -3,6 +3,8 @@ import json
 import server/scenarios { Reply, TestClient, anonymous, as_user }
 import ./access { Role }
 import ./main
+import ./samples { pier, usual_limits }
+import ./survey { Entry }
 
 pub fn with_server(scene: fn()) {
   scenarios.run(main.main, settings: ["ADMIN_NAME=admin", "ADMIN_PASSWORD=admin password"], scene)
@@ -24,4 +26,35 @@ pub fn new_person(name: Str, role: Role) -> Text {
 pub fn hire(name: Str, role: Role) -> TestClient {
   expect signed_in("admin").post("/people", new_person(name, role)).status() == 201
   signed_in(name)
+}
+
+pub data Team {
+  caretaker: TestClient,
+  surveyor: TestClient,
+  engineer: TestClient,
+  mason: TestClient,
+}
+
+// Hires one of each role, who record the sample pier and the usual limits.
+pub fn new_team(prefix: Str = "") -> Team {
+  team = Team {
+    caretaker: hire("{prefix}caretaker", :caretaker),
+    surveyor: hire("{prefix}surveyor", :surveyor),
+    engineer: hire("{prefix}engineer", :engineer),
+    mason: hire("{prefix}mason", :mason),
+  }
+
+  expect team.caretaker.put("/walls/{prefix}pier", json.encode(pier())).status() == 201
+  expect team.engineer.put("/limits", json.encode(usual_limits)).status() == 200
+  team
+}
+
+// A scene begins on Monday 2027-03-01, so the usual start is a week away.
+pub fn survey_of(entries: List<Entry>, start: Str = "2027-03-08") -> Text {
+  json.object().put("title", "Frost damage").put("start", start).put("stones", entries).finish()
+}
+
+// Returns the new package's id.
+pub fn Team.upload(self, entries: List<Entry>, start: Str = "2027-03-08") -> Text {
+  @surveyor.post("/packages", survey_of(entries, start)).text_at("id")
 }

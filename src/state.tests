@@ -1,7 +1,7 @@
 // These tests break each rule in `State.rules` on purpose. The routes never do, so nothing else
 // would notice if a rule were weakened or removed.
 import ./access { Role }
-import ./samples { usual_limits, wall_of }
+import ./samples { draft_of, entry, usual_limits, wall_of }
 
 fn is_allowed(before: State, role: Role, make_edit: fn(edit State)) -> Bool {
   var after = copy before, tx = saved_state.fake_tx("ann", Moment.epoch(), role.rank)
@@ -29,4 +29,12 @@ test "there are at most 500 walls" {
     :caretaker,
     state => for i in 0..501 { state.walls.put("{i}", wall) },
   )
+}
+
+test "there are at most 10,000 packages" {
+  package = draft_of([entry(1, 1)])
+  var full = State {}
+  for i in 0..10_000 { full.packages.put("{i}", package) }
+  expect is_allowed(State {}, :surveyor, state => state = copy full)
+  expect not is_allowed(full, :surveyor, state => state.packages.put("one more", package))
 }

@@ -1,0 +1,73 @@
+// What clients are sent about a package.
+import format
+import json { Json }
+import time { Date }
+import ./limits { Limits }
+import ./repair { Package, Signature }
+import ./survey { Listing, Reason }
+import ./weeks
+
+data Signed is Json { by: Text, at: Moment }
+
+fn signed(signature: Signature) -> Signed { Signed { by: signature.name, at: signature.at } }
+
+pub data Summary is Json {
+  id: Text,
+  title: Text,
+  uploaded: Signed,
+  accepted_stones: Int,
+  refused_stones: Int,
+}
+
+pub fn summary(id: Str, package: Package) -> Summary {
+  Summary {
+    id,
+    title: package.upload.title,
+    uploaded: signed(package.upload.by),
+    accepted_stones: package.plan.removals.size,
+    refused_stones: package.refusals.size,
+  }
+}
+
+data Accepted is Json {
+  stone: Text,
+  entries: List<Int>,
+  notes: List<Text>,
+  week_of: Date,
+  structural: Bool,
+}
+
+data Refused is Json { stone: Text, entries: List<Int>, notes: List<Text>, reason: Reason }
+
+pub data Details is Json {
+  summary: format.Flat<Summary>,
+  limits: Limits,
+  accepted: List<Accepted>,
+  refused: List<Refused>,
+}
+
+pub fn details(id: Str, package: Package) -> Details {
+  listings = Map.of(package.upload.survey.listings, listing => (listing.stone, listing))
+  accepted = package.plan.removals.sorted_by(removal => removal.week).map(removal => {
+    Listing { stone, entries, notes } = listings[removal.id()]
+    Accepted {
+      stone: stone.mark(),
+      entries,
+      notes,
+      week_of: weeks.monday(removal.week),
+      structural: removal.stone.is_structural,
+    }
+  })
+
+  refused = package.refusals.map(refusal => {
+    Listing { stone, entries, notes } = listings[refusal.stone]
+    Refused { stone: stone.mark(), entries, notes, reason: refusal.reason }
+  })
+
+  Details {
+    summary: format.Flat(summary(id, package)),
+    limits: package.plan.limits,
+    accepted,
+    refused,
+  }
+}

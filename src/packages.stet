@@ -1,0 +1,75 @@
+// The routes for uploading surveys, and reading the packages that are made from them.
+import error
+import json { Json }
+import time { Date }
+import server/http { Created, Reply, Request, Response, SignedIn }
+import server/verbs { Verbs }
+import ./access
+import ./package_views { Details, Summary, details, summary }
+import ./repair { Package, Signature, Site, Upload }
+import ./staging { TooLate }
+import ./state { State, database }
+import ./survey { Entries, ShortText }
+import ./weeks { Week }
+
+pub fn add_routes(edit router: http.Router<Text>) {
+  router.read("GET /packages", list)
+  router.read("GET /packages/:id", show)
+  router.with(http.Options { max_body: 4 << 20, cpu: 10s }, group => {
+    group.write("POST /packages", upload_survey)
+  })
+}
+
+type PageSize = Int where 1 <= it <= 200
+data Wanted is http.Query { from: Text = "", limit: PageSize = 50 }
+data PackageList is Json { packages: List<Summary>, next: Text? }
+
+fn list(_: SignedIn<Text>, request: Request, wanted: Wanted) -> PackageList {
+  database.read(request, state => {
+    page = state.packages.all().reversed().page(wanted.from, wanted.limit, summary)
+    PackageList { packages: page.items, next: page.next }
+  })
+}
+
+fn show(_: SignedIn<Text>, request: Request, id: Str) -> Details {
+  database.read(request, state => details(id, error.found(state.packages.get(id))))
+}
+
+type Title = ShortText where not it.is_blank(), "can't be blank"
+data NewSurvey is Json { title: Title, start: Date, stones: Entries }
+
+// Planning can take longer than a change may, so it's done first. A draft books nothing, so it
+// does no harm if the walls or the approved work change meanwhile.
+fn upload_survey(caller: SignedIn<Text>, request: Request, new: NewSurvey) -> Response {
+  access.permit(caller.role, :plan)
+  now = Clock.now()
+  start = first_week(new.start, now)
+  member = error.found(database.members().get(caller.id))
+  by = Signature { member_id: member.id, name: member.name, at: now }
+  package = database.read(request, state => {
+    upload = Upload { title: new.title, by, survey: survey.merge(new.stones) }
+    repair.draft(upload, site(state), start) catch TooLate {} { fail too_late() }
+  })
+
+  database.write(request, caller, (state, tx) => {
+    access.permit(tx.role, :plan)
+    id = tx.new_id()
+    state.packages.insert(id, package)
+    Created(summary(id, package)).respond()
+  })
+}
+
+fn first_week(start: Date, now: Moment) -> Week {
+  error.check(start >= time.date(now), "the start has already passed", code: "start_passed")
+  weeks.first_from(start) else fail too_late()
+}
+
+fn too_late() -> error.Error {
+  error.bad_request("the work would run past the end of the calendar", code: "too_late")
+}
+
+fn site(state: State) -> Site {
+  limits =
+    state.limits else fail error.conflict("the engineer hasn't set the limits", code: "no_limits")
+  Site { walls: state.walls, limits, booked: [] }
+}
