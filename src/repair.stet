@@ -44,3 +44,13 @@ pub fn draft(upload: Upload, site: Site, start: Week) -> Package {
   plan = staging.make_plan(checked.accepted, site.booked, site.limits, start)
   Package { upload, plan, refusals: checked.refusals }
 }
+
+// Why a package can't be approved or changed.
+pub type Obstacle =
+  | no_stones
+  | limits_changed
+  | start_passed
+  | stone_changed(StoneId)
+  | already_booked(StoneId)
+  | clash(StoneId)
+  | stage_full(StoneId)

@@ -1,0 +1,60 @@
+// What has to be true of a draft on the day that it's approved. The walls, the limits and the other
+// work may all have changed since it was planned.
+import time { Date }
+import ./limits { Removal, are_apart, count_out }
+import ./repair { Obstacle, Package, Site }
+import ./staging { Plan, WallStone, fits_with, is_same_stone }
+import ./survey { is_in }
+import ./weeks
+import ./layout
+
+pub fn check(package: Package, site: Site, today: Date) {
+  claim succeeds
+    == (package.plan.removals.size > 0
+      and is_current(package.plan, site, today)
+      and fits_with(package.plan, site.booked))
+
+  plan = package.plan
+  if plan.removals.is_empty() { fail Obstacle.no_stones }
+  if plan.limits != site.limits { fail Obstacle.limits_changed }
+  for removal in plan.removals {
+    if weeks.monday(removal.week) < today { fail Obstacle.start_passed }
+    check_stone(removal, site)
+    check_room(removal, plan, site.booked)
+  }
+}
+
+// Whether the plan is under today's limits, is all still to come, has each stone as its wall has it
+// now, and repeats none that is booked.
+pub spec fn is_current(plan: Plan, site: Site, today: Date) -> Bool {
+  plan.limits == site.limits and every removal in plan.removals {
+    weeks.monday(removal.week) >= today and is_available(removal, site)
+  }
+}
+
+spec fn is_available(removal: Removal, site: Site) -> Bool {
+  is_in(site.walls, WallStone { wall: removal.wall, stone: removal.stone })
+    and every other in site.booked { not is_same_stone(removal, other) }
+}
+
+fn check_stone(removal: Removal, site: Site) {
+  claim succeeds == is_available(removal, site)
+
+  in_wall = site.walls.read(removal.wall, wall => layout.stone_at(wall, removal.stone.place))
+  if in_wall != some(some(removal.stone)) { fail Obstacle.stone_changed(removal.id()) }
+  if site.booked.any(
+    other => other.stone.place == removal.stone.place and other.wall == removal.wall
+  ) {
+    fail Obstacle.already_booked(removal.id())
+  }
+}
+
+fn check_room(removal: Removal, plan: Plan, booked: [Removal]) {
+  if booked.any(other => removal.clashes_with(other, plan.limits.clearance_mm)) {
+    fail Obstacle.clash(removal.id())
+  }
+
+  out = count_out(booked, removal.wall, removal.week)
+    + count_out(plan.removals, removal.wall, removal.week)
+  if out > plan.limits.max_out_per_wall { fail Obstacle.stage_full(removal.id()) }
+}

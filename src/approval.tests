@@ -1,0 +1,50 @@
+import server/store
+import ./limits { Limits }
+import ./masonry { Wall }
+import ./samples { draft_of, entry, id_of, pier, usual_limits }
+import ./survey { Walls }
+import ./weeks
+
+// Checks a draft of stones 1/1 and 1/3, which are both in week 10.
+fn check_on(
+  wall: Wall = pier(),
+  limits: Limits = usual_limits,
+  booked: List<Removal> = [],
+  today: Date = weeks.monday(10),
+) {
+  var walls: Walls = store.Table()
+  walls.put("pier", wall)
+  check(draft_of([entry(1, 1), entry(1, 3)]), Site { walls, limits, booked }, today)
+}
+
+test "a draft can be approved up to its first day" {
+  check_on()
+  expect check_on(today: weeks.day_in(10, 1)) fails Obstacle.start_passed
+}
+
+test "a draft is out of date once the limits or one of its stones change" {
+  expect check_on(limits: Limits { ..usual_limits, curing_days: 8 }) fails Obstacle.limits_changed
+
+  var wall = pier()
+  wall.courses[0].stones[3].length_mm = 700
+  check_on(wall)
+  wall.courses[0].stones[2].structural = true
+  expect check_on(wall) fails Obstacle.stone_changed(id_of(1, 3))
+}
+
+test "work that was approved meanwhile can be in the way" {
+  week = each(9, 10, 11)
+  expect check_on(booked: draft_of([entry(1, 4)], week).plan.removals) fails Obstacle.clash(
+    id_of(1, 3)
+  )
+  check_on(booked: draft_of([entry(1, 4)], each(8, 12)).plan.removals)
+  expect check_on(booked: draft_of([entry(1, 3)], 50).plan.removals) fails Obstacle.already_booked(
+    id_of(1, 3)
+  )
+}
+
+test "a stage's room is shared with approved work" {
+  far_off = draft_of([entry(3, 1)]).plan.removals[0]
+  check_on(booked: [far_off, far_off])
+  expect check_on(booked: [far_off, far_off, far_off]) fails Obstacle.stage_full(id_of(1, 1))
+}
