@@ -1,9 +1,14 @@
 // The routes for what only the engineer decides.
 import error
 import server/http { Request, Response, SignedIn }
+import server/saved_state { Tx }
 import server/verbs { Verbs }
 import ./access
-import ./limits { Limits }
+import ./layout { Place }
+import ./limits { Limits, StoneId }
+import ./package_views { summary }
+import ./problems { refused }
+import ./repair { Obstacle, Signature }
 import ./state { database }
 
 pub fn add_routes(edit router: http.Router<Text>) {
@@ -11,6 +16,10 @@ pub fn add_routes(edit router: http.Router<Text>) {
 
   // allow(mass-assignment): the engineer sets all of the limits.
   router.write("PUT /limits", set_limits)
+  router.write("POST /packages/:id/stones/:wall/:course/:position/approval", approve_stone)
+  router.with(http.Options { cpu: 2s }, group => {
+    group.write("POST /packages/:id/approval", approve_package)
+  })
 }
 
 fn show_limits(_: SignedIn<Text>) -> Limits { error.found(database.state().limits) }
@@ -21,4 +30,35 @@ fn set_limits(caller: SignedIn<Text>, request: Request, wanted: Limits) -> Respo
     state.limits = wanted
     http.json_of(200, wanted)
   })
+}
+
+fn approve_stone(
+  caller: SignedIn<Text>,
+  request: Request,
+  id: Str,
+  wall: Str,
+  course: Int,
+  position: Int,
+) -> Response {
+  stone = StoneId { place: Place { course, position }, wall }
+  database.write(request, caller, (state, tx) => {
+    by = engineers_signature(tx)
+    var package = error.found(state.packages.get(id))
+    package.sign_off(stone, by) catch obstacle { fail refused(obstacle) }
+    state.packages.put(id, package)
+    http.json_of(200, summary(id, package))
+  })
+}
+
+fn approve_package(caller: SignedIn<Text>, request: Request, id: Str) -> Response {
+  database.write(request, caller, (state, tx) => {
+    state.approve(id, engineers_signature(tx)) catch Obstacle(obstacle) { fail refused(obstacle) }
+    http.json_of(200, summary(id, error.found(state.packages.get(id))))
+  })
+}
+
+fn engineers_signature(tx: Tx) -> Signature {
+  access.permit(tx.role, :approve)
+  member = tx.members.get(tx.user_id) else panic("the caller is a member")
+  Signature { member_id: tx.user_id, name: member.name, at: tx.now }
 }

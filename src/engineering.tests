@@ -1,5 +1,7 @@
-import server/scenarios
-import ./scenes { hire, with_server }
+import tasks
+import server/scenarios { day, kill, start, wait }
+import ./samples { entry }
+import ./scenes { hire, new_team, with_server }
 
 with scenarios
 
@@ -12,5 +14,63 @@ test "there are no limits until the engineer sets all three" {
     wanted = `{"clearance_mm":0,"max_out_per_wall":4,"curing_days":7}`
     expect engineer.put("/limits", wanted).status() == 200
     expect hire("mo", :mason).get("/limits").body == wanted
+  })
+}
+
+test "each structural stone needs its own approval, in each package" {
+  with_server(() => {
+    team = new_team()
+    (id, twin) = (team.upload([entry(1, 1), entry(3, 2)]), team.upload([entry(3, 2)]))
+    expect team.approve(id).body
+      == `{"error":"needs_approval","message":"pier/3/2 is structural, and isn't approved","stone":"pier/3/2"}`
+    expect team.approve_stone(id, "pier/1/1").text_at("error") == "not_structural"
+    expect team.approve_stone(id, "pier/3/2").int_at("stones_to_approve") == 0
+    expect team.approve(twin).text_at("error") == "needs_approval"
+
+    expect team.approve(id).text_at("approved.by") == "engineer"
+    expect team.mason.get("/packages/{id}").text_at("accepted.1.approved.by") == "engineer"
+    expect team.approve(id).text_at("error") == "already_approved"
+  })
+}
+
+test "a new survey is staged around approved work, even after a crash" {
+  with_server(() => {
+    team = new_team()
+    expect team.approve(team.upload([entry(1, 1)])).status() == 200
+    kill()
+    start([])
+
+    package = team.mason.get("/packages/{team.upload([entry(1, 1), entry(1, 2)])}")
+    expect package.text_at("refused.0.reason") == "already_booked"
+    expect package.text_at("accepted.0.week_of") == "2027-03-22"
+  })
+}
+
+test "of three drafts that touch and are approved at once, only one goes through" {
+  with_server(() => {
+    team = new_team()
+    ids = [entry(1, 1), entry(1, 2), entry(2, 2)].map(stone => team.upload([stone]))
+    replies = simulate(only: [], () => tasks.map_index(3, i => team.approve(ids[i])))
+    expect replies.count(reply => reply.status() == 200) == 1
+    expect replies.count(reply => reply.status() == 409 and reply.text_at("error") == "clash") == 2
+  })
+}
+
+test "a stone that has been replaced is open to a new survey, but not to an old one" {
+  with_server(() => {
+    team = new_team()
+    old_survey = team.upload([entry(1, 1)], "2028-01-03")
+    expect team.approve(team.upload([entry(1, 1)])).status() == 200
+
+    wait(21 * day)  // Its stage is over, and its mortar has cured.
+    expect team.approve(old_survey).text_at("error") == "already_booked"
+    expect team.approve(team.upload([entry(1, 1)], "2027-03-22")).status() == 200
+  })
+}
+
+test "a package in which every stone was refused can't be approved" {
+  with_server(() => {
+    team = new_team()
+    expect team.approve(team.upload([entry(9, 9)])).text_at("error") == "no_stones"
   })
 }

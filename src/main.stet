@@ -12,6 +12,7 @@ import ./access { Role }
 import ./accounts
 import ./engineering
 import ./packages
+import ./problems
 import ./state { database }
 import ./walls
 
@@ -49,7 +50,7 @@ pub fn main() {
         port,
         http_config,
         sign_in,
-        http.coded_errors,
+        problems.respond,
         add_routes,
         store: database.upkeep(),
       )

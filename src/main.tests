@@ -1,8 +1,9 @@
 // Tests of the whole server, which find each route by themselves.
+import json
 import server/access_test { Customer }
 import server/request_search
 import server/scenarios
-import ./scenes { Team, new_team, signed_in, with_server }
+import ./scenes { Team, hire, new_team, signed_in, with_server }
 import ./survey { Entry }
 
 with scenarios
@@ -12,7 +13,14 @@ fn set_up_team(name: Str) -> Customer {
   Team { caretaker, surveyor, engineer, mason } = team
   wall = "{name}-pier"
   expect mason.get("/walls/{wall}/stones/1/1").status() == 200
-  _ = team.upload([Entry { wall, course: 1, position: 1 }, Entry { wall, course: 3, position: 2 }])
+  id = team.upload([Entry { wall, course: 1, position: 1 }, Entry { wall, course: 3, position: 2 }])
+  expect team.approve_stone(id, "{wall}/3/2").status() == 200
+  expect team.approve(id).status() == 200
+
+  change = json.object()
+    .put("old_password", "{name}-spare password")
+    .put("new_password", "another password")
+  expect hire("{name}-spare", :mason).put("/me/password", change.finish()).status() == 200
 
   admin = signed_in("admin")
   own_account = "/login /logout /me/password"

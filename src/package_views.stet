@@ -15,8 +15,10 @@ pub data Summary is Json {
   id: Text,
   title: Text,
   uploaded: Signed,
+  approved: Signed?,
   accepted_stones: Int,
   refused_stones: Int,
+  stones_to_approve: Int,
 }
 
 pub fn summary(id: Str, package: Package) -> Summary {
@@ -24,8 +26,10 @@ pub fn summary(id: Str, package: Package) -> Summary {
     id,
     title: package.upload.title,
     uploaded: signed(package.upload.by),
+    approved: package.approval.map(signed),
     accepted_stones: package.plan.removals.size,
     refused_stones: package.refusals.size,
+    stones_to_approve: package.unsigned().size,
   }
 }
 
@@ -35,6 +39,7 @@ data Accepted is Json {
   notes: List<Text>,
   week_of: Date,
   structural: Bool,
+  approved: Signed?,
 }
 
 data Refused is Json { stone: Text, entries: List<Int>, notes: List<Text>, reason: Reason }
@@ -56,6 +61,7 @@ pub fn details(id: Str, package: Package) -> Details {
       notes,
       week_of: weeks.monday(removal.week),
       structural: removal.stone.is_structural,
+      approved: package.sign_offs.get(stone).map(signed),
     }
   })
 

@@ -6,9 +6,9 @@ import server/http { Created, Reply, Request, Response, SignedIn }
 import server/verbs { Verbs }
 import ./access
 import ./package_views { Details, Summary, details, summary }
-import ./repair { Package, Signature, Site, Upload }
+import ./repair { NewDraft, Signature, Upload }
 import ./staging { TooLate }
-import ./state { State, database }
+import ./state { database }
 import ./survey { Entries, ShortText }
 import ./weeks { Week }
 
@@ -46,9 +46,11 @@ fn upload_survey(caller: SignedIn<Text>, request: Request, new: NewSurvey) -> Re
   start = first_week(new.start, now)
   member = error.found(database.members().get(caller.id))
   by = Signature { member_id: member.id, name: member.name, at: now }
-  package = database.read(request, state => {
+  package: NewDraft = database.read(request, state => {
     upload = Upload { title: new.title, by, survey: survey.merge(new.stones) }
-    repair.draft(upload, site(state), start) catch TooLate {} { fail too_late() }
+    repair.draft(upload, state.site_for(upload, time.date(now)), start) catch TooLate {} {
+      fail too_late()
+    }
   })
 
   database.write(request, caller, (state, tx) => {
@@ -66,10 +68,4 @@ fn first_week(start: Date, now: Moment) -> Week {
 
 fn too_late() -> error.Error {
   error.bad_request("the work would run past the end of the calendar", code: "too_late")
-}
-
-fn site(state: State) -> Site {
-  limits =
-    state.limits else fail error.conflict("the engineer hasn't set the limits", code: "no_limits")
-  Site { walls: state.walls, limits, booked: [] }
 }

@@ -17,7 +17,14 @@ pub type Package {
   pub readonly upload: Upload,
   pub readonly plan: Plan,
   pub readonly refusals: List<Refusal>,
+  // The engineer's approvals of single stones, and of the whole package.
+  pub readonly sign_offs: Map<StoneId, Signature> = Map(),
+  pub readonly approval: Signature? = none,
 }
+  // It can't be approved without a sign-off for each structural stone.
+  claim @approval is none or every removal in @plan.removals {
+    not removal.stone.is_structural or @sign_offs.has(removal.id())
+  }
   // Each stone on the survey is either in the plan or refused, and the plan has no others.
   // allow(slow-guard): a survey has at most 2,000 entries.
   claim every listing in @upload.survey.listings {
@@ -34,7 +41,9 @@ pub Package is store.Row
 // What a plan has to work around. `booked` is the approved work that may not have cured.
 pub type Site { pub walls: read Walls, pub limits: Limits, pub booked: List<Removal> }
 
-pub fn draft(upload: Upload, site: Site, start: Week) -> Package {
+pub type NewDraft = Package where it.approval is none and it.sign_offs.is_empty()
+
+pub fn draft(upload: Upload, site: Site, start: Week) -> NewDraft {
   claim if succeeds {
     result.plan.limits == site.limits and fits_with(result.plan, site.booked)
   }
@@ -45,8 +54,45 @@ pub fn draft(upload: Upload, site: Site, start: Week) -> Package {
   Package { upload, plan, refusals: checked.refusals }
 }
 
+pub fn Package.is_approved(self) -> Bool { @approval is not none }
+
+pub fn Package.check_is_draft(self) {
+  if @is_approved() { fail Obstacle.already_approved }
+}
+
+// The structural stones that the engineer has yet to approve.
+pub fn Package.unsigned(self) -> List<Removal> {
+  @plan.removals.filter(removal => removal.stone.is_structural and not @sign_offs.has(removal.id()))
+}
+
+// Approves one structural stone. If it's approved already, the first signature stands.
+pub fn Package.sign_off(edit self, stone: StoneId, by: Signature) {
+  claim every other: StoneId {
+    other == stone or @sign_offs.get(other) == (old @sign_offs).get(other)
+  }
+
+  @check_is_draft()
+  if not @plan.removals.any(removal => removal.stone.is_structural and removal.id() == stone) {
+    fail Obstacle.not_structural(stone)
+  }
+
+  if not @sign_offs.has(stone) { @sign_offs[stone] = by }
+}
+
+// This knows nothing of other packages. `State.approve` checks against those, and then calls it.
+pub fn Package.approve(edit self, by: Signature) {
+  claim if succeeds { identical(self, Package { ..old self, approval: by }) }
+
+  @check_is_draft()
+  if @unsigned().first() is some(removal) { fail Obstacle.needs_sign_off(removal.id()) }
+  @approval = by
+}
+
 // Why a package can't be approved or changed.
 pub type Obstacle =
+  | already_approved
+  | not_structural(StoneId)
+  | needs_sign_off(StoneId)
   | no_stones
   | limits_changed
   | start_passed

@@ -54,6 +54,12 @@ pub fn survey_of(entries: List<Entry>, start: Str = "2027-03-08") -> Text {
   json.object().put("title", "Frost damage").put("start", start).put("stones", entries).finish()
 }
 
+pub fn Team.approve(self, id: Str) -> Reply { @engineer.post("/packages/{id}/approval", "") }
+
+pub fn Team.approve_stone(self, id: Str, mark: Str) -> Reply {
+  @engineer.post("/packages/{id}/stones/{mark}/approval", "")
+}
+
 // Returns the new package's id.
 pub fn Team.upload(self, entries: List<Entry>, start: Str = "2027-03-08") -> Text {
   @surveyor.post("/packages", survey_of(entries, start)).text_at("id")

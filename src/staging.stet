@@ -25,6 +25,13 @@ pub type Plan { pub readonly limits: Limits, pub readonly removals: List<Removal
 
 pub Plan is store.Row
 
+// The week by which all of its mortar has cured.
+pub fn Plan.cured_week(self) -> Int {
+  claim every removal in @removals { removal.cured_week() <= result }
+
+  @removals.map(removal => removal.cured_week()).max() else 0
+}
+
 pub spec fn is_same_stone(a: Removal, b: Removal) -> Bool {
   a.stone.place == b.stone.place and a.wall == b.wall
 }

@@ -1,18 +1,89 @@
 // The stored data, and the rules that every change to it follows.
+import error
+import time { Date }
 import server/saved_state { Tx }
 import server/store
 import ./access { may }
-import ./limits { Limits }
+import ./approval
+import ./limits { Limits, Removal, are_apart }
 import ./masonry { Wall }
-import ./repair { Package }
+import ./repair { Package, Signature, Site, Upload }
+import ./weeks
 
 pub type State {
   pub walls: store.Table<Text, Wall> = store.Table(),  // by name
   pub limits: Limits? = none,
-  pub packages: store.Table<Text, Package> = store.Table(),  // by id
+  // by id
+  pub packages: store.Table<Text, Package, store.InMemory, PackageIndexes> = store.Table(),
 }
 
 pub State is store.Tables
+
+// An approved package is found by the week in which the last of its mortar has cured.
+pub data PackageIndexes { cured_week: store.Index<Int> }
+
+pub PackageIndexes is store.Indexes<Text, Package> {
+  fn add_keys(edit self, _id: Text, package: Package) {
+    if package.is_approved() { @cured_week.add(package.plan.cured_week()) }
+  }
+}
+
+// The approved removals that haven't cured by the start of `week`.
+pub fn State.booked_after(self, week: Int) -> List<Removal> {
+  claim every id: Text {
+    if @packages.row(id) is some(package) and package.is_approved() {
+      every removal in package.plan.removals { removal.cured_week() <= week or result.has(removal) }
+    }
+  }
+
+  packages = @packages.all_by(it => it.cured_week).after(week).values()
+  prove every id: Text {
+    if @packages.row(id) is some(package)
+        and package.is_approved()
+        and package.plan.cured_week() > week {
+      packages.has(package)
+    }
+  }
+
+  packages.flat_map(package => package.plan.removals).filter(removal => removal.cured_week() > week)
+}
+
+// It includes work that has been done since the survey, so that an old survey can't have the same
+// stone replaced again.
+pub fn State.site_for(self, upload: Upload, today: Date) -> Site {
+  limits = @limits else fail error.conflict("the engineer hasn't set the limits", code: "no_limits")
+  booked = @booked_after(min(upload.week(), weeks.week_of(today)))
+  Site { walls: @walls, limits, booked }
+}
+
+pub fn State.approve(edit self, id: Str, by: Signature) {
+  var package = error.found(@packages.get(id))
+  package.check_is_draft()
+  today = time.date(by.at)
+  approval.check(package, @site_for(package.upload, today), today)
+  package.approve(by)
+  @packages.put(id, package)
+}
+
+// Between any two approved packages, touching stones are in different stages, and the first has
+// cured before the second comes out. `Plan` claims the same within one package.
+spec fn State.keeps_packages_apart(self) -> Bool {
+  every a: Text {
+    every b: Text {
+      if a != b
+          and @packages.row(a) is some(one)
+          and @packages.row(b) is some(other)
+          and one.is_approved()
+          and other.is_approved() {
+        every x in one.plan.removals {
+          every y in other.plan.removals { are_apart(x, y, 0) }
+        }
+      }
+    }
+  }
+}
+
+pub proof fn new_state_keeps_packages_apart() { claim State {}.keeps_packages_apart() }
 
 pub const database = saved_state.Database<State>.new()
 
@@ -38,6 +109,24 @@ pub State is saved_state.Stored {
     )
     proved require kept_limits
 
+    kept_approved = tx.keeps_rule(
+      "an approved package never changes",
+      packages.all_old_rows(before.packages, package => not package.is_approved()),
+    )
+    proved require kept_approved
+
+    kept_signatures = tx.keeps_rule(
+      "only an engineer approves a package or a stone, and in their own name",
+      packages.all_changes(before.packages, (_, was, now) => {
+        now is not some(package) or is_truly_signed(was, package, tx)
+      }),
+    )
+    proved require kept_signatures
+
+    if not tx.skips_proof {
+      proved require if before.keeps_packages_apart() { after.keeps_packages_apart() }
+    }
+
     tx.guard_rule(
       "there are at most 500 walls",
       walls.size() <= max(max_walls, before.walls.size()),
@@ -50,4 +139,17 @@ pub State is saved_state.Stored {
       message: "There are too many packages.",
     )
   }
+}
+
+// Whether each signature that the package has gained is that of the engineer making this change.
+fn is_truly_signed(was: Package?, package: Package, tx: Tx) -> Bool {
+  (package.approval is not some(by) or is_by_engineer(by, tx))
+    and package.sign_offs.all((stone, signature) => {
+      is_by_engineer(signature, tx)
+        or (was is some(earlier) and earlier.sign_offs.get(stone) == signature)
+    })
+}
+
+fn is_by_engineer(signature: Signature, tx: Tx) -> Bool {
+  signature.member_id == tx.user_id and may(tx.role, :approve)
 }

@@ -1,7 +1,7 @@
 // These tests break each rule in `State.rules` on purpose. The routes never do, so nothing else
 // would notice if a rule were weakened or removed.
 import ./access { Role }
-import ./samples { draft_of, entry, usual_limits, wall_of }
+import ./samples { draft_of, entry, id_of, pier, signature, usual_limits, wall_of }
 
 fn is_allowed(before: State, role: Role, make_edit: fn(edit State)) -> Bool {
   var after = copy before, tx = saved_state.fake_tx("ann", Moment.epoch(), role.rank)
@@ -19,6 +19,31 @@ test "only a caretaker or an engineer records a wall" {
 test "only an engineer sets the limits" {
   role = each(Role.all)
   expect is_allowed(State {}, role, state => state.limits = usual_limits) == (role is :engineer)
+}
+
+test "an approved package never changes" {
+  var before = State { limits: usual_limits }
+  before.walls.put("pier", pier())
+  before.packages.put("p", draft_of([entry(1, 1)]))
+  expect is_allowed(before, :engineer, state => state.packages.remove("p"))
+
+  before.approve("p", signature)
+  expect not is_allowed(before, :engineer, state => state.packages.remove("p"))
+  expect not is_allowed(before, :engineer, state => state.packages.put("p", draft_of([
+    entry(1, 2),
+  ])))
+}
+
+test "only an engineer approves a package or a stone, and in their own name" {
+  (role, member_id) = (each(Role.all), each("ann", "bo"))
+  by = Signature { ..signature, member_id }
+  var approved = draft_of([entry(1, 1)]), signed_off = draft_of([entry(3, 2)])
+  approved.approve(by)
+  signed_off.sign_off(id_of(3, 2), by)
+
+  package = if each(true, false) { approved } else { signed_off }
+  expect is_allowed(State {}, role, state => state.packages.put("p", package))
+    == (role is :engineer and member_id == "ann")
 }
 
 test "there are at most 500 walls" {

@@ -1,0 +1,38 @@
+// What clients are told when a request is refused.
+import error { Error }
+import json
+import server/http { Request, Response }
+import ./limits { StoneId }
+import ./repair { Obstacle }
+
+pub fn refused(obstacle: Obstacle) -> Error {
+  match obstacle {
+    :already_approved => error.conflict("the package is already approved", code: "already_approved")
+    :no_stones => error.conflict("the package has no accepted stones", code: "no_stones")
+    :limits_changed => error.conflict("the limits have changed, so replan", code: "limits_changed")
+    :start_passed => error.conflict("its first stage has begun, so replan", code: "start_passed")
+    :not_structural(stone) => about(stone, "not_structural", "isn't a structural stone in the plan")
+    :needs_sign_off(stone) => about(stone, "needs_approval", "is structural, and isn't approved")
+    :stone_changed(stone) => about(stone, "stone_changed", "has changed in its wall, so replan")
+    :already_booked(stone) => about(stone, "already_booked", "is in an approved package, so replan")
+    :clash(stone) => about(stone, "clash", "is too near to approved work, so replan")
+    :stage_full(stone) => about(stone, "stage_full", "is in a stage that's now full, so replan")
+  }
+}
+
+fn about(stone: StoneId, code: Literal, problem: Literal) -> Error {
+  error.with_sentence(error.conflict(code: "{code}"), problem, [("stone", stone.mark())])
+}
+
+// Like the library's errors, but one about a stone also has its mark.
+pub fn respond(request: Request, failure: Error) -> Response {
+  if failure.sentence() is not some((problem, [("stone", mark)])) {
+    return http.coded_errors(request, failure)
+  }
+
+  body = json.object()
+    .put("error", failure.client_code())
+    .put("message", "{mark} {problem}")
+    .put("stone", mark)
+  http.json(failure.status, body.finish())
+}
