@@ -1,5 +1,6 @@
 // The routes for what only the engineer decides.
 import error
+import json { Json }
 import server/http { Request, Response, SignedIn }
 import server/saved_state { Tx }
 import server/verbs { Verbs }
@@ -17,6 +18,7 @@ pub fn add_routes(edit router: http.Router<Text>) {
   // allow(mass-assignment): the engineer sets all of the limits.
   router.write("PUT /limits", set_limits)
   router.write("POST /packages/:id/stones/:wall/:course/:position/approval", approve_stone)
+  router.write("DELETE /packages/:id/stones/:wall/:course/:position", decline_stone)
   router.with(http.Options { cpu: 2s }, group => {
     group.write("POST /packages/:id/approval", approve_package)
   })
@@ -32,7 +34,29 @@ fn set_limits(caller: SignedIn<Text>, request: Request, wanted: Limits) -> Respo
   })
 }
 
+// An approval names the revision that the engineer read.
+data Reviewed is Json { revision: Int }
+
 fn approve_stone(
+  caller: SignedIn<Text>,
+  request: Request,
+  id: Str,
+  wall: Str,
+  course: Int,
+  position: Int,
+  reviewed: Reviewed,
+) -> Response {
+  stone = StoneId { place: Place { course, position }, wall }
+  database.write(request, caller, (state, tx) => {
+    by = engineers_signature(tx)
+    var package = error.found(state.packages.get(id))
+    package.sign_off(stone, reviewed.revision, by) catch obstacle { fail refused(obstacle) }
+    state.packages.put(id, package)
+    http.json_of(200, summary(id, package))
+  })
+}
+
+fn decline_stone(
   caller: SignedIn<Text>,
   request: Request,
   id: Str,
@@ -42,17 +66,25 @@ fn approve_stone(
 ) -> Response {
   stone = StoneId { place: Place { course, position }, wall }
   database.write(request, caller, (state, tx) => {
-    by = engineers_signature(tx)
+    access.permit(tx.role, :approve)
     var package = error.found(state.packages.get(id))
-    package.sign_off(stone, by) catch obstacle { fail refused(obstacle) }
+    package.decline(stone) catch obstacle { fail refused(obstacle) }
     state.packages.put(id, package)
     http.json_of(200, summary(id, package))
   })
 }
 
-fn approve_package(caller: SignedIn<Text>, request: Request, id: Str) -> Response {
+fn approve_package(
+  caller: SignedIn<Text>,
+  request: Request,
+  id: Str,
+  reviewed: Reviewed,
+) -> Response {
   database.write(request, caller, (state, tx) => {
-    state.approve(id, engineers_signature(tx)) catch Obstacle(obstacle) { fail refused(obstacle) }
+    state.approve(id, reviewed.revision, engineers_signature(tx)) catch Obstacle(obstacle) {
+      fail refused(obstacle)
+    }
+
     http.json_of(200, summary(id, error.found(state.packages.get(id))))
   })
 }

@@ -14,8 +14,11 @@ fn set_up_team(name: Str) -> Customer {
   wall = "{name}-pier"
   expect mason.get("/walls/{wall}/stones/1/1").status() == 200
   id = team.upload([Entry { wall, course: 1, position: 1 }, Entry { wall, course: 3, position: 2 }])
-  expect team.approve_stone(id, "{wall}/3/2").status() == 200
-  expect team.approve(id).status() == 200
+  expect engineer.delete("/packages/{id}/stones/{wall}/1/1").status() == 200
+  expect team.replan(id).status() == 200
+  expect team.approve_stone(id, "{wall}/3/2", revision: 3).status() == 200
+  expect team.approve(id, revision: 3).status() == 200
+  _ = team.upload([Entry { wall, course: 2, position: 2 }])
 
   change = json.object()
     .put("old_password", "{name}-spare password")
@@ -31,7 +34,9 @@ fn set_up_team(name: Str) -> Customer {
     refused: [
       (admin, "POST PUT DELETE /* except {own_account} /people/*"),
       (caretaker, "POST PUT DELETE /* except {own_account} /walls/*"),
-      (surveyor, "POST PUT DELETE /* except {own_account} /packages"),
+      (surveyor, "POST PUT DELETE /* except {own_account} /packages/*"),
+      (surveyor, "POST /packages/:id/approval"),
+      (surveyor, "POST DELETE /packages/:id/stones/*"),
       (mason, "POST PUT DELETE /* except {own_account}"),
     ],
   }

@@ -14,6 +14,7 @@ fn signed(signature: Signature) -> Signed { Signed { by: signature.name, at: sig
 pub data Summary is Json {
   id: Text,
   title: Text,
+  revision: Int,
   uploaded: Signed,
   approved: Signed?,
   accepted_stones: Int,
@@ -25,6 +26,7 @@ pub fn summary(id: Str, package: Package) -> Summary {
   Summary {
     id,
     title: package.upload.title,
+    revision: package.revision,
     uploaded: signed(package.upload.by),
     approved: package.approval.map(signed),
     accepted_stones: package.plan.removals.size,

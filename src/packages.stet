@@ -6,7 +6,8 @@ import server/http { Created, Reply, Request, Response, SignedIn }
 import server/verbs { Verbs }
 import ./access
 import ./package_views { Details, Summary, details, summary }
-import ./repair { NewDraft, Signature, Upload }
+import ./problems { refused }
+import ./repair { NewDraft, Obstacle, Signature, Upload }
 import ./staging { TooLate }
 import ./state { database }
 import ./survey { Entries, ShortText }
@@ -15,8 +16,10 @@ import ./weeks { Week }
 pub fn add_routes(edit router: http.Router<Text>) {
   router.read("GET /packages", list)
   router.read("GET /packages/:id", show)
+  router.write("DELETE /packages/:id", discard)
   router.with(http.Options { max_body: 4 << 20, cpu: 10s }, group => {
     group.write("POST /packages", upload_survey)
+    group.write("POST /packages/:id/replan", replan)
   })
 }
 
@@ -58,6 +61,44 @@ fn upload_survey(caller: SignedIn<Text>, request: Request, new: NewSurvey) -> Re
     id = tx.new_id()
     state.packages.insert(id, package)
     Created(summary(id, package)).respond()
+  })
+}
+
+data NewStart is Json { start: Date }
+
+fn replan(caller: SignedIn<Text>, request: Request, id: Str, new: NewStart) -> Response {
+  access.permit(caller.role, :plan)
+  now = Clock.now()
+  start = first_week(new.start, now)
+  package: NewDraft = database.read(request, state => {
+    current = error.found(state.packages.get(id))
+    site = state.site_for(current.upload, time.date(now))
+    current.replanned(site, start) catch failure {
+      match failure {
+        Obstacle(obstacle) => fail refused(obstacle)
+        TooLate(_) => fail too_late()
+      }
+    }
+  })
+
+  database.write(request, caller, (state, tx) => {
+    access.permit(tx.role, :plan)
+
+    // It may have been approved, or had a stone declined, while it was being planned.
+    current = error.found(state.packages.get(id))
+    current.check_is_revision(package.revision - 1) catch obstacle { fail refused(obstacle) }
+    state.packages.put(id, package)
+    http.json_of(200, summary(id, package))
+  })
+}
+
+fn discard(caller: SignedIn<Text>, request: Request, id: Str) -> Response {
+  database.write(request, caller, (state, tx) => {
+    access.permit(tx.role, :plan)
+    package = error.found(state.packages.get(id))
+    package.check_is_draft() catch obstacle { fail refused(obstacle) }
+    state.packages.remove(id)
+    http.empty(204)
   })
 }
 

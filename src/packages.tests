@@ -1,3 +1,4 @@
+import tasks
 import server/scenarios
 import ./samples { entry, pier }
 import ./scenes { hire, new_team, survey_of, with_server }
@@ -43,5 +44,75 @@ test "a survey needs stones, a start that is still to come, and the engineer's l
     ] {
       expect surveyor.post("/packages", survey_of([entry(1, 1)], start)).text_at("error") == problem
     }
+  })
+}
+
+test "a draft that approved work has overtaken is replanned, and read again" {
+  with_server(() => {
+    team = new_team()
+    id = team.upload([entry(3, 2)])
+    expect team.approve_stone(id, "pier/3/2").status() == 200
+    expect team.approve(team.upload([entry(3, 1)])).status() == 200
+    expect team.approve(id).text_at("error") == "clash"
+
+    expect team.replan(id).int_at("revision") == 2
+    expect team.mason.get("/packages/{id}").text_at("accepted.0.week_of") == "2027-03-22"
+    expect team.approve_stone(id, "pier/3/2", revision: 1).text_at("error") == "changed"
+    expect team.approve(id, revision: 2).text_at("error") == "needs_approval"
+    expect team.approve_stone(id, "pier/3/2", revision: 2).status() == 200
+    expect team.approve(id, revision: 1).text_at("error") == "changed"
+    expect team.approve(id, revision: 2).status() == 200
+  })
+}
+
+test "a stone that the engineer declines stays out, even if it's replanned at the same time" {
+  with_server(() => {
+    team = new_team()
+    id = team.upload([entry(1, 1), entry(3, 2)])
+    statuses = simulate(only: [], () => tasks.map_index(2, i => {
+      if i == 0 {
+        team.engineer.delete("/packages/{id}/stones/pier/3/2").status()
+      } else {
+        team.replan(id).status()
+      }
+    }))
+
+    expect statuses[0] == 200
+    revision = team.replan(id).int_at("revision")
+    expect team.mason.get("/packages/{id}").text_at("refused.0.reason") == "declined"
+    expect team.engineer.delete("/packages/{id}/stones/pier/3/2").text_at("error") == "not_in_plan"
+    expect team.approve(id, revision).int_at("accepted_stones") == 1
+  })
+}
+
+test "of an approval and a replan at the same time, only one goes through" {
+  with_server(() => {
+    team = new_team()
+    id = team.upload([entry(1, 1)])
+    statuses = simulate(only: [], () => tasks.map_index(2, i => {
+      if i == 0 { team.approve(id).status() } else { team.replan(id, "2027-04-05").status() }
+    }))
+
+    expect statuses.has(200) and statuses.has(409)
+    expect team.mason.get("/packages/{id}").text_at("accepted.0.week_of")
+      == if statuses[0] == 200 { "2027-03-08" } else { "2027-04-05" }
+  })
+}
+
+test "only a draft can be changed or discarded" {
+  with_server(() => {
+    team = new_team()
+    (approved, draft) = (team.upload([entry(1, 1)]), team.upload([entry(1, 1)]))
+    expect team.approve(approved).status() == 200
+    for reply in [
+      team.replan(approved),
+      team.surveyor.delete("/packages/{approved}"),
+      team.engineer.delete("/packages/{approved}/stones/pier/1/1"),
+    ] {
+      expect reply.text_at("error") == "already_approved"
+    }
+
+    expect team.surveyor.delete("/packages/{draft}").status() == 204
+    expect team.mason.get("/packages/{draft}").status() == 404
   })
 }

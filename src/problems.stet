@@ -8,9 +8,11 @@ import ./repair { Obstacle }
 pub fn refused(obstacle: Obstacle) -> Error {
   match obstacle {
     :already_approved => error.conflict("the package is already approved", code: "already_approved")
+    :other_revision => error.conflict("the plan has changed, so read it again", code: "changed")
     :no_stones => error.conflict("the package has no accepted stones", code: "no_stones")
     :limits_changed => error.conflict("the limits have changed, so replan", code: "limits_changed")
     :start_passed => error.conflict("its first stage has begun, so replan", code: "start_passed")
+    :not_in_plan(stone) => about(stone, "not_in_plan", "isn't in the plan")
     :not_structural(stone) => about(stone, "not_structural", "isn't a structural stone in the plan")
     :needs_sign_off(stone) => about(stone, "needs_approval", "is structural, and isn't approved")
     :stone_changed(stone) => about(stone, "stone_changed", "has changed in its wall, so replan")

@@ -15,6 +15,8 @@ pub fn Upload.week(self) -> Int { weeks.week_of(time.date(@by.at)) }
 
 pub type Package {
   pub readonly upload: Upload,
+  // It goes up whenever the plan changes.
+  pub readonly revision: Int,
   pub readonly plan: Plan,
   pub readonly refusals: List<Refusal>,
   // The engineer's approvals of single stones, and of the whole package.
@@ -43,15 +45,29 @@ pub type Site { pub walls: read Walls, pub limits: Limits, pub booked: List<Remo
 
 pub type NewDraft = Package where it.approval is none and it.sign_offs.is_empty()
 
-pub fn draft(upload: Upload, site: Site, start: Week) -> NewDraft {
+pub fn draft(
+  upload: Upload,
+  site: Site,
+  start: Week,
+  revision: Int = 1,
+  declined: [StoneId] = [],
+) -> NewDraft {
   claim if succeeds {
     result.plan.limits == site.limits and fits_with(result.plan, site.booked)
   }
 
-  ruled_out = Map.of(site.booked, removal => (removal.id(), Reason.already_booked))
+  var ruled_out = Map.of(site.booked, removal => (removal.id(), Reason.already_booked))
+  for stone in declined { ruled_out[stone] = :declined }
   checked = upload.survey.check(site.walls, ruled_out)
   plan = staging.make_plan(checked.accepted, site.booked, site.limits, start)
-  Package { upload, plan, refusals: checked.refusals }
+  Package { upload, revision, plan, refusals: checked.refusals }
+}
+
+// Checks and stages the survey again. The engineer's sign-offs were for the old plan, so they go.
+pub fn Package.replanned(self, site: Site, start: Week) -> NewDraft {
+  @check_is_draft()
+  declined = @refusals.filter(refusal => refusal.reason is :declined).map(refusal => refusal.stone)
+  draft(@upload, site, start, @revision + 1, declined)
 }
 
 pub fn Package.is_approved(self) -> Bool { @approval is not none }
@@ -60,18 +76,34 @@ pub fn Package.check_is_draft(self) {
   if @is_approved() { fail Obstacle.already_approved }
 }
 
+// Fails unless this is still a draft, and has the plan that the caller read.
+pub fn Package.check_is_revision(self, revision: Int) {
+  @check_is_draft()
+  if revision != @revision { fail Obstacle.other_revision }
+}
+
+// Takes a stone out of the plan for good.
+pub fn Package.decline(edit self, stone: StoneId) {
+  @check_is_draft()
+  if not @plan.removals.any(removal => removal.id() == stone) { fail Obstacle.not_in_plan(stone) }
+  @plan = @plan.without(stone)
+  @refusals.push(Refusal { stone, reason: :declined })
+  _ = @sign_offs.swap_remove(stone)
+  @revision += 1
+}
+
 // The structural stones that the engineer has yet to approve.
 pub fn Package.unsigned(self) -> List<Removal> {
   @plan.removals.filter(removal => removal.stone.is_structural and not @sign_offs.has(removal.id()))
 }
 
 // Approves one structural stone. If it's approved already, the first signature stands.
-pub fn Package.sign_off(edit self, stone: StoneId, by: Signature) {
+pub fn Package.sign_off(edit self, stone: StoneId, revision: Int, by: Signature) {
   claim every other: StoneId {
     other == stone or @sign_offs.get(other) == (old @sign_offs).get(other)
   }
 
-  @check_is_draft()
+  @check_is_revision(revision)
   if not @plan.removals.any(removal => removal.stone.is_structural and removal.id() == stone) {
     fail Obstacle.not_structural(stone)
   }
@@ -91,6 +123,8 @@ pub fn Package.approve(edit self, by: Signature) {
 // Why a package can't be approved or changed.
 pub type Obstacle =
   | already_approved
+  | other_revision
+  | not_in_plan(StoneId)
   | not_structural(StoneId)
   | needs_sign_off(StoneId)
   | no_stones

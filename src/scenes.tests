@@ -54,10 +54,19 @@ pub fn survey_of(entries: List<Entry>, start: Str = "2027-03-08") -> Text {
   json.object().put("title", "Frost damage").put("start", start).put("stones", entries).finish()
 }
 
-pub fn Team.approve(self, id: Str) -> Reply { @engineer.post("/packages/{id}/approval", "") }
+pub fn Team.approve(self, id: Str, revision: Int = 1) -> Reply {
+  @engineer.post("/packages/{id}/approval", json.object().put("revision", revision).finish())
+}
 
-pub fn Team.approve_stone(self, id: Str, mark: Str) -> Reply {
-  @engineer.post("/packages/{id}/stones/{mark}/approval", "")
+pub fn Team.approve_stone(self, id: Str, mark: Str, revision: Int = 1) -> Reply {
+  @engineer.post(
+    "/packages/{id}/stones/{mark}/approval",
+    json.object().put("revision", revision).finish(),
+  )
+}
+
+pub fn Team.replan(self, id: Str, start: Str = "2027-03-08") -> Reply {
+  @surveyor.post("/packages/{id}/replan", json.object().put("start", start).finish())
 }
 
 // Returns the new package's id.

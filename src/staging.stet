@@ -25,6 +25,14 @@ pub type Plan { pub readonly limits: Limits, pub readonly removals: List<Removal
 
 pub Plan is store.Row
 
+// Leaves one stone alone. The others keep their stages.
+pub fn Plan.without(self, stone: StoneId) -> Plan {
+  claim result.limits == @limits
+  claim result.removals == @removals.filter(removal => removal.id() != stone)
+
+  Plan { limits: @limits, removals: @removals.filter(removal => removal.id() != stone) }
+}
+
 // The week by which all of its mortar has cured.
 pub fn Plan.cured_week(self) -> Int {
   claim every removal in @removals { removal.cured_week() <= result }

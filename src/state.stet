@@ -56,9 +56,9 @@ pub fn State.site_for(self, upload: Upload, today: Date) -> Site {
   Site { walls: @walls, limits, booked }
 }
 
-pub fn State.approve(edit self, id: Str, by: Signature) {
+pub fn State.approve(edit self, id: Str, revision: Int, by: Signature) {
   var package = error.found(@packages.get(id))
-  package.check_is_draft()
+  package.check_is_revision(revision)
   today = time.date(by.at)
   approval.check(package, @site_for(package.upload, today), today)
   package.approve(by)
@@ -122,6 +122,16 @@ pub State is saved_state.Stored {
       }),
     )
     proved require kept_signatures
+
+    kept_revisions = tx.keeps_rule(
+      "a plan never changes without a new revision",
+      packages.all_changes(before.packages, (_, was, now) => {
+        (was, now) is not (some(a), some(b))
+          or b.revision > a.revision
+          or (b.revision == a.revision and b.plan == a.plan)
+      }),
+    )
+    proved require kept_revisions
 
     if not tx.skips_proof {
       proved require if before.keeps_packages_apart() { after.keeps_packages_apart() }

@@ -27,7 +27,7 @@ test "an approved package never changes" {
   before.packages.put("p", draft_of([entry(1, 1)]))
   expect is_allowed(before, :engineer, state => state.packages.remove("p"))
 
-  before.approve("p", signature)
+  before.approve("p", 1, signature)
   expect not is_allowed(before, :engineer, state => state.packages.remove("p"))
   expect not is_allowed(before, :engineer, state => state.packages.put("p", draft_of([
     entry(1, 2),
@@ -39,11 +39,21 @@ test "only an engineer approves a package or a stone, and in their own name" {
   by = Signature { ..signature, member_id }
   var approved = draft_of([entry(1, 1)]), signed_off = draft_of([entry(3, 2)])
   approved.approve(by)
-  signed_off.sign_off(id_of(3, 2), by)
+  signed_off.sign_off(id_of(3, 2), 1, by)
 
   package = if each(true, false) { approved } else { signed_off }
   expect is_allowed(State {}, role, state => state.packages.put("p", package))
     == (role is :engineer and member_id == "ann")
+}
+
+test "a plan never changes without a new revision" {
+  var before = State {}, declined = draft_of([entry(1, 1), entry(1, 2)])
+  before.packages.put("p", declined)
+  declined.decline(id_of(1, 1))
+  expect is_allowed(before, :engineer, state => state.packages.put("p", declined))
+  expect not is_allowed(before, :engineer, state => state.packages.put("p", draft_of([
+    entry(1, 2),
+  ])))
 }
 
 test "there are at most 500 walls" {
