@@ -12,6 +12,7 @@ import ./access { Role }
 import ./accounts
 import ./engineering
 import ./packages
+import ./paperwork
 import ./problems
 import ./state { database }
 import ./walls
@@ -21,6 +22,7 @@ fn add_routes(edit router: http.Router<Text>) {
   walls.add_routes(edit router)
   packages.add_routes(edit router)
   engineering.add_routes(edit router)
+  paperwork.add_routes(edit router)
   router.health("/healthz", () => true)
 }
 

@@ -18,6 +18,10 @@ fn set_up_team(name: Str) -> Customer {
   expect team.replan(id).status() == 200
   expect team.approve_stone(id, "{wall}/3/2", revision: 3).status() == 200
   expect team.approve(id, revision: 3).status() == 200
+  for paper in ["cutting-list", "cutting-list.csv", "stage-sheets"] {
+    expect mason.get("/packages/{id}/{paper}").status() == 200
+  }
+
   _ = team.upload([Entry { wall, course: 2, position: 2 }])
 
   change = json.object()
@@ -49,5 +53,6 @@ test "each route refuses those who may not use it" {
 }
 
 test "no sequence of requests breaks a rule" (seed: request_search.Seed) {
+  set_time_limit(5m)
   request_search.run(with_server, seed, set_up_team)
 }

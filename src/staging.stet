@@ -25,6 +25,26 @@ pub type Plan { pub readonly limits: Limits, pub readonly removals: List<Removal
 
 pub Plan is store.Row
 
+pub data Stage { week: Week, removals: List<Removal> }
+
+// The weeks in which a stone is out, in order.
+pub fn Plan.stages(self) -> List<Stage> {
+  claim every stage in result {
+    stage.removals == @removals.filter(removal => removal.week == stage.week)
+  }
+
+  claim every removal in @removals { result.any(stage => stage.week == removal.week) }
+  claim every j in 0..result.size {
+    every i in 0..j { result[i].week < result[j].week }
+  }
+
+  busy_weeks = Set.of(@removals.map(removal => removal.week)).keys().sorted()
+  busy_weeks.map(week => Stage {
+    week,
+    removals: @removals.filter(removal => removal.week == week),
+  })
+}
+
 // Leaves one stone alone. The others keep their stages.
 pub fn Plan.without(self, stone: StoneId) -> Plan {
   claim result.limits == @limits

@@ -35,7 +35,7 @@ fn show(_: SignedIn<Text>, request: Request, name: WallName) -> Wall {
   database.read(request, state => error.found(state.walls.get(name)))
 }
 
-data StoneView is Json {
+pub data StoneView is Json {
   stone: Text,
   length_mm: Int,
   height_mm: Int,
@@ -46,7 +46,7 @@ data StoneView is Json {
   contacts: Contacts,
 }
 
-fn stone_view(name: Str, wall: Wall, stone: Stone) -> StoneView {
+pub fn stone_view(name: Str, wall: Wall, stone: Stone) -> StoneView {
   StoneView {
     stone: layout.mark(name, stone.place),
     length_mm: stone.length_mm,

@@ -1,0 +1,53 @@
+import server/scenarios
+import ./samples { entry }
+import ./scenes { new_team, with_server }
+import ./survey { Entry }
+
+with scenarios
+
+test "there is no paperwork until the package is approved" {
+  with_server(() => {
+    team = new_team()
+    id = team.upload([entry(1, 1)])
+    for paper in ["cutting-list", "cutting-list.csv", "stage-sheets"] {
+      expect team.mason.get("/packages/{id}/{paper}").text_at("error") == "not_approved"
+    }
+  })
+}
+
+test "the cutting list has each accepted stone once, in the order that they're needed" {
+  with_server(() => {
+    team = new_team()
+    id = team.upload([entry(2, 1), entry(1, 1), entry(2, 1), entry(7, 7), entry(2, 4), entry(3, 3)])
+    expect team.engineer.delete("/packages/{id}/stones/pier/3/3").status() == 200
+    expect team.approve(id, revision: 2).status() == 200
+
+    expect team.mason.get("/packages/{id}/cutting-list.csv").body.trim_prefix("\u{feff}").lines()
+      == [
+        "stone,length_mm,height_mm,depth_mm,structural,needed_by",
+        "pier/1/1,600,300,400,false,2027-03-08",
+        "pier/2/4,900,300,400,false,2027-03-08",
+        "pier/2/1,300,300,400,false,2027-03-22",
+      ]
+
+    list = team.mason.get("/packages/{id}/cutting-list")
+    expect list.int_at("stones.size") == 3 and list.text_at("stones.2.stone") == "pier/2/1"
+  })
+}
+
+test "a stage sheet says what comes out, what it carries and when it has cured" {
+  with_server(() => {
+    team = new_team()
+    id = team.upload([Entry { ..entry(2, 1), note: "spalled" }, entry(1, 1), entry(2, 4)])
+    expect team.approve(id).status() == 200
+
+    papers = team.mason.get("/packages/{id}/stage-sheets")
+    expect papers.int_at("stages.size") == 2 and papers.int_at("stages.0.stones.size") == 2
+    expect papers.json_at("stages.1")
+      == `{"stage":2,"first_day":"2027-03-22","last_day":"2027-03-28",`
+        + `"stones":[{"stone":"pier/2/1","length_mm":300,"height_mm":300,"depth_mm":400,`
+        + `"structural":false,"from_left_mm":0,"from_bottom_mm":310,"contacts":{`
+        + `"touches":["pier/1/1","pier/2/2","pier/3/1"],"rests_on":["pier/1/1"],"carries":["pier/3/1"]},`
+        + `"notes":["spalled"],"cured_on":"2027-04-05"}]}`
+  })
+}
