@@ -18,13 +18,13 @@ pub fn role_of(rank: Int) -> Role {
   Role.all.first_where(role => role.rank == rank) else panic("every member has a Role's rank")
 }
 
-pub type Action = record_walls | set_limits | plan | approve
+pub type Action = record_walls | alter_structural | set_limits | plan | approve
 
 pub fn may(rank: Int, action: Action) -> Bool {
   match action {
     :record_walls => rank == Role.caretaker.rank or rank == Role.engineer.rank
     :plan => rank == Role.surveyor.rank or rank == Role.engineer.rank
-    :set_limits | :approve => rank == Role.engineer.rank
+    :alter_structural | :set_limits | :approve => rank == Role.engineer.rank
   }
 }
 

@@ -104,6 +104,24 @@ pub fn stone_at(wall: Wall, place: Place) -> Stone? {
   if 1 <= place.position <= stones.size { stones[place.position - 1] } else { none }
 }
 
+pub fn all_stones(wall: Wall) -> List<Stone> {
+  var stones = List<Stone>()
+  for number in 1..=wall.courses.size { stones += course_stones(wall, number) }
+  stones
+}
+
+// The first of these stones that the wall doesn't have exactly as it's given.
+pub fn first_missing(stones: [Stone], wall: Wall) -> Stone? {
+  in_wall = Set.of(all_stones(wall))
+  stones.first_where(stone => not in_wall.has(stone))
+}
+
+// Whether a new record of a wall leaves each structural stone as it was. Its place alone isn't
+// enough, since adding a stone before it would pass the mark to a different one.
+pub fn keeps_structural_stones(was: Wall, now: Wall) -> Bool {
+  first_missing(all_stones(was).filter(stone => stone.is_structural), now) is none
+}
+
 // Marks of the stones around one. `touches` includes the other two lists.
 pub data Contacts is Json { touches: List<Text>, rests_on: List<Text>, carries: List<Text> }
 

@@ -17,6 +17,7 @@ pub fn refused(obstacle: Obstacle) -> Error {
     :needs_sign_off(stone) => about(stone, "needs_approval", "is structural, and isn't approved")
     :stone_changed(stone) => about(stone, "stone_changed", "has changed in its wall, so replan")
     :already_booked(stone) => about(stone, "already_booked", "is in an approved package, so replan")
+    :in_approved_work(stone) => about(stone, "in_approved_work", "can't change until it has cured")
     :clash(stone) => about(stone, "clash", "is too near to approved work, so replan")
     :stage_full(stone) => about(stone, "stage_full", "is in a stage that's now full, so replan")
   }

@@ -120,7 +120,7 @@ pub fn Package.approve(edit self, by: Signature) {
   @approval = by
 }
 
-// Why a package can't be approved or changed.
+// Why a package can't be approved, or it or its wall changed.
 pub type Obstacle =
   | already_approved
   | other_revision
@@ -132,5 +132,6 @@ pub type Obstacle =
   | start_passed
   | stone_changed(StoneId)
   | already_booked(StoneId)
+  | in_approved_work(StoneId)
   | clash(StoneId)
   | stage_full(StoneId)

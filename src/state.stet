@@ -9,6 +9,7 @@ import ./limits { Limits, Removal, are_apart }
 import ./masonry { Wall }
 import ./repair { Package, Signature, Site, Upload }
 import ./weeks
+import ./layout
 
 pub type State {
   pub walls: store.Table<Text, Wall> = store.Table(),  // by name
@@ -102,6 +103,17 @@ pub State is saved_state.Stored {
       walls.all_changes(before.walls, (_, _, _) => may(tx.role, :record_walls)),
     )
     proved require kept_walls
+
+    kept_marks = tx.keeps_rule(
+      "a wall is never removed, and only an engineer alters a structural stone",
+      walls.all_changes(before.walls, (_, was, now) => match (was, now) {
+        (some(a), some(b)) =>
+          may(tx.role, :alter_structural) or layout.keeps_structural_stones(a, b)
+        (some(_), none) => false
+        (none, _) => true
+      }),
+    )
+    proved require kept_marks
 
     kept_limits = tx.keeps_rule(
       "only an engineer sets the limits",

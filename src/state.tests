@@ -16,6 +16,16 @@ test "only a caretaker or an engineer records a wall" {
     == (role is :caretaker | :engineer)
 }
 
+test "a wall is never removed, and only an engineer alters a structural stone" {
+  var before = State {}
+  before.walls.put("pier", pier())
+  expect not is_allowed(before, :engineer, state => state.walls.remove("pier"))
+
+  role = each(Role.all)
+  expect is_allowed(before, role, state => state.walls.put("pier", wall_of([[600]])))
+    == (role is :engineer)
+}
+
 test "only an engineer sets the limits" {
   role = each(Role.all)
   expect is_allowed(State {}, role, state => state.limits = usual_limits) == (role is :engineer)

@@ -1,12 +1,16 @@
 // The routes for the record of the viaduct's masonry.
 import error
 import json { Json }
+import time { Date }
 import server/http { Request, Response, SignedIn }
 import server/verbs { Verbs }
 import ./access
 import ./layout { Contacts, Place, Stone }
+import ./limits { StoneId }
 import ./masonry { Wall, WallName }
-import ./state { database }
+import ./problems { refused }
+import ./state { State, database }
+import ./weeks
 
 pub fn add_routes(edit router: http.Router<Text>) {
   router.read("GET /walls", list)
@@ -68,7 +72,20 @@ fn record(caller: SignedIn<Text>, request: Request, name: WallName, wall: Wall) 
   database.write(request, caller, (state, tx) => {
     access.permit(tx.role, :record_walls)
     is_new = not state.walls.has(name)
+    if state.walls.get(name) is some(was) and not layout.keeps_structural_stones(was, wall) {
+      access.permit(tx.role, :alter_structural)
+    }
+
+    check_booked_stones(state, name, wall, time.date(tx.now))
     state.walls.put(name, wall)
     http.json_of(if is_new { 201 } else { 200 }, summary(name, wall))
   })
+}
+
+// Approved work was checked against these stones, so they're fixed until their mortar has cured.
+fn check_booked_stones(state: State, name: Str, wall: Wall, today: Date) {
+  booked = state.booked_after(weeks.week_of(today)).filter(removal => removal.wall == name)
+  if layout.first_missing(booked.map(removal => removal.stone), wall) is some(stone) {
+    fail refused(:in_approved_work(StoneId { place: stone.place, wall: name }))
+  }
 }

@@ -1,6 +1,6 @@
-import server/scenarios { anonymous, kill, start }
-import ./samples { pier, wall_of }
-import ./scenes { hire, with_server }
+import server/scenarios { anonymous, day, kill, start, wait }
+import ./samples { entry, pier, wall_of }
+import ./scenes { hire, new_team, with_server }
 
 with scenarios
 
@@ -47,5 +47,51 @@ test "a stone shows where it is, and what is around it" {
     expect stone.json_at("structural") == "true"
     expect stone.json_at("contacts.rests_on") == `["pier/2/2","pier/2/3"]`
     expect caretaker.get("/walls/pier/stones/3/5").status() == 404
+  })
+}
+
+test "a caretaker can mark a stone as structural, but can't unmark or shift one" {
+  with_server(() => {
+    team = new_team()
+    var marked = pier(), shifted = pier()
+    shifted.courses[2].stones[0].length_mm = 300
+    expect team.caretaker.put("/walls/pier", json.encode(shifted)).status() == 403
+
+    marked.courses[0].stones[0].structural = true
+    expect team.caretaker.put("/walls/pier", json.encode(marked)).status() == 200
+    expect team.caretaker.put("/walls/pier", json.encode(pier())).status() == 403
+    expect team.engineer.put("/walls/pier", json.encode(pier())).status() == 200
+  })
+}
+
+test "a stone that is marked after its survey still needs its own approval" {
+  with_server(() => {
+    team = new_team()
+    id = team.upload([entry(1, 1)])
+    var marked = pier()
+    marked.courses[0].stones[0].structural = true
+    expect team.caretaker.put("/walls/pier", json.encode(marked)).status() == 200
+    expect team.approve(id).text_at("error") == "stone_changed"
+    expect team.replan(id).int_at("stones_to_approve") == 1
+  })
+}
+
+test "a stone in approved work can't be changed until it has cured, but others can" {
+  with_server(() => {
+    team = new_team()
+    id = team.upload([entry(1, 2)])
+    expect team.approve(id).status() == 200
+
+    var wall = pier()
+    wall.courses[0].stones[2].length_mm = 650
+    expect team.caretaker.put("/walls/pier", json.encode(wall)).status() == 200
+
+    wall.courses[0].stones[0].length_mm = 650
+    wait(20 * day)
+    expect team.engineer.put("/walls/pier", json.encode(wall)).text_at("stone") == "pier/1/2"
+    wait(day)
+    expect team.engineer.put("/walls/pier", json.encode(wall_of([[50]]))).status() == 200
+    expect team.mason.get("/packages/{id}/stage-sheets").int_at("stages.0.stones.0.length_mm")
+      == 600
   })
 }
