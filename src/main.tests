@@ -1,9 +1,11 @@
-// Tests of the whole server, which find each route by themselves.
+// Tests of the whole server: every route as every role, generated requests, and faults.
 import json
+import tasks
 import server/access_test { Customer }
 import server/request_search
 import server/scenarios
-import ./scenes { Team, hire, new_team, signed_in, with_server }
+import ./samples { entry }
+import ./scenes { Team, hire, new_team, signed_in, survey_of, with_server }
 import ./survey { Entry }
 
 with scenarios
@@ -55,4 +57,30 @@ test "each route refuses those who may not use it" {
 test "no sequence of requests breaks a rule" (seed: request_search.Seed) {
   set_time_limit(5m)
   request_search.run(with_server, seed, set_up_team)
+}
+
+// `simulate` tries a crash, a power loss, a full disk and a failed sync at each write in turn.
+test "whatever fails, an acknowledged approval is kept, and its rival is never approved too" {
+  with_server(() => {
+    team = new_team()
+    ids = [team.upload([entry(1, 1)]), team.upload([entry(1, 2)])]
+    replies = simulate(() => tasks.map_index(2, i => team.approve(ids[i])))
+    for i, reply in replies {
+      if reply.end is :status(200) {
+        expect team.mason.get("/packages/{ids[i]}/cutting-list").status() == 200
+      }
+    }
+
+    for id in ids { _ = team.approve(id) }
+    expect ids.count(id => team.mason.get("/packages/{id}/cutting-list").status() == 200) == 1
+  })
+}
+
+test "whatever fails, an upload that is sent again under its key makes one package" {
+  with_server(() => {
+    surveyor = new_team().surveyor.with_header("idempotency-key", "spring")
+    _ = simulate(() => surveyor.post("/packages", survey_of([entry(1, 1)])))
+    expect surveyor.post("/packages", survey_of([entry(1, 1)])).status() == 201
+    expect surveyor.get("/packages").int_at("packages.size") == 1
+  })
 }

@@ -42,16 +42,64 @@ fn hire(role: Str) -> web.Client {
   log_in(role)
 }
 
+fn put(client: web.Client, path: Url, body: Str) {
+  _ = client.request(path, web.Request { method: "PUT", body: :json(body) })
+}
+
+data Entry is Json { wall: Text = "parapet", course: Int, position: Int, note: Text }
+data Survey is Json { title: Text = "Everything", start: Text = "3000-01-01", stones: List<Entry> }
+data Package is Json { id: Text }
+data Line is Json { stone: Text }
+data Lines is Json { stones: List<Line> }
+data Sheet is Json { first_day: Text, stones: List<Line> }
+data Sheets is Json { stages: List<Sheet> }
+
+// The largest wall, of 20 courses with 1,000 of the smallest stones in each.
+fn largest_wall() -> Text {
+  stones = List.filled(1_000, `{"length_mm":50,"depth_mm":50}`).join(",")
+  courses = List.filled(20, `{"height_mm":50,"stones":[` + stones + "]}").join(",")
+  `{"joint_mm":10,"courses":[` + courses + "]}"
+}
+
+// The largest survey, of two whole courses.
+fn largest_survey(lower_course: Int) -> Survey {
+  Survey {
+    stones: List.filled_by(2_000, i => {
+      Entry { course: lower_course + i / 1_000, position: 1 + i % 1_000, note: "x".repeat(200) }
+    }),
+  }
+}
+
 fn main() {
   var server = start()
-  api = hire("caretaker")
-  wall = `{"joint_mm":10,"courses":[{"height_mm":300,"stones":[{"length_mm":600,"depth_mm":400}]}]}`
-  _ = api.request("/walls/pier", web.Request { method: "PUT", body: :json(wall) })
+  (caretaker, surveyor, engineer) = (hire("caretaker"), hire("surveyor"), hire("engineer"))
+  put(caretaker, "/walls/parapet", largest_wall())
 
-  // The wall is really on the disk.
+  // This is the slowest to plan, since every stone is a neighbor of every other.
+  put(engineer, "/limits", `{"clearance_mm":100000,"max_out_per_wall":1000,"curing_days":0}`)
+  var ids = List<Text>()
+  for course in 1..20 by 2 {
+    id = surveyor.post_json<Package>("/packages", json.encode(largest_survey(course))).id
+    _ = engineer.post("/packages/{id}/approval", :json(`{"revision":1}`))
+    ids.push(id)
+  }
+
+  // It's all really on the disk.
   _ = exec.stop(server, :kill, 0s)
   server = start()
-  _ = api.get("/walls/pier")
+
+  var cut = List<Text>(), staged = List<Text>(), first_days = Set<Text>()
+  for id in ids {
+    cut += engineer.get_json<Lines>("/packages/{id}/cutting-list").stones.map(line => line.stone)
+    for sheet in engineer.get_json<Sheets>("/packages/{id}/stage-sheets").stages {
+      staged += sheet.stones.map(line => line.stone)
+      first_days.add(sheet.first_day)
+    }
+  }
+
+  if cut.size != 20_000 or Set.of(cut).size != 20_000 { panic("a stone isn't cut exactly once") }
+  if staged.sorted() != cut.sorted() { panic("the stages and the cutting lists differ") }
+  if first_days.size != 20_000 { panic("two neighbors share a stage") }
 
   // On Windows, :term is a kill.
   stopped = exec.stop(server, :term, 10s)
