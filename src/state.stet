@@ -5,16 +5,18 @@ import server/saved_state { Tx }
 import server/store
 import ./access { may }
 import ./approval
+import ./layout
 import ./limits { Limits, Removal, are_apart }
 import ./masonry { Wall }
 import ./repair { Package, Signature, Site, Upload }
+import ./staging { Plan, WallStone }
+import ./survey { is_in }
 import ./weeks
-import ./layout
 
 pub type State {
-  pub walls: store.Table<Text, Wall> = store.Table(),  // by name
+  // Walls are kept by name, and packages by id.
+  pub walls: store.Table<Text, Wall> = store.Table(),
   pub limits: Limits? = none,
-  // by id
   pub packages: store.Table<Text, Package, store.InMemory, PackageIndexes> = store.Table(),
 }
 
@@ -58,10 +60,36 @@ pub fn State.site_for(self, upload: Upload, today: Date) -> Site {
 }
 
 pub fn State.approve(edit self, id: Str, revision: Int, by: Signature) {
+  // The plan was made under today's limits, and has each stone as its wall has it today.
+  claim if succeeds {
+    @packages.row(id) is some(package)
+      and package.revision == revision
+      and package.is_approved()
+      and @limits == package.plan.limits
+      and every removal in package.plan.removals {
+        is_in(@walls, WallStone { wall: removal.wall, stone: removal.stone })
+      }
+  }
+
+  // It keeps the engineer's clearance and curing time from every other approved package.
+  claim if succeeds {
+    @packages.row(id) is some(package) and every other_id: Text {
+      if other_id != id and @packages.row(other_id) is some(other) and other.is_approved() {
+        are_plans_apart(package.plan, other.plan, package.plan.limits.clearance_mm)
+      }
+    }
+  }
+
+  claim @packages.differs_only_at(old @packages, id)
+
   var package = error.found(@packages.get(id))
   package.check_is_revision(revision)
   today = time.date(by.at)
   approval.check(package, @site_for(package.upload, today), today)
+
+  // So whatever had cured by this week, and wasn't checked, can't be in the way.
+  prove every removal in package.plan.removals { weeks.week_of(today) <= removal.week }
+
   package.approve(by)
   @packages.put(id, package)
 }
@@ -76,11 +104,15 @@ spec fn State.keeps_packages_apart(self) -> Bool {
           and @packages.row(b) is some(other)
           and one.is_approved()
           and other.is_approved() {
-        every x in one.plan.removals {
-          every y in other.plan.removals { are_apart(x, y, 0) }
-        }
+        are_plans_apart(one.plan, other.plan, 0)
       }
     }
+  }
+}
+
+spec fn are_plans_apart(one: Plan, other: Plan, clearance: Int) -> Bool {
+  every a in one.removals {
+    every b in other.removals { are_apart(a, b, clearance) }
   }
 }
 
