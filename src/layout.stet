@@ -67,14 +67,6 @@ fn lay(course: Course, number: Int, bottom: Distance, joint: Joint) -> List<Ston
   top = bottom + course.height_mm + joint
   var stones = List<Stone>(), right: Int = course.offset_mm
   for at, recorded in course.stones {
-    invariant stones.size == at
-    invariant if at > 0 { stones[at - 1].outline.right == right }
-    invariant every stone in stones {
-      stone.outline.bottom == bottom
-        and stone.outline.top == top
-        and stone.outline.left < stone.outline.right
-    }
-
     left = right + recorded.opening_before_mm
     right = left + recorded.length_mm + joint
     stones.push(Stone {

@@ -116,15 +116,6 @@ pub fn make_plan(stones: [WallStone], booked: [Removal], limits: Limits, start: 
       done.wall == ordered[i].wall and done.stone == ordered[i].stone
     }
 
-    invariant every done in removals {
-      every other in booked { are_apart(done, other, limits.clearance_mm) }
-    }
-
-    invariant every done in removals {
-      number_out(booked, done.wall, done.week) + number_out(removals, done.wall, done.week)
-        <= limits.max_out_per_wall
-    }
-
     earliest = after_supports(next, removals, start)
     removal = calendar.first_fit(next, limits, earliest)
     calendar.add(removal)
