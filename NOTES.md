@@ -14,7 +14,10 @@ Each has the answer that the program gives for now.
 4. **Can stones of two walls touch?** No, since the spec doesn't say how walls meet. Faces that are
    bonded at a corner should be recorded as one wall, unfolded. Its two ends still don't touch.
 5. **What if work on site runs late, or is called off?** The service assumes that approved work
-   keeps to its dates. An approved package can't be moved or canceled.
+   keeps to its dates. An approved package can't be moved or canceled, so a stone that turns out
+   to be structural after its package was approved can't be marked until its work has cured.
+6. **Are recorded sizes the sizes to cut?** Yes. They leave out the joints, and nothing is added
+   for dressing.
 
 ## What must always hold
 
@@ -24,3 +27,27 @@ Each has the answer that the program gives for now.
 4. A structural stone is never in an approved package without the engineer's approval of that stone.
 5. Only an engineer approves, and what is approved is the plan that they read. It never changes.
 6. Nothing on a survey is dropped silently: each entry is accepted, or refused with a reason.
+
+## Other rules that a user would notice
+
+- Work starts on the first Monday on or after a survey's `start`. Dates are in UTC.
+- Stones are staged from the bottom course up, each in the first week that's allowed. That isn't
+  always the fewest stages. Weeks with no work are left out, and each package numbers its own stages.
+- A stone waits for those that it rests on only within its package. Across packages, they're just
+  neighbors.
+- A draft books nothing. Approval is refused if its first stage has begun, the limits or one of its
+  stones have changed, or approved work is now in the way. It then has to be replanned.
+- Replanning withdraws the approvals of single stones. Declining a stone keeps the others' weeks and
+  approvals, and it stays declined through replans. Both make a new revision.
+- A stone is refused as `already_booked` if an approved package has it, unless its mortar had cured
+  by the Monday of the week in which the survey was uploaded.
+- New limits apply to new work. Approved stones keep their weeks and their own curing time.
+- A wall can't be removed. A correction can't move, resize, mark or unmark a stone in approved work
+  until the first Monday on which it has cured.
+- A caretaker may mark a stone as structural. Only an engineer may unmark, move or resize one.
+- A survey names stones by their places. If a correction renumbers a course, a replan takes the
+  stones that are at those places now.
+- A stage sheet's `contacts` come from the wall as it's recorded today. The rest of it is fixed.
+- A disabled account can't be enabled again, and a forgotten password needs a new account.
+- There may be 500 walls, each of 200 courses, 1,000 stones in a course and 20,000 in all, and
+  10,000 packages, each from a survey of up to 2,000 entries. A stone's sides are 50 to 5,000 mm.

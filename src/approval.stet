@@ -1,12 +1,12 @@
 // What has to be true of a draft on the day that it's approved. The walls, the limits and the other
 // work may all have changed since it was planned.
 import time { Date }
+import ./layout
 import ./limits { Removal, are_apart, count_out }
 import ./repair { Obstacle, Package, Site }
 import ./staging { Plan, WallStone, fits_with, is_same_stone }
 import ./survey { is_in }
 import ./weeks
-import ./layout
 
 pub fn check(package: Package, site: Site, today: Date) {
   claim succeeds
