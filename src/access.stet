@@ -21,6 +21,8 @@ pub fn role_of(rank: Int) -> Role {
 pub type Action = record_walls | alter_structural | set_limits | plan | approve
 
 pub fn may(rank: Int, action: Action) -> Bool {
+  claim if action is :approve | :set_limits { result == (rank == Role.engineer.rank) }
+
   match action {
     :record_walls => rank == Role.caretaker.rank or rank == Role.engineer.rank
     :plan => rank == Role.surveyor.rank or rank == Role.engineer.rank

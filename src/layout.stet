@@ -53,11 +53,17 @@ pub fn course_stones(wall: Wall, number: Int) -> List<Stone> {
   lay(wall.courses[number - 1], number, bottom, wall.joint_mm)
 }
 
+spec fn is_as_recorded(stone: Stone, course: Course, at: Int) -> Bool {
+  course.stones.get(at) is some(recorded)
+    and (stone.length_mm, stone.height_mm, stone.depth_mm)
+      == (recorded.length_mm, course.height_mm, recorded.depth_mm)
+    and stone.is_structural == recorded.structural
+}
+
 fn lay(course: Course, number: Int, bottom: Distance, joint: Joint) -> List<Stone> {
   claim result.size == course.stones.size
   claim every at, stone in result {
-    stone.place == Place { course: number, position: at + 1 }
-      and stone.is_structural == course.stones[at].structural
+    stone.place == Place { course: number, position: at + 1 } and is_as_recorded(stone, course, at)
   }
 
   claim every at in 1..result.size {
@@ -88,8 +94,7 @@ pub fn stone_at(wall: Wall, place: Place) -> Stone? {
       and 1 <= place.position <= wall.courses[place.course - 1].stones.size)
   claim if result is some(stone) {
     stone.place == place
-      and stone.is_structural
-        == wall.courses[place.course - 1].stones[place.position - 1].structural
+      and is_as_recorded(stone, wall.courses[place.course - 1], place.position - 1)
   }
 
   stones = course_stones(wall, place.course)
