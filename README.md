@@ -82,8 +82,10 @@ These take the server library's word for how rows are stored, and for who is sig
 
 - Whatever requests are made, two touching stones are never out in the same stage, or before the
   first has cured, in one package or across approved ones. Here "touching" is by the outlines that
-  were worked out from the wall's record. That two stones of a course touch unless an opening parts
-  them is proved. The rest of the layout is only tested.
+  were worked out from the wall's record.
+- A stone's outline is where the record's heights, lengths, joints, offsets and openings put it.
+  Two outlines meet just if the stones follow each other in a course with no opening between, or
+  are in adjacent courses and at most a joint apart along the wall.
 - A plan keeps the engineer's clearance within itself, and a stone waits for those in its package
   that it rests on. When it's approved, its limits are the current ones, it keeps that clearance
   from all approved work, and each stone's size and structural mark are as its wall has them.
@@ -98,7 +100,7 @@ These take the server library's word for how rows are stored, and for who is sig
 
 ## What's only tested
 
-- Which stones touch across courses and rest on one another, against a drawing on squared paper.
+- The marks in a stone's `contacts`, against a drawing of uneven courses on squared paper.
 - That a stone gets the first week that's allowed, against a slow model.
 - That the right stones are refused, and for the right reason, and the turning of weeks into dates.
 - What a correction to a wall may change, and what each role is refused.

@@ -1,6 +1,8 @@
 // Where each stone lies in its wall, and which stones touch or rest on one another.
+part layout_spec
+
 import json { Json }
-import ./masonry { Joint, Course, StoneSize, Wall }
+import ./masonry { Joint, Course, RecordedStone, StoneSize, Wall }
 
 // Courses are counted from the bottom and positions from the left, both from 1.
 pub data Place is Json { course: Int, position: Int }
@@ -48,22 +50,29 @@ pub fn Stone.rests_on(self, lower: Stone) -> Bool {
 
 // Returns the stones of a course from left to right. It's empty if the wall has no such course.
 pub fn course_stones(wall: Wall, number: Int) -> List<Stone> {
+  claim result.size
+    == if 1 <= number <= wall.courses.size { wall.courses[number - 1].stones.size } else { 0 }
+  claim every at, stone in result {
+    stone.place == Place { course: number, position: at + 1 } and is_in_wall(stone, wall)
+  }
+
+  claim every stone: Stone {
+    if is_in_wall(stone, wall) and stone.place.course == number {
+      result.get(stone.place.position - 1) == stone
+    }
+  }
+
   if not (1 <= number <= wall.courses.size) { return [] }
   bottom = wall.courses[..number - 1].sum(course => course.height_mm + wall.joint_mm)
   lay(wall.courses[number - 1], number, bottom, wall.joint_mm)
 }
 
-spec fn is_as_recorded(stone: Stone, course: Course, at: Int) -> Bool {
-  course.stones.get(at) is some(recorded)
-    and (stone.length_mm, stone.height_mm, stone.depth_mm)
-      == (recorded.length_mm, course.height_mm, recorded.depth_mm)
-    and stone.is_structural == recorded.structural
-}
-
 fn lay(course: Course, number: Int, bottom: Distance, joint: Joint) -> List<Stone> {
   claim result.size == course.stones.size
   claim every at, stone in result {
-    stone.place == Place { course: number, position: at + 1 } and is_as_recorded(stone, course, at)
+    stone.place == Place { course: number, position: at + 1 }
+      and is_as_recorded(stone, course, at)
+      and lies_at(stone, face_left(course, at, joint), bottom, joint)
   }
 
   claim every at in 1..result.size {
@@ -73,6 +82,8 @@ fn lay(course: Course, number: Int, bottom: Distance, joint: Joint) -> List<Ston
   top = bottom + course.height_mm + joint
   var stones = List<Stone>(), right: Int = course.offset_mm
   for at, recorded in course.stones {
+    invariant right == course.offset_mm + width_of(course.stones[..at], joint)
+
     left = right + recorded.opening_before_mm
     right = left + recorded.length_mm + joint
     stones.push(Stone {
@@ -89,26 +100,32 @@ fn lay(course: Course, number: Int, bottom: Distance, joint: Joint) -> List<Ston
 }
 
 pub fn stone_at(wall: Wall, place: Place) -> Stone? {
-  claim (result is not none)
-    == (1 <= place.course <= wall.courses.size
-      and 1 <= place.position <= wall.courses[place.course - 1].stones.size)
-  claim if result is some(stone) {
-    stone.place == place
-      and is_as_recorded(stone, wall.courses[place.course - 1], place.position - 1)
-  }
+  claim (result is not none) == has_place(wall, place)
+  claim if result is some(stone) { stone.place == place and is_in_wall(stone, wall) }
 
   stones = course_stones(wall, place.course)
   if 1 <= place.position <= stones.size { stones[place.position - 1] } else { none }
 }
 
 pub fn all_stones(wall: Wall) -> List<Stone> {
+  claim every stone: Stone { result.has(stone) == is_in_wall(stone, wall) }
+
   var stones = List<Stone>()
-  for number in 1..=wall.courses.size { stones += course_stones(wall, number) }
+  for at in 0..wall.courses.size {
+    invariant every stone: Stone {
+      stones.has(stone) == (is_in_wall(stone, wall) and stone.place.course <= at)
+    }
+
+    stones += course_stones(wall, at + 1)
+  }
+
   stones
 }
 
 // The first of these stones that the wall doesn't have exactly as it's given.
 pub fn first_missing(stones: [Stone], wall: Wall) -> Stone? {
+  claim (result is none) == every stone in stones { is_in_wall(stone, wall) }
+
   in_wall = Set.of(all_stones(wall))
   stones.first_where(stone => not in_wall.has(stone))
 }
@@ -116,6 +133,10 @@ pub fn first_missing(stones: [Stone], wall: Wall) -> Stone? {
 // Whether a new record of a wall leaves each structural stone as it was. Its place alone isn't
 // enough, since adding a stone before it would pass the mark to a different one.
 pub fn keeps_structural_stones(was: Wall, now: Wall) -> Bool {
+  claim result == every stone: Stone {
+    if stone.is_structural and is_in_wall(stone, was) { is_in_wall(stone, now) }
+  }
+
   first_missing(all_stones(was).filter(stone => stone.is_structural), now) is none
 }
 
@@ -123,15 +144,33 @@ pub fn keeps_structural_stones(was: Wall, now: Wall) -> Bool {
 pub data Contacts is Json { touches: List<Text>, rests_on: List<Text>, carries: List<Text> }
 
 pub fn contacts(name: Str, wall: Wall, stone: Stone) -> Contacts {
-  var touching = List<Stone>()
-  for number in stone.place.course - 1..=stone.place.course + 1 {
-    touching += course_stones(wall, number)
-      .filter(other => other.place != stone.place and other.touches(stone))
-  }
-
+  touching = stones_touching(wall, stone)
   Contacts {
     touches: touching.map(other => mark(name, other.place)),
     rests_on: touching.filter(other => stone.rests_on(other)).map(other => mark(name, other.place)),
     carries: touching.filter(other => other.rests_on(stone)).map(other => mark(name, other.place)),
   }
+}
+
+fn stones_touching(wall: Wall, stone: Stone) -> List<Stone> {
+  claim if is_in_wall(stone, wall) {
+    every other: Stone {
+      result.has(other)
+        == (is_in_wall(other, wall) and touch_in_record(wall, other.place, stone.place))
+    }
+  }
+
+  prove every other: Stone {
+    if is_in_wall(stone, wall) and is_in_wall(other, wall) {
+      other.touches(stone)
+        == (other.place == stone.place or touch_in_record(wall, other.place, stone.place))
+    }
+  } by {
+    outlines_meet_just_if_stones_touch(wall, other, stone)
+  }
+
+  number = stone.place.course
+  nearby =
+    course_stones(wall, number - 1) + course_stones(wall, number) + course_stones(wall, number + 1)
+  nearby.filter(other => other.place != stone.place and other.touches(stone))
 }

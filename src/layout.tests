@@ -1,4 +1,4 @@
-import ./samples { pier, wall_of }
+import ./samples { arch, pier, stone_of, wall_of }
 
 fn around(wall: Wall, course: Int, position: Int) -> Contacts {
   contacts("w", wall, stone_at(wall, Place { course, position }) else panic("it's in the wall"))
@@ -32,40 +32,101 @@ test "a place outside the wall has no stone" {
   expect stone_at(pier(), Place { course: 1, position: outside }) is none
 }
 
+test "courses of different heights are stacked, with a joint on each" {
+  wall = arch()
+  expect stone_of(wall, 1, 2).outline == Outline { left: 1_325, right: 1_950, bottom: 0, top: 475 }
+  expect stone_of(wall, 2, 1).outline == Outline { left: 150, right: 675, bottom: 475, top: 550 }
+  expect stone_of(wall, 3, 2).outline == Outline { left: 925, right: 1_950, bottom: 550, top: 895 }
+}
+
+test "a thin course parts the stones above it from those below" {
+  expect around(arch(), 2, 1)
+    == Contacts { touches: ["w/1/1", "w/3/1"], rests_on: ["w/1/1"], carries: ["w/3/1"] }
+  expect around(arch(), 3, 2).touches == ["w/2/2", "w/3/1"]
+}
+
+test "the far corner of the longest and highest wall can be laid out" {
+  stone = RecordedStone { length_mm: 5_000, depth_mm: 5_000, opening_before_mm: 100_000 }
+  course = Course { height_mm: 5_000, offset_mm: 1_000_000, stones: [stone] }
+  longest = Course { ..course, stones: List.filled(1_000, stone) }
+  wall = Wall { joint_mm: 50, courses: List.filled(199, course) + [longest] }
+  expect stone_of(wall, 200, 1_000).outline
+    == Outline { left: 106_044_950, right: 106_050_000, bottom: 1_004_950, top: 1_010_000 }
+}
+
+// These count squares of 100 mm. A stone's squares include its joints.
 type Squares = Int where 1 <= it <= 4
-type Row = List<Squares> where 1 <= it.size <= 5
+type Blanks = Int where 0 <= it <= 2
+data Block { blanks_before: Blanks, width: Squares }
+data Row { height: Squares, indent: Blanks, blocks: List<Block> } where 1 <= blocks.size <= 5
 type Rows = List<Row> where 1 <= it.size <= 4
 
-// The model draws the wall on squared paper, and looks at the eight squares around each.
-test "stones touch if they do on squared paper" (rows: Rows) {
-  wall = wall_of(rows.map(row => row.map(squares => squares * 100 - 10)))
-  var paper = List<(Int, Int, Int)>()  // each square's course, column and stone
-  for y, row in rows {
-    var x = 0
-    for at, squares in row {
-      for _ in 0..squares {
-        paper.push((y + 1, x, at + 1))
-        x += 1
-      }
-    }
+fn wall_drawn_as(rows: Rows, joint_mm: Joint) -> Wall {
+  Wall {
+    joint_mm,
+    courses: rows.map(row => Course {
+      height_mm: row.height * 100 - joint_mm,
+      offset_mm: row.indent * 100,
+      stones: row.blocks.map(block => RecordedStone {
+        length_mm: block.width * 100 - joint_mm,
+        depth_mm: 400,
+        opening_before_mm: block.blanks_before * 100,
+      }),
+    }),
   }
+}
 
-  for y, row in rows {
-    for at in 0..row.size {
-      var touches = Set<Text>(), rests_on = Set<Text>()
-      for (course, x, position) in paper.filter(
-        square => square.0 == y + 1 and square.2 == at + 1
-      ) {
-        for (other_course, other_x, other) in paper {
-          if (other_course, other) == (course, position) { continue }
-          name = "w/{other_course}/{other}"
-          if (other_course - course).abs() <= 1 and (other_x - x).abs() <= 1 { touches.add(name) }
-          if other_course == course - 1 and other_x == x { rests_on.add(name) }
+// Which stone is on each square.
+fn draw(rows: Rows) -> Map<(Int, Int), Place> {
+  var paper = Map<(Int, Int), Place>(), y = 0
+  for number, row in rows {
+    for _ in 0..row.height {
+      var x: Int = row.indent
+      for at, block in row.blocks {
+        x += block.blanks_before
+        for _ in 0..block.width {
+          paper[(x, y)] = Place { course: number + 1, position: at + 1 }
+          x += 1
         }
       }
 
-      found = around(wall, y + 1, at + 1)
-      expect Set.of(found.touches) == touches and Set.of(found.rests_on) == rests_on
+      y += 1
     }
+  }
+
+  paper
+}
+
+// The model draws the wall on squared paper, and looks at the eight squares around each.
+test "stones lie and touch as they do on squared paper" (rows: Rows, joint: Joint) {
+  (wall, paper) = (wall_drawn_as(rows, joint), draw(rows))
+  expect all_stones(wall).size == Set.of(paper.values()).size
+  for stone in all_stones(wall) {
+    squares = paper.keys().filter(square => paper[square] == stone.place)
+    ((left, bottom), (right, top)) = (squares[0], squares[squares.size - 1])
+    expect stone.outline == Outline {
+      left: left * 100,
+      right: (right + 1) * 100,
+      bottom: bottom * 100,
+      top: (top + 1) * 100,
+    }
+
+    var touches = Set<Text>(), rests_on = Set<Text>(), carries = Set<Text>()
+    for (x, y) in squares {
+      for along in -1..=1 {
+        for up in -1..=1 {
+          other = paper.get((x + along, y + up)) else continue
+          if other == stone.place { continue }
+          name = "w/{other.course}/{other.position}"
+          touches.add(name)
+          if (along, up) == (0, -1) { rests_on.add(name) }
+          if (along, up) == (0, 1) { carries.add(name) }
+        }
+      }
+    }
+
+    found = contacts("w", wall, stone)
+    expect Set.of(found.touches) == touches and found.touches.size == touches.size
+    expect Set.of(found.rests_on) == rests_on and Set.of(found.carries) == carries
   }
 }

@@ -1,5 +1,6 @@
+import json
 import server/scenarios
-import ./samples { entry }
+import ./samples { arch, entry }
 import ./scenes { new_team, with_server }
 import ./survey { Entry }
 
@@ -49,5 +50,19 @@ test "a stage sheet says what comes out, what it carries and when it has cured" 
         + `"structural":false,"from_left_mm":0,"from_bottom_mm":310,"contacts":{`
         + `"touches":["pier/1/1","pier/2/2","pier/3/1"],"rests_on":["pier/1/1"],"carries":["pier/3/1"]},`
         + `"notes":["spalled"],"cured_on":"2027-04-05"}]}`
+  })
+}
+
+test "in a wall of uneven courses, touching stones are staged apart and cut to their own sizes" {
+  with_server(() => {
+    team = new_team()
+    expect team.caretaker.put("/walls/arch", json.encode(arch())).status() == 201
+    id = team.upload([3, 2, 1].map(course => Entry { wall: "arch", course, position: 2 }))
+    expect team.approve(id).status() == 200
+    expect team.mason.get("/packages/{id}/cutting-list.csv").body.lines()[1..] == [
+      "arch/1/2,600,450,400,false,2027-03-08",
+      "arch/2/2,650,50,275,false,2027-03-22",
+      "arch/3/2,1000,320,400,false,2027-04-05",
+    ]
   })
 }

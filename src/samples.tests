@@ -29,6 +29,22 @@ pub fn pier() -> Wall {
   wall
 }
 
+// Its courses are 450, 50 and 320 mm high, with joints of 25 mm:
+//
+//     [     3/1     ][      3/2      ]
+//       [  2/1  ]        [   2/2   ]
+//     [ 1/1 ]              [   1/2   ]
+pub fn arch() -> Wall {
+  var wall = wall_of([[400, 600], [500, 650], [900, 1_000]])
+  wall.joint_mm = 25
+  for at, height in [450, 50, 320] { wall.courses[at].height_mm = height }
+  wall.courses[0].stones[1].opening_before_mm = 900
+  wall.courses[1].offset_mm = 150
+  wall.courses[1].stones[1].opening_before_mm = 500
+  wall.courses[1].stones[1].depth_mm = 275
+  wall
+}
+
 pub fn stone_of(wall: Wall, course: Int, position: Int) -> Stone {
   layout.stone_at(wall, Place { course, position }) else panic("it's in the wall")
 }

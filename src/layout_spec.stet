@@ -1,0 +1,111 @@
+// What a wall's record says about its stones, for claims. The spec functions call none of the code
+// that lays a wall out.
+part of layout
+
+pub spec fn has_place(wall: Wall, place: Place) -> Bool {
+  1 <= place.course <= wall.courses.size
+    and 1 <= place.position <= wall.courses[place.course - 1].stones.size
+}
+
+// Whether the stone has the size, the mark and the outline that the wall's record gives its place.
+pub spec fn is_in_wall(stone: Stone, wall: Wall) -> Bool {
+  if not has_place(wall, stone.place) { return false }
+  (course, at) = (wall.courses[stone.place.course - 1], stone.place.position - 1)
+  bottom = height_of(wall.courses[..stone.place.course - 1], wall.joint_mm)
+  is_as_recorded(stone, course, at)
+    and lies_at(stone, face_left(course, at, wall.joint_mm), bottom, wall.joint_mm)
+}
+
+spec fn is_as_recorded(stone: Stone, course: Course, at: Int) -> Bool {
+  course.stones.get(at) is some(recorded)
+    and (stone.length_mm, stone.height_mm, stone.depth_mm)
+      == (recorded.length_mm, course.height_mm, recorded.depth_mm)
+    and stone.is_structural == recorded.structural
+}
+
+spec fn lies_at(stone: Stone, left: Int, bottom: Int, joint: Int) -> Bool {
+  stone.outline.left == left
+    and stone.outline.right == left + stone.length_mm + joint
+    and stone.outline.bottom == bottom
+    and stone.outline.top == bottom + stone.height_mm + joint
+}
+
+// How far a stone's face is from the wall's left edge.
+spec fn face_left(course: Course, at: Int, joint: Int) -> Int {
+  recorded = course.stones.get(at) else return 0
+  course.offset_mm + width_of(course.stones[..at], joint) + recorded.opening_before_mm
+}
+
+spec fn width_of(stones: [RecordedStone], joint: Int) -> Int {
+  stones.sum(stone => stone.opening_before_mm + stone.length_mm + joint)
+}
+
+spec fn height_of(courses: [Course], joint: Int) -> Int {
+  courses.sum(course => course.height_mm + joint)
+}
+
+// How much two faces overlap along the wall, without their joints. It's negative if there's a gap.
+spec fn overlap(wall: Wall, a: Place, b: Place) -> Int {
+  if not (has_place(wall, a) and has_place(wall, b)) { return 0 }
+  (one, other) = (wall.courses[a.course - 1], wall.courses[b.course - 1])
+  a_left = face_left(one, a.position - 1, wall.joint_mm)
+  b_left = face_left(other, b.position - 1, wall.joint_mm)
+  min(
+    a_left + one.stones[a.position - 1].length_mm - b_left,
+    b_left + other.stones[b.position - 1].length_mm - a_left,
+  )
+}
+
+// Touching as a mason would say it, with no outlines or heights. In a course, stones touch if they
+// come one after the other, with no opening between. In the next course, they touch if no more
+// than a joint parts them along the wall.
+pub spec fn touch_in_record(wall: Wall, a: Place, b: Place) -> Bool {
+  if not (has_place(wall, a) and has_place(wall, b)) { return false }
+  if a.course == b.course {
+    later = wall.courses[a.course - 1].stones[max(a.position, b.position) - 1]
+    (a.position - b.position).abs() == 1 and later.opening_before_mm == 0
+  } else {
+    (a.course - b.course).abs() == 1 and overlap(wall, a, b) >= -wall.joint_mm
+  }
+}
+
+// However the courses differ in height, outlines hide no contact and invent none.
+pub proof fn outlines_meet_just_if_stones_touch(wall: Wall, a: Stone, b: Stone) {
+  require is_in_wall(a, wall), is_in_wall(b, wall)
+
+  claim a.touches(b) == (a.place == b.place or touch_in_record(wall, a.place, b.place))
+  claim a.rests_on(b)
+    == (a.place.course == b.place.course + 1 and overlap(wall, a.place, b.place) > -wall.joint_mm)
+
+  (i, j) = (a.place.course - 1, b.place.course - 1)
+  if i < j { courses_stack(wall.courses, wall.joint_mm, i, j) }
+  if j < i { courses_stack(wall.courses, wall.joint_mm, j, i) }
+  if i == j {
+    (m, n) = (a.place.position - 1, b.place.position - 1)
+    if m < n { stones_follow(wall.courses[i].stones, wall.joint_mm, m, n) }
+    if n < m { stones_follow(wall.courses[i].stones, wall.joint_mm, n, m) }
+  }
+}
+
+// A course starts where the one below it ends, and above where any lower one does.
+proof fn courses_stack(courses: [Course], joint: Joint, lower: Int, upper: Int) {
+  require 0 <= lower < upper < courses.size
+
+  spec top = height_of(courses[..lower], joint) + courses[lower].height_mm + joint
+  spec bottom = height_of(courses[..upper], joint)
+  claim if upper == lower + 1 { bottom == top } else { bottom > top }
+
+  if upper > lower + 1 { courses_stack(courses, joint, lower, upper - 1) }
+}
+
+// The same for the stones of a course, each with the opening before it.
+proof fn stones_follow(stones: [RecordedStone], joint: Joint, first: Int, later: Int) {
+  require 0 <= first < later < stones.size
+
+  spec stone = stones[first]
+  spec end = width_of(stones[..first], joint) + stone.opening_before_mm + stone.length_mm + joint
+  spec start = width_of(stones[..later], joint)
+  claim if later == first + 1 { start == end } else { start > end }
+
+  if later > first + 1 { stones_follow(stones, joint, first, later - 1) }
+}
