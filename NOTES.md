@@ -27,6 +27,7 @@ Each has the answer that the program gives for now.
 4. A structural stone is never in an approved package without the engineer's approval of that stone.
 5. Only an engineer approves, and what is approved is the plan that they read. It never changes.
 6. Nothing on a survey is dropped silently: each entry is accepted, or refused with a reason.
+7. Until it has cured, a stone in approved work is as its wall's record has it.
 
 ## Other rules that a user would notice
 

@@ -81,8 +81,9 @@ that's sent again with the same `idempotency-key` header makes only one package.
 These take the server library's word for how rows are stored, and for who is signed in.
 
 - Whatever requests are made, two touching stones are never out in the same stage, or before the
-  first has cured, in one package or across approved ones. Here "touching" is by the outlines that
-  were worked out from the wall's record.
+  first has cured, in one package or across approved ones.
+- Until it has cured, each approved stone has the outline, size and structural mark that its wall's
+  record gives it, however the wall is corrected. This supposes that the clock isn't set back.
 - A stone's outline is where the record's heights, lengths, joints, offsets and openings put it.
   Two outlines meet just if the stones follow each other in a course with no opening between, or
   are in adjacent courses and at most a joint apart along the wall.
@@ -103,6 +104,6 @@ These take the server library's word for how rows are stored, and for who is sig
 - The marks in a stone's `contacts`, against a drawing of uneven courses on squared paper.
 - That a stone gets the first week that's allowed, against a slow model.
 - That the right stones are refused, and for the right reason, and the turning of weeks into dates.
-- What a correction to a wall may change, and what each role is refused.
-- Approvals and replans at the same time, crashes, power cuts and full disks.
+- That a fair correction to a wall is accepted, and what each role is refused.
+- Approvals, replans and corrections at the same time, crashes, power cuts and full disks.
 - The largest wall and surveys, through the built server, in test/run.stet.

@@ -1,12 +1,14 @@
 // The stored data, and the rules that every change to it follows.
+part state_spec
+
 import error
 import time { Date }
 import server/saved_state { Tx }
 import server/store
 import ./access { may }
 import ./approval
-import ./layout
-import ./limits { Limits, Removal, are_apart }
+import ./layout { touch_in_record }
+import ./limits { Limits, Removal, are_apart, cures_before }
 import ./masonry { Wall }
 import ./repair { Package, Signature, Site, Upload }
 import ./staging { Plan, WallStone }
@@ -94,30 +96,6 @@ pub fn State.approve(edit self, id: Str, revision: Int, by: Signature) {
   @packages.put(id, package)
 }
 
-// Between any two approved packages, touching stones are in different stages, and the first has
-// cured before the second comes out. `Plan` claims the same within one package.
-spec fn State.keeps_packages_apart(self) -> Bool {
-  every a: Text {
-    every b: Text {
-      if a != b
-          and @packages.row(a) is some(one)
-          and @packages.row(b) is some(other)
-          and one.is_approved()
-          and other.is_approved() {
-        are_plans_apart(one.plan, other.plan, 0)
-      }
-    }
-  }
-}
-
-spec fn are_plans_apart(one: Plan, other: Plan, clearance: Int) -> Bool {
-  every a in one.removals {
-    every b in other.removals { are_apart(a, b, clearance) }
-  }
-}
-
-pub proof fn new_state_keeps_packages_apart() { claim State {}.keeps_packages_apart() }
-
 pub const database = saved_state.Database<State>.new()
 
 const max_walls = 500
@@ -179,6 +157,9 @@ pub State is saved_state.Stored {
 
     if not tx.skips_proof {
       proved require if before.keeps_packages_apart() { after.keeps_packages_apart() }
+
+      spec this_week = weeks.week_of(time.date(tx.now))
+      proved require if before.matches_walls(this_week) { after.matches_walls(this_week) }
     }
 
     tx.guard_rule(

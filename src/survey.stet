@@ -1,7 +1,7 @@
 // A surveyor's list of stones to replace, and checking it against the masonry.
 import json { Json }
 import server/store
-import ./layout { Place }
+import ./layout { Place, is_in_wall }
 import ./limits { StoneId }
 import ./masonry { Wall }
 import ./staging { WallStone, are_distinct }
@@ -59,7 +59,7 @@ pub data Refusal { stone: StoneId, reason: Reason }
 pub type Walls = store.Table<Text, Wall>
 
 pub spec fn is_in(walls: Walls, found: WallStone) -> Bool {
-  walls.row(found.wall) is some(wall) and layout.stone_at(wall, found.stone.place) == found.stone
+  walls.row(found.wall) is some(wall) and is_in_wall(found.stone, wall)
 }
 
 pub type Finding = accepted(WallStone) | refused(Reason)

@@ -1,5 +1,6 @@
+import tasks
 import server/scenarios { anonymous, day, kill, start, wait }
-import ./samples { entry, pier, wall_of }
+import ./samples { arch, entry, pier, wall_of }
 import ./scenes { hire, new_team, with_server }
 
 with scenarios
@@ -93,5 +94,51 @@ test "a stone in approved work can't be changed until it has cured, but others c
     expect team.engineer.put("/walls/pier", json.encode(wall_of([[50]]))).status() == 200
     expect team.mason.get("/packages/{id}/stage-sheets").int_at("stages.0.stones.0.length_mm")
       == 600
+  })
+}
+
+test "a correction can't move a stone in approved work by way of the courses or joints around it" {
+  with_server(() => {
+    team = new_team()
+    expect team.approve(team.upload([entry(2, 2)])).status() == 200
+
+    var raised = pier(), shifted = pier(), parted = pier(), marked = pier()
+    raised.courses[0].height_mm = 301
+    shifted.courses[1].offset_mm = 1
+    parted.courses[1].stones[0].opening_before_mm = 100
+    marked.courses[1].stones[1].structural = true
+    for wall in [
+      raised,
+      shifted,
+      parted,
+      marked,
+      Wall { ..pier(), joint_mm: 9 },
+      wall_of([[600]]),
+    ] {
+      expect team.engineer.put("/walls/pier", json.encode(wall)).text_at("error")
+        == "in_approved_work"
+    }
+
+    expect team.caretaker.put("/walls/arch", json.encode(arch())).status() == 201
+  })
+}
+
+test "of an approval and a correction to its stone at the same time, only one goes through" {
+  with_server(() => {
+    team = new_team()
+    id = team.upload([entry(1, 1)])
+    var wall = pier()
+    wall.courses[0].stones[0].length_mm = 650
+    statuses = simulate(only: [], () => tasks.map_index(2, i => {
+      if i == 0 {
+        team.approve(id).status()
+      } else {
+        team.caretaker.put("/walls/pier", json.encode(wall)).status()
+      }
+    }))
+
+    expect statuses.has(200) and statuses.has(409)
+    expect team.mason.get("/walls/pier/stones/1/1").int_at("length_mm")
+      == if statuses[0] == 200 { 600 } else { 650 }
   })
 }

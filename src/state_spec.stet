@@ -1,0 +1,76 @@
+// What is true of the approved packages together. `State.rules` has every change prove that it
+// keeps these true. They're never run, so they cost nothing.
+part of state
+
+// Between any two approved packages, touching stones are in different stages, and the first has
+// cured before the second comes out. `Plan` claims the same within one package.
+spec fn State.keeps_packages_apart(self) -> Bool {
+  every a: Text {
+    every b: Text {
+      if a != b
+          and @packages.row(a) is some(one)
+          and @packages.row(b) is some(other)
+          and one.is_approved()
+          and other.is_approved() {
+        are_plans_apart(one.plan, other.plan, 0)
+      }
+    }
+  }
+}
+
+spec fn are_plans_apart(one: Plan, other: Plan, clearance: Int) -> Bool {
+  every a in one.removals {
+    every b in other.removals { are_apart(a, b, clearance) }
+  }
+}
+
+// Each approved stone that hasn't cured by the start of `week` is as its wall's record has it.
+spec fn State.matches_walls(self, week: Int) -> Bool {
+  every id: Text {
+    if @packages.row(id) is some(package) and package.is_approved() {
+      every removal in package.plan.removals {
+        removal.cured_week() <= week
+          or is_in(@walls, WallStone { wall: removal.wall, stone: removal.stone })
+      }
+    }
+  }
+}
+
+pub proof fn a_new_state_keeps_the_rules(week: Int) {
+  claim State {}.keeps_packages_apart()
+  claim State {}.matches_walls(week)
+}
+
+pub proof fn walls_still_match_as_time_passes(state: State, week: Int, later: Int) {
+  require state.matches_walls(week), week <= later
+
+  claim state.matches_walls(later)
+}
+
+spec fn State.has_approved(self, removal: Removal) -> Bool {
+  any id: Text {
+    @packages.row(id) is some(package)
+      and package.is_approved()
+      and package.plan.removals.has(removal)
+  }
+}
+
+// The harm, with no outlines in it. Of two approved stones that touch in the wall as it's recorded
+// in `week`, one has cured before the other comes out, unless one had cured by that week.
+pub proof fn stones_that_touch_in_the_record_are_never_out_together(
+  state: State,
+  week: Int,
+  a: Removal,
+  b: Removal,
+  wall: Wall,
+) {
+  require state.keeps_packages_apart(), state.matches_walls(week)
+  require state.has_approved(a), state.has_approved(b)
+  require a.cured_week() > week, b.cured_week() > week
+  require a.wall == b.wall, state.walls.row(a.wall) == wall
+  require touch_in_record(wall, a.stone.place, b.stone.place)
+
+  claim a.week != b.week and (cures_before(a, b) or cures_before(b, a))
+
+  layout.outlines_meet_just_if_stones_touch(wall, a.stone, b.stone)
+}
