@@ -28,6 +28,7 @@ Each has the answer that the program gives for now.
 5. Only an engineer approves, and what is approved is the plan that they read. It never changes.
 6. Nothing on a survey is dropped silently: each entry is accepted, or refused with a reason.
 7. Until it has cured, a stone in approved work is as its wall's record has it.
+8. A stone is never in two approved packages, unless it had cured before the second was surveyed.
 
 ## Other rules that a user would notice
 

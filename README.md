@@ -92,6 +92,8 @@ These take the server library's word for how rows are stored, and for who is sig
   from all approved work, and each stone's size and structural mark are as its wall has them.
 - Planning and approval both keep to `max_out_per_wall`, given the approved work. That approved work
   is counted once each, and that approval makes this check, are only tested.
+- A stone is in two approved packages only if its first replacement had cured by the days on which
+  the second survey was uploaded and approved. So the quarry isn't asked twice for one repair.
 - Merging loses no entry. Each stone on a survey is either refused or in the plan, once. The plan's
   stages hold each of its stones once, and its cutting list has one line for each. What the lines and
   sheets say, as JSON and CSV, is only tested.
@@ -103,7 +105,7 @@ These take the server library's word for how rows are stored, and for who is sig
 
 - The marks in a stone's `contacts`, against a drawing of uneven courses on squared paper.
 - That a stone gets the first week that's allowed, against a slow model.
-- That the right stones are refused, and for the right reason, and the turning of weeks into dates.
+- That the right stones are refused, and for the right reason.
 - That a fair correction to a wall is accepted, and what each role is refused.
 - Approvals, replans and corrections at the same time, crashes, power cuts and full disks.
 - The largest wall and surveys, through the built server, in test/run.stet.

@@ -74,3 +74,16 @@ test "a package in which every stone was refused can't be approved" {
     expect team.approve(team.upload([entry(9, 9)])).text_at("error") == "no_stones"
   })
 }
+
+test "of two drafts that share a stone in different weeks, only one is ever approved" {
+  with_server(() => {
+    team = new_team()
+    ids = ["2027-03-08", "2027-09-06"].map(start => team.upload([entry(1, 1)], start))
+    replies = simulate(only: [], () => tasks.map_index(2, i => team.approve(ids[i])))
+    expect replies.count(reply => reply.status() == 200) == 1
+
+    loser = if replies[0].status() == 200 { 1 } else { 0 }
+    expect replies[loser].text_at("error") == "already_booked"
+    expect team.replan(ids[loser]).int_at("accepted_stones") == 0
+  })
+}

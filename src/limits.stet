@@ -28,10 +28,18 @@ pub data Removal { wall: Text, stone: Stone, week: Week, curing_days: CuringDays
 pub fn Removal.id(self) -> StoneId { StoneId { place: @stone.place, wall: @wall } }
 
 // The first day on which a neighbor may be out.
-pub fn Removal.cured_on(self) -> Date { weeks.day_in(@week, u16(7 + @curing_days)) }
+pub fn Removal.cured_on(self) -> Date {
+  claim every day: Date { (day >= result) == has_cured_by(self, day) }
+
+  weeks.day_in(@week, u16(7 + @curing_days))
+}
 
 // The first week in which a neighbor may be out.
-pub fn Removal.cured_week(self) -> Int { @week + 1 + (@curing_days + 6) / 7 }
+pub fn Removal.cured_week(self) -> Int {
+  claim 7 * (result - 1) < 7 * @week + 7 + @curing_days <= 7 * result
+
+  @week + 1 + (@curing_days + 6) / 7
+}
 
 pub fn Removal.is_near(self, wall: Str, stone: Stone, clearance: Clearance) -> Bool {
   @stone.outline.is_within(clearance, stone.outline) and @wall == wall
@@ -56,6 +64,10 @@ pub fn count_out(removals: [Removal], wall: Str, week: Int) -> Size {
 
 pub spec fn cures_before(first: Removal, second: Removal) -> Bool {
   7 * first.week + 7 + first.curing_days <= 7 * second.week
+}
+
+pub spec fn has_cured_by(removal: Removal, day: Date) -> Bool {
+  weeks.day_number_of_monday(removal.week) + 7 + removal.curing_days <= day.day_number()
 }
 
 // The widest gap between two stones, along the wall or up it. It's 0 or less if they touch.

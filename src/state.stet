@@ -8,10 +8,10 @@ import server/store
 import ./access { may }
 import ./approval
 import ./layout { touch_in_record }
-import ./limits { Limits, Removal, are_apart, cures_before }
+import ./limits { Limits, Removal, are_apart, cures_before, has_cured_by }
 import ./masonry { Wall }
 import ./repair { Package, Signature, Site, Upload }
-import ./staging { Plan, WallStone }
+import ./staging { Plan, WallStone, is_same_stone }
 import ./survey { is_in }
 import ./weeks
 
@@ -73,11 +73,13 @@ pub fn State.approve(edit self, id: Str, revision: Int, by: Signature) {
       }
   }
 
-  // It keeps the engineer's clearance and curing time from every other approved package.
+  // It keeps the engineer's clearance and curing time from every other approved package, and has
+  // none of their stones unless that work was finished.
   claim if succeeds {
     @packages.row(id) is some(package) and every other_id: Text {
       if other_id != id and @packages.row(other_id) is some(other) and other.is_approved() {
         are_plans_apart(package.plan, other.plan, package.plan.limits.clearance_mm)
+          and repeats_only_finished_work(package, other)
       }
     }
   }
@@ -157,6 +159,7 @@ pub State is saved_state.Stored {
 
     if not tx.skips_proof {
       proved require if before.keeps_packages_apart() { after.keeps_packages_apart() }
+      proved require if before.books_stones_once() { after.books_stones_once() }
 
       spec this_week = weeks.week_of(time.date(tx.now))
       proved require if before.matches_walls(this_week) { after.matches_walls(this_week) }

@@ -24,6 +24,35 @@ spec fn are_plans_apart(one: Plan, other: Plan, clearance: Int) -> Bool {
   }
 }
 
+// If two approved packages have the same stone, one had finished with it before the other was even
+// surveyed. So the quarry never cuts two stones for one repair.
+spec fn State.books_stones_once(self) -> Bool {
+  every a: Text {
+    every b: Text {
+      if a != b
+          and @packages.row(a) is some(one)
+          and @packages.row(b) is some(other)
+          and one.is_approved()
+          and other.is_approved() {
+        repeats_only_finished_work(one, other) or repeats_only_finished_work(other, one)
+      }
+    }
+  }
+}
+
+// Whether each stone that both have had cured, in the `earlier` package, by the day on which the
+// `later` one was uploaded, and by the day on which it was approved.
+spec fn repeats_only_finished_work(later: Package, earlier: Package) -> Bool {
+  later.approval is some(approval) and every again in later.plan.removals {
+    every first in earlier.plan.removals {
+      if is_same_stone(again, first) {
+        has_cured_by(first, time.date(later.upload.by.at))
+          and has_cured_by(first, time.date(approval.at))
+      }
+    }
+  }
+}
+
 // Each approved stone that hasn't cured by the start of `week` is as its wall's record has it.
 spec fn State.matches_walls(self, week: Int) -> Bool {
   every id: Text {
@@ -38,6 +67,7 @@ spec fn State.matches_walls(self, week: Int) -> Bool {
 
 pub proof fn a_new_state_keeps_the_rules(week: Int) {
   claim State {}.keeps_packages_apart()
+  claim State {}.books_stones_once()
   claim State {}.matches_walls(week)
 }
 
