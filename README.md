@@ -90,8 +90,8 @@ These take the server library's word for how rows are stored, and for who is sig
 - A plan keeps the engineer's clearance within itself, and a stone waits for those in its package
   that it rests on. When it's approved, its limits are the current ones, it keeps that clearance
   from all approved work, and each stone's size and structural mark are as its wall has them.
-- Planning and approval both keep to `max_out_per_wall`, given the approved work. That approved work
-  is counted once each, and that approval makes this check, are only tested.
+- No request adds a stone to a week and leaves its wall with more than `max_out_per_wall` out, over
+  all approved packages. A week may stay over a limit that was lowered later.
 - A stone is in two approved packages only if its first replacement had cured by the days on which
   the second survey was uploaded and approved. So the quarry isn't asked twice for one repair.
 - Merging loses no entry. Each stone on a survey is either refused or in the plan, once. The plan's

@@ -1,6 +1,6 @@
 import tasks
 import server/scenarios { day, kill, start, wait }
-import ./samples { entry }
+import ./samples { entry, usual_limits }
 import ./scenes { hire, new_team, with_server }
 
 with scenarios
@@ -85,5 +85,34 @@ test "of two drafts that share a stone in different weeks, only one is ever appr
     loser = if replies[0].status() == 200 { 1 } else { 0 }
     expect replies[loser].text_at("error") == "already_booked"
     expect team.replan(ids[loser]).int_at("accepted_stones") == 0
+  })
+}
+
+test "of three drafts that are approved at once, only as many go through as their stage has room for" {
+  with_server(() => {
+    team = new_team()
+    team.set_limits(Limits { ..usual_limits, max_out_per_wall: 2 })
+    ids = [entry(1, 1), entry(1, 3), entry(3, 4)].map(stone => team.upload([stone]))
+    replies = simulate(only: [], () => tasks.map_index(3, i => team.approve(ids[i])))
+    expect replies.count(reply => reply.status() == 200) == 2
+
+    last = replies.find_where(reply => reply.status() == 409) else panic("one was refused")
+    expect replies[last].text_at("error") == "stage_full"
+    expect team.replan(ids[last]).status() == 200
+    expect team.mason.get("/packages/{ids[last]}").text_at("accepted.0.week_of") == "2027-03-15"
+    expect team.approve(ids[last], revision: 2).status() == 200
+  })
+}
+
+test "a lower limit leaves a full stage as it is, and a higher one makes room in it" {
+  with_server(() => {
+    team = new_team()
+    expect team.approve(team.upload([entry(1, 1), entry(1, 3)])).status() == 200
+    (most, expected) = each((1, "2027-03-15"), (2, "2027-03-15"), (3, "2027-03-08"))
+    team.set_limits(Limits { ..usual_limits, max_out_per_wall: most })
+
+    id = team.upload([entry(3, 4)])
+    expect team.approve(id).status() == 200
+    expect team.mason.get("/packages/{id}").text_at("accepted.0.week_of") == expected
   })
 }

@@ -2,6 +2,7 @@
 import json
 import server/scenarios { Reply, TestClient, anonymous, as_user }
 import ./access { Role }
+import ./limits { Limits }
 import ./main
 import ./samples { pier, usual_limits }
 import ./survey { Entry }
@@ -45,8 +46,12 @@ pub fn new_team(prefix: Str = "") -> Team {
   }
 
   expect team.caretaker.put("/walls/{prefix}pier", json.encode(pier())).status() == 201
-  expect team.engineer.put("/limits", json.encode(usual_limits)).status() == 200
+  team.set_limits(usual_limits)
   team
+}
+
+pub fn Team.set_limits(self, limits: Limits) {
+  expect @engineer.put("/limits", json.encode(limits)).status() == 200
 }
 
 // A scene begins on Monday 2027-03-01, so the usual start is a week away.

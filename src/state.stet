@@ -8,7 +8,7 @@ import server/store
 import ./access { may }
 import ./approval
 import ./layout { touch_in_record }
-import ./limits { Limits, Removal, are_apart, cures_before, has_cured_by }
+import ./limits { Limits, Removal, are_apart, cures_before, has_cured_by, number_out }
 import ./masonry { Wall }
 import ./repair { Package, Signature, Site, Upload }
 import ./staging { Plan, WallStone, is_same_stone }
@@ -41,16 +41,66 @@ pub fn State.booked_after(self, week: Int) -> List<Removal> {
     }
   }
 
-  packages = @packages.all_by(it => it.cured_week).after(week).values()
+  // Each is there once.
+  claim every wall: Text {
+    every later: Int {
+      if later >= week {
+        number_out(result, wall, later) == @number_approved(wall, later)
+      }
+    }
+  }
+
+  packages = @packages.all_by(it => it.cured_week).after(week).to_map()
   prove every id: Text {
     if @packages.row(id) is some(package)
         and package.is_approved()
         and package.plan.cured_week() > week {
-      packages.has(package)
+      packages.has(id)
     }
   }
 
-  packages.flat_map(package => package.plan.removals).filter(removal => removal.cured_week() > week)
+  prove every wall: Text {
+    every later: Int {
+      if later >= week {
+        number_among(SpecMap.of(packages), wall, later) == @number_approved(wall, later)
+      }
+    }
+  } by {
+    only_the_rest_count(SpecMap.of(packages), @packages.contents(), wall, later)
+  }
+
+  uncured_removals(packages, week)
+}
+
+fn uncured_removals(packages: Map<Text, Package>, week: Int) -> List<Removal> {
+  proved require every _, package in packages { package.is_approved() }
+  claim every _, package in packages {
+    every removal in package.plan.removals { removal.cured_week() <= week or result.has(removal) }
+  }
+
+  claim every wall: Text {
+    every later: Int {
+      if later >= week {
+        number_out(result, wall, later) == number_among(SpecMap.of(packages), wall, later)
+      }
+    }
+  }
+
+  var removals = List<Removal>()
+  for _, package in packages {
+    invariant every wall: Text {
+      every later: Int {
+        if later >= week {
+          number_out(removals, wall, later) + number_among(_rest, wall, later)
+            == number_among(SpecMap.of(packages), wall, later)
+        }
+      }
+    }
+
+    removals += package.plan.removals.filter(removal => removal.cured_week() > week)
+  }
+
+  removals
 }
 
 // It includes work that has been done since the survey, so that an old survey can't have the same
@@ -84,6 +134,14 @@ pub fn State.approve(edit self, id: Str, revision: Int, by: Signature) {
     }
   }
 
+  // With all of the approved work counted, none of its stages has too many stones out of a wall.
+  claim if succeeds {
+    @packages.row(id) is some(package) and every removal in package.plan.removals {
+      @number_approved(removal.wall, removal.week) <= package.plan.limits.max_out_per_wall
+    }
+  }
+
+  claim @adds_only_within_limit(old self)
   claim @packages.differs_only_at(old @packages, id)
 
   var package = error.found(@packages.get(id))
@@ -160,6 +218,7 @@ pub State is saved_state.Stored {
     if not tx.skips_proof {
       proved require if before.keeps_packages_apart() { after.keeps_packages_apart() }
       proved require if before.books_stones_once() { after.books_stones_once() }
+      proved require after.adds_only_within_limit(before)
 
       spec this_week = weeks.week_of(time.date(tx.now))
       proved require if before.matches_walls(this_week) { after.matches_walls(this_week) }

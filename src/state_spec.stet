@@ -53,6 +53,26 @@ spec fn repeats_only_finished_work(later: Package, earlier: Package) -> Bool {
   }
 }
 
+// No wall gains a stone in a week and ends up with more out than the engineer allows now. A week
+// may stay over a limit that has been lowered since.
+spec fn State.adds_only_within_limit(self, before: State) -> Bool {
+  every wall: Text {
+    every week: Int {
+      @number_approved(wall, week) <= before.number_approved(wall, week)
+        or (@limits is some(limits) and @number_approved(wall, week) <= limits.max_out_per_wall)
+    }
+  }
+}
+
+// How many stones all of the approved packages have out of this wall in this week.
+spec fn State.number_approved(self, wall: Str, week: Int) -> Int {
+  @packages.sum(package => number_approved_in(package, wall, week))
+}
+
+spec fn number_approved_in(package: Package, wall: Str, week: Int) -> Int {
+  if package.is_approved() { number_out(package.plan.removals, wall, week) } else { 0 }
+}
+
 // Each approved stone that hasn't cured by the start of `week` is as its wall's record has it.
 spec fn State.matches_walls(self, week: Int) -> Bool {
   every id: Text {
@@ -103,4 +123,32 @@ pub proof fn stones_that_touch_in_the_record_are_never_out_together(
   claim a.week != b.week and (cures_before(a, b) or cures_before(b, a))
 
   layout.outlines_meet_just_if_stones_touch(wall, a.stone, b.stone)
+}
+
+spec fn number_among(packages: SpecMap<Text, Package>, wall: Str, week: Int) -> Int {
+  packages.entry_list().sum(entry => number_approved_in(entry.value, wall, week))
+}
+
+proof fn only_the_rest_count(
+  part: SpecMap<Text, Package>,
+  whole: SpecMap<Text, Package>,
+  wall: Text,
+  week: Int,
+) {
+  require every id: Text {
+    part.get(id) is none or identical(part.get(id), whole.get(id))
+  }
+
+  require every id: Text {
+    if whole.get(id) is some(package) and not part.has(id) {
+      number_approved_in(package, wall, week) == 0
+    }
+  }
+
+  claim number_among(part, wall, week) == number_among(whole, wall, week)
+  decreases whole.size()
+
+  if whole.entry_list().first() is some(entry) {
+    only_the_rest_count(part.without(entry.key), whole.without(entry.key), wall, week)
+  }
 }
