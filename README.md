@@ -94,8 +94,10 @@ These take the server library's word for how rows are stored, and for who is sig
   all approved packages. A week may stay over a limit that was lowered later.
 - A stone is in two approved packages only if its first replacement had cured by the days on which
   the second survey was uploaded and approved. So the quarry isn't asked twice for one repair.
-- Merging loses no entry. Each stone on a survey is either refused or in the plan, once. The plan's
-  stages hold each of its stones once, and its cutting list has one line for each. What the lines and
+- Merging loses no entry. Each stone on a survey is either refused or in the plan, once. Planning
+  refuses a stone just if it was declined, is already booked or isn't in the masonry, and gives that
+  reason.
+- The plan's stages hold each of its stones once, and its cutting list has one line for each. What the lines and
   sheets say, as JSON and CSV, is only tested.
 - No package is approved without an approval of each of its structural stones. Only an engineer
   adds an approval, in their own name, or sets the limits. A plan can't change without a new
@@ -105,7 +107,6 @@ These take the server library's word for how rows are stored, and for who is sig
 
 - The marks in a stone's `contacts`, against a drawing of uneven courses on squared paper.
 - That a stone gets the first week that's allowed, against a slow model.
-- That the right stones are refused, and for the right reason.
 - That a fair correction to a wall is accepted, and what each role is refused.
 - Approvals, replans and corrections at the same time, crashes, power cuts and full disks.
 - The largest wall and surveys, through the built server, in test/run.stet.

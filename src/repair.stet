@@ -2,8 +2,8 @@
 import time
 import server/store
 import ./limits { Limits, Removal, StoneId }
-import ./staging { Plan, fits_with }
-import ./survey { Reason, Refusal, Survey, Walls }
+import ./staging { Plan, WallStone, fits_with }
+import ./survey { Reason, Refusal, Survey, Walls, is_in, why_unknown }
 import ./weeks { Week }
 
 pub data Signature { member_id: Text, name: Text, at: Moment }
@@ -45,6 +45,34 @@ pub type Site { pub walls: read Walls, pub limits: Limits, pub booked: List<Remo
 
 pub type NewDraft = Package where it.approval is none and it.sign_offs.is_empty()
 
+// Why a stone has to be refused, or none if it has to be accepted.
+spec fn why_refused(stone: StoneId, site: Site, declined: [StoneId]) -> Reason? {
+  why_ruled_out(stone, site.booked, declined) else why_unknown(site.walls, stone)
+}
+
+spec fn why_ruled_out(stone: StoneId, booked: [Removal], declined: [StoneId]) -> Reason? {
+  if declined.has(stone) { return :declined }
+  if booked.any(removal => removal.id() == stone) { :already_booked } else { none }
+}
+
+// Whether the package accepts and refuses just the stones that it should, for the right reasons.
+spec fn is_checked(package: Package, site: Site, declined: [StoneId]) -> Bool {
+  (every refusal in package.refusals {
+    why_refused(refusal.stone, site, declined) == refusal.reason
+  })
+    and every removal in package.plan.removals {
+      why_refused(removal.id(), site, declined) is none
+        and is_in(site.walls, WallStone { wall: removal.wall, stone: removal.stone })
+    }
+}
+
+// Whether the plan keeps to the site's limits, around its booked work, from `start` on.
+spec fn is_staged(plan: Plan, site: Site, start: Week) -> Bool {
+  plan.limits == site.limits
+    and fits_with(plan, site.booked)
+    and every removal in plan.removals { removal.week >= start }
+}
+
 pub fn draft(
   upload: Upload,
   site: Site,
@@ -52,15 +80,28 @@ pub fn draft(
   revision: Int = 1,
   declined: [StoneId] = [],
 ) -> NewDraft {
-  claim if succeeds {
-    result.plan.limits == site.limits and fits_with(result.plan, site.booked)
-  }
+  claim if succeeds { result.upload == upload and result.revision == revision }
+  claim if succeeds { is_checked(result, site, declined) }
+  claim if succeeds { is_staged(result.plan, site, start) }
 
-  var ruled_out = Map.of(site.booked, removal => (removal.id(), Reason.already_booked))
-  for stone in declined { ruled_out[stone] = :declined }
-  checked = upload.survey.check(site.walls, ruled_out)
+  checked = upload.survey.check(site.walls, ruled_out(site.booked, declined))
   plan = staging.make_plan(checked.accepted, site.booked, site.limits, start)
   Package { upload, revision, plan, refusals: checked.refusals }
+}
+
+fn ruled_out(booked: [Removal], declined: [StoneId]) -> Map<StoneId, Reason> {
+  claim every stone: StoneId { result.get(stone) == why_ruled_out(stone, booked, declined) }
+
+  var reasons = Map.of(booked, removal => (removal.id(), Reason.already_booked))
+  for at, stone in declined {
+    invariant every other: StoneId {
+      reasons.get(other) == why_ruled_out(other, booked, declined[..at])
+    }
+
+    reasons[stone] = :declined
+  }
+
+  reasons
 }
 
 // Checks and stages the survey again. The engineer's sign-offs were for the old plan, so they go.

@@ -41,7 +41,9 @@ pub fn State.booked_after(self, week: Int) -> List<Removal> {
     }
   }
 
-  // Each is there once.
+  claim every removal in result { @has_approved(removal) and removal.cured_week() > week }
+
+  // Each is counted once.
   claim every wall: Text {
     every later: Int {
       if later >= week {
@@ -78,6 +80,11 @@ fn uncured_removals(packages: Map<Text, Package>, week: Int) -> List<Removal> {
     every removal in package.plan.removals { removal.cured_week() <= week or result.has(removal) }
   }
 
+  claim every removal in result {
+    removal.cured_week() > week
+      and any _, package in packages { package.plan.removals.has(removal) }
+  }
+
   claim every wall: Text {
     every later: Int {
       if later >= week {
@@ -106,6 +113,14 @@ fn uncured_removals(packages: Map<Text, Package>, week: Int) -> List<Removal> {
 // It includes work that has been done since the survey, so that an old survey can't have the same
 // stone replaced again.
 pub fn State.site_for(self, upload: Upload, today: Date) -> Site {
+  claim succeeds == (@limits is not none)
+  claim if succeeds { @limits == result.limits and identical(result.walls, @walls) }
+  claim if succeeds {
+    every removal: Removal {
+      result.booked.has(removal) == (@has_approved(removal) and is_recent(removal, upload, today))
+    }
+  }
+
   limits = @limits else fail error.conflict("the engineer hasn't set the limits", code: "no_limits")
   booked = @booked_after(min(upload.week(), weeks.week_of(today)))
   Site { walls: @walls, limits, booked }

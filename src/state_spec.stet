@@ -152,3 +152,9 @@ proof fn only_the_rest_count(
     only_the_rest_count(part.without(entry.key), whole.without(entry.key), wall, week)
   }
 }
+
+// Whether a removal hadn't cured by the start of this week, or of the survey's week.
+spec fn is_recent(removal: Removal, upload: Upload, today: Date) -> Bool {
+  removal.cured_week() > weeks.week_of(today)
+    or removal.cured_week() > weeks.week_of(time.date(upload.by.at))
+}

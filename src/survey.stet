@@ -1,7 +1,7 @@
 // A surveyor's list of stones to replace, and checking it against the masonry.
 import json { Json }
 import server/store
-import ./layout { Place, is_in_wall }
+import ./layout { Place, has_place, is_in_wall }
 import ./limits { StoneId }
 import ./masonry { Wall }
 import ./staging { WallStone, are_distinct }
@@ -62,11 +62,20 @@ pub spec fn is_in(walls: Walls, found: WallStone) -> Bool {
   walls.row(found.wall) is some(wall) and is_in_wall(found.stone, wall)
 }
 
+// Why the masonry has no such stone, or none if it has.
+pub spec fn why_unknown(walls: Walls, id: StoneId) -> Reason? {
+  wall = walls.row(id.wall) else return :unknown_wall
+  if has_place(wall, id.place) { none } else { :unknown_stone }
+}
+
 pub type Finding = accepted(WallStone) | refused(Reason)
 
 // Looks a stone up in the masonry.
 pub fn find(walls: Walls, id: StoneId) -> Finding {
-  claim if result is :accepted(found) { found.id() == id and is_in(walls, found) }
+  claim match result {
+    :accepted(found) => found.id() == id and is_in(walls, found)
+    :refused(reason) => why_unknown(walls, id) == reason
+  }
 
   in_wall =
     walls.read(id.wall, wall => layout.stone_at(wall, id.place)) else return :refused(:unknown_wall)
@@ -87,6 +96,14 @@ pub fn Survey.check(self, walls: Walls, ruled_out: Map<StoneId, Reason>) -> Chec
   claim every found in result.accepted {
     not ruled_out.has(found.id()) and @listings.any(listing => listing.stone == found.id())
   }
+
+  // With those, this says that every other stone is accepted.
+  claim every refusal in result.refusals {
+    (ruled_out.get(refusal.stone) else why_unknown(walls, refusal.stone)) == refusal.reason
+  }
+
+  claim every found in result.accepted { is_in(walls, found) }
+  claim result.accepted.size + result.refusals.size == @listings.size
 
   var checked = Checked {}
   for listing in @listings {
