@@ -29,6 +29,7 @@ Each has the answer that the program gives for now.
 6. Nothing on a survey is dropped silently: each entry is accepted, or refused with a reason.
 7. Until it has cured, a stone in approved work is as its wall's record has it.
 8. A stone is never in two approved packages, unless it had cured before the second was surveyed.
+9. A stone that the engineer declines stays out of its package.
 
 ## Other rules that a user would notice
 
@@ -41,7 +42,7 @@ Each has the answer that the program gives for now.
 - A draft books nothing. Approval is refused if its first stage has begun, the limits or one of its
   stones have changed, or approved work is now in the way. It then has to be replanned.
 - Replanning withdraws the approvals of single stones. Declining a stone keeps the others' weeks and
-  approvals, and it stays declined through replans. Both make a new revision.
+  approvals. Both make a new revision.
 - A stone is refused as `already_booked` if an approved package has it, unless its mortar had cured
   by the Monday of the week in which the survey was uploaded.
 - New limits apply to new work. Approved stones keep their weeks and their own curing time.

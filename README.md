@@ -97,11 +97,20 @@ These take the server library's word for how rows are stored, and for who is sig
 - Merging loses no entry. Each stone on a survey is either refused or in the plan, once. Planning
   refuses a stone just if it was declined, is already booked or isn't in the masonry, and gives that
   reason.
+- A replan is checked and staged as an upload is, from the same survey, and leaves out each stone
+  that was declined.
 - The plan's stages hold each of its stones once, and its cutting list has one line for each. What the lines and
   sheets say, as JSON and CSV, is only tested.
 - No package is approved without an approval of each of its structural stones. Only an engineer
   adds an approval, in their own name, or sets the limits. A plan can't change without a new
   revision, approval needs the current one, and an approved package never changes.
+
+## What's checked at each change
+
+A change that would break one of these saves nothing.
+
+- A package keeps its survey and its declined stones, even if one is declined during a replan.
+- There are at most 500 walls and 10,000 packages.
 
 ## What's only tested
 

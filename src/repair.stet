@@ -106,9 +106,38 @@ fn ruled_out(booked: [Removal], declined: [StoneId]) -> Map<StoneId, Reason> {
 
 // Checks and stages the survey again. The engineer's sign-offs were for the old plan, so they go.
 pub fn Package.replanned(self, site: Site, start: Week) -> NewDraft {
+  claim (fails Obstacle) == @is_approved()
+  claim if succeeds {
+    result.upload == @upload and result.revision == @revision + 1
+  }
+
+  claim if succeeds {
+    is_checked(result, site, @declined()) and is_staged(result.plan, site, start)
+  }
+
+  // Each stone of the survey that the engineer declined stays declined, and no other becomes so.
+  claim if succeeds {
+    every listing in @upload.survey.listings {
+      has_declined(result, listing.stone) == has_declined(self, listing.stone)
+    }
+  }
+
+  claim if succeeds {
+    every removal in result.plan.removals { not has_declined(self, removal.id()) }
+  }
+
   @check_is_draft()
-  declined = @refusals.filter(refusal => refusal.reason is :declined).map(refusal => refusal.stone)
-  draft(@upload, site, start, @revision + 1, declined)
+  draft(@upload, site, start, @revision + 1, @declined())
+}
+
+pub fn Package.declined(self) -> List<StoneId> {
+  claim every stone: StoneId { result.has(stone) == has_declined(self, stone) }
+
+  @refusals.filter(refusal => refusal.reason is :declined).map(refusal => refusal.stone)
+}
+
+spec fn has_declined(package: Package, stone: StoneId) -> Bool {
+  package.refusals.any(refusal => refusal.stone == stone and refusal.reason is :declined)
 }
 
 pub fn Package.is_approved(self) -> Bool { @approval is not none }
@@ -125,6 +154,13 @@ pub fn Package.check_is_revision(self, revision: Int) {
 
 // Takes a stone out of the plan for good.
 pub fn Package.decline(edit self, stone: StoneId) {
+  claim succeeds
+    == ((old @approval) is none and (old @plan).removals.any(removal => removal.id() == stone))
+  claim if succeeds {
+    @refusals == old @refusals + [Refusal { stone, reason: :declined }]
+      and @plan.removals == (old @plan).removals.filter(removal => removal.id() != stone)
+  }
+
   @check_is_draft()
   if not @plan.removals.any(removal => removal.id() == stone) { fail Obstacle.not_in_plan(stone) }
   @plan = @plan.without(stone)

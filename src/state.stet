@@ -230,6 +230,16 @@ pub State is saved_state.Stored {
     )
     proved require kept_revisions
 
+    // A replan is worked out before its change, where a proof of the change can't see it. So this
+    // is checked at each change, and proved of `Package.replanned`.
+    tx.guard_rule(
+      "a package keeps its survey, and a stone that was declined stays declined",
+      packages.all_changes(before.packages, (_, was, now) => {
+        (was, now) is not (some(a), some(b))
+          or (b.upload == a.upload and Set.of(b.declined()).has_all(Set.of(a.declined())))
+      }),
+    )
+
     if not tx.skips_proof {
       proved require if before.keeps_packages_apart() { after.keeps_packages_apart() }
       proved require if before.books_stones_once() { after.books_stones_once() }

@@ -40,6 +40,9 @@ test "an approved package never changes" {
   before.approve("p", 1, signature)
   expect not is_allowed(before, :engineer, state => state.packages.remove("p"))
   expect not is_allowed(before, :engineer, state => state.packages.put("p", draft_of([
+    entry(1, 1),
+  ])))
+  expect not is_allowed(before, :engineer, state => state.packages.put("p", draft_of([
     entry(1, 2),
   ])))
 }
@@ -64,6 +67,25 @@ test "a plan never changes without a new revision" {
   expect not is_allowed(before, :engineer, state => state.packages.put("p", draft_of([
     entry(1, 2),
   ])))
+
+  // This keeps the survey, so it breaks no other rule.
+  moved = draft_of([entry(1, 1), entry(1, 2)], start: 20)
+  expect not is_allowed(before, :engineer, state => state.packages.put("p", moved))
+}
+
+test "a package keeps its survey, and a stone that was declined stays declined" {
+  var before = State { limits: usual_limits }, package = draft_of([entry(1, 1), entry(1, 2)])
+  package.decline(id_of(1, 1))
+  before.walls.put("pier", pier())
+  before.packages.put("p", package)
+
+  site = before.site_for(package.upload, weeks.monday(0))
+  replanned = package.replanned(site, 20)
+  revived = repair.draft(package.upload, site, 20, revision: 3)
+  shortened = repair.draft(draft_of([entry(1, 1)]).upload, site, 20, 3, declined: [id_of(1, 1)])
+  expect is_allowed(before, :surveyor, state => state.packages.put("p", replanned))
+  expect not is_allowed(before, :surveyor, state => state.packages.put("p", revived))
+  expect not is_allowed(before, :surveyor, state => state.packages.put("p", shortened))
 }
 
 test "there are at most 500 walls" {
