@@ -103,7 +103,9 @@ These take the server library's word for how rows are stored, and for who is sig
   sheets say, as JSON and CSV, is only tested.
 - No package is approved without an approval of each of its structural stones. Only an engineer
   adds an approval, in their own name, or sets the limits. A plan can't change without a new
-  revision, approval needs the current one, and an approved package never changes.
+  revision, approval needs the current one, and an approved package never changes. A stone's
+  approval isn't kept if its week, size or outline in the plan changes.
+- Only an engineer unmarks, moves or resizes a structural stone.
 
 ## What's checked at each change
 

@@ -21,7 +21,9 @@ pub fn role_of(rank: Int) -> Role {
 pub type Action = record_walls | alter_structural | set_limits | plan | approve
 
 pub fn may(rank: Int, action: Action) -> Bool {
-  claim if action is :approve | :set_limits { result == (rank == Role.engineer.rank) }
+  claim if action is :approve | :set_limits | :alter_structural {
+    result == (rank == Role.engineer.rank)
+  }
 
   match action {
     :record_walls => rank == Role.caretaker.rank or rank == Role.engineer.rank

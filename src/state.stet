@@ -230,6 +230,14 @@ pub State is saved_state.Stored {
     )
     proved require kept_revisions
 
+    kept_reviews = tx.keeps_rule(
+      "an approval is never carried over to a plan or a stone that has changed",
+      packages.all_changes(before.packages, (_, was, now) => {
+        (was, now) is not (some(a), some(b)) or approves_only_what_was_read(a, b)
+      }),
+    )
+    proved require kept_reviews
+
     // A replan is worked out before its change, where a proof of the change can't see it. So this
     // is checked at each change, and proved of `Package.replanned`.
     tx.guard_rule(
@@ -270,6 +278,16 @@ fn is_truly_signed(was: Package?, package: Package, tx: Tx) -> Bool {
       is_by_engineer(signature, tx)
         or (was is some(earlier) and earlier.sign_offs.get(stone) == signature)
     })
+}
+
+// Whether all that is approved `now`, the whole plan or single stones, is just as it `was`.
+fn approves_only_what_was_read(was: Package, now: Package) -> Bool {
+  if now.plan == was.plan { return true }
+  reviewed = Set.of(was.plan.removals)
+  not now.is_approved()
+    and now.plan.removals.all(
+      removal => reviewed.has(removal) or not now.sign_offs.has(removal.id())
+    )
 }
 
 fn is_by_engineer(signature: Signature, tx: Tx) -> Bool {

@@ -73,6 +73,24 @@ test "a plan never changes without a new revision" {
   expect not is_allowed(before, :engineer, state => state.packages.put("p", moved))
 }
 
+test "an approval is never carried over to a plan or a stone that has changed" {
+  var before = State { limits: usual_limits }, package = draft_of([entry(1, 1), entry(3, 2)])
+  package.sign_off(id_of(3, 2), 1, signature)
+  before.walls.put("pier", pier())
+  before.packages.put("p", package)
+
+  moved = package.replanned(before.site_for(package.upload, weeks.monday(0)), 20)
+  expect is_allowed(before, :engineer, state => state.packages.put("p", moved))
+  var signed: Package = moved
+  signed.sign_off(id_of(3, 2), 2, signature)
+  expect not is_allowed(before, :engineer, state => state.packages.put("p", signed))
+
+  package.decline(id_of(1, 1))
+  expect is_allowed(before, :engineer, state => state.packages.put("p", package))
+  package.approve(signature)
+  expect not is_allowed(before, :engineer, state => state.packages.put("p", package))
+}
+
 test "a package keeps its survey, and a stone that was declined stays declined" {
   var before = State { limits: usual_limits }, package = draft_of([entry(1, 1), entry(1, 2)])
   package.decline(id_of(1, 1))
