@@ -105,6 +105,7 @@ These take the server library's word for how rows are stored, and for who is sig
   adds an approval, in their own name, or sets the limits. A plan can't change without a new
   revision, approval needs the current one, and an approved package never changes. A stone's
   approval isn't kept if its week, size or outline in the plan changes.
+- Approval is refused only for one of the reasons that this file and NOTES.md give.
 - Only an engineer unmarks, moves or resizes a structural stone.
 
 ## What's checked at each change

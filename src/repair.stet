@@ -190,6 +190,11 @@ pub fn Package.sign_off(edit self, stone: StoneId, revision: Int, by: Signature)
 
 // This knows nothing of other packages. `State.approve` checks against those, and then calls it.
 pub fn Package.approve(edit self, by: Signature) {
+  claim succeeds
+    == ((old @approval) is none and every removal in @plan.removals {
+      not removal.stone.is_structural or @sign_offs.has(removal.id())
+    })
+
   claim if succeeds { identical(self, Package { ..old self, approval: by }) }
 
   @check_is_draft()

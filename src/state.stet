@@ -127,6 +127,9 @@ pub fn State.site_for(self, upload: Upload, today: Date) -> Site {
 }
 
 pub fn State.approve(edit self, id: Str, revision: Int, by: Signature) {
+  // It's refused only for a reason.
+  claim succeeds == (old self).can_approve(id, revision, time.date(by.at))
+
   // The plan was made under today's limits, and has each stone as its wall has it today.
   claim if succeeds {
     @packages.row(id) is some(package)

@@ -158,3 +158,30 @@ spec fn is_recent(removal: Removal, upload: Upload, today: Date) -> Bool {
   removal.cured_week() > weeks.week_of(today)
     or removal.cured_week() > weeks.week_of(time.date(upload.by.at))
 }
+
+// All that a package needs to be approved on this day.
+spec fn State.can_approve(self, id: Str, revision: Int, today: Date) -> Bool {
+  package = @packages.row(id) else return false
+  not package.is_approved()
+    and package.revision == revision
+    and package.plan.removals.size > 0
+    and @limits == package.plan.limits
+    and every removal in package.plan.removals {
+      (not removal.stone.is_structural or package.sign_offs.has(removal.id()))
+        and weeks.monday(removal.week) >= today
+        and is_in(@walls, WallStone { wall: removal.wall, stone: removal.stone })
+        and @has_room_for(removal, package, today)
+    }
+}
+
+spec fn State.has_room_for(self, removal: Removal, package: Package, today: Date) -> Bool {
+  @number_approved(removal.wall, removal.week)
+        + number_out(package.plan.removals, removal.wall, removal.week)
+      <= package.plan.limits.max_out_per_wall
+    and every other: Removal {
+      if @has_approved(other) {
+        are_apart(removal, other, package.plan.limits.clearance_mm)
+          and not (is_same_stone(removal, other) and is_recent(other, package.upload, today))
+      }
+    }
+}
