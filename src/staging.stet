@@ -22,6 +22,9 @@ pub type Plan { pub readonly limits: Limits, pub readonly removals: List<Removal
   claim every upper in @removals {
     every lower in @removals { waits_for_support(upper, lower) }
   }
+  // Each stone gets the whole of the engineer's curing time.
+  // allow(slow-guard): as above.
+  claim every removal in @removals { removal.curing_days == @limits.curing_days }
 
 pub Plan is store.Row
 
