@@ -120,5 +120,7 @@ A change that would break one of these saves nothing.
 - The marks in a stone's `contacts`, against a drawing of uneven courses on squared paper.
 - That a stone gets the first week that's allowed, against a slow model.
 - That a fair correction to a wall is accepted, and what each role is refused.
+- That the routes and their JSON pass all of this on. Generated seasons of uploads, approvals,
+  corrections, new limits and crashes are judged from the cutting lists and stage sheets.
 - Approvals, replans and corrections at the same time, crashes, power cuts and full disks.
 - The largest wall and surveys, through the built server, in test/run.stet.

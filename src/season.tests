@@ -1,0 +1,206 @@
+// Generated seasons of work, through the routes. The checks read only what the quarry and the
+// masons are sent, so they cover the handlers and the JSON, where the proofs stop.
+import format
+import json { Json }
+import time { Date }
+import server/scenarios { day, kill, start, wait }
+import ./limits { Limits }
+import ./masonry { Wall }
+import ./samples { entry, pier, usual_limits }
+import ./scenes { Team, new_team, signed_in, with_server }
+
+with scenarios
+
+type Few = Int where 1 <= it <= 3
+data Pick { course: Few, position: Few }
+data Picks { first: Pick, second: Pick?, third: Pick? }
+
+type Step =
+  | draft(Picks, Few)
+  | draft_and_approve(Picks, Few)
+  | overtake(Picks, Few, Picks, Few)
+  | approve(Few)
+  | decline(Few)
+  | replan(Few)
+  | raise_course(Few)
+  | lengthen_stone(Few, Few)
+  | mark_structural(Few, Few)
+  | set_limits(Few, Few)
+  | wait(Few)
+  | crash
+
+type Steps = List<Step> where it.size <= 20
+
+data Listed is Json { stone: Text, structural: Bool }
+data Draft is Json { revision: Int, accepted: List<Listed> }
+data Cut is Json { stone: Text, length_mm: Int, height_mm: Int, depth_mm: Int, structural: Bool }
+data Cuts is Json { stones: List<Cut> }
+data Contacts is Json { touches: List<Text> }
+
+data Shown is Json {
+  cut: format.Flat<Cut>,
+  from_left_mm: Int,
+  from_bottom_mm: Int,
+  contacts: Contacts,
+}
+
+data Sheet is Json { first_day: Date, stones: List<Shown> }
+data Sheets is Json { stages: List<Sheet> }
+
+// A stone on a stage sheet, with the day numbers on which it comes out and on which it has cured.
+data Job { shown: Shown, out: Int, cured: Int }
+
+fn Job.mark(self) -> Text { @shown.cut.value.stone }
+
+type Season {
+  team: Team,
+  wall: Wall = pier(),
+  limits: Limits = usual_limits,
+  drafts: List<Text> = [],
+  declined: Set<(Text, Text)> = Set(),
+  jobs: List<Job> = [],
+}
+
+fn signed_in_team() -> Team {
+  Team {
+    caretaker: signed_in("caretaker"),
+    surveyor: signed_in("surveyor"),
+    engineer: signed_in("engineer"),
+    mason: signed_in("mason"),
+  }
+}
+
+fn today() -> Int { time.date(Clock.now()).day_number() }
+
+fn in_weeks(count: Int) -> Text { "{Date.from_day_number(today() + 7 * count)}" }
+
+fn Season.take_step(edit self, step: Step) {
+  match step {
+    :draft(picks, weeks) => _ = @upload(picks, weeks)
+    :draft_and_approve(picks, weeks) => @approve_fresh(@upload(picks, weeks))
+    :overtake(picks, weeks, rival_picks, rival_weeks) => {
+      id = @upload(picks, weeks)
+      @approve_fresh(@upload(rival_picks, rival_weeks))
+      _ = @try_to_approve(id)
+    }
+    :approve(nth) => if @drafts.get(nth - 1) is some(id) { _ = @try_to_approve(id) }
+    :decline(nth) => if @drafts.get(nth - 1) is some(id)
+        and @draft(id).accepted.first() is some(listed) {
+      expect @team.engineer.delete("/packages/{id}/stones/{listed.stone}").status() == 200
+      @declined.add((id, listed.stone))
+    }
+    :replan(nth) => if @drafts.get(nth - 1) is some(id) {
+      expect @team.replan(id, in_weeks(0)).status() == 200
+      @approve_fresh(id)
+    }
+    :raise_course(course) => @correct(wall => wall.courses[course - 1].height_mm += 70)
+    :lengthen_stone(course, position) =>
+      @correct(wall => wall.courses[course - 1].stones[position - 1].length_mm += 150)
+    :mark_structural(course, position) =>
+      @correct(wall => wall.courses[course - 1].stones[position - 1].structural = true)
+    :set_limits(most, curing) => {
+      @limits = Limits { clearance_mm: 0, max_out_per_wall: most, curing_days: (curing - 1) * 5 }
+      @team.set_limits(@limits)
+    }
+    :wait(count) => {
+      wait(count * 5 * day)
+      @team = signed_in_team()  // A session lasts only 30 days.
+    }
+    :crash => {
+      kill()
+      start([])
+    }
+  }
+}
+
+fn Season.upload(edit self, picks: Picks, weeks: Few) -> Text {
+  stones = [picks.first, picks.second else picks.first, picks.third else picks.first]
+  id = @team.upload(stones.map(pick => entry(pick.course, pick.position)), in_weeks(weeks - 1))
+  @drafts.insert(0, id)
+  id
+}
+
+fn Season.draft(self, id: Str) -> Draft {
+  json.decode<Draft>(@team.mason.get("/packages/{id}").body)
+}
+
+fn Season.correct(edit self, change: fn(edit Wall)) {
+  var wall = @wall
+  change(edit wall)
+  reply = @team.engineer.put("/walls/pier", json.encode(wall))
+  if reply.status() == 200 {
+    @wall = wall
+  } else {
+    // The stone that it names has to be one whose work hadn't cured when this week began.
+    monday = today() - (time.date(Clock.now()).weekday() - 1)
+    expect @jobs.any(job => job.cured > monday and job.mark() == reply.text_at("stone"))
+  }
+}
+
+// Nothing has happened since it was planned, so nothing can be in its way.
+fn Season.approve_fresh(edit self, id: Str) {
+  has_stones = not @draft(id).accepted.is_empty()
+  expect @try_to_approve(id) == has_stones
+}
+
+fn Season.try_to_approve(edit self, id: Str) -> Bool {
+  Draft { revision, accepted } = @draft(id)
+  for listed in accepted.filter(listed => listed.structural) {
+    expect @team.approve_stone(id, listed.stone, revision).status() == 200
+  }
+
+  status = @team.approve(id, revision).status()
+  expect status is 200 | 409
+  if status == 409 { return false }
+
+  @drafts.retain(other => other != id)
+  expect accepted.all(listed => not @declined.has((id, listed.stone)))
+  @book(id, accepted.map(listed => listed.stone))
+  true
+}
+
+// Reads a newly approved package's paperwork.
+fn Season.book(edit self, id: Str, marks: [Text]) {
+  var jobs = List<Job>()
+  for sheet in json.decode<Sheets>(@team.mason.get("/packages/{id}/stage-sheets").body).stages {
+    out = sheet.first_day.day_number()
+    expect out >= today()
+    expect sheet.stones.size + @jobs.count(job => job.out == out) <= @limits.max_out_per_wall
+    jobs += sheet.stones.map(shown => Job { shown, out, cured: out + 7 + @limits.curing_days })
+  }
+
+  cuts = json.decode<Cuts>(@team.mason.get("/packages/{id}/cutting-list").body).stones
+  expect cuts.map(cut => cut.stone).sorted() == marks.sorted()
+  expect jobs.size == cuts.size and cuts.all(cut => jobs.any(job => job.shown.cut.value == cut))
+  @jobs += jobs
+}
+
+// Compares the work that is still to cure with the wall as it's recorded today.
+fn Season.check_open_jobs(self) {
+  open = @jobs.filter(job => job.cured > today())
+  expect Set.of(open.map(job => job.mark())).size == open.size
+  for job in open {
+    path = job.mark().replace("pier/", "/walls/pier/stones/")
+    now = json.decode<Shown>(@team.mason.get(path).body)
+    expect now == Shown { ..job.shown, contacts: now.contacts }
+    for other in open.filter(other => now.contacts.touches.has(other.mark())) {
+      expect job.cured <= other.out or other.cured <= job.out
+    }
+  }
+}
+
+test "whatever is done in a season, the paperwork is safe to work from" (
+  most: Few,
+  curing: Few,
+  steps: Steps,
+) {
+  set_time_limit(5m)
+  with_server(() => {
+    var season = Season { team: new_team() }
+    season.take_step(:set_limits(most, curing))
+    for step in steps {
+      season.take_step(step)
+      season.check_open_jobs()
+    }
+  })
+}
