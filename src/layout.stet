@@ -82,8 +82,6 @@ fn lay(course: Course, number: Int, bottom: Distance, joint: Joint) -> List<Ston
   top = bottom + course.height_mm + joint
   var stones = List<Stone>(), right: Int = course.offset_mm
   for at, recorded in course.stones {
-    invariant right == course.offset_mm + width_of(course.stones[..at], joint)
-
     left = right + recorded.opening_before_mm
     right = left + recorded.length_mm + joint
     stones.push(Stone {
@@ -111,14 +109,7 @@ pub fn all_stones(wall: Wall) -> List<Stone> {
   claim every stone: Stone { result.has(stone) == is_in_wall(stone, wall) }
 
   var stones = List<Stone>()
-  for at in 0..wall.courses.size {
-    invariant every stone: Stone {
-      stones.has(stone) == (is_in_wall(stone, wall) and stone.place.course <= at)
-    }
-
-    stones += course_stones(wall, at + 1)
-  }
-
+  for at in 0..wall.courses.size { stones += course_stones(wall, at + 1) }
   stones
 }
 
@@ -160,6 +151,7 @@ fn stones_touching(wall: Wall, stone: Stone) -> List<Stone> {
     }
   }
 
+  // So only three courses have to be looked at.
   prove every other: Stone {
     if is_in_wall(stone, wall) and is_in_wall(other, wall) {
       other.touches(stone)

@@ -78,8 +78,6 @@ pub proof fn outlines_meet_just_if_stones_touch(wall: Wall, a: Stone, b: Stone) 
     == (a.place.course == b.place.course + 1 and overlap(wall, a.place, b.place) > -wall.joint_mm)
 
   (i, j) = (a.place.course - 1, b.place.course - 1)
-  if i < j { courses_stack(wall.courses, wall.joint_mm, i, j) }
-  if j < i { courses_stack(wall.courses, wall.joint_mm, j, i) }
   if i == j {
     (m, n) = (a.place.position - 1, b.place.position - 1)
     if m < n { stones_follow(wall.courses[i].stones, wall.joint_mm, m, n) }
@@ -87,18 +85,7 @@ pub proof fn outlines_meet_just_if_stones_touch(wall: Wall, a: Stone, b: Stone) 
   }
 }
 
-// A course starts where the one below it ends, and above where any lower one does.
-proof fn courses_stack(courses: [Course], joint: Joint, lower: Int, upper: Int) {
-  require 0 <= lower < upper < courses.size
-
-  spec top = height_of(courses[..lower], joint) + courses[lower].height_mm + joint
-  spec bottom = height_of(courses[..upper], joint)
-  claim if upper == lower + 1 { bottom == top } else { bottom > top }
-
-  if upper > lower + 1 { courses_stack(courses, joint, lower, upper - 1) }
-}
-
-// The same for the stones of a course, each with the opening before it.
+// A stone's opening starts where the stone before it ends, and after where any earlier one does.
 proof fn stones_follow(stones: [RecordedStone], joint: Joint, first: Int, later: Int) {
   require 0 <= first < later < stones.size
 

@@ -52,6 +52,7 @@ pub fn State.booked_after(self, week: Int) -> List<Removal> {
     }
   }
 
+  // A proof doesn't know that an index gives each row once, but it knows that a map does.
   packages = @packages.all_by(it => it.cured_week).after(week).to_map()
   prove every id: Text {
     if @packages.row(id) is some(package)
@@ -68,7 +69,7 @@ pub fn State.booked_after(self, week: Int) -> List<Removal> {
       }
     }
   } by {
-    only_the_rest_count(SpecMap.of(packages), @packages.contents(), wall, later)
+    idle_packages_add_nothing(SpecMap.of(packages), @packages.contents(), wall, later)
   }
 
   uncured_removals(packages, week)

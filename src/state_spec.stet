@@ -85,6 +85,47 @@ spec fn State.matches_walls(self, week: Int) -> Bool {
   }
 }
 
+// All that a package needs to be approved on this day.
+spec fn State.can_approve(self, id: Str, revision: Int, today: Date) -> Bool {
+  package = @packages.row(id) else return false
+  not package.is_approved()
+    and package.revision == revision
+    and package.plan.removals.size > 0
+    and @limits == package.plan.limits
+    and every removal in package.plan.removals {
+      (not removal.stone.is_structural or package.sign_offs.has(removal.id()))
+        and weeks.monday(removal.week) >= today
+        and is_in(@walls, WallStone { wall: removal.wall, stone: removal.stone })
+        and @has_room_for(removal, package, today)
+    }
+}
+
+spec fn State.has_room_for(self, removal: Removal, package: Package, today: Date) -> Bool {
+  @number_approved(removal.wall, removal.week)
+        + number_out(package.plan.removals, removal.wall, removal.week)
+      <= package.plan.limits.max_out_per_wall
+    and every other: Removal {
+      if @has_approved(other) {
+        are_apart(removal, other, package.plan.limits.clearance_mm)
+          and not (is_same_stone(removal, other) and is_recent(other, package.upload, today))
+      }
+    }
+}
+
+// Whether a removal hadn't cured by the start of this week, or of the survey's week.
+spec fn is_recent(removal: Removal, upload: Upload, today: Date) -> Bool {
+  removal.cured_week() > weeks.week_of(today)
+    or removal.cured_week() > weeks.week_of(time.date(upload.by.at))
+}
+
+spec fn State.has_approved(self, removal: Removal) -> Bool {
+  any id: Text {
+    @packages.row(id) is some(package)
+      and package.is_approved()
+      and package.plan.removals.has(removal)
+  }
+}
+
 pub proof fn a_new_state_keeps_the_rules(week: Int) {
   claim State {}.keeps_packages_apart()
   claim State {}.books_stones_once()
@@ -95,14 +136,6 @@ pub proof fn walls_still_match_as_time_passes(state: State, week: Int, later: In
   require state.matches_walls(week), week <= later
 
   claim state.matches_walls(later)
-}
-
-spec fn State.has_approved(self, removal: Removal) -> Bool {
-  any id: Text {
-    @packages.row(id) is some(package)
-      and package.is_approved()
-      and package.plan.removals.has(removal)
-  }
 }
 
 // The harm, with no outlines in it. Of two approved stones that touch in the wall as it's recorded
@@ -129,7 +162,8 @@ spec fn number_among(packages: SpecMap<Text, Package>, wall: Str, week: Int) -> 
   packages.entry_list().sum(entry => number_approved_in(entry.value, wall, week))
 }
 
-proof fn only_the_rest_count(
+// Leaving out the packages that have nothing in this week doesn't change its count.
+proof fn idle_packages_add_nothing(
   part: SpecMap<Text, Package>,
   whole: SpecMap<Text, Package>,
   wall: Text,
@@ -149,39 +183,6 @@ proof fn only_the_rest_count(
   decreases whole.size()
 
   if whole.entry_list().first() is some(entry) {
-    only_the_rest_count(part.without(entry.key), whole.without(entry.key), wall, week)
+    idle_packages_add_nothing(part.without(entry.key), whole.without(entry.key), wall, week)
   }
-}
-
-// Whether a removal hadn't cured by the start of this week, or of the survey's week.
-spec fn is_recent(removal: Removal, upload: Upload, today: Date) -> Bool {
-  removal.cured_week() > weeks.week_of(today)
-    or removal.cured_week() > weeks.week_of(time.date(upload.by.at))
-}
-
-// All that a package needs to be approved on this day.
-spec fn State.can_approve(self, id: Str, revision: Int, today: Date) -> Bool {
-  package = @packages.row(id) else return false
-  not package.is_approved()
-    and package.revision == revision
-    and package.plan.removals.size > 0
-    and @limits == package.plan.limits
-    and every removal in package.plan.removals {
-      (not removal.stone.is_structural or package.sign_offs.has(removal.id()))
-        and weeks.monday(removal.week) >= today
-        and is_in(@walls, WallStone { wall: removal.wall, stone: removal.stone })
-        and @has_room_for(removal, package, today)
-    }
-}
-
-spec fn State.has_room_for(self, removal: Removal, package: Package, today: Date) -> Bool {
-  @number_approved(removal.wall, removal.week)
-        + number_out(package.plan.removals, removal.wall, removal.week)
-      <= package.plan.limits.max_out_per_wall
-    and every other: Removal {
-      if @has_approved(other) {
-        are_apart(removal, other, package.plan.limits.clearance_mm)
-          and not (is_same_stone(removal, other) and is_recent(other, package.upload, today))
-      }
-    }
 }
