@@ -257,7 +257,10 @@ pub State is saved_state.Stored {
       proved require if before.books_stones_once() { after.books_stones_once() }
       proved require after.adds_only_within_limit(before)
 
-      spec this_week = weeks.week_of(time.date(tx.now))
+      spec today = time.date(tx.now)
+      proved require after.approves_only_what_can_be(before, today)
+
+      spec this_week = weeks.week_of(today)
       proved require if before.matches_walls(this_week) { after.matches_walls(this_week) }
     }
 

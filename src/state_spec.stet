@@ -85,6 +85,16 @@ spec fn State.matches_walls(self, week: Int) -> Bool {
   }
 }
 
+// No route has a way to approve a package that skips one of the checks.
+spec fn State.approves_only_what_can_be(self, before: State, today: Date) -> Bool {
+  every id: Text {
+    if @packages.row(id) is some(package) and package.is_approved() {
+      before.packages.row(id) is some(was)
+        and (was.is_approved() or before.can_approve(id, package.revision, today))
+    }
+  }
+}
+
 // All that a package needs to be approved on this day.
 spec fn State.can_approve(self, id: Str, revision: Int, today: Date) -> Bool {
   package = @packages.row(id) else return false
