@@ -78,35 +78,40 @@ that's sent again with the same `idempotency-key` header makes only one package.
 
 ## What's proved
 
-These take the server library's word for how rows are stored, and for who is signed in.
+The proofs take the server library's word for how rows are stored, and for who is signed in.
 
-- Whatever requests are made, two touching stones are never out in the same stage, or before the
-  first has cured, in one package or across approved ones.
+These hold whatever requests are made, and a route that's added later has to prove them too:
+
+- Two approved stones that touch are never out in the same stage, or before the first has cured, in
+  one package or across several.
 - Until it has cured, each approved stone has the outline, size and structural mark that its wall's
   record gives it, however the wall is corrected. This supposes that the clock isn't set back.
+- No request adds a stone to a week and leaves its wall with more than `max_out_per_wall` out, over
+  all approved packages. A week may stay over a limit that was lowered later.
+- A stone is in two approved packages only if its first replacement had cured by the day on which
+  the second survey was uploaded. So the quarry isn't asked twice for one repair.
+- A plan keeps the engineer's clearance and curing time within itself, and a stone waits for those
+  in its package that it rests on. When it's approved, its limits are the current ones, its first
+  day hasn't passed, and it keeps that clearance from all approved work.
+- Each stone on a package's survey is either refused, or in the plan once.
+- No package is approved without an approval of each of its structural stones. Only an engineer
+  adds an approval, in their own name, sets the limits, or unmarks, moves or resizes such a stone.
+- A plan can't change without a new revision, and an approved package never changes. A stone's
+  approval isn't kept if its week, size or outline in the plan changes.
+
+These are proved of the functions that do the work. That the routes pass them the right values, and
+send what they return, is only tested.
+
 - A stone's outline is where the record's heights, lengths, joints, offsets and openings put it.
   Two outlines meet just if the stones follow each other in a course with no opening between, or
   are in adjacent courses and at most a joint apart along the wall.
-- A plan keeps the engineer's clearance within itself, and a stone waits for those in its package
-  that it rests on. When it's approved, its limits are the current ones, it keeps that clearance
-  from all approved work, and each stone's size and structural mark are as its wall has them.
-- No request adds a stone to a week and leaves its wall with more than `max_out_per_wall` out, over
-  all approved packages. A week may stay over a limit that was lowered later.
-- A stone is in two approved packages only if its first replacement had cured by the days on which
-  the second survey was uploaded and approved. So the quarry isn't asked twice for one repair.
-- Merging loses no entry. Each stone on a survey is either refused or in the plan, once. Planning
-  refuses a stone just if it was declined, is already booked or isn't in the masonry, and gives that
-  reason.
+- Merging loses no entry. Planning refuses a stone just if it was declined, is already booked or
+  isn't in the masonry, and gives that reason.
 - A replan is checked and staged as an upload is, from the same survey, and leaves out each stone
   that was declined.
-- The plan's stages hold each of its stones once, and its cutting list has one line for each. What the lines and
-  sheets say, as JSON and CSV, is only tested.
-- No package is approved without an approval of each of its structural stones. Only an engineer
-  adds an approval, in their own name, or sets the limits. A plan can't change without a new
-  revision, approval needs the current one, and an approved package never changes. A stone's
-  approval isn't kept if its week, size or outline in the plan changes.
-- Approval is refused only for one of the reasons that this file and NOTES.md give.
-- Only an engineer unmarks, moves or resizes a structural stone.
+- Approval needs the current revision. A draft that has stones and meets the rules above is
+  approved, unless one of its stones is already booked (see NOTES.md).
+- A plan's stages hold each of its stones once, and its cutting list has one line for each.
 
 ## What's checked at each change
 
@@ -117,10 +122,10 @@ A change that would break one of these saves nothing.
 
 ## What's only tested
 
+- What the cutting lists and stage sheets say, as JSON and CSV. Generated seasons of uploads,
+  approvals, corrections, new limits and crashes are judged from that paperwork.
 - The marks in a stone's `contacts`, against a drawing of uneven courses on squared paper.
-- That a stone gets the first week that's allowed, against a slow model.
+- That planning finds a week for each stone, and the first that's allowed, against a slow model.
 - That a fair correction to a wall is accepted, and what each role is refused.
-- That the routes and their JSON pass all of this on. Generated seasons of uploads, approvals,
-  corrections, new limits and crashes are judged from the cutting lists and stage sheets.
 - Approvals, replans and corrections at the same time, crashes, power cuts and full disks.
 - The largest wall and surveys, through the built server, in test/run.stet.
