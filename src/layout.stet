@@ -161,8 +161,11 @@ fn stones_touching(wall: Wall, stone: Stone) -> List<Stone> {
     outlines_meet_just_if_stones_touch(wall, other, stone)
   }
 
-  number = stone.place.course
-  nearby =
-    course_stones(wall, number - 1) + course_stones(wall, number) + course_stones(wall, number + 1)
-  nearby.filter(other => other.place != stone.place and other.touches(stone))
+  var touching = List<Stone>()
+  for number in stone.place.course - 1..stone.place.course + 2 {
+    touching += course_stones(wall, number)
+      .filter(other => other.place != stone.place and other.touches(stone))
+  }
+
+  touching
 }
