@@ -2,6 +2,7 @@
 // which these tests know it on the cutting list, whatever its number has become.
 import json { Json }
 import server/scenarios
+import ./layout { Place, Stone, stone_at }
 import ./masonry { Course, RecordedStone, Wall }
 import ./samples { entry }
 import ./scenes { Team, new_team, with_server }
@@ -46,4 +47,101 @@ test "a declined stone doesn't come back under its neighbor's number" {
     expect replan_and_cut(team, id) == [Cut { length_mm: 900, depth_mm: 404 }]
     expect team.mason.get("/packages/{id}").text_at("refused.1.reason") == "renumbered"
   })
+}
+
+type Index = Int where 0 <= it <= 3
+
+type Correction =
+  | lengthen(Index, Index)
+  | raise(Index)
+  | split(Index, Index)
+  | add_stone(Index, Index)
+  | remove_stone(Index, Index)
+  | add_course(Index)
+  | remove_course(Index)
+
+fn Correction.only_measures(self) -> Bool { self is :lengthen(_, _) | :raise(_) }
+
+fn Correction.apply(self, edit wall: Wall, new: RecordedStone) {
+  var courses = wall.courses
+  match self {
+    :raise(course) => courses[course % courses.size].height_mm += 20
+    :add_course(course) =>
+      courses.insert(course % (courses.size + 1), Course { height_mm: 300, stones: [new] })
+    :remove_course(course) => _ = courses.remove(course % courses.size)
+    :lengthen(course, at)
+        | :split(course, at)
+        | :add_stone(course, at)
+        | :remove_stone(course, at) => {
+      var stones = courses[course % courses.size].stones
+      match self {
+        :lengthen(_, _) => stones[at % stones.size].length_mm += 15
+        :split(_, _) => {
+          stones[at % stones.size].length_mm -= new.length_mm + wall.joint_mm
+          stones.insert(at % stones.size, new)
+        }
+        :add_stone(_, _) => stones.insert(at % (stones.size + 1), new)
+        else => _ = stones.remove(at % stones.size)
+      }
+
+      courses[course % courses.size].stones = stones
+    }
+  }
+
+  wall.courses = courses
+}
+
+// The wall has three courses of three, so some of these aren't in it until it's corrected.
+data Pick { course: Index, position: Index, is_declined: Bool }
+type Picks = List<Pick> where 2 <= it.size <= 8
+
+fn Pick.place(self) -> Place { Place { course: @course + 1, position: @position + 1 } }
+
+test "however a wall is corrected, the quarry is asked only for the stones that were meant" (
+  picks: Picks,
+  corrections: [Correction; 2],
+) {
+  set_time_limit(5m)
+  with_server(() => {
+    team = new_team()
+    var wall = wall_with([0, 3, 6].map(n => [n, n + 1, n + 2].map(k => (600 + 37 * k, 400 + k))))
+    record(team, wall)
+    places = Set.of(picks.map(pick => pick.place())).keys()
+    id = team.upload(places.map(place => entry(place.course, place.position)))
+
+    var declined = Set<Int>()
+    for pick in picks.filter(pick => pick.is_declined) {
+      declined.add((stone_at(wall, pick.place()) else continue).depth_mm)
+      _ = team.engineer.delete("/packages/{id}/stones/{layout.mark("pier", pick.place())}")
+    }
+
+    // An entry means the first stone that the record had at its place. That has to be kept if it
+    // stays just where it was, or the wall is only measured again.
+    var kept = places.filter_map(place => stone_at(wall, place))
+    var meant = Map.of(kept, stone => (stone.place, stone.depth_mm))
+    for at, correction in corrections {
+      correction.apply(edit wall, RecordedStone { length_mm: 213 - 100 * at, depth_mm: 500 + at })
+      record(team, wall)
+      expect team.replan(id).status() == 200
+
+      found = places.filter_map(place => stone_at(wall, place))
+      for stone in found { _ = meant.get_or_insert(stone.place, stone.depth_mm) }
+      kept = found.filter(stone => kept.any(was => {
+        was == stone or (was.place == stone.place and correction.only_measures())
+      }))
+    }
+
+    cuts = replan_and_cut(team, id)
+    still_meant = places
+      .filter_map(place => stone_at(wall, place))
+      .filter(stone => meant[stone.place] == stone.depth_mm)
+    expect Set.of(cuts_for(still_meant, declined)).has_all(Set.of(cuts))
+    expect Set.of(cuts).has_all(Set.of(cuts_for(kept, declined)))
+  })
+}
+
+fn cuts_for(stones: [Stone], declined: Set<Int>) -> List<Cut> {
+  stones
+    .filter(stone => not declined.has(stone.depth_mm))
+    .map(stone => Cut { length_mm: stone.length_mm, depth_mm: stone.depth_mm })
 }

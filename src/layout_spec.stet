@@ -56,6 +56,12 @@ spec fn overlap(wall: Wall, a: Place, b: Place) -> Int {
   )
 }
 
+// Whether they're the same outline, or have more than an edge in common.
+pub spec fn share_wall_space(a: Outline, b: Outline) -> Bool {
+  a == b
+    or (max(a.left, b.left) < min(a.right, b.right) and max(a.bottom, b.bottom) < min(a.top, b.top))
+}
+
 // Touching as a mason would say it, with no outlines or heights. In a course, stones touch if they
 // come one after the other, with no opening between. In the next course, they touch if no more
 // than a joint parts them along the wall.

@@ -1,6 +1,7 @@
 // A repair package: a survey, and the plan that was made from it.
 import time
 import server/store
+import ./layout
 import ./limits { Limits, Removal, StoneId }
 import ./staging { Plan, WallStone, fits_with }
 import ./survey { Reason, Refusal, Survey, Walls, is_in, why_unknown }
@@ -124,6 +125,17 @@ pub fn Package.replanned(self, site: Site, start: Week) -> NewDraft {
 
   claim if succeeds {
     every removal in result.plan.removals { not has_declined(self, removal.id()) }
+  }
+
+  // Whatever has become of the walls, no mark in the plan passes to a stone somewhere else.
+  claim if succeeds {
+    every was in @plan.removals {
+      every now in result.plan.removals {
+        if now.id() == was.id() {
+          layout.share_wall_space(was.stone.outline, now.stone.outline)
+        }
+      }
+    }
   }
 
   @check_is_draft()
