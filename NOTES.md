@@ -49,8 +49,10 @@ Each has the answer that the program gives for now.
 - A wall can't be removed. A correction can't move, resize, mark or unmark a stone in approved work
   until the first Monday on which it has cured.
 - A caretaker may mark a stone as structural. Only an engineer may unmark, move or resize one.
-- A survey names stones by their places. If a correction renumbers a course, a replan takes the
-  stones that are at those places now.
+- A survey names stones by their places. A replan keeps a stone that lies just where it did. It
+  keeps one that has moved or changed size only if it overlaps where it was, and its wall has as
+  many courses, and its course as many stones. Any other is refused as `renumbered`, along with that
+  wall's entries that had no stone. They stay refused, and need a new survey.
 - A stage sheet's `contacts` come from the wall as it's recorded today. The rest of it is fixed.
 - A disabled account can't be enabled again, and a forgotten password needs a new account.
 - There may be 500 walls, each of 200 courses, 1,000 stones in a course and 20,000 in all, and

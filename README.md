@@ -105,10 +105,10 @@ send what they return, is only tested.
 - A stone's outline is where the record's heights, lengths, joints, offsets and openings put it.
   Two outlines meet just if the stones follow each other in a course with no opening between, or
   are in adjacent courses and at most a joint apart along the wall.
-- Merging loses no entry. Planning refuses a stone just if it was declined, is already booked or
-  isn't in the masonry, and gives that reason.
+- Merging loses no entry. Planning refuses a stone just if it was declined, was found to be
+  renumbered, is already booked or isn't in the masonry, and gives that reason.
 - A replan is checked and staged as an upload is, from the same survey, and leaves out each stone
-  that was declined.
+  that was declined. A mark that stays in the plan is on a stone that overlaps where it was before.
 - Approval needs the current revision. A draft that has stones and meets the rules above is
   approved, unless one of its stones is already booked (see NOTES.md).
 - A plan's stages hold each of its stones once, and its cutting list has one line for each.
@@ -125,6 +125,8 @@ A change that would break one of these saves nothing.
 - What the cutting lists and stage sheets say, as JSON and CSV. Generated seasons of uploads,
   approvals, corrections, new limits and crashes are judged from that paperwork.
 - The marks in a stone's `contacts`, against a drawing of uneven courses on squared paper.
+- Which entries a correction has renumbered, on generated corrections. So that a declined stone
+  doesn't come back under another mark is only tested.
 - That planning finds a week for each stone, and the first that's allowed, against a slow model.
 - That a fair correction to a wall is accepted, and what each role is refused.
 - Approvals, replans and corrections at the same time, crashes, power cuts and full disks.

@@ -49,6 +49,38 @@ test "a declined stone doesn't come back under its neighbor's number" {
   })
 }
 
+test "a replan takes a stone that has been measured again, and one that has been recorded since" {
+  with_server(() => {
+    team = new_team()
+    record(team, wall_with([[(600, 401)], [(900, 402)]]))
+    id = team.upload([entry(1, 1), entry(2, 2)])
+    record(team, wall_with([[(650, 401)], [(900, 402), (700, 403)]]))
+    expect replan_and_cut(team, id)
+      == [Cut { length_mm: 650, depth_mm: 401 }, Cut { length_mm: 700, depth_mm: 403 }]
+  })
+}
+
+test "a declined stone doesn't come back under a number that the wall didn't have" {
+  with_server(() => {
+    team = new_team()
+    record(team, wall_with([[(1_210, 401), (700, 402)]]))
+    id = team.upload([entry(1, 2), entry(1, 3)])
+    expect team.engineer.delete("/packages/{id}/stones/pier/1/2").status() == 200
+    record(team, wall_with([[(600, 401), (600, 403), (700, 402)]]))
+    expect replan_and_cut(team, id) == []
+  })
+}
+
+test "a course is renumbered by a split and a merge, though it has as many stones" {
+  with_server(() => {
+    team = new_team()
+    record(team, wall_with([[(1_210, 401), (700, 402), (600, 403), (600, 404)]]))
+    id = team.upload([entry(1, 2)])
+    record(team, wall_with([[(600, 401), (600, 405), (700, 402), (1_210, 403)]]))
+    expect replan_and_cut(team, id) == []
+  })
+}
+
 type Index = Int where 0 <= it <= 3
 
 type Correction =
@@ -84,7 +116,11 @@ fn Correction.apply(self, edit wall: Wall, new: RecordedStone) {
         else => _ = stones.remove(at % stones.size)
       }
 
-      courses[course % courses.size].stones = stones
+      if stones.is_empty() {
+        _ = courses.remove(course % courses.size)
+      } else {
+        courses[course % courses.size].stones = stones
+      }
     }
   }
 

@@ -38,6 +38,12 @@ pub fn Outline.is_within(self, gap: Distance, other: Outline) -> Bool {
     and other.bottom <= @top + gap
 }
 
+// Meeting along an edge doesn't count.
+pub fn Outline.overlaps(self, other: Outline) -> Bool {
+  max(@left, other.left) < min(@right, other.right)
+    and max(@bottom, other.bottom) < min(@top, other.top)
+}
+
 // Meeting at a corner counts.
 pub fn Stone.touches(self, other: Stone) -> Bool { @outline.is_within(0, other.outline) }
 

@@ -3,6 +3,7 @@ import time
 import server/store
 import ./layout
 import ./limits { Limits, Removal, StoneId }
+import ./sighting { Sighting, Sightings }
 import ./staging { Plan, WallStone, fits_with }
 import ./survey { Reason, Refusal, Survey, Walls, is_in, why_unknown }
 import ./weeks { Week }
@@ -20,6 +21,8 @@ pub type Package {
   pub readonly revision: Int,
   pub readonly plan: Plan,
   pub readonly refusals: List<Refusal>,
+  // Where the masonry had the survey's stones when it was last checked, accepted or not.
+  sightings: Sightings = Map(),
   // The engineer's approvals of single stones, and of the whole package.
   pub readonly sign_offs: Map<StoneId, Signature> = Map(),
   pub readonly approval: Signature? = none,
@@ -46,23 +49,27 @@ pub type Site { pub walls: read Walls, pub limits: Limits, pub booked: List<Remo
 
 pub type NewDraft = Package where it.approval is none and it.sign_offs.is_empty()
 
+// The stones of its survey that a package will never take.
+pub data LeftOut { declined: List<StoneId> = [], renumbered: List<StoneId> = [] }
+
 // Why a stone has to be refused, or none if it has to be accepted.
-spec fn why_refused(stone: StoneId, site: Site, declined: [StoneId]) -> Reason? {
-  why_ruled_out(stone, site.booked, declined) else why_unknown(site.walls, stone)
+spec fn why_refused(stone: StoneId, site: Site, left_out: LeftOut) -> Reason? {
+  why_ruled_out(stone, site.booked, left_out) else why_unknown(site.walls, stone)
 }
 
-spec fn why_ruled_out(stone: StoneId, booked: [Removal], declined: [StoneId]) -> Reason? {
-  if declined.has(stone) { return :declined }
+spec fn why_ruled_out(stone: StoneId, booked: [Removal], left_out: LeftOut) -> Reason? {
+  if left_out.declined.has(stone) { return :declined }
+  if left_out.renumbered.has(stone) { return :renumbered }
   if booked.any(removal => removal.id() == stone) { :already_booked } else { none }
 }
 
 // Whether the package accepts and refuses just the stones that it should, for the right reasons.
-spec fn is_checked(package: Package, site: Site, declined: [StoneId]) -> Bool {
+spec fn is_checked(package: Package, site: Site, left_out: LeftOut) -> Bool {
   (every refusal in package.refusals {
-    why_refused(refusal.stone, site, declined) == refusal.reason
+    why_refused(refusal.stone, site, left_out) == refusal.reason
   })
     and every removal in package.plan.removals {
-      why_refused(removal.id(), site, declined) is none
+      why_refused(removal.id(), site, left_out) is none
         and is_in(site.walls, WallStone { wall: removal.wall, stone: removal.stone })
     }
 }
@@ -79,29 +86,24 @@ pub fn draft(
   site: Site,
   start: Week,
   revision: Int = 1,
-  declined: [StoneId] = [],
+  left_out: LeftOut = LeftOut {},
 ) -> NewDraft {
   claim if succeeds { result.upload == upload and result.revision == revision }
-  claim if succeeds { is_checked(result, site, declined) }
+  claim if succeeds { is_checked(result, site, left_out) }
   claim if succeeds { is_staged(result.plan, site, start) }
 
-  checked = upload.survey.check(site.walls, ruled_out(site.booked, declined))
+  checked = upload.survey.check(site.walls, ruled_out(site.booked, left_out))
   plan = staging.make_plan(checked.accepted, site.booked, site.limits, start)
-  Package { upload, revision, plan, refusals: checked.refusals }
+  sightings = sighting.sight_all(upload.survey, site.walls)
+  Package { upload, revision, plan, refusals: checked.refusals, sightings }
 }
 
-fn ruled_out(booked: [Removal], declined: [StoneId]) -> Map<StoneId, Reason> {
-  claim every stone: StoneId { result.get(stone) == why_ruled_out(stone, booked, declined) }
+fn ruled_out(booked: [Removal], left_out: LeftOut) -> Map<StoneId, Reason> {
+  claim every stone: StoneId { result.get(stone) == why_ruled_out(stone, booked, left_out) }
 
   var reasons = Map.of(booked, removal => (removal.id(), Reason.already_booked))
-  for at, stone in declined {
-    invariant every other: StoneId {
-      reasons.get(other) == why_ruled_out(other, booked, declined[..at])
-    }
-
-    reasons[stone] = :declined
-  }
-
+  for stone in left_out.renumbered { reasons[stone] = :renumbered }
+  for stone in left_out.declined { reasons[stone] = :declined }
   reasons
 }
 
@@ -113,7 +115,7 @@ pub fn Package.replanned(self, site: Site, start: Week) -> NewDraft {
   }
 
   claim if succeeds {
-    is_checked(result, site, @declined()) and is_staged(result.plan, site, start)
+    is_checked(result, site, @left_out(site.walls)) and is_staged(result.plan, site, start)
   }
 
   // Each stone of the survey that the engineer declined stays declined, and no other becomes so.
@@ -139,7 +141,28 @@ pub fn Package.replanned(self, site: Site, start: Week) -> NewDraft {
   }
 
   @check_is_draft()
-  draft(@upload, site, start, @revision + 1, @declined())
+  draft(@upload, site, start, @revision + 1, @left_out(site.walls))
+}
+
+fn Package.left_out(self, walls: Walls) -> LeftOut {
+  earlier = @refusals.filter(refusal => refusal.reason is :renumbered).map(refusal => refusal.stone)
+  renumbered = earlier + sighting.renumbered(@upload.survey, @last_seen(), walls)
+  LeftOut { declined: @declined(), renumbered }
+}
+
+// A draft that an older release saved has no sightings, but its plan has its stones' outlines.
+fn Package.last_seen(self) -> Sightings {
+  claim every removal in @plan.removals {
+    result.get(removal.id())?.outline == removal.stone.outline
+  }
+
+  var seen = @sightings
+  for removal in @plan.removals {
+    counts = @sightings.get(removal.id())?.counts
+    seen[removal.id()] = Sighting { outline: removal.stone.outline, counts }
+  }
+
+  seen
 }
 
 pub fn Package.declined(self) -> List<StoneId> {

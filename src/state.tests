@@ -100,7 +100,8 @@ test "a package keeps its survey, and a stone that was declined stays declined" 
   site = before.site_for(package.upload, weeks.monday(0))
   replanned = package.replanned(site, 20)
   revived = repair.draft(package.upload, site, 20, revision: 3)
-  shortened = repair.draft(draft_of([entry(1, 1)]).upload, site, 20, 3, declined: [id_of(1, 1)])
+  left_out = repair.LeftOut { declined: [id_of(1, 1)] }
+  shortened = repair.draft(draft_of([entry(1, 1)]).upload, site, 20, 3, left_out)
   expect is_allowed(before, :surveyor, state => state.packages.put("p", replanned))
   expect not is_allowed(before, :surveyor, state => state.packages.put("p", revived))
   expect not is_allowed(before, :surveyor, state => state.packages.put("p", shortened))

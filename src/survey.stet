@@ -51,7 +51,7 @@ pub fn merge(entries: [Entry]) -> Survey {
   Survey { listings }
 }
 
-pub type Reason = unknown_wall | unknown_stone | already_booked | declined
+pub type Reason = unknown_wall | unknown_stone | already_booked | declined | renumbered
 pub Reason is Json
 
 pub data Refusal { stone: StoneId, reason: Reason }

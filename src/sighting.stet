@@ -1,0 +1,73 @@
+// A survey names stones by their places, and a correction to a wall can give those places to other
+// stones. The record has no names for stones, so this tells that from a new measurement by where
+// they lie.
+import ./layout { Outline, Place }
+import ./limits { StoneId }
+import ./masonry { Wall }
+import ./staging { WallStone }
+import ./survey { Survey, Walls, is_in }
+
+// `counts` is how many courses the stone's wall had, and how many stones its course.
+pub data Sighting { outline: Outline, counts: (Int, Int)? }
+
+pub type Sightings = Map<StoneId, Sighting>
+
+fn sight_in(wall: Wall, place: Place) -> Sighting? {
+  stone = try layout.stone_at(wall, place)
+  counts = (wall.courses.size, wall.courses[place.course - 1].stones.size)
+  Sighting { outline: stone.outline, counts }
+}
+
+fn sight(walls: Walls, id: StoneId) -> Sighting? {
+  try walls.read(id.wall, wall => sight_in(wall, id.place))
+}
+
+// It's the same stone if it's just where it was. If it has moved or changed size, it has to overlap
+// where it was, with no course added or removed, and no stone in its own course.
+fn Sighting.is_still_at(self, id: StoneId, walls: Walls) -> Bool {
+  claim every found: WallStone {
+    if result and found.id() == id and is_in(walls, found) {
+      layout.share_wall_space(@outline, found.stone.outline)
+    }
+  }
+
+  now = sight(walls, id) else return false
+  @outline == now.outline or (@counts == now.counts and @outline.overlaps(now.outline))
+}
+
+// Each of the survey's stones that the masonry has.
+pub fn sight_all(survey: Survey, walls: Walls) -> Sightings {
+  var sightings: Sightings = Map()
+  for listing in survey.listings {
+    if sight(walls, listing.stone) is some(seen) { sightings[listing.stone] = seen }
+  }
+
+  sightings
+}
+
+// The survey's places that may no longer have the stones that it meant. If a wall has one, then a
+// place of that wall that had no stone is in doubt too, since a declined stone may have got it.
+pub fn renumbered(survey: Survey, last_seen: Sightings, walls: Walls) -> List<StoneId> {
+  claim every found: WallStone {
+    if is_in(walls, found) and last_seen.get(found.id()) is some(seen) {
+      result.has(found.id()) or layout.share_wall_space(seen.outline, found.stone.outline)
+    }
+  }
+
+  var lost = List<StoneId>()
+  for id, seen in last_seen {
+    invariant every found: WallStone {
+      if is_in(walls, found)
+          and last_seen.get(found.id()) is some(was)
+          and not _rest.has(found.id()) {
+        lost.has(found.id()) or layout.share_wall_space(was.outline, found.stone.outline)
+      }
+    }
+
+    if not seen.is_still_at(id, walls) { lost.push(id) }
+  }
+
+  in_doubt = Set.of(lost.map(id => id.wall))
+  unseen = survey.listings.map(listing => listing.stone).filter(id => not last_seen.has(id))
+  lost + unseen.filter(id => in_doubt.has(id.wall))
+}
