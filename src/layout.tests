@@ -18,6 +18,15 @@ test "stones that meet at a corner touch, but neither rests on the other" {
   expect around(wall_of([[601, 600], [600, 600]]), 2, 1).touches == ["w/1/1", "w/2/2"]
 }
 
+test "a stone that ends over a joint doesn't rest on the stone beyond it" {
+  // The faces below are from 0 to 600 and from 610 to 1,210.
+  length = each(601, 610, 611)
+  wall = wall_of([[600, 600], [length]])
+  expect around(wall, 2, 1).touches == ["w/1/1", "w/1/2"]
+  expect around(wall, 2, 1).rests_on.has("w/1/2") == (length == 611)
+  expect around(wall, 1, 2).carries.has("w/2/1") == (length == 611)
+}
+
 test "an opening parts two stones, and an offset moves a course" {
   var wall = wall_of([[600, 600], [1_000]])
   wall.courses[0].stones[1].opening_before_mm = 900
