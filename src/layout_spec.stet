@@ -81,7 +81,7 @@ pub proof fn outlines_meet_just_if_stones_touch(wall: Wall, a: Stone, b: Stone) 
 
   claim a.touches(b) == (a.place == b.place or touch_in_record(wall, a.place, b.place))
   claim a.rests_on(b)
-    == (a.place.course == b.place.course + 1 and overlap(wall, a.place, b.place) > -wall.joint_mm)
+    == (a.place.course == b.place.course + 1 and overlap(wall, a.place, b.place) > 0)
 
   (i, j) = (a.place.course - 1, b.place.course - 1)
   if i == j {
