@@ -36,7 +36,7 @@ Each has the answer that the program gives for now.
 - Work starts on the first Monday on or after a survey's `start`. Dates are in UTC.
 - Stones are staged from the bottom course up, each in the first week that's allowed. That isn't
   always the fewest stages. Weeks with no work are left out, and each package numbers its own stages.
-- A stone rests on one in the course below if their faces overlap, or are less than a joint apart.
+- A stone rests on one in the course below if their faces overlap, by however little.
 - A stone waits for those that it rests on only within its package. Across packages, they're just
   neighbors.
 - A draft books nothing. Approval is refused if its first stage has begun, the limits or one of its

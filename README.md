@@ -104,7 +104,8 @@ send what they return, is only tested.
 
 - A stone's outline is where the record's heights, lengths, joints, offsets and openings put it.
   Two outlines meet just if the stones follow each other in a course with no opening between, or
-  are in adjacent courses and at most a joint apart along the wall.
+  are in adjacent courses and at most a joint apart along the wall. A stone rests on just those in
+  the course below whose faces it overlaps.
 - Merging loses no entry. Planning refuses a stone just if it was declined, was found to be
   renumbered, is already booked or isn't in the masonry, and gives that reason.
 - A replan is checked and staged as an upload is, from the same survey, and leaves out each stone

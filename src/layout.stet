@@ -47,11 +47,12 @@ pub fn Outline.overlaps(self, other: Outline) -> Bool {
 // Meeting at a corner counts.
 pub fn Stone.touches(self, other: Stone) -> Bool { @outline.is_within(0, other.outline) }
 
+// It has to be over the lower stone itself, and not just over a joint beside it.
 pub fn Stone.rests_on(self, lower: Stone) -> Bool {
   @place.course > lower.place.course
     and @outline.bottom == lower.outline.top
-    and @outline.left < lower.outline.right
-    and lower.outline.left < @outline.right
+    and @outline.left < lower.outline.left + lower.length_mm
+    and lower.outline.left < @outline.left + @length_mm
 }
 
 // Returns the stones of a course from left to right. It's empty if the wall has no such course.
