@@ -70,6 +70,25 @@ fn largest_survey(lower_course: Int) -> Survey {
   }
 }
 
+// Returns the package's id.
+fn upload_and_approve(surveyor: web.Client, engineer: web.Client, survey: Survey) -> Text {
+  id = surveyor.post_json<Package>("/packages", json.encode(survey)).id
+  _ = engineer.post("/packages/{id}/approval", :json(`{"revision":1}`))
+  id
+}
+
+// Together, these have more notes than one request may have in memory.
+fn approve_wordy_surveys(engineer: web.Client) {
+  put(engineer, "/walls/wordy", largest_wall())
+  for position in 1..=160 {
+    stones = List.filled_by(2_000, i => {
+      Entry { wall: "wordy", course: 1, position, note: i.zero_pad(4) + "🪨".repeat(196) }
+    })
+
+    _ = upload_and_approve(engineer, engineer, Survey { stones })
+  }
+}
+
 fn main() {
   var server = start()
   (caretaker, surveyor, engineer) = (hire("caretaker"), hire("surveyor"), hire("engineer"))
@@ -79,9 +98,7 @@ fn main() {
   put(engineer, "/limits", `{"clearance_mm":100000,"max_out_per_wall":1000,"curing_days":0}`)
   var ids = List<Text>()
   for course in 1..20 by 2 {
-    id = surveyor.post_json<Package>("/packages", json.encode(largest_survey(course))).id
-    _ = engineer.post("/packages/{id}/approval", :json(`{"revision":1}`))
-    ids.push(id)
+    ids.push(upload_and_approve(surveyor, engineer, largest_survey(course)))
   }
 
   // It's all really on the disk.
@@ -100,6 +117,8 @@ fn main() {
   if cut.size != 20_000 or Set.of(cut).size != 20_000 { panic("a stone isn't cut exactly once") }
   if staged.sorted() != cut.sorted() { panic("the stages and the cutting lists differ") }
   if first_days.size != 20_000 { panic("two neighbors share a stage") }
+
+  approve_wordy_surveys(engineer)
 
   // On Windows, :term is a kill.
   stopped = exec.stop(server, :term, 10s)
