@@ -52,60 +52,50 @@ pub fn State.booked_after(self, week: Int) -> List<Removal> {
     }
   }
 
-  // A proof doesn't know that an index gives each row once, but it knows that a map does.
-  packages = @packages.all_by(it => it.cured_week).after(week).to_map()
+  // A proof doesn't know that an index gives each row once, but it knows that a set does.
+  ids = Set.of(@packages.all_by(it => it.cured_week).after(week).keys())
   prove every id: Text {
-    if @packages.row(id) is some(package)
+    ids.has(id)
+      == (@packages.row(id) is some(package)
         and package.is_approved()
-        and package.plan.cured_week() > week {
-      packages.has(id)
-    }
-  }
-
-  prove every wall: Text {
-    every later: Int {
-      if later >= week {
-        number_among(SpecMap.of(packages), wall, later) == @number_approved(wall, later)
-      }
-    }
-  } by {
-    idle_packages_add_nothing(SpecMap.of(packages), @packages.contents(), wall, later)
-  }
-
-  uncured_removals(packages, week)
-}
-
-fn uncured_removals(packages: Map<Text, Package>, week: Int) -> List<Removal> {
-  proved require every _, package in packages { package.is_approved() }
-  claim every _, package in packages {
-    every removal in package.plan.removals { removal.cured_week() <= week or result.has(removal) }
-  }
-
-  claim every removal in result {
-    removal.cured_week() > week
-      and any _, package in packages { package.plan.removals.has(removal) }
-  }
-
-  claim every wall: Text {
-    every later: Int {
-      if later >= week {
-        number_out(result, wall, later) == number_among(SpecMap.of(packages), wall, later)
-      }
-    }
+        and package.plan.cured_week() > week)
   }
 
   var removals = List<Removal>()
-  for _, package in packages {
+  spec var unread = @packages.contents()
+  for id in ids {
+    invariant every other: Text {
+      if ids.has(other) and not _rest.has(other) {
+        not unread.has(other)
+      } else {
+        identical(unread.get(other), @packages.row(other))
+      }
+    }
+
     invariant every wall: Text {
       every later: Int {
         if later >= week {
-          number_out(removals, wall, later) + number_among(_rest, wall, later)
-            == number_among(SpecMap.of(packages), wall, later)
+          number_out(removals, wall, later) + number_among(unread, wall, later)
+            == @number_approved(wall, later)
         }
       }
     }
 
-    removals += package.plan.removals.filter(removal => removal.cured_week() > week)
+    // `get` would copy the package's survey too, which can be megabytes.
+    uncured = @packages.read(id, package => {
+      package.plan.removals.filter(removal => removal.cured_week() > week)
+    })
+
+    removals += uncured else panic("the index has only rows of its table")
+    spec unread = unread.without(id)
+  }
+
+  prove every wall: Text {
+    every later: Int {
+      if later >= week { number_among(unread, wall, later) == 0 }
+    }
+  } by {
+    idle_packages_add_nothing(unread, wall, later)
   }
 
   removals
