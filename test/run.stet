@@ -46,7 +46,7 @@ fn put(client: web.Client, path: Url, body: Str) {
   _ = client.request(path, web.Request { method: "PUT", body: :json(body) })
 }
 
-data Entry is Json { wall: Text = "parapet", course: Int, position: Int, note: Text }
+data Entry is Json { wall: Text, course: Int, position: Int, note: Text = "" }
 data Survey is Json { title: Text = "Everything", start: Text = "3000-01-01", stones: List<Entry> }
 data Package is Json { id: Text }
 data Line is Json { stone: Text }
@@ -62,10 +62,15 @@ fn largest_wall() -> Text {
 }
 
 // The largest survey, of two whole courses.
-fn largest_survey(lower_course: Int) -> Survey {
+fn largest_survey(wall: Str, lower_course: Int) -> Survey {
   Survey {
     stones: List.filled_by(2_000, i => {
-      Entry { course: lower_course + i / 1_000, position: 1 + i % 1_000, note: "x".repeat(200) }
+      Entry {
+        wall,
+        course: lower_course + i / 1_000,
+        position: 1 + i % 1_000,
+        note: "x".repeat(200),
+      }
     }),
   }
 }
@@ -89,6 +94,21 @@ fn approve_wordy_surveys(engineer: web.Client) {
   }
 }
 
+// Books most of eight of the largest walls, and then has a survey go across all of them.
+fn approve_work_on_many_walls(engineer: web.Client) {
+  put(engineer, "/limits", `{"clearance_mm":300,"max_out_per_wall":4,"curing_days":7}`)
+  walls = List.filled_by(8, i => "pier-{i}")
+  for wall in walls {
+    put(engineer, "/walls/{wall}", largest_wall())
+    for course in 1..18 by 2 {
+      _ = upload_and_approve(engineer, engineer, largest_survey(wall, course))
+    }
+  }
+
+  stones = List.filled_by(2_000, i => Entry { wall: walls[i % 8], course: 20, position: 1 + i / 8 })
+  _ = upload_and_approve(engineer, engineer, Survey { stones })
+}
+
 fn main() {
   var server = start()
   (caretaker, surveyor, engineer) = (hire("caretaker"), hire("surveyor"), hire("engineer"))
@@ -98,7 +118,7 @@ fn main() {
   put(engineer, "/limits", `{"clearance_mm":100000,"max_out_per_wall":1000,"curing_days":0}`)
   var ids = List<Text>()
   for course in 1..20 by 2 {
-    ids.push(upload_and_approve(surveyor, engineer, largest_survey(course)))
+    ids.push(upload_and_approve(surveyor, engineer, largest_survey("parapet", course)))
   }
 
   // It's all really on the disk.
@@ -119,6 +139,7 @@ fn main() {
   if first_days.size != 20_000 { panic("two neighbors share a stage") }
 
   approve_wordy_surveys(engineer)
+  approve_work_on_many_walls(engineer)
 
   // On Windows, :term is a kill.
   stopped = exec.stop(server, :term, 10s)
