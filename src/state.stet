@@ -112,6 +112,11 @@ pub fn State.site_for(self, upload: Upload, today: Date) -> Site {
     }
   }
 
+  // Work on other walls adds nothing to what planning and approval have to go through.
+  claim if succeeds {
+    every removal in result.booked { upload.survey.names_wall(removal.wall) }
+  }
+
   limits = @limits else fail error.conflict("the engineer hasn't set the limits", code: "no_limits")
   booked = @booked_after(min(upload.week(), weeks.week_of(today)))
   Site { walls: @walls, limits, booked }

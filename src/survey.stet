@@ -27,6 +27,10 @@ pub type Survey { pub readonly listings: List<Listing> }
 
 pub Survey is store.Row
 
+pub spec fn Survey.names_wall(self, wall: Text) -> Bool {
+  @listings.any(listing => listing.stone.wall == wall)
+}
+
 pub fn merge(entries: [Entry]) -> Survey {
   claim every at, entry in entries {
     any listing in result.listings {
