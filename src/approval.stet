@@ -2,10 +2,10 @@
 // work may all have changed since it was planned.
 import time { Date }
 import ./layout
-import ./limits { Removal, are_apart, count_out }
+import ./limits { Removal, are_apart, count_out, number_out }
 import ./repair { Obstacle, Package, Site }
 import ./staging { Plan, WallStone, fits_with, is_same_stone }
-import ./survey { is_in }
+import ./survey { Walls, is_in }
 import ./weeks
 
 pub fn check(package: Package, site: Site, today: Date) {
@@ -17,34 +17,45 @@ pub fn check(package: Package, site: Site, today: Date) {
   plan = package.plan
   if plan.removals.is_empty() { fail Obstacle.no_stones }
   if plan.limits != site.limits { fail Obstacle.limits_changed }
+  by_wall = site.booked.group_by(other => other.wall)
   for removal in plan.removals {
     if weeks.monday(removal.week) < today { fail Obstacle.start_passed }
-    check_stone(removal, site)
-    check_room(removal, plan, site.booked)
+    booked: [Removal] = by_wall.get(removal.wall) else []
+    prove booked == site.booked.filter(other => other.wall == removal.wall)
+    proof other_walls_dont_count(removal, site.booked, booked, plan.limits.clearance_mm)
+
+    check_stone(removal, site.walls, booked)
+    check_room(removal, plan, booked)
   }
+}
+
+proof fn other_walls_dont_count(removal: Removal, all: [Removal], own: [Removal], clearance: Int) {
+  require own == all.filter(other => other.wall == removal.wall)
+
+  claim number_out(own, removal.wall, removal.week) == number_out(all, removal.wall, removal.week)
+  claim (every other in own { are_apart(removal, other, clearance) })
+    == every other in all { are_apart(removal, other, clearance) }
 }
 
 // Whether the plan is under today's limits, is all still to come, has each stone as its wall has it
 // now, and repeats none that is booked.
 pub spec fn is_current(plan: Plan, site: Site, today: Date) -> Bool {
   plan.limits == site.limits and every removal in plan.removals {
-    weeks.monday(removal.week) >= today and is_available(removal, site)
+    weeks.monday(removal.week) >= today and is_available(removal, site.walls, site.booked)
   }
 }
 
-spec fn is_available(removal: Removal, site: Site) -> Bool {
-  is_in(site.walls, WallStone { wall: removal.wall, stone: removal.stone })
-    and every other in site.booked { not is_same_stone(removal, other) }
+spec fn is_available(removal: Removal, walls: Walls, booked: [Removal]) -> Bool {
+  is_in(walls, WallStone { wall: removal.wall, stone: removal.stone })
+    and every other in booked { not is_same_stone(removal, other) }
 }
 
-fn check_stone(removal: Removal, site: Site) {
-  claim succeeds == is_available(removal, site)
+fn check_stone(removal: Removal, walls: Walls, booked: [Removal]) {
+  claim succeeds == is_available(removal, walls, booked)
 
-  in_wall = site.walls.read(removal.wall, wall => layout.stone_at(wall, removal.stone.place))
+  in_wall = walls.read(removal.wall, wall => layout.stone_at(wall, removal.stone.place))
   if in_wall != some(some(removal.stone)) { fail Obstacle.stone_changed(removal.id()) }
-  if site.booked.any(
-    other => other.stone.place == removal.stone.place and other.wall == removal.wall
-  ) {
+  if booked.any(other => other.stone.place == removal.stone.place and other.wall == removal.wall) {
     fail Obstacle.already_booked(removal.id())
   }
 }

@@ -44,7 +44,7 @@ pub type Package {
 
 pub Package is store.Row
 
-// What a plan has to work around. `booked` is the approved work that may not have cured.
+// What a plan has to work around. `booked` is its walls' approved work that may not have cured.
 pub type Site { pub walls: read Walls, pub limits: Limits, pub booked: List<Removal> }
 
 pub type NewDraft = Package where it.approval is none and it.sign_offs.is_empty()

@@ -33,20 +33,24 @@ pub PackageIndexes is store.Indexes<Text, Package> {
   }
 }
 
-// The approved removals that haven't cured by the start of `week`.
-pub fn State.booked_after(self, week: Int) -> List<Removal> {
+// The approved removals from these walls that haven't cured by the start of `week`.
+pub fn State.booked_after(self, week: Int, walls: Set<Text>) -> List<Removal> {
   claim every id: Text {
     if @packages.row(id) is some(package) and package.is_approved() {
-      every removal in package.plan.removals { removal.cured_week() <= week or result.has(removal) }
+      every removal in package.plan.removals {
+        if walls.has(removal.wall) and removal.cured_week() > week { result.has(removal) }
+      }
     }
   }
 
-  claim every removal in result { @has_approved(removal) and removal.cured_week() > week }
+  claim every removal in result {
+    @has_approved(removal) and walls.has(removal.wall) and removal.cured_week() > week
+  }
 
   // Each is counted once.
   claim every wall: Text {
     every later: Int {
-      if later >= week {
+      if later >= week and walls.has(wall) {
         number_out(result, wall, later) == @number_approved(wall, later)
       }
     }
@@ -65,6 +69,14 @@ pub fn State.booked_after(self, week: Int) -> List<Removal> {
   spec var unread = @packages.contents()
   for id in ids {
     invariant every other: Text {
+      if ids.has(other) and not _rest.has(other) and @packages.row(other) is some(package) {
+        every removal in package.plan.removals {
+          if walls.has(removal.wall) and removal.cured_week() > week { removals.has(removal) }
+        }
+      }
+    }
+
+    invariant every other: Text {
       if ids.has(other) and not _rest.has(other) {
         not unread.has(other)
       } else {
@@ -74,7 +86,7 @@ pub fn State.booked_after(self, week: Int) -> List<Removal> {
 
     invariant every wall: Text {
       every later: Int {
-        if later >= week {
+        if later >= week and walls.has(wall) {
           number_out(removals, wall, later) + number_among(unread, wall, later)
             == @number_approved(wall, later)
         }
@@ -83,7 +95,9 @@ pub fn State.booked_after(self, week: Int) -> List<Removal> {
 
     // `get` would copy the package's survey too, which can be megabytes.
     uncured = @packages.read(id, package => {
-      package.plan.removals.filter(removal => removal.cured_week() > week)
+      package.plan.removals.filter(
+        removal => removal.cured_week() > week and walls.has(removal.wall)
+      )
     })
 
     removals += uncured else panic("the index has only rows of its table")
@@ -102,23 +116,21 @@ pub fn State.booked_after(self, week: Int) -> List<Removal> {
 }
 
 // It includes work that has been done since the survey, so that an old survey can't have the same
-// stone replaced again.
+// stone replaced again. It leaves out other walls, however much work they have.
 pub fn State.site_for(self, upload: Upload, today: Date) -> Site {
   claim succeeds == (@limits is not none)
   claim if succeeds { @limits == result.limits and identical(result.walls, @walls) }
   claim if succeeds {
     every removal: Removal {
-      result.booked.has(removal) == (@has_approved(removal) and is_recent(removal, upload, today))
+      result.booked.has(removal)
+        == (@has_approved(removal)
+          and is_recent(removal, upload, today)
+          and upload.survey.names_wall(removal.wall))
     }
   }
 
-  // Work on other walls adds nothing to what planning and approval have to go through.
-  claim if succeeds {
-    every removal in result.booked { upload.survey.names_wall(removal.wall) }
-  }
-
   limits = @limits else fail error.conflict("the engineer hasn't set the limits", code: "no_limits")
-  booked = @booked_after(min(upload.week(), weeks.week_of(today)))
+  booked = @booked_after(min(upload.week(), weeks.week_of(today)), upload.survey.walls())
   Site { walls: @walls, limits, booked }
 }
 

@@ -27,6 +27,12 @@ pub type Survey { pub readonly listings: List<Listing> }
 
 pub Survey is store.Row
 
+pub fn Survey.walls(self) -> Set<Text> {
+  claim every wall: Text { result.has(wall) == @names_wall(wall) }
+
+  Set.of(@listings.map(listing => listing.stone.wall))
+}
+
 pub spec fn Survey.names_wall(self, wall: Text) -> Bool {
   @listings.any(listing => listing.stone.wall == wall)
 }

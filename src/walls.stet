@@ -84,7 +84,7 @@ fn record(caller: SignedIn<Text>, request: Request, name: WallName, wall: Wall) 
 
 // Approved work was checked against these stones, so they're fixed until their mortar has cured.
 fn check_booked_stones(state: State, name: Str, wall: Wall, today: Date) {
-  booked = state.booked_after(weeks.week_of(today)).filter(removal => removal.wall == name)
+  booked = state.booked_after(weeks.week_of(today), Set.of([copy name]))
   if layout.first_missing(booked.map(removal => removal.stone), wall) is some(stone) {
     fail refused(:in_approved_work(StoneId { place: stone.place, wall: name }))
   }
