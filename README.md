@@ -94,8 +94,9 @@ These hold whatever requests are made, and a route that's added later has to pro
   in its package that it rests on. When it's approved, its limits are the current ones, its first
   day hasn't passed, and it keeps that clearance from all approved work.
 - Each stone on a package's survey is either refused, or in the plan once.
-- No package is approved without an approval of each of its structural stones. Only an engineer
-  adds an approval, in their own name, sets the limits, or unmarks, moves or resizes such a stone.
+- No package is approved without an approval of each of its structural stones, and no change
+  adds more than one to its count of those. Only an engineer adds an approval, in their own name,
+  sets the limits, or unmarks, moves or resizes such a stone.
 - A plan can't change without a new revision, and an approved package never changes. A stone's
   approval isn't kept if its week, size or outline in the plan changes.
 

@@ -231,6 +231,14 @@ pub State is saved_state.Stored {
     )
     proved require kept_signatures
 
+    kept_individual = tx.keeps_rule(
+      "structural stones are approved one at a time",
+      packages.all_changes(before.packages, (_, was, now) => {
+        (now?.sign_offs.size else 0) <= (was?.sign_offs.size else 0) + 1
+      }),
+    )
+    proved require kept_individual
+
     kept_revisions = tx.keeps_rule(
       "a plan never changes without a new revision",
       packages.all_changes(before.packages, (_, was, now) => {

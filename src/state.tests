@@ -59,6 +59,20 @@ test "only an engineer approves a package or a stone, and in their own name" {
     == (role is :engineer and member_id == "ann")
 }
 
+test "structural stones are approved one at a time" {
+  var before = State { limits: usual_limits }, wall = pier()
+  wall.courses[0].stones[0].structural = true
+  before.walls.put("pier", wall)
+  upload = draft_of([entry(1, 1), entry(3, 2)]).upload
+  var package: Package = repair.draft(upload, before.site_for(upload, weeks.monday(0)), 10)
+  before.packages.put("p", package)
+
+  package.sign_off(id_of(1, 1), 1, signature)
+  expect is_allowed(before, :engineer, state => state.packages.put("p", package))
+  package.sign_off(id_of(3, 2), 1, signature)
+  expect not is_allowed(before, :engineer, state => state.packages.put("p", package))
+}
+
 test "a plan never changes without a new revision" {
   var before = State {}, declined = draft_of([entry(1, 1), entry(1, 2)])
   before.packages.put("p", declined)
