@@ -111,6 +111,7 @@ send what they return, is only tested.
   renumbered, is already booked or isn't in the masonry, and gives that reason.
 - A replan is checked and staged as an upload is, from the same survey, and leaves out each stone
   that was declined. A mark that stays in the plan is on a stone that overlaps where it was before.
+  A planned stone that is unchanged stays in, unless it has been booked meanwhile.
 - Approval needs the current revision. A draft that has stones and meets the rules above is
   approved, unless one of its stones is already booked (see NOTES.md).
 - A plan's stages hold each of its stones once, and its cutting list has one line for each.

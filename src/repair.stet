@@ -140,6 +140,16 @@ pub fn Package.replanned(self, site: Site, start: Week) -> NewDraft {
     }
   }
 
+  // A stone that is still as it was planned stays in, unless it has been booked meanwhile.
+  claim if succeeds {
+    every was in @plan.removals {
+      if is_in(site.walls, WallStone { wall: was.wall, stone: was.stone })
+          and not site.booked.any(other => other.id() == was.id()) {
+        result.plan.removals.any(now => now.id() == was.id())
+      }
+    }
+  }
+
   @check_is_draft()
   draft(@upload, site, start, @revision + 1, @left_out(site.walls))
 }

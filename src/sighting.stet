@@ -31,6 +31,10 @@ fn Sighting.is_still_at(self, id: StoneId, walls: Walls) -> Bool {
     }
   }
 
+  claim every found: WallStone {
+    if found.id() == id and is_in(walls, found) and found.stone.outline == @outline { result }
+  }
+
   now = sight(walls, id) else return false
   @outline == now.outline or (@counts == now.counts and @outline.overlaps(now.outline))
 }
@@ -45,22 +49,28 @@ pub fn sight_all(survey: Survey, walls: Walls) -> Sightings {
   sightings
 }
 
+// A stone that is just where it was isn't renumbered, and one that is clear of there is.
+spec fn is_fair_verdict(is_renumbered: Bool, was: Outline, now: Outline) -> Bool {
+  if is_renumbered { now != was } else { layout.share_wall_space(was, now) }
+}
+
 // The survey's places that may no longer have the stones that it meant. If a wall has one, then a
 // place of that wall that had no stone is in doubt too, since a declined stone may have got it.
 pub fn renumbered(survey: Survey, last_seen: Sightings, walls: Walls) -> List<StoneId> {
   claim every found: WallStone {
     if is_in(walls, found) and last_seen.get(found.id()) is some(seen) {
-      result.has(found.id()) or layout.share_wall_space(seen.outline, found.stone.outline)
+      is_fair_verdict(result.has(found.id()), seen.outline, found.stone.outline)
     }
   }
 
   var lost = List<StoneId>()
   for id, seen in last_seen {
+    invariant every other in lost { not _rest.has(other) }
     invariant every found: WallStone {
       if is_in(walls, found)
           and last_seen.get(found.id()) is some(was)
           and not _rest.has(found.id()) {
-        lost.has(found.id()) or layout.share_wall_space(was.outline, found.stone.outline)
+        is_fair_verdict(lost.has(found.id()), was.outline, found.stone.outline)
       }
     }
 
