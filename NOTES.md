@@ -15,9 +15,24 @@ Each has the answer that the program gives for now.
    bonded at a corner should be recorded as one wall, unfolded. Its two ends still don't touch.
 5. **What if work on site runs late, or is called off?** The service assumes that approved work
    keeps to its dates. An approved package can't be moved or canceled, so a stone that turns out
-   to be structural after its package was approved can't be marked until its work has cured.
+   to be structural after its package was approved can't be marked until its work has cured. Its
+   stage sheet goes on saying that it isn't, and a wrong size stays on the cutting list likewise.
+   The alternative is to let the engineer withdraw stages that haven't begun.
 6. **Are recorded sizes the sizes to cut?** Yes. They leave out the joints, and nothing is added
    for dressing.
+7. **Should stones have names that outlast a correction?** They have only places, so a replan goes
+   by where they lie (see below). If a course gains one stone and loses another between replans,
+   that can pass for a new measurement, and an entry then takes the neighbor, even a declined one.
+8. **Should unmarking a structural stone be a step of its own?** A correction replaces the whole
+   wall. So an engineer who sends an old copy, or leaves out `structural`, unmarks a stone with no
+   warning, and it then needs no approval of its own.
+9. **Should the stricter of old and new limits apply next to approved work?** New work uses today's
+   clearance, even if it's less than the approved work was planned with. It waits for an approved
+   stone's own curing time, even if today's is longer.
+10. **Should a stone wait for one under it that's in another package?** It waits only within its
+    package. Across packages they're just neighbors, so the upper one may go first.
+11. **How much notice does the quarry need?** None is given. A package can be approved on the
+    Monday on which its first stones are needed.
 
 ## What must always hold
 
@@ -37,15 +52,14 @@ Each has the answer that the program gives for now.
 - Stones are staged from the bottom course up, each in the first week that's allowed. That isn't
   always the fewest stages. Weeks with no work are left out, and each package numbers its own stages.
 - A stone rests on one in the course below if their faces overlap, by however little.
-- A stone waits for those that it rests on only within its package. Across packages, they're just
-  neighbors.
+- The clearance is measured from the far side of a joint, so it reaches one joint further.
 - A draft books nothing. Approval is refused if its first stage has begun, the limits or one of its
   stones have changed, or approved work is now in the way. It then has to be replanned.
 - Replanning withdraws the approvals of single stones. Declining a stone keeps the others' weeks and
   approvals. Both make a new revision.
 - A stone is refused as `already_booked` if an approved package has it, unless its mortar had cured
   by the Monday of the week in which the survey was uploaded.
-- New limits apply to new work. Approved stones keep their weeks and their own curing time.
+- New limits apply to new work. Approved stones keep their weeks.
 - A wall can't be removed. A correction can't move, resize, mark or unmark a stone in approved work
   until the first Monday on which it has cured.
 - A caretaker may mark a stone as structural. Only an engineer may unmark, move or resize one.
@@ -53,7 +67,9 @@ Each has the answer that the program gives for now.
   keeps one that has moved or changed size only if it overlaps where it was, and its wall has as
   many courses, and its course as many stones. Any other is refused as `renumbered`, along with that
   wall's entries that had no stone. They stay refused, and need a new survey.
-- A stage sheet's `contacts` come from the wall as it's recorded today. The rest of it is fixed.
+- A stage sheet's `contacts` come from the wall as it's recorded today. The rest of it is fixed. So
+  they can be wrong for a stone that has cured, once a correction has moved or renumbered it.
+- In the CSV, a mark that a spreadsheet would misread, such as 3/1/1, has a ' before it.
 - A disabled account can't be enabled again, and a forgotten password needs a new account.
 - There may be 500 walls, each of 200 courses, 1,000 stones in a course and 20,000 in all, and
   10,000 packages, each from a survey of up to 2,000 entries. A stone's sides are 50 to 5,000 mm.

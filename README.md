@@ -80,16 +80,18 @@ that's sent again with the same `idempotency-key` header makes only one package.
 
 The proofs take the server library's word for how rows are stored, and for who is signed in.
 
-These hold whatever requests are made, and a route that's added later has to prove them too:
+These hold whatever requests are made, and a route that's added later has to prove them too. The
+first two suppose that the clock isn't set back: if it's weeks ahead while a wall is corrected, and
+is then put right, two stones that touch can be approved for the same stage.
 
-- Two approved stones that touch are never out in the same stage, or before the first has cured, in
-  one package or across several.
+- Two approved stones of one wall that touch are never out in the same stage, or before the first
+  has cured, in one package or across several.
 - Until it has cured, each approved stone has the outline, size and structural mark that its wall's
-  record gives it, however the wall is corrected. This supposes that the clock isn't set back.
+  record gives it, however the wall is corrected.
 - No request adds a stone to a week and leaves its wall with more than `max_out_per_wall` out, over
   all approved packages. A week may stay over a limit that was lowered later.
-- A stone is in two approved packages only if its first replacement had cured by the day on which
-  the second survey was uploaded. So the quarry isn't asked twice for one repair.
+- A mark is in two approved packages only if its first replacement had cured by the day on which
+  the second survey was uploaded. An old survey that's uploaded again after that counts as new.
 - A plan keeps the engineer's clearance and curing time within itself, and a stone waits for those
   in its package that it rests on. When it's approved, its limits are the current ones, its first
   day hasn't passed, and it keeps that clearance from all approved work.
@@ -133,4 +135,5 @@ A change that would break one of these saves nothing.
 - That planning finds a week for each stone, and the first that's allowed, against a slow model.
 - That a fair correction to a wall is accepted, and what each role is refused.
 - Approvals, replans and corrections at the same time, crashes, power cuts and full disks.
-- The largest wall and surveys, through the built server, in test/run.stet.
+- The largest walls and surveys, and 160,000 booked stones, through the built server, in
+  test/run.stet.
