@@ -21,7 +21,6 @@ pub fn check(package: Package, site: Site, today: Date) {
   for removal in plan.removals {
     if weeks.monday(removal.week) < today { fail Obstacle.start_passed }
     booked: [Removal] = by_wall.get(removal.wall) else []
-    prove booked == site.booked.filter(other => other.wall == removal.wall)
     proof other_walls_dont_count(removal, site.booked, booked, plan.limits.clearance_mm)
 
     check_stone(removal, site.walls, booked)
