@@ -4,35 +4,11 @@
 
 Each has the answer that the program gives for now.
 
-1. **What is "the same stage" for two packages?** A stage is one calendar week, Monday to Sunday,
-   so all packages share one calendar. A stone counts as out for the whole of its week.
-2. **What are the "limits on neighboring removals"?** A clearance around each stone that is out or
-   curing, and a most stones out of one wall in a stage. The engineer has to set both, and the
-   curing time, since there are no safe defaults.
-3. **Do stones that meet only at a corner touch?** Yes, as that's the safer reading. Neither rests
-   on the other.
-4. **Can stones of two walls touch?** No, since the spec doesn't say how walls meet. Faces that are
-   bonded at a corner should be recorded as one wall, unfolded. Its two ends still don't touch.
-5. **What if work on site runs late, or is called off?** The service assumes that approved work
-   keeps to its dates. An approved package can't be moved or canceled, so a stone that turns out
-   to be structural after its package was approved can't be marked until its work has cured. Its
-   stage sheet goes on saying that it isn't, and a wrong size stays on the cutting list likewise.
-   The alternative is to let the engineer withdraw stages that haven't begun.
-6. **Are recorded sizes the sizes to cut?** Yes. They leave out the joints, and nothing is added
-   for dressing.
-7. **Should stones have names that outlast a correction?** They have only places, so a replan goes
-   by where they lie (see below). If a course gains one stone and loses another between replans,
-   that can pass for a new measurement, and an entry then takes the neighbor, even a declined one.
-8. **Should unmarking a structural stone be a step of its own?** A correction replaces the whole
+1. **Should unmarking a structural stone be a step of its own?** A correction replaces the whole
    wall. So an engineer who sends an old copy, or leaves out `structural`, unmarks a stone with no
    warning, and it then needs no approval of its own.
-9. **Should the stricter of old and new limits apply next to approved work?** New work uses today's
-   clearance, even if it's less than the approved work was planned with. It waits for an approved
-   stone's own curing time, even if today's is longer.
-10. **Should a stone wait for one under it that's in another package?** It waits only within its
-    package. Across packages they're just neighbors, so the upper one may go first.
-11. **How much notice does the quarry need?** None is given. A package can be approved on the
-    Monday on which its first stones are needed.
+2. **Should a stone wait for one under it that's in another package?** It waits only within its
+   package. Across packages they're just neighbors, so the upper one may go first.
 
 ## What must always hold
 
@@ -40,7 +16,8 @@ Each has the answer that the program gives for now.
 2. No stone comes out while a neighbor's mortar is curing, or beyond the engineer's other limits.
 3. Every accepted stone is in exactly one stage, and once on the cutting list.
 4. A structural stone is never in an approved package without the engineer's approval of that stone.
-5. Only an engineer approves, and what is approved is the plan that they read. It never changes.
+5. Only an engineer approves, and what is approved is the plan that they read. An approved package
+   changes only by the engineer withdrawing a stone whose stage hasn't begun.
 6. Nothing on a survey is dropped silently: each entry is accepted, or refused with a reason.
 7. Until it has cured, a stone in approved work is as its wall's record has it.
 8. A stone is never in two approved packages, unless it had cured before the second was surveyed.
@@ -48,18 +25,35 @@ Each has the answer that the program gives for now.
 
 ## Other rules that a user would notice
 
+- A stage is one calendar week, Monday to Sunday, and all packages share one calendar. A stone
+  counts as out for the whole of its week.
 - Work starts on the first Monday on or after a survey's `start`. Dates are in UTC.
+- The engineer has to set all three limits before a survey is taken. There are no defaults.
 - Stones are staged from the bottom course up, each in the first week that's allowed. That isn't
   always the fewest stages. Weeks with no work are left out, and each package numbers its own stages.
 - A stone rests on one in the course below if their faces overlap, by however little.
+- Stones that meet only at a corner touch, and neither rests on the other.
+- Stones of two walls never touch. Faces that are bonded at a corner should be recorded as one wall,
+  unfolded. Its two ends still don't touch.
+- Recorded sizes are the sizes to cut. They leave out the joints, and nothing is added for dressing.
 - The clearance is measured from the far side of a joint, so it reaches one joint further.
 - A draft books nothing. Approval is refused if its first stage has begun, the limits or one of its
   stones have changed, or approved work is now in the way. It then has to be replanned.
-- Replanning withdraws the approvals of single stones. Declining a stone keeps the others' weeks and
+- The quarry gets no notice. A package can be approved on the Monday of its first stage.
+- Replanning drops the approvals of single stones. Declining a stone keeps the others' weeks and
   approvals. Both make a new revision.
+- Approved work is taken to keep to its dates, even if it runs late on site. It can't be moved.
+- A stone can be withdrawn until the Monday of its stage begins. The refusals, in order, are
+  `not_approved`, `changed`, `not_in_plan` and `stage_begun`.
+- A withdrawal makes a new revision, and the package stays approved even if no stone is left. The
+  others keep their weeks, stage numbers and approvals, and an emptied stage is left out.
+- A withdrawn stone is listed as refused, with who withdrew it and when. Its package no longer books
+  it for any rule, so its record can be corrected, and another package can take it.
 - A stone is refused as `already_booked` if an approved package has it, unless its mortar had cured
   by the Monday of the week in which the survey was uploaded.
-- New limits apply to new work. Approved stones keep their weeks.
+- New limits apply to new work, and approved stones keep their weeks. New work uses today's
+  clearance, even if it's less than approved work was planned with. It waits for an approved stone's
+  own curing time, even if today's is longer.
 - A wall can't be removed. A correction can't move, resize, mark or unmark a stone in approved work
   until the first Monday on which it has cured.
 - A caretaker may mark a stone as structural. Only an engineer may unmark, move or resize one.

@@ -73,6 +73,10 @@ Stones within `clearance_mm` of each other are neighbors. They're never out in t
 `curing_days` pass between the end of one's stage and the start of the other's. A stage has at most
 `max_out_per_wall` stones out of one wall. All three count approved packages too.
 
+Stones have no names but their places, so a replan after a correction goes by where they lie. A
+course that gains one stone and loses another between replans can pass for remeasured. An entry then
+takes its stone's neighbor, even a declined one, so upload a new survey after such a correction.
+
 A refusal has an `error` code, a `message`, and often the `field` or `stone` at fault. An upload
 that's sent again with the same `idempotency-key` header makes only one package.
 
