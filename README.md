@@ -62,6 +62,7 @@ caretaker or a surveyor may. The admin only manages accounts. "All" is everyone 
 | `POST /packages/:id/stones/:wall/:course/:position/approval` | engineer | Approves a structural stone |
 | `DELETE /packages/:id/stones/:wall/:course/:position` | engineer | Declines a stone |
 | `POST /packages/:id/approval` | engineer | Approves the package |
+| `POST /packages/:id/stones/:wall/:course/:position/withdrawal` | engineer | Withdraws an approved stone before its stage. Takes the `revision` |
 | `GET /packages/:id/cutting-list`, `…/cutting-list.csv`, `…/stage-sheets` | all | Once it's approved |
 | `GET /healthz` | | Whether it's up |
 

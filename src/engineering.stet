@@ -19,6 +19,7 @@ pub fn add_routes(edit router: http.Router<Text>) {
   router.write("PUT /limits", set_limits)
   router.write("POST /packages/:id/stones/:wall/:course/:position/approval", approve_stone)
   router.write("DELETE /packages/:id/stones/:wall/:course/:position", decline_stone)
+  router.write("POST /packages/:id/stones/:wall/:course/:position/withdrawal", withdraw_stone)
   router.with(http.Options { cpu: 2s }, group => {
     group.write("POST /packages/:id/approval", approve_package)
   })
@@ -34,7 +35,7 @@ fn set_limits(caller: SignedIn<Text>, request: Request, wanted: Limits) -> Respo
   })
 }
 
-// An approval names the revision that the engineer read.
+// An approval or a withdrawal names the revision that the engineer read.
 data Reviewed is Json { revision: Int }
 
 fn approve_stone(
@@ -69,6 +70,25 @@ fn decline_stone(
     access.permit(tx.role, :approve)
     var package = error.found(state.packages.get(id))
     package.decline(stone) catch obstacle { fail refused(obstacle) }
+    state.packages.put(id, package)
+    http.json_of(200, summary(id, package))
+  })
+}
+
+fn withdraw_stone(
+  caller: SignedIn<Text>,
+  request: Request,
+  id: Str,
+  wall: Str,
+  course: Int,
+  position: Int,
+  reviewed: Reviewed,
+) -> Response {
+  stone = StoneId { place: Place { course, position }, wall }
+  database.write(request, caller, (state, tx) => {
+    by = engineers_signature(tx)
+    var package = error.found(state.packages.get(id))
+    package.withdraw(stone, reviewed.revision, by) catch obstacle { fail refused(obstacle) }
     state.packages.put(id, package)
     http.json_of(200, summary(id, package))
   })

@@ -24,6 +24,10 @@ fn set_up_team(name: Str) -> Customer {
     expect mason.get("/packages/{id}/{paper}").status() == 200
   }
 
+  recalled = team.upload([1, 4].map(position => Entry { wall, course: 1, position }))
+  expect team.approve(recalled).status() == 200
+  expect team.withdraw(recalled, "{wall}/1/1").status() == 200
+
   _ = team.upload([Entry { wall, course: 2, position: 2 }])
 
   change = json.object()

@@ -44,7 +44,13 @@ data Accepted is Json {
   approved: Signed?,
 }
 
-data Refused is Json { stone: Text, entries: List<Int>, notes: List<Text>, reason: Reason }
+data Refused is Json {
+  stone: Text,
+  entries: List<Int>,
+  notes: List<Text>,
+  reason: Reason,
+  withdrawn: Signed?,
+}
 
 pub data Details is Json {
   summary: format.Flat<Summary>,
@@ -67,9 +73,16 @@ pub fn details(id: Str, package: Package) -> Details {
     }
   })
 
+  withdrawn = Map.of(package.withdrawals, withdrawal => (withdrawal.stone, signed(withdrawal.by)))
   refused = package.refusals.map(refusal => {
     Listing { stone, entries, notes } = listings[refusal.stone]
-    Refused { stone: stone.mark(), entries, notes, reason: refusal.reason }
+    Refused {
+      stone: stone.mark(),
+      entries,
+      notes,
+      reason: refusal.reason,
+      withdrawn: withdrawn.get(stone),
+    }
   })
 
   Details {

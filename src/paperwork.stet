@@ -8,6 +8,7 @@ import server/http { Request, Response, SignedIn }
 import server/sheets
 import server/verbs { Verbs }
 import ./limits { Removal }
+import ./problems { refused }
 import ./repair { Package }
 import ./staging { Plan }
 import ./state { State, database }
@@ -26,10 +27,7 @@ fn approved_package(state: State, id: Str) -> Package {
   claim if succeeds { result.is_approved() }
 
   package = error.found(state.packages.get(id))
-  if not package.is_approved() {
-    fail error.conflict("the engineer hasn't approved the package", code: "not_approved")
-  }
-
+  package.check_is_approved() catch obstacle { fail refused(obstacle) }
   package
 }
 

@@ -8,6 +8,8 @@ import ./repair { Obstacle }
 pub fn refused(obstacle: Obstacle) -> Error {
   match obstacle {
     :already_approved => error.conflict("the package is already approved", code: "already_approved")
+    :not_approved =>
+      error.conflict("the engineer hasn't approved the package", code: "not_approved")
     :other_revision => error.conflict("the plan has changed, so read it again", code: "changed")
     :no_stones => error.conflict("the package has no accepted stones", code: "no_stones")
     :limits_changed => error.conflict("the limits have changed, so replan", code: "limits_changed")
@@ -20,6 +22,7 @@ pub fn refused(obstacle: Obstacle) -> Error {
     :in_approved_work(stone) => about(stone, "in_approved_work", "can't change until it has cured")
     :clash(stone) => about(stone, "clash", "is too near to approved work, so replan")
     :stage_full(stone) => about(stone, "stage_full", "is in a stage that's now full, so replan")
+    :stage_begun(stone) => about(stone, "stage_begun", "is in a stage that has begun")
   }
 }
 

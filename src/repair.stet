@@ -15,6 +15,9 @@ pub data Upload { title: Text, by: Signature, survey: Survey }
 // The week in which the survey was uploaded.
 pub fn Upload.week(self) -> Int { weeks.week_of(time.date(@by.at)) }
 
+// A stone that the engineer took out of an approved package, and the week that it had.
+pub data Withdrawal { stone: StoneId, week: Week, by: Signature }
+
 pub type Package {
   pub readonly upload: Upload,
   // It goes up whenever the plan changes.
@@ -22,10 +25,12 @@ pub type Package {
   pub readonly plan: Plan,
   pub readonly refusals: List<Refusal>,
   // Where the masonry had the survey's stones when it was last checked, accepted or not.
-  sightings: Sightings = Map(),
+  pub readonly sightings: Sightings = Map(),
   // The engineer's approvals of single stones, and of the whole package.
   pub readonly sign_offs: Map<StoneId, Signature> = Map(),
   pub readonly approval: Signature? = none,
+  // They're in the order in which they were made.
+  pub readonly withdrawals: List<Withdrawal> = [],
 }
   // It can't be approved without a sign-off for each structural stone.
   claim @approval is none or every removal in @plan.removals {
@@ -191,6 +196,10 @@ pub fn Package.check_is_draft(self) {
   if @is_approved() { fail Obstacle.already_approved }
 }
 
+pub fn Package.check_is_approved(self) {
+  if not @is_approved() { fail Obstacle.not_approved }
+}
+
 // Fails unless this is still a draft, and has the plan that the caller read.
 pub fn Package.check_is_revision(self, revision: Int) {
   @check_is_draft()
@@ -208,8 +217,36 @@ pub fn Package.decline(edit self, stone: StoneId) {
 
   @check_is_draft()
   if not @plan.removals.any(removal => removal.id() == stone) { fail Obstacle.not_in_plan(stone) }
+  @take_out(stone, :declined)
+}
+
+// Takes a stone out of an approved plan, up to the day before its stage.
+pub fn Package.withdraw(edit self, stone: StoneId, revision: Int, by: Signature) {
+  claim succeeds
+    == ((old @approval) is not none
+      and revision == old @revision
+      and (old @plan).removals.any(removal => {
+        removal.id() == stone
+          and time.date(by.at).day_number() < weeks.day_number_of_monday(removal.week)
+      }))
+
+  claim if succeeds {
+    @refusals == old @refusals + [Refusal { stone, reason: :withdrawn }]
+      and @plan.removals == (old @plan).removals.filter(removal => removal.id() != stone)
+  }
+
+  @check_is_approved()
+  if revision != @revision { fail Obstacle.other_revision }
+  week = @plan.removals.first_where(removal => removal.id() == stone)?.week
+    else fail Obstacle.not_in_plan(stone)
+  if weeks.monday(week) <= time.date(by.at) { fail Obstacle.stage_begun(stone) }
+  @take_out(stone, :withdrawn)
+  @withdrawals.push(Withdrawal { stone, week, by })
+}
+
+fn Package.take_out(edit self, stone: StoneId, reason: Reason) {
   @plan = @plan.without(stone)
-  @refusals.push(Refusal { stone, reason: :declined })
+  @refusals.push(Refusal { stone, reason })
   _ = @sign_offs.swap_remove(stone)
   @revision += 1
 }
@@ -250,6 +287,7 @@ pub fn Package.approve(edit self, by: Signature) {
 // Why a package can't be approved, or it or its wall changed.
 pub type Obstacle =
   | already_approved
+  | not_approved
   | other_revision
   | not_in_plan(StoneId)
   | not_structural(StoneId)
@@ -262,3 +300,4 @@ pub type Obstacle =
   | in_approved_work(StoneId)
   | clash(StoneId)
   | stage_full(StoneId)
+  | stage_begun(StoneId)

@@ -29,6 +29,12 @@ pub fn pier() -> Wall {
   wall
 }
 
+// Each stone of its upper course rests on two:
+//
+//     [   2/1   ][   2/2   ]
+//     [ 1/1 ][ 1/2 ][ 1/3  ]
+pub fn low_pier() -> Wall { wall_of([[600, 600, 600], [900, 900]]) }
+
 // Its courses are 450, 50 and 320 mm high, with joints of 25 mm:
 //
 //     [     3/1     ][      3/2      ]

@@ -4,6 +4,7 @@ import server/scenarios { Reply, TestClient, anonymous, as_user }
 import ./access { Role }
 import ./limits { Limits }
 import ./main
+import ./masonry { Wall }
 import ./samples { pier, usual_limits }
 import ./survey { Entry }
 
@@ -36,8 +37,8 @@ pub data Team {
   mason: TestClient,
 }
 
-// Hires one of each role, who record the sample pier and the usual limits.
-pub fn new_team(prefix: Str = "") -> Team {
+// Hires one of each role, who record a wall as the pier, and the usual limits.
+pub fn new_team(prefix: Str = "", wall: Wall = pier()) -> Team {
   team = Team {
     caretaker: hire("{prefix}caretaker", :caretaker),
     surveyor: hire("{prefix}surveyor", :surveyor),
@@ -45,9 +46,19 @@ pub fn new_team(prefix: Str = "") -> Team {
     mason: hire("{prefix}mason", :mason),
   }
 
-  expect team.caretaker.put("/walls/{prefix}pier", json.encode(pier())).status() == 201
+  expect team.caretaker.put("/walls/{prefix}pier", json.encode(wall)).status() == 201
   team.set_limits(usual_limits)
   team
+}
+
+// A session lasts only 30 days.
+pub fn signed_in_team() -> Team {
+  Team {
+    caretaker: signed_in("caretaker"),
+    surveyor: signed_in("surveyor"),
+    engineer: signed_in("engineer"),
+    mason: signed_in("mason"),
+  }
 }
 
 pub fn Team.set_limits(self, limits: Limits) {
@@ -70,6 +81,13 @@ pub fn Team.approve_stone(self, id: Str, mark: Str, revision: Int = 1) -> Reply 
   )
 }
 
+pub fn Team.withdraw(self, id: Str, mark: Str, revision: Int = 1) -> Reply {
+  @engineer.post(
+    "/packages/{id}/stones/{mark}/withdrawal",
+    json.object().put("revision", revision).finish(),
+  )
+}
+
 pub fn Team.replan(self, id: Str, start: Str = "2027-03-08") -> Reply {
   @surveyor.post("/packages/{id}/replan", json.object().put("start", start).finish())
 }
@@ -77,4 +95,9 @@ pub fn Team.replan(self, id: Str, start: Str = "2027-03-08") -> Reply {
 // Returns the new package's id.
 pub fn Team.upload(self, entries: List<Entry>, start: Str = "2027-03-08") -> Text {
   @surveyor.post("/packages", survey_of(entries, start)).text_at("id")
+}
+
+// The Monday of the package's first stage.
+pub fn Team.first_week(self, id: Str) -> Text {
+  @mason.get("/packages/{id}").text_at("accepted.0.week_of")
 }

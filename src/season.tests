@@ -7,7 +7,7 @@ import server/scenarios { day, kill, start, wait }
 import ./limits { Limits }
 import ./masonry { Wall }
 import ./samples { entry, pier, usual_limits }
-import ./scenes { Team, new_team, signed_in, with_server }
+import ./scenes { Team, new_team, signed_in_team, with_server }
 
 with scenarios
 
@@ -61,15 +61,6 @@ type Season {
   jobs: List<Job> = [],
 }
 
-fn signed_in_team() -> Team {
-  Team {
-    caretaker: signed_in("caretaker"),
-    surveyor: signed_in("surveyor"),
-    engineer: signed_in("engineer"),
-    mason: signed_in("mason"),
-  }
-}
-
 fn today() -> Int { time.date(Clock.now()).day_number() }
 
 fn in_weeks(count: Int) -> Text { "{Date.from_day_number(today() + 7 * count)}" }
@@ -104,7 +95,7 @@ fn Season.take_step(edit self, step: Step) {
     }
     :wait(count) => {
       wait(count * 5 * day)
-      @team = signed_in_team()  // A session lasts only 30 days.
+      @team = signed_in_team()
     }
     :crash => {
       kill()

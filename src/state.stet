@@ -12,7 +12,7 @@ import ./limits { Limits, Removal, are_apart, cures_before, has_cured_by, number
 import ./masonry { Wall }
 import ./repair { Package, Signature, Site, Upload }
 import ./staging { Plan, WallStone, is_same_stone }
-import ./survey { is_in }
+import ./survey { Refusal, is_in }
 import ./weeks
 
 pub type State {
@@ -218,8 +218,12 @@ pub State is saved_state.Stored {
     proved require kept_limits
 
     kept_approved = tx.keeps_rule(
-      "an approved package never changes",
-      packages.all_old_rows(before.packages, package => not package.is_approved()),
+      "an approved package changes only by the engineer withdrawing a stone before its stage",
+      packages.all_changes(before.packages, (_, was, now) => match (was, now) {
+        (some(a), some(b)) => not a.is_approved() or is_one_withdrawal(a, b, tx)
+        (some(a), none) => not a.is_approved()
+        (none, _) => true
+      }),
     )
     proved require kept_approved
 
@@ -293,9 +297,30 @@ pub State is saved_state.Stored {
   }
 }
 
+// Whether all that has happened is that the engineer making this change has withdrawn one stone,
+// whose stage is still to come.
+fn is_one_withdrawal(was: Package, now: Package, tx: Tx) -> Bool {
+  // A new field won't compile until it's listed here.
+  Package { upload, revision, plan, refusals, sightings, sign_offs, approval, withdrawals } = now
+  last = withdrawals.last() else return false
+  is_by_engineer(last.by, tx)
+    and time.date(tx.now) < weeks.monday(last.week)
+    and was.plan.removals.any(removal => removal.id() == last.stone and removal.week == last.week)
+    and withdrawals == was.withdrawals + [last]
+    and refusals == was.refusals + [Refusal { stone: last.stone, reason: :withdrawn }]
+    and plan.removals == was.plan.removals.filter(removal => removal.id() != last.stone)
+    and was.sign_offs.all((stone, by) => stone == last.stone or sign_offs.get(stone) == by)
+    and sign_offs.all((stone, _) => was.sign_offs.has(stone))
+    and revision > was.revision
+    and plan.limits == was.plan.limits
+    and upload == was.upload
+    and sightings == was.sightings
+    and approval == was.approval
+}
+
 // Whether each signature that the package has gained is that of the engineer making this change.
 fn is_truly_signed(was: Package?, package: Package, tx: Tx) -> Bool {
-  (package.approval is not some(by) or is_by_engineer(by, tx))
+  (package.approval is not some(by) or is_by_engineer(by, tx) or was?.approval == by)
     and package.sign_offs.all((stone, signature) => {
       is_by_engineer(signature, tx)
         or (was is some(earlier) and earlier.sign_offs.get(stone) == signature)
@@ -306,9 +331,9 @@ fn is_truly_signed(was: Package?, package: Package, tx: Tx) -> Bool {
 fn approves_only_what_was_read(was: Package, now: Package) -> Bool {
   if now.plan == was.plan { return true }
   reviewed = Set.of(was.plan.removals)
-  not now.is_approved()
+  (was.is_approved() or not now.is_approved())
     and now.plan.removals.all(
-      removal => reviewed.has(removal) or not now.sign_offs.has(removal.id())
+      removal => reviewed.has(removal) or not (now.is_approved() or now.sign_offs.has(removal.id()))
     )
 }
 

@@ -2,9 +2,15 @@
 // would notice if a rule were weakened or removed.
 import ./access { Role }
 import ./samples { draft_of, entry, id_of, pier, signature, usual_limits, wall_of }
+import ./survey { Entry }
 
-fn is_allowed(before: State, role: Role, make_edit: fn(edit State)) -> Bool {
-  var after = copy before, tx = saved_state.fake_tx("ann", Moment.epoch(), role.rank)
+fn is_allowed(
+  before: State,
+  role: Role,
+  now: Moment = Moment.epoch(),
+  make_edit: fn(edit State),
+) -> Bool {
+  var after = copy before, tx = saved_state.fake_tx("ann", now, role.rank)
   make_edit(edit after)
   saved_state.run_rules(before, after, edit tx)
   tx.broken_rule is none
@@ -31,7 +37,7 @@ test "only an engineer sets the limits" {
   expect is_allowed(State {}, role, state => state.limits = usual_limits) == (role is :engineer)
 }
 
-test "an approved package never changes" {
+test "an approved package is never removed or replaced" {
   var before = State { limits: usual_limits }
   before.walls.put("pier", pier())
   before.packages.put("p", draft_of([entry(1, 1)]))
@@ -45,6 +51,47 @@ test "an approved package never changes" {
   expect not is_allowed(before, :engineer, state => state.packages.put("p", draft_of([
     entry(1, 2),
   ])))
+}
+
+// Bo has approved these stones as package "p", from week 10 on.
+fn with_approved(entries: [Entry]) -> State {
+  var state = State { limits: usual_limits }
+  state.walls.put("pier", pier())
+  state.packages.put("p", draft_of(entries))
+  state.approve("p", 1, Signature { ..signature, member_id: "bo" })
+  state
+}
+
+test "only an engineer withdraws a stone, in their own name, and before its stage" {
+  (role, member_id, day) = (each(Role.all), each("ann", "bo"), each(73, 74))  // Week 10 is day 74.
+  before = with_approved([entry(1, 1), entry(1, 2)])
+  var package = error.found(before.packages.get("p"))
+  package.withdraw(id_of(1, 1), 1, Signature { ..signature, member_id })
+
+  expect is_allowed(
+    before,
+    role,
+    Moment.epoch() + day * 24h,
+    state => state.packages.put("p", package),
+  ) == (role is :engineer and member_id == "ann" and day == 73)
+}
+
+test "a withdrawal takes out one stone, and changes nothing else" {
+  before = with_approved([entry(1, 1), entry(1, 2)])
+  var twice = error.found(before.packages.get("p"))
+  twice.withdraw(id_of(1, 1), 1, signature)
+  twice.withdraw(id_of(1, 2), 2, signature)
+  expect not is_allowed(before, :engineer, state => state.packages.put("p", twice))
+
+  var moved = draft_of([entry(1, 1), entry(1, 2)], start: 20)
+  moved.approve(Signature { ..signature, member_id: "bo" })
+  var signed_again = draft_of([entry(1, 1), entry(1, 2)])
+  signed_again.approve(signature)
+  for other in [moved, signed_again] {
+    var package = other
+    package.withdraw(id_of(1, 1), 1, signature)
+    expect not is_allowed(before, :engineer, state => state.packages.put("p", package))
+  }
 }
 
 test "only an engineer approves a package or a stone, and in their own name" {

@@ -61,7 +61,7 @@ pub fn merge(entries: [Entry]) -> Survey {
   Survey { listings }
 }
 
-pub type Reason = unknown_wall | unknown_stone | already_booked | declined | renumbered
+pub type Reason = unknown_wall | unknown_stone | already_booked | declined | renumbered | withdrawn
 pub Reason is Json
 
 pub data Refusal { stone: StoneId, reason: Reason }

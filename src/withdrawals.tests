@@ -1,0 +1,156 @@
+// Withdrawing a stone from an approved package.
+import json
+import tasks
+import time
+import server/scenarios { kill, move_clock, start }
+import ./limits { Limits }
+import ./samples { entry, low_pier, usual_limits }
+import ./scenes { Team, hire, new_team, signed_in_team, with_server }
+
+with scenarios
+
+// Approves 1/1, 1/2 and 2/1 for 2035-04-02, 04-16 and 04-30, and withdraws 1/2.
+fn withdraw_the_middle_stage(team: Team) -> Text {
+  id = team.upload([entry(1, 1), entry(1, 2), entry(2, 1)], "2035-04-02")
+  expect team.approve(id).status() == 200
+  expect team.mason.get("/packages/{id}").text_at("accepted.1.week_of") == "2035-04-16"
+
+  reply = team.withdraw(id, "pier/1/2")
+  expect reply.status() == 200 and reply.int_at("revision") == 2
+  expect reply.int_at("accepted_stones") == 2 and reply.int_at("refused_stones") == 1
+  id
+}
+
+test "a withdrawn stone is refused and isn't cut, and the others keep their weeks" {
+  with_server(() => {
+    team = new_team(wall: low_pier())
+    id = withdraw_the_middle_stage(team)
+    if each(false, true) {
+      kill()
+      start([])
+    }
+
+    package = team.mason.get("/packages/{id}")
+    expect package.text_at("approved.by") == "engineer"
+    expect package.text_at("refused.0.stone") == "pier/1/2"
+    expect package.text_at("refused.0.reason") == "withdrawn"
+    expect package.text_at("refused.0.withdrawn.by") == "engineer"
+    expect package.is_time_near("refused.0.withdrawn.at", 0s)
+    expect team.mason.get("/packages/{id}/cutting-list.csv").body.lines()[1..]
+      == ["pier/1/1,600,300,400,false,2035-04-02", "pier/2/1,900,300,400,false,2035-04-30"]
+  })
+}
+
+test "a withdrawn stone can be marked, and then needs its own approval in a new package" {
+  with_server(() => {
+    team = new_team(wall: low_pier())
+    _ = withdraw_the_middle_stage(team)
+    var wall = low_pier()
+    wall.courses[0].stones[1].structural = true
+    expect team.caretaker.put("/walls/pier", json.encode(wall)).status() == 200
+
+    id = team.upload([entry(1, 2)], "2035-04-02")
+    expect team.first_week(id) == "2035-04-16"
+    expect team.approve(id).text_at("error") == "needs_approval"
+    expect team.approve_stone(id, "pier/1/2").status() == 200
+    expect team.approve(id).status() == 200
+
+    wall.courses[0].stones[0].structural = true
+    expect team.caretaker.put("/walls/pier", json.encode(wall)).text_at("error")
+      == "in_approved_work"
+  })
+}
+
+test "a withdrawal needs an engineer, an approved package, its revision and one of its stones" {
+  with_server(() => {
+    team = new_team(wall: low_pier())
+    id = withdraw_the_middle_stage(team)
+    path = "/packages/{id}/stones/pier/1/1/withdrawal"
+    expect team.surveyor.post(path, `{"revision":2}`).status() == 403
+    expect team.withdraw("missing", "pier/1/1").status() == 404
+
+    draft = team.upload([entry(1, 3)], "2035-04-02")
+    for (reply, problem) in [
+      (team.withdraw(draft, "pier/1/3"), "not_approved"),
+      (team.withdraw(draft, "pier/9/9", revision: 9), "not_approved"),
+      (team.withdraw(id, "pier/1/1", revision: 1), "changed"),
+      (team.withdraw(id, "pier/1/2", revision: 1), "changed"),
+      (team.withdraw(id, "pier/1/2", revision: 2), "not_in_plan"),
+    ] {
+      expect reply.status() == 409 and reply.text_at("error") == problem
+    }
+  })
+}
+
+// The clock moves by whole milliseconds.
+fn set_clock(to: Str) {
+  moment = time.parse(to) else panic("it's a time")
+  move_clock(Duration.from_ms(moment.ms() - Clock.now().ms()))
+}
+
+test "a stone can be withdrawn until the Monday of its stage begins" {
+  with_server(() => {
+    id = withdraw_the_middle_stage(new_team(wall: low_pier()))
+    set_clock("2035-04-01T23:50:00Z")
+    team = signed_in_team()
+
+    if each(true, false) {
+      set_clock("2035-04-01T23:59:00Z")
+      expect team.withdraw(id, "pier/1/1", revision: 2).status() == 200
+    } else {
+      set_clock("2035-04-02T00:00:00Z")
+      reply = team.withdraw(id, "pier/1/1", revision: 2)
+      expect reply.status() == 409 and reply.text_at("error") == "stage_begun"
+      expect team.withdraw(id, "pier/2/1", revision: 2).status() == 200
+    }
+  })
+}
+
+test "another engineer's withdrawal keeps the approvals, even of a package with no stone left" {
+  with_server(() => {
+    team = new_team()
+    id = team.upload([entry(1, 1), entry(3, 2)])
+    expect team.approve_stone(id, "pier/3/2").status() == 200
+    expect team.approve(id).status() == 200
+
+    relief = Team { ..team, engineer: hire("eve", :engineer) }
+    expect relief.withdraw(id, "pier/1/1").status() == 200
+    package = team.mason.get("/packages/{id}")
+    expect package.text_at("accepted.0.approved.by") == "engineer"
+    expect package.text_at("refused.0.withdrawn.by") == "eve"
+
+    emptied = relief.withdraw(id, "pier/3/2", revision: 2)
+    expect emptied.int_at("accepted_stones") == 0 and emptied.text_at("approved.by") == "engineer"
+    expect team.mason.get("/packages/{id}/stage-sheets").json_at("stages") == "[]"
+    expect team.surveyor.delete("/packages/{id}").text_at("error") == "already_approved"
+  })
+}
+
+test "a withdrawn stone is out of the way of the drafts that it held up" {
+  with_server(() => {
+    team = new_team()
+    team.set_limits(Limits { ..usual_limits, max_out_per_wall: 1 })
+    (rival, problem) =
+      each((entry(1, 1), "already_booked"), (entry(1, 2), "clash"), (entry(1, 4), "stage_full"))
+    (id, draft) = (team.upload([entry(1, 1)]), team.upload([rival]))
+    expect team.approve(id).status() == 200
+    expect team.approve(draft).text_at("error") == problem
+
+    expect team.withdraw(id, "pier/1/1").status() == 200
+    expect team.approve(draft).status() == 200
+  })
+}
+
+test "of two withdrawals from one revision at the same time, only one goes through" {
+  with_server(() => {
+    team = new_team()
+    id = team.upload([entry(1, 1), entry(1, 3)])
+    expect team.approve(id).status() == 200
+    marks = ["pier/1/1", "pier/1/3"]
+    replies = simulate(only: [], () => tasks.map_index(2, i => team.withdraw(id, marks[i])))
+
+    loser = if replies[0].status() == 200 { 1 } else { 0 }
+    expect replies[1 - loser].status() == 200 and replies[loser].text_at("error") == "changed"
+    expect team.mason.get("/packages/{id}").text_at("accepted.0.stone") == marks[loser]
+  })
+}
