@@ -74,6 +74,10 @@ Stones within `clearance_mm` of each other are neighbors. They're never out in t
 `curing_days` pass between the end of one's stage and the start of the other's. A stage has at most
 `max_out_per_wall` stones out of one wall. All three count approved packages too.
 
+A withdrawn stone leaves the stage sheets and both forms of the cutting list. The sheets and the JSON
+list give the package's `revision`, and as `withdrawn` the marks in the order withdrawn, so that a
+copy that's out of date can be told from the current one.
+
 Stones have no names but their places, so a replan after a correction goes by where they lie. A
 course that gains one stone and loses another between replans can pass for remeasured. An entry then
 takes its stone's neighbor, even a declined one, so upload a new survey after such a correction.

@@ -61,12 +61,21 @@ fn cutting_list(plan: Plan) -> List<Cut> {
   plan.removals.map(cut_for).sorted_by(cut => cut.needed_by)
 }
 
-data CuttingList is Json { title: Text, stones: List<Cut> }
+fn withdrawn_marks(package: Package) -> List<Text> {
+  package.withdrawals.map(withdrawal => withdrawal.stone.mark())
+}
+
+data CuttingList is Json { title: Text, revision: Int, withdrawn: List<Text>, stones: List<Cut> }
 
 fn show_cutting_list(_: SignedIn<Text>, request: Request, id: Str) -> CuttingList {
   database.read(request, state => {
     package = approved_package(state, id)
-    CuttingList { title: package.upload.title, stones: cutting_list(package.plan) }
+    CuttingList {
+      title: package.upload.title,
+      revision: package.revision,
+      withdrawn: withdrawn_marks(package),
+      stones: cutting_list(package.plan),
+    }
   })
 }
 
@@ -84,23 +93,35 @@ fn download_cutting_list(_: SignedIn<Text>, request: Request, id: Str) -> Respon
 
 data Task is Json { stone: format.Flat<StoneView>, notes: List<Text>, cured_on: Date }
 data StageSheet is Json { stage: Int, first_day: Date, last_day: Date, stones: List<Task> }
-data StageSheets is Json { title: Text, stages: List<StageSheet> }
+
+data StageSheets is Json {
+  title: Text,
+  revision: Int,
+  withdrawn: List<Text>,
+  stages: List<StageSheet>,
+}
 
 fn show_stage_sheets(_: SignedIn<Text>, request: Request, id: Str) -> StageSheets {
   database.read(request, state => {
     package = approved_package(state, id)
     notes = Map.of(package.upload.survey.listings, listing => (listing.stone, listing.notes))
+    stage_weeks = package.stage_weeks()
     var stages = List<StageSheet>()
-    for at, stage in package.plan.stages() {
+    for stage in package.plan.stages() {
       stages.push(StageSheet {
-        stage: at + 1,
+        stage: stage_weeks.count(week => week <= stage.week),
         first_day: weeks.monday(stage.week),
         last_day: weeks.sunday(stage.week),
         stones: stage.removals.map(removal => task_for(state, removal, notes[removal.id()])),
       })
     }
 
-    StageSheets { title: package.upload.title, stages }
+    StageSheets {
+      title: package.upload.title,
+      revision: package.revision,
+      withdrawn: withdrawn_marks(package),
+      stages,
+    }
   })
 }
 

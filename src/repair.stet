@@ -235,6 +235,11 @@ pub fn Package.withdraw(edit self, stone: StoneId, revision: Int, by: Signature)
       and @plan.removals == (old @plan).removals.filter(removal => removal.id() != stone)
   }
 
+  // So no stage gets another number.
+  claim every week: Week {
+    @stage_weeks().has(week) == (old self).stage_weeks().has(week)
+  }
+
   @check_is_approved()
   if revision != @revision { fail Obstacle.other_revision }
   week = @plan.removals.first_where(removal => removal.id() == stone)?.week
@@ -242,6 +247,17 @@ pub fn Package.withdraw(edit self, stone: StoneId, revision: Int, by: Signature)
   if weeks.monday(week) <= time.date(by.at) { fail Obstacle.stage_begun(stone) }
   @take_out(stone, :withdrawn)
   @withdrawals.push(Withdrawal { stone, week, by })
+}
+
+// The weeks of its stages, including any that withdrawals have emptied.
+pub fn Package.stage_weeks(self) -> Set<Week> {
+  claim every week: Week {
+    result.has(week)
+      == (@plan.removals.any(removal => removal.week == week)
+        or @withdrawals.any(gone => gone.week == week))
+  }
+
+  Set.of(@plan.removals.map(removal => removal.week) + @withdrawals.map(gone => gone.week))
 }
 
 fn Package.take_out(edit self, stone: StoneId, reason: Reason) {

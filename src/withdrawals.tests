@@ -2,7 +2,7 @@
 import json
 import tasks
 import time
-import server/scenarios { kill, move_clock, start }
+import server/scenarios { Reply, kill, move_clock, start }
 import ./limits { Limits }
 import ./samples { entry, low_pier, usual_limits }
 import ./scenes { Team, hire, new_team, signed_in_team, with_server }
@@ -21,7 +21,7 @@ fn withdraw_the_middle_stage(team: Team) -> Text {
   id
 }
 
-test "a withdrawn stone is refused and isn't cut, and the others keep their weeks" {
+test "a withdrawn stone leaves the paperwork, and the others keep their weeks and stages" {
   with_server(() => {
     team = new_team(wall: low_pier())
     id = withdraw_the_middle_stage(team)
@@ -38,6 +38,42 @@ test "a withdrawn stone is refused and isn't cut, and the others keep their week
     expect package.is_time_near("refused.0.withdrawn.at", 0s)
     expect team.mason.get("/packages/{id}/cutting-list.csv").body.lines()[1..]
       == ["pier/1/1,600,300,400,false,2035-04-02", "pier/2/1,900,300,400,false,2035-04-30"]
+
+    list = team.mason.get("/packages/{id}/cutting-list")
+    expect list.int_at("stones.size") == 2
+    expect [0, 1].map(i => list.text_at("stones.{i}.stone")) == ["pier/1/1", "pier/2/1"]
+
+    sheets = team.mason.get("/packages/{id}/stage-sheets")
+    expect stages_on(sheets) == [(1, "2035-04-02"), (3, "2035-04-30")]
+    for paper in [list, sheets] {
+      expect paper.int_at("revision") == 2 and paper.json_at("withdrawn") == `["pier/1/2"]`
+    }
+  })
+}
+
+fn stages_on(sheets: Reply) -> List<(Int, Text)> {
+  List.filled_by(sheets.int_at("stages.size"), i => {
+    (sheets.int_at("stages.{i}.stage"), sheets.text_at("stages.{i}.first_day"))
+  })
+}
+
+test "the paperwork lists withdrawn stones in the order withdrawn, but not declined ones" {
+  with_server(() => {
+    team = new_team(wall: low_pier())
+    id = team.upload([entry(1, 1), entry(1, 2), entry(1, 3), entry(2, 1), entry(2, 2)])
+    expect team.engineer.delete("/packages/{id}/stones/pier/1/2").status() == 200
+    expect team.approve(id, revision: 2).status() == 200
+    approved = team.mason.get("/packages/{id}/stage-sheets")
+    expect approved.int_at("revision") == 2 and approved.json_at("withdrawn") == "[]"
+    expect stages_on(approved) == [(1, "2027-03-08"), (2, "2027-04-05"), (3, "2027-04-19")]
+
+    for at, mark in ["pier/1/3", "pier/2/1", "pier/1/1"] {
+      expect team.withdraw(id, mark, revision: 2 + at).status() == 200
+    }
+
+    sheets = team.mason.get("/packages/{id}/stage-sheets")
+    expect stages_on(sheets) == [(3, "2027-04-19")]
+    expect sheets.json_at("withdrawn") == `["pier/1/3","pier/2/1","pier/1/1"]`
   })
 }
 
