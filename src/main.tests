@@ -80,6 +80,22 @@ test "whatever fails, an acknowledged approval is kept, and its rival is never a
   })
 }
 
+test "whatever fails, an acknowledged withdrawal is kept, and a stone is never cut for two packages" {
+  with_server(() => {
+    team = new_team()
+    ids = [team.upload([entry(1, 1)]), team.upload([entry(1, 1)])]
+    expect team.approve(ids[0]).status() == 200
+    replies = simulate(() => tasks.map_index(2, i => {
+      if i == 0 { team.withdraw(ids[0], "pier/1/1") } else { team.approve(ids[1]) }
+    }))
+
+    is_withdrawn = team.mason.get("/packages/{ids[0]}/cutting-list").int_at("stones.size") == 0
+    if replies[0].end is :status(200) { expect is_withdrawn }
+    _ = team.approve(ids[1])
+    expect (team.mason.get("/packages/{ids[1]}/cutting-list").status() == 200) == is_withdrawn
+  })
+}
+
 test "whatever fails, an upload that is sent again under its key makes one package" {
   with_server(() => {
     surveyor = new_team().surveyor.with_header("idempotency-key", "spring")

@@ -21,6 +21,7 @@ type Step =
   | overtake(Picks, Few, Picks, Few)
   | approve(Few)
   | decline(Few)
+  | withdraw(Few)
   | replan(Few)
   | raise_course(Few)
   | lengthen_stone(Few, Few)
@@ -44,11 +45,11 @@ data Shown is Json {
   contacts: Contacts,
 }
 
-data Sheet is Json { first_day: Date, stones: List<Shown> }
+data Sheet is Json { stage: Int, first_day: Date, stones: List<Shown> }
 data Sheets is Json { stages: List<Sheet> }
 
 // A stone on a stage sheet, with the day numbers on which it comes out and on which it has cured.
-data Job { shown: Shown, out: Int, cured: Int }
+data Job { package: Text, stage: Int, shown: Shown, out: Int, cured: Int }
 
 fn Job.mark(self) -> Text { @shown.cut.value.stone }
 
@@ -80,6 +81,7 @@ fn Season.take_step(edit self, step: Step) {
       expect @team.engineer.delete("/packages/{id}/stones/{listed.stone}").status() == 200
       @declined.add((id, listed.stone))
     }
+    :withdraw(nth) => if @jobs.get(@jobs.size - nth) is some(job) { @withdraw(copy job) }
     :replan(nth) => if @drafts.get(nth - 1) is some(id) {
       expect @team.replan(id, in_weeks(0)).status() == 200
       @approve_fresh(id)
@@ -157,13 +159,40 @@ fn Season.book(edit self, id: Str, marks: [Text]) {
     out = sheet.first_day.day_number()
     expect out >= today()
     expect sheet.stones.size + @jobs.count(job => job.out == out) <= @limits.max_out_per_wall
-    jobs += sheet.stones.map(shown => Job { shown, out, cured: out + 7 + @limits.curing_days })
+    jobs += sheet.stones.map(shown => Job {
+      package: id,
+      stage: sheet.stage,
+      shown,
+      out,
+      cured: out + 7 + @limits.curing_days,
+    })
   }
 
   cuts = json.decode<Cuts>(@team.mason.get("/packages/{id}/cutting-list").body).stones
   expect cuts.map(cut => cut.stone).sorted() == marks.sorted()
   expect jobs.size == cuts.size and cuts.all(cut => jobs.any(job => job.shown.cut.value == cut))
   @jobs += jobs
+}
+
+// From here on, the other checks take it that the stone was never booked.
+fn Season.withdraw(edit self, job: Job) {
+  id = job.package
+  reply = @team.withdraw(id, job.mark(), @draft(id).revision)
+  if job.out > today() {
+    expect reply.status() == 200
+    @jobs.retain(other => other != job)
+  } else {
+    expect reply.text_at("error") == "stage_begun"
+  }
+
+  left = @jobs.filter(other => other.package == id)
+  sheets = json.decode<Sheets>(@team.mason.get("/packages/{id}/stage-sheets").body).stages
+  expect sheets.flat_map(sheet => {
+    sheet.stones.map(shown => (sheet.stage, Int(sheet.first_day.day_number()), shown.cut.value))
+  }) == left.map(other => (other.stage, other.out, other.shown.cut.value))
+
+  expect json.decode<Cuts>(@team.mason.get("/packages/{id}/cutting-list").body).stones
+    == left.map(other => other.shown.cut.value)
 }
 
 // Compares the work that is still to cure with the wall as it's recorded today.
