@@ -65,6 +65,15 @@ pub fn Team.set_limits(self, limits: Limits) {
   expect @engineer.put("/limits", json.encode(limits)).status() == 200
 }
 
+// The body of a correction that names these marks.
+pub fn unmarking(wall: Wall, marks: List<Text>) -> Text {
+  json.object()
+    .put("joint_mm", wall.joint_mm)
+    .put("courses", wall.courses)
+    .put("unmark", marks)
+    .finish()
+}
+
 // A scene begins on Monday 2027-03-01, so the usual start is a week away.
 pub fn survey_of(entries: List<Entry>, start: Str = "2027-03-08") -> Text {
   json.object().put("title", "Frost damage").put("start", start).put("stones", entries).finish()

@@ -1,7 +1,7 @@
 import tasks
 import server/scenarios { anonymous, day, kill, start, wait }
-import ./samples { arch, entry, pier, wall_of }
-import ./scenes { hire, new_team, with_server }
+import ./samples { arch, entry, low_pier, pier, wall_of }
+import ./scenes { hire, new_team, unmarking, with_server }
 
 with scenarios
 
@@ -62,6 +62,32 @@ test "a caretaker can mark a stone as structural, but can't unmark or shift one"
     expect team.caretaker.put("/walls/pier", json.encode(marked)).status() == 200
     expect team.caretaker.put("/walls/pier", json.encode(pier())).status() == 403
     expect team.engineer.put("/walls/pier", json.encode(pier())).status() == 200
+  })
+}
+
+test "an old copy of a wall is refused, until the engineer names each stone that it unmarks" {
+  with_server(() => {
+    team = new_team(wall: low_pier())
+    var marked = low_pier()
+    marked.courses[0].stones[2].structural = true
+    marked.courses[1].stones[0].structural = true
+    expect team.caretaker.put("/walls/pier", json.encode(marked)).status() == 200
+
+    for (body, stone) in [
+      (json.encode(low_pier()), "pier/1/3"),
+      (unmarking(low_pier(), ["pier/1/3"]), "pier/2/1"),
+    ] {
+      reply = team.engineer.put("/walls/pier", body)
+      expect reply.status() == 409 and reply.text_at("error") == "would_unmark"
+      expect reply.text_at("stone") == stone
+      expect team.mason.get("/walls/pier").body == json.encode(marked)
+    }
+
+    both = unmarking(low_pier(), ["pier/1/3", "pier/2/1"])
+    expect team.caretaker.put("/walls/pier", both).status() == 403
+    expect team.engineer.put("/walls/pier", both).status() == 200
+    expect team.engineer.put("/walls/pier", both).status() == 200
+    expect team.mason.get("/walls/pier").body == json.encode(low_pier())
   })
 }
 
