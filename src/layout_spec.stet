@@ -7,6 +7,10 @@ pub spec fn has_place(wall: Wall, place: Place) -> Bool {
     and 1 <= place.position <= wall.courses[place.course - 1].stones.size
 }
 
+pub spec fn is_structural_at(wall: Wall, place: Place) -> Bool {
+  has_place(wall, place) and wall.courses[place.course - 1].stones[place.position - 1].structural
+}
+
 // Whether the stone has the size, the mark and the outline that the wall's record gives its place.
 pub spec fn is_in_wall(stone: Stone, wall: Wall) -> Bool {
   if not has_place(wall, stone.place) { return false }

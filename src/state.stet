@@ -7,7 +7,7 @@ import server/saved_state { Tx }
 import server/store
 import ./access { may }
 import ./approval
-import ./layout { touch_in_record }
+import ./layout { Place, is_structural_at, touch_in_record }
 import ./limits { Limits, Removal, are_apart, cures_before, has_cured_by, number_out }
 import ./masonry { Wall }
 import ./repair { Package, Signature, Site, Upload }
@@ -17,7 +17,7 @@ import ./weeks
 
 pub type State {
   // Walls are kept by name, and packages by id.
-  pub walls: store.Table<Text, Wall> = store.Table(),
+  pub readonly walls: store.Table<Text, Wall> = store.Table(),
   pub limits: Limits? = none,
   pub packages: store.Table<Text, Package, store.InMemory, PackageIndexes> = store.Table(),
 }
@@ -132,6 +132,22 @@ pub fn State.site_for(self, upload: Upload, today: Date) -> Site {
   limits = @limits else fail error.conflict("the engineer hasn't set the limits", code: "no_limits")
   booked = @booked_after(min(upload.week(), weeks.week_of(today)), upload.survey.walls())
   Site { walls: @walls, limits, booked }
+}
+
+// Other modules can change a wall only through this. `unmark` has the marks that the caller names.
+pub fn State.record_wall(edit self, name: Str, wall: Wall, unmark: Set<Text>) {
+  // It's refused just if a place would stop being structural without being named.
+  claim succeeds
+    == ((old @walls).row(name) is not some(was) or every place: Place {
+      if is_structural_at(was, place) and not is_structural_at(wall, place) {
+        unmark.has(layout.mark(name, place))
+      }
+    })
+
+  claim if succeeds { @walls.row(name) == wall } else { identical(@walls, old @walls) }
+  claim @walls.differs_only_at(old @walls, name)
+
+  @walls.put(name, wall)
 }
 
 pub fn State.approve(edit self, id: Str, revision: Int, by: Signature) {

@@ -1,5 +1,6 @@
 // The routes for the record of the viaduct's masonry.
 import error
+import format
 import json { Json }
 import time { Date }
 import server/http { Request, Response, SignedIn }
@@ -68,7 +69,11 @@ fn show_stone(_: SignedIn<Text>, name: WallName, course: Int, position: Int) -> 
   stone_view(name, wall, error.found(layout.stone_at(wall, Place { course, position })))
 }
 
-fn record(caller: SignedIn<Text>, request: Request, name: WallName, wall: Wall) -> Response {
+// `unmark` has the marks of the places that are meant to stop being structural. It isn't stored.
+data NewWall is Json { wall: format.Flat<Wall>, unmark: List<Text> = [] }
+
+fn record(caller: SignedIn<Text>, request: Request, name: WallName, new: NewWall) -> Response {
+  (wall, unmark) = (new.wall.value, Set.of(new.unmark))
   database.write(request, caller, (state, tx) => {
     access.permit(tx.role, :record_walls)
     is_new = not state.walls.has(name)
@@ -77,7 +82,7 @@ fn record(caller: SignedIn<Text>, request: Request, name: WallName, wall: Wall) 
     }
 
     check_booked_stones(state, name, wall, time.date(tx.now))
-    state.walls.put(name, wall)
+    state.record_wall(name, wall, unmark)
     http.json_of(if is_new { 201 } else { 200 }, summary(name, wall))
   })
 }
