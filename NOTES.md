@@ -4,10 +4,7 @@
 
 Each has the answer that the program gives for now.
 
-1. **Should unmarking a structural stone be a step of its own?** A correction replaces the whole
-   wall. So an engineer who sends an old copy, or leaves out `structural`, unmarks a stone with no
-   warning, and it then needs no approval of its own.
-2. **Should a stone wait for one under it that's in another package?** It waits only within its
+1. **Should a stone wait for one under it that's in another package?** It waits only within its
    package. Across packages they're just neighbors, so the upper one may go first.
 
 ## What must always hold
@@ -22,6 +19,7 @@ Each has the answer that the program gives for now.
 7. Until it has cured, a stone in approved work is as its wall's record has it.
 8. A stone is never in two approved packages, unless it had cured before the second was surveyed.
 9. A stone that the engineer declines stays out of its package.
+10. A place stops being structural only when the engineer names it.
 
 ## Other rules that a user would notice
 
@@ -57,6 +55,8 @@ Each has the answer that the program gives for now.
 - A wall can't be removed. A correction can't move, resize, mark or unmark a stone in approved work
   until the first Monday on which it has cured.
 - A caretaker may mark a stone as structural. Only an engineer may unmark, move or resize one.
+- A correction's other refusals come before `would_unmark`. Marks in `unmark` that the correction
+  doesn't unmark are ignored.
 - A survey names stones by their places. A replan keeps a stone that lies just where it did. It
   keeps one that has moved or changed size only if it overlaps where it was, and its wall has as
   many courses, and its course as many stones. Any other is refused as `renumbered`, along with that

@@ -70,6 +70,11 @@ A wall's courses go from the bottom up and their stones from left to right, both
 a stone's mark is like `north-pier/2/1`. A course may have an `offset_mm` from the wall's left edge,
 and a stone an `opening_before_mm`, as for an arch.
 
+A correction replaces the whole wall. If it unmarks or drops a place that is structural, the engineer
+has to name that place, as in `"unmark":["north-pier/2/1"]`. Otherwise nothing is saved, and the
+answer is 409 `would_unmark`, with the first such `stone` by course and position. The list isn't
+stored.
+
 Stones within `clearance_mm` of each other are neighbors. They're never out in the same stage, and
 `curing_days` pass between the end of one's stage and the start of the other's. A stage has at most
 `max_out_per_wall` stones out of one wall. All three count approved packages too.

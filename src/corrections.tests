@@ -5,7 +5,7 @@ import server/scenarios
 import ./layout { Place, Stone, stone_at }
 import ./masonry { Course, RecordedStone, Wall }
 import ./samples { entry }
-import ./scenes { Team, new_team, with_server }
+import ./scenes { Team, new_team, unmarking, with_server }
 
 with scenarios
 
@@ -20,8 +20,9 @@ fn wall_with(courses: [List<(Int, Int)>]) -> Wall {
   }
 }
 
+// A new team's pier has a structural stone, and these walls have none.
 fn record(team: Team, wall: Wall) {
-  expect team.engineer.put("/walls/pier", json.encode(wall)).status() == 200
+  expect team.engineer.put("/walls/pier", unmarking(wall, ["pier/3/2"])).status() == 200
 }
 
 data Cut is Json { length_mm: Int, depth_mm: Int }

@@ -138,6 +138,25 @@ pub fn keeps_structural_stones(was: Wall, now: Wall) -> Bool {
   first_missing(all_stones(was).filter(stone => stone.is_structural), now) is none
 }
 
+// The structural places that a new record of a wall has unmarked, or doesn't have. They're in order
+// of course, and then of position.
+pub fn unmarked_places(was: Wall, now: Wall) -> List<Place> {
+  claim every place: Place {
+    result.has(place) == (is_structural_at(was, place) and not is_structural_at(now, place))
+  }
+
+  var places = List<Place>()
+  for row, course in was.courses {
+    for at, stone in course.stones {
+      if stone.structural and now.courses.get(row)?.stones.get(at)?.structural != true {
+        places.push(Place { course: row + 1, position: at + 1 })
+      }
+    }
+  }
+
+  places
+}
+
 // Marks of the stones around one. `touches` includes the other two lists.
 pub data Contacts is Json { touches: List<Text>, rests_on: List<Text>, carries: List<Text> }
 

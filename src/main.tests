@@ -4,8 +4,8 @@ import tasks
 import server/access_test { Customer }
 import server/request_search
 import server/scenarios
-import ./samples { entry }
-import ./scenes { Team, hire, new_team, signed_in, survey_of, with_server }
+import ./samples { entry, pier }
+import ./scenes { Team, hire, new_team, signed_in, survey_of, unmarking, with_server }
 import ./survey { Entry }
 
 with scenarios
@@ -15,6 +15,7 @@ fn set_up_team(name: Str) -> Customer {
   Team { caretaker, surveyor, engineer, mason } = team
   wall = "{name}-pier"
   expect mason.get("/walls/{wall}/stones/1/1").status() == 200
+  expect engineer.put("/walls/{wall}", unmarking(pier(), ["{wall}/1/1"])).status() == 200
   id = team.upload([Entry { wall, course: 1, position: 1 }, Entry { wall, course: 3, position: 2 }])
   expect engineer.delete("/packages/{id}/stones/{wall}/1/1").status() == 200
   expect team.replan(id).status() == 200

@@ -20,6 +20,7 @@ pub fn refused(obstacle: Obstacle) -> Error {
     :stone_changed(stone) => about(stone, "stone_changed", "has changed in its wall, so replan")
     :already_booked(stone) => about(stone, "already_booked", "is in an approved package, so replan")
     :in_approved_work(stone) => about(stone, "in_approved_work", "can't change until it has cured")
+    :would_unmark(stone) => about(stone, "would_unmark", "is structural, and isn't in `unmark`")
     :clash(stone) => about(stone, "clash", "is too near to approved work, so replan")
     :stage_full(stone) => about(stone, "stage_full", "is in a stage that's now full, so replan")
     :stage_begun(stone) => about(stone, "stage_begun", "is in a stage that has begun")

@@ -314,6 +314,7 @@ pub type Obstacle =
   | stone_changed(StoneId)
   | already_booked(StoneId)
   | in_approved_work(StoneId)
+  | would_unmark(StoneId)
   | clash(StoneId)
   | stage_full(StoneId)
   | stage_begun(StoneId)

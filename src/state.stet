@@ -8,9 +8,9 @@ import server/store
 import ./access { may }
 import ./approval
 import ./layout { Place, is_structural_at, touch_in_record }
-import ./limits { Limits, Removal, are_apart, cures_before, has_cured_by, number_out }
+import ./limits { Limits, Removal, StoneId, are_apart, cures_before, has_cured_by, number_out }
 import ./masonry { Wall }
-import ./repair { Package, Signature, Site, Upload }
+import ./repair { Obstacle, Package, Signature, Site, Upload }
 import ./staging { Plan, WallStone, is_same_stone }
 import ./survey { Refusal, is_in }
 import ./weeks
@@ -146,6 +146,12 @@ pub fn State.record_wall(edit self, name: Str, wall: Wall, unmark: Set<Text>) {
 
   claim if succeeds { @walls.row(name) == wall } else { identical(@walls, old @walls) }
   claim @walls.differs_only_at(old @walls, name)
+
+  if @walls.get(name) is some(was) {
+    unnamed = layout.unmarked_places(was, wall)
+      .first_where(place => not unmark.has(layout.mark(name, place)))
+    if unnamed is some(place) { fail Obstacle.would_unmark(StoneId { place, wall: name }) }
+  }
 
   @walls.put(name, wall)
 }

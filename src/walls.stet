@@ -82,7 +82,7 @@ fn record(caller: SignedIn<Text>, request: Request, name: WallName, new: NewWall
     }
 
     check_booked_stones(state, name, wall, time.date(tx.now))
-    state.record_wall(name, wall, unmark)
+    state.record_wall(name, wall, unmark) catch obstacle { fail refused(obstacle) }
     http.json_of(if is_new { 201 } else { 200 }, summary(name, wall))
   })
 }

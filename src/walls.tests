@@ -1,5 +1,6 @@
 import tasks
 import server/scenarios { anonymous, day, kill, start, wait }
+import ./masonry { RecordedStone }
 import ./samples { arch, entry, low_pier, pier, wall_of }
 import ./scenes { hire, new_team, unmarking, with_server }
 
@@ -61,7 +62,7 @@ test "a caretaker can mark a stone as structural, but can't unmark or shift one"
     marked.courses[0].stones[0].structural = true
     expect team.caretaker.put("/walls/pier", json.encode(marked)).status() == 200
     expect team.caretaker.put("/walls/pier", json.encode(pier())).status() == 403
-    expect team.engineer.put("/walls/pier", json.encode(pier())).status() == 200
+    expect team.engineer.put("/walls/pier", unmarking(pier(), ["pier/1/1"])).status() == 200
   })
 }
 
@@ -91,6 +92,57 @@ test "an old copy of a wall is refused, until the engineer names each stone that
   })
 }
 
+test "a structural place has to be named if it's gone, or its mark has moved along" {
+  with_server(() => {
+    team = new_team()
+    var no_course = pier(), no_stone = pier(), shifted = pier(), resized = pier()
+    no_course.courses.truncate(2)
+    no_stone.courses[2].stones.truncate(1)
+    shifted.courses[2].stones.insert(0, RecordedStone { length_mm: 100, depth_mm: 400 })
+    resized.courses[2].stones[1].length_mm = 650
+    expect team.engineer.put("/walls/pier", json.encode(resized)).status() == 200
+
+    wall = each(no_course, no_stone, shifted)
+    others: List<Text> = ["arch/3/2", "pier/3/3", "pier/9/9", "3/2", ""]
+    expect team.engineer.put("/walls/pier", unmarking(wall, others)).text_at("stone") == "pier/3/2"
+    expect team.engineer.put("/walls/pier", unmarking(wall, others + ["pier/3/2"])).status() == 200
+  })
+}
+
+test "naming a stone doesn't unmark it, nor free it from approved work" {
+  with_server(() => {
+    team = new_team()
+    expect team.caretaker.put("/walls/pier", unmarking(pier(), ["pier/3/2"])).status() == 200
+    expect team.mason.get("/walls/pier").body == json.encode(pier())
+
+    id = team.upload([entry(3, 2)])
+    expect team.approve_stone(id, "pier/3/2").status() == 200
+    expect team.approve(id).status() == 200
+    var wall = pier()
+    wall.courses[2].stones[1].structural = false
+    for body in [json.encode(wall), unmarking(wall, ["pier/3/2"])] {
+      expect team.engineer.put("/walls/pier", body).text_at("error") == "in_approved_work"
+    }
+  })
+}
+
+test "a mark isn't lost to a correction that is sent at the same time" {
+  with_server(() => {
+    team = new_team()
+    var marked = pier()
+    marked.courses[0].stones[0].structural = true
+    _ = simulate(only: [], () => tasks.map_index(2, i => {
+      if i == 0 {
+        team.caretaker.put("/walls/pier", json.encode(marked))
+      } else {
+        team.engineer.put("/walls/pier", json.encode(pier()))
+      }
+    }))
+
+    expect team.mason.get("/walls/pier").body == json.encode(marked)
+  })
+}
+
 test "a stone that is marked after its survey still needs its own approval" {
   with_server(() => {
     team = new_team()
@@ -117,7 +169,8 @@ test "a stone in approved work can't be changed until it has cured, but others c
     wait(20 * day)
     expect team.engineer.put("/walls/pier", json.encode(wall)).text_at("stone") == "pier/1/2"
     wait(day)
-    expect team.engineer.put("/walls/pier", json.encode(wall_of([[50]]))).status() == 200
+    expect team.engineer.put("/walls/pier", unmarking(wall_of([[50]]), ["pier/3/2"])).status()
+      == 200
     expect team.mason.get("/packages/{id}/stage-sheets").int_at("stages.0.stones.0.length_mm")
       == 600
   })
