@@ -36,7 +36,7 @@ data Listed is Json { stone: Text, structural: Bool }
 data Draft is Json { revision: Int, accepted: List<Listed> }
 data Cut is Json { stone: Text, length_mm: Int, height_mm: Int, depth_mm: Int, structural: Bool }
 data Cuts is Json { stones: List<Cut> }
-data Contacts is Json { touches: List<Text> }
+data Contacts is Json { touches: List<Text>, rests_on: List<Text> }
 
 data Shown is Json {
   cut: format.Flat<Cut>,
@@ -172,6 +172,10 @@ fn Season.book(edit self, id: Str, marks: [Text]) {
   expect cuts.map(cut => cut.stone).sorted() == marks.sorted()
   expect jobs.size == cuts.size and cuts.all(cut => jobs.any(job => job.shown.cut.value == cut))
   @jobs += jobs
+  for job in jobs {
+    supports = @jobs.filter(other => job.shown.contacts.rests_on.has(other.mark()))
+    expect supports.all(support => support.cured <= job.out)
+  }
 }
 
 // From here on, the other checks take it that the stone was never booked.

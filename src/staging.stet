@@ -67,14 +67,17 @@ pub spec fn is_same_stone(a: Removal, b: Removal) -> Bool {
   a.stone.place == b.stone.place and a.wall == b.wall
 }
 
-spec fn waits_for_support(upper: Removal, lower: Removal) -> Bool {
+pub spec fn waits_for_support(upper: Removal, lower: Removal) -> Bool {
   not upper.stone.rests_on(lower.stone) or upper.wall != lower.wall or cures_before(lower, upper)
 }
 
-// Whether the plan keeps to its limits when the removals that are `booked` are counted too.
+// Whether the plan keeps to its limits, and waits for its supports, when the removals that are
+// `booked` are counted too.
 pub spec fn fits_with(plan: Plan, booked: [Removal]) -> Bool {
   every removal in plan.removals {
-    (every other in booked { are_apart(removal, other, plan.limits.clearance_mm) })
+    (every other in booked {
+      are_apart(removal, other, plan.limits.clearance_mm) and waits_for_support(removal, other)
+    })
       and number_out(booked, removal.wall, removal.week)
           + number_out(plan.removals, removal.wall, removal.week)
         <= plan.limits.max_out_per_wall

@@ -77,7 +77,7 @@ test "each stone gets the first week that the model allows" (jobs: Jobs) {
     plan = make_plan(stones, booked, limits, job.start * 3)
     expect plan.removals.size == stones.size
     for removal in plan.removals {
-      supports = plan.removals.filter(
+      supports = (booked + plan.removals).filter(
         lower => lower.wall == removal.wall and removal.stone.rests_on(lower.stone)
       )
       var expected = Removal { ..removal, week: job.start * 3 }

@@ -11,7 +11,7 @@ import ./layout { Place, is_structural_at, touch_in_record }
 import ./limits { Limits, Removal, StoneId, are_apart, cures_before, has_cured_by, number_out }
 import ./masonry { Wall }
 import ./repair { Obstacle, Package, Signature, Site, Upload }
-import ./staging { Plan, WallStone, is_same_stone }
+import ./staging { Plan, WallStone, is_same_stone, waits_for_support }
 import ./survey { Refusal, is_in }
 import ./weeks
 

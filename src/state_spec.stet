@@ -117,6 +117,7 @@ spec fn State.has_room_for(self, removal: Removal, package: Package, today: Date
     and every other: Removal {
       if @has_approved(other) {
         are_apart(removal, other, package.plan.limits.clearance_mm)
+          and waits_for_support(removal, other)
           and not (is_same_stone(removal, other) and is_recent(other, package.upload, today))
       }
     }
