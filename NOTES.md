@@ -2,10 +2,7 @@
 
 ## Open questions about the spec
 
-Each has the answer that the program gives for now.
-
-1. **Should a stone wait for one under it that's in another package?** It waits only within its
-   package. Across packages they're just neighbors, so the upper one may go first.
+There are none.
 
 ## What must always hold
 
@@ -20,6 +17,7 @@ Each has the answer that the program gives for now.
 8. A stone is never in two approved packages, unless it had cured before the second was surveyed.
 9. A stone that the engineer declines stays out of its package.
 10. A place stops being structural only when the engineer names it.
+11. No stone is approved to come out before an already approved stone that it rests on has cured.
 
 ## Other rules that a user would notice
 

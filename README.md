@@ -79,6 +79,10 @@ Stones within `clearance_mm` of each other are neighbors. They're never out in t
 `curing_days` pass between the end of one's stage and the start of the other's. A stage has at most
 `max_out_per_wall` stones out of one wall. All three count approved packages too.
 
+A stone waits until each stone that it rests on has cured, whether that's in its own package or in
+an approved one. Approving a draft that wouldn't wait gets 409 `clash`. Work that's already approved
+keeps its weeks, and a stone under it may still be surveyed and go later.
+
 A withdrawn stone leaves the stage sheets and both forms of the cutting list. The sheets and the JSON
 list give the package's `revision`, and as `withdrawn` the marks in the order withdrawn, so that a
 copy that's out of date can be told from the current one.

@@ -63,7 +63,10 @@ fn check_room(removal: Removal, plan: Plan, booked: [Removal]) {
   // Other writers wait for an approval, so a stone is compared only with its own wall's work.
   proved require every other in booked { other.wall == removal.wall }
 
-  if booked.any(other => removal.clashes_with(other, plan.limits.clearance_mm)) {
+  if booked.any(
+    other => removal.clashes_with(other, plan.limits.clearance_mm)
+      or removal.is_ahead_of_support(other)
+  ) {
     fail Obstacle.clash(removal.id())
   }
 

@@ -48,3 +48,23 @@ test "a stage's room is shared with approved work" {
   check_on(booked: [far_off, far_off])
   expect check_on(booked: [far_off, far_off, far_off]) fails Obstacle.stage_full(id_of(1, 1))
 }
+
+test "approved work under a stone is in its way until it has cured, however far off it is" {
+  var walls: Walls = store.Table()
+  walls.put("pier", pier())
+  (upper, today) = (draft_of([entry(2, 1)]), weeks.monday(0))
+  (week, is_in_the_way) = each((8, false), (9, true), (12, true), (500, true))
+  support = draft_of([entry(1, 1)], week).plan.removals[0]
+
+  check(
+    upper,
+    Site { walls, limits: usual_limits, booked: [Removal { ..support, wall: "arch" }] },
+    today,
+  )
+  site = Site { walls, limits: usual_limits, booked: [support] }
+  if is_in_the_way {
+    expect check(upper, site, today) fails Obstacle.clash(id_of(2, 1))
+  } else {
+    check(upper, site, today)
+  }
+}

@@ -45,6 +45,10 @@ pub fn Removal.is_near(self, wall: Str, stone: Stone, clearance: Clearance) -> B
   @stone.outline.is_within(clearance, stone.outline) and @wall == wall
 }
 
+pub fn Removal.carries(self, wall: Str, stone: Stone) -> Bool {
+  stone.rests_on(@stone) and @wall == wall
+}
+
 // Whether either would be out while the other, as its neighbor, is out or curing.
 pub fn Removal.clashes_with(self, other: Removal, clearance: Clearance) -> Bool {
   claim result == not are_apart(self, other, clearance)
@@ -52,6 +56,11 @@ pub fn Removal.clashes_with(self, other: Removal, clearance: Clearance) -> Bool 
   @week < other.cured_week()
     and other.week < @cured_week()
     and @is_near(other.wall, other.stone, clearance)
+}
+
+// Whether it rests on the other, and would come out before that has cured.
+pub fn Removal.is_ahead_of_support(self, other: Removal) -> Bool {
+  other.carries(@wall, @stone) and @week < other.cured_week()
 }
 
 pub fn count_out(removals: [Removal], wall: Str, week: Int) -> Size {

@@ -122,8 +122,7 @@ pub fn make_plan(stones: [WallStone], booked: [Removal], limits: Limits, start: 
       done.wall == ordered[i].wall and done.stone == ordered[i].stone
     }
 
-    earliest = after_supports(next, removals, start)
-    removal = calendar.first_fit(next, limits, earliest)
+    removal = calendar.first_fit(next, limits, start)
     calendar.add(removal)
     removals.push(removal)
   }
@@ -141,9 +140,7 @@ fn after_supports(next: WallStone, planned: [Removal], start: Week) -> Int {
 
   var week: Int = start
   for lower in planned {
-    if next.stone.rests_on(lower.stone) and next.wall == lower.wall {
-      week = max(week, lower.cured_week())
-    }
+    if lower.carries(next.wall, next.stone) { week = max(week, lower.cured_week()) }
   }
 
   week
@@ -174,21 +171,27 @@ fn Calendar.week_with_room(self, wall: Text, from: Int, limits: Limits) -> Week 
   Week.of(week) else fail TooLate {}
 }
 
-fn Calendar.first_fit(self, next: WallStone, limits: Limits, earliest: Int) -> Removal {
+fn Calendar.first_fit(self, next: WallStone, limits: Limits, start: Week) -> Removal {
   claim if succeeds {
     result.wall == next.wall
       and result.stone == next.stone
-      and result.week >= earliest
+      and result.week >= start
       and result.curing_days == limits.curing_days
       and number_out(@removals, next.wall, result.week) < limits.max_out_per_wall
   }
 
   claim if succeeds {
-    every other in @removals { are_apart(result, other, limits.clearance_mm) }
+    every other in @removals {
+      are_apart(result, other, limits.clearance_mm) and waits_for_support(result, other)
+    }
   }
 
   WallStone { wall, stone } = next
-  var neighbors = @removals.filter(other => other.is_near(wall, stone, limits.clearance_mm))
+
+  // There may be a great many removals, so one search finds the supports too.
+  var neighbors = @removals.filter(
+    other => other.is_near(wall, stone, limits.clearance_mm) or other.carries(wall, stone)
+  )
   neighbors.sort_by_int(other => other.week)
 
   // One pass is enough. Once the stone would be done before a neighbor starts, it would be done
@@ -196,7 +199,7 @@ fn Calendar.first_fit(self, next: WallStone, limits: Limits, earliest: Int) -> R
   var removal = Removal {
     wall,
     stone,
-    week: @week_with_room(wall, earliest, limits),
+    week: @week_with_room(wall, after_supports(next, neighbors, start), limits),
     curing_days: limits.curing_days,
   }
 
