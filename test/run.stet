@@ -51,7 +51,7 @@ data Survey is Json { title: Text = "Everything", start: Text = "3000-01-01", st
 data Package is Json { id: Text }
 data Line is Json { stone: Text }
 data Lines is Json { stones: List<Line> }
-data Sheet is Json { first_day: Text, stones: List<Line> }
+data Sheet is Json { stage: Int, first_day: Text, stones: List<Line> }
 data Sheets is Json { stages: List<Sheet> }
 
 // The largest wall, of 20 courses with 1,000 of the smallest stones in each.
@@ -109,6 +109,21 @@ fn approve_work_on_many_walls(engineer: web.Client) {
   _ = upload_and_approve(engineer, engineer, Survey { stones })
 }
 
+// Withdraws the first stone of a package that has a stage for each of its 2,000.
+fn withdraw_first_stone(engineer: web.Client, id: Str) {
+  _ = engineer.post("/packages/{id}/stones/parapet/1/1/withdrawal", :json(`{"revision":1}`))
+  stages = engineer.get_json<Sheets>("/packages/{id}/stage-sheets").stages
+  if stages.size != 1_999 or stages[0].stage != 2 { panic("the other stages have changed") }
+}
+
+// Marks each stone of the largest wall, under the longest name, and then unmarks them all.
+fn unmark_every_stone(engineer: web.Client) {
+  wall = "w".repeat(40)
+  put(engineer, "/walls/{wall}", largest_wall().replace("50}", `50,"structural":true}`))
+  marks = List.filled_by(20_000, i => "{wall}/{1 + i / 1_000}/{1 + i % 1_000}")
+  put(engineer, "/walls/{wall}", `{"unmark":` + json.encode(marks) + "," + largest_wall()[1..])
+}
+
 fn main() {
   var server = start()
   (caretaker, surveyor, engineer) = (hire("caretaker"), hire("surveyor"), hire("engineer"))
@@ -138,6 +153,8 @@ fn main() {
   if staged.sorted() != cut.sorted() { panic("the stages and the cutting lists differ") }
   if first_days.size != 20_000 { panic("two neighbors share a stage") }
 
+  withdraw_first_stone(engineer, ids[0])
+  unmark_every_stone(engineer)
   approve_wordy_surveys(engineer)
   approve_work_on_many_walls(engineer)
 
