@@ -99,13 +99,14 @@ that's sent again with the same `idempotency-key` header makes only one package.
 The proofs take the server library's word for how rows are stored, and for who is signed in.
 
 These hold whatever requests are made, and a route that's added later has to prove them too. The
-first two suppose that the clock isn't set back: if it's weeks ahead while a wall is corrected, and
-is then put right, two stones that touch can be approved for the same stage.
+first three suppose that the clock isn't set back: if it's weeks ahead while a wall is corrected,
+and is then put right, two stones that touch can be approved for the same stage.
 
 - Two approved stones of one wall that touch are never out in the same stage, or before the first
   has cured, in one package or across several.
 - Until it has cured, each approved stone has the outline, size and structural mark that its wall's
   record gives it, however the wall is corrected.
+- No stone is approved to come out before an already approved stone that it rests on has cured.
 - No request adds a stone to a week and leaves its wall with more than `max_out_per_wall` out, over
   all approved packages. A week may stay over a limit that was lowered later.
 - A mark is in two approved packages only if its first replacement had cured by the day on which
@@ -117,8 +118,10 @@ is then put right, two stones that touch can be approved for the same stage.
 - No package is approved without an approval of each of its structural stones, and no change
   adds more than one to its count of those. Only an engineer adds an approval, in their own name,
   sets the limits, or unmarks, moves or resizes such a stone.
-- A plan can't change without a new revision, and an approved package never changes. A stone's
-  approval isn't kept if its week, size or outline in the plan changes.
+- A plan can't change without a new revision. A stone's approval isn't kept if its week, size or
+  outline in the plan changes.
+- An approved package changes only by an engineer withdrawing one stone, in their own name, before
+  the Monday of its stage. The other stones keep their weeks and approvals.
 
 These are proved of the functions that do the work. That the routes pass them the right values, and
 send what they return, is only tested.
@@ -134,6 +137,10 @@ send what they return, is only tested.
   A planned stone that is unchanged stays in, unless it has been booked meanwhile.
 - Approval needs the current revision. A draft that has stones and meets the rules above is
   approved, unless one of its stones is already booked (see NOTES.md).
+- A withdrawal succeeds just if the package is approved, the revision is current, and the stone is in
+  the plan, in a stage that hasn't begun. The weeks by which its stages are numbered stay the same.
+- Saving a wall fails just if a place would stop being structural and `unmark` doesn't name it. No
+  route can edit the table of walls directly.
 - A plan's stages hold each of its stones once, and its cutting list has one line for each.
 
 ## What's checked at each change
@@ -146,12 +153,14 @@ A change that would break one of these saves nothing.
 ## What's only tested
 
 - What the cutting lists and stage sheets say, as JSON and CSV. Generated seasons of uploads,
-  approvals, corrections, new limits and crashes are judged from that paperwork.
+  approvals, withdrawals, corrections, new limits and crashes are judged from that paperwork.
 - The marks in a stone's `contacts`, against a drawing of uneven courses on squared paper.
 - Which entries a correction has renumbered, on generated corrections. So that a declined stone
   doesn't come back under another mark is only tested.
 - That planning finds a week for each stone, and the first that's allowed, against a slow model.
-- That a fair correction to a wall is accepted, and what each role is refused.
-- Approvals, replans and corrections at the same time, crashes, power cuts and full disks.
+- That a fair correction to a wall is accepted, what each role is refused, and which refusal comes
+  first.
+- Approvals, withdrawals, replans and corrections at the same time, crashes, power cuts and full
+  disks.
 - The largest walls and surveys, and 160,000 booked stones, through the built server, in
   test/run.stet.
