@@ -162,5 +162,8 @@ A change that would break one of these saves nothing.
   first.
 - Approvals, withdrawals, replans and corrections at the same time, crashes, power cuts and full
   disks.
-- The largest walls and surveys, and 160,000 booked stones, through the built server, in
-  test/run.stet.
+- The largest walls and surveys, through the built server, in test/run.stet.
+- 160,000 booked stones, and 160 of the wordiest surveys, in slow/booked.stet. The gate doesn't run
+  that, so after `stet build`:
+
+      DATA=$(mktemp -d) PROGRAM=tmp/main PORT=8090 URL=http://127.0.0.1:8090 stet run slow/booked.stet
