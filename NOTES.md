@@ -2,7 +2,8 @@
 
 ## Open questions about the spec
 
-There are none.
+- Do a postponement's repeats count towards its 2,000 marks? For now they do, as a survey's repeated
+  entries do, so a list of 2,001 gets 400 whatever is in it.
 
 ## What must always hold
 
@@ -11,13 +12,16 @@ There are none.
 3. Every accepted stone is in exactly one stage, and once on the cutting list.
 4. A structural stone is never in an approved package without the engineer's approval of that stone.
 5. Only an engineer approves, and what is approved is the plan that they read. An approved package
-   changes only by the engineer withdrawing a stone whose stage hasn't begun.
+   changes only by the engineer withdrawing a stone whose stage hasn't begun, or moving stones later
+   from stages that haven't ended.
 6. Nothing on a survey is dropped silently: each entry is accepted, or refused with a reason.
 7. Until it has cured, a stone in approved work is as its wall's record has it.
 8. A stone is never in two approved packages, unless it had cured before the second was surveyed.
 9. A stone that the engineer declines stays out of its package.
 10. A place stops being structural only when the engineer names it.
 11. No stone is approved to come out before an already approved stone that it rests on has cured.
+12. No approved stone whose stage hasn't ended is in a closed week.
+13. After a postponement, every stone that waited for its support still does.
 
 ## Other rules that a user would notice
 
@@ -34,11 +38,26 @@ There are none.
 - Recorded sizes are the sizes to cut. They leave out the joints, and nothing is added for dressing.
 - The clearance is measured from the far side of a joint, so it reaches one joint further.
 - A draft books nothing. Approval is refused if its first stage has begun, the limits or one of its
-  stones have changed, or approved work is now in the way. It then has to be replanned.
+  stones have changed, or approved work or a closure is now in the way. It then has to be replanned.
 - The quarry gets no notice. A package can be approved on the Monday of its first stage.
 - Replanning drops the approvals of single stones. Declining a stone keeps the others' weeks and
   approvals. Both make a new revision.
-- Approved work is taken to keep to its dates, even if it runs late on site. It can't be moved.
+- Approved work is taken to keep to its dates, even if it runs late on site, unless it's postponed.
+- `week_closed` comes just before `needs_approval`. Where a refusal about closures or postponements
+  gives the first stone, that's by week, then wall name, course and position. Postponed stones are
+  placed again in that order too.
+- Opening a closed week moves nothing. Work that closures would push off the calendar gets 400
+  `too_late`.
+- A postponement's refusals, in order, are `not_approved`, `changed`, `not_in_plan`, `stage_ended`,
+  `not_later` and `carries_approved_work`. The third to fifth are each checked over all the named
+  stones, and give the first at fault in the request. A text that isn't a mark is `not_in_plan`.
+- A later stone that a postponement lifts is placed under today's rules, so it can move even if no
+  named stone is near it: its stage may be over a lowered limit, or a stone under it may have been
+  approved since.
+- A postponement leaves a package's `limits` as they were approved. Within a stage, the paperwork
+  still lists stones from the bottom course up, and then in the survey's order.
+- If the clock is set back, a stone that a later package has replaced again can't be moved. It gets
+  `stage_ended`, which keeps rule 8.
 - A stone can be withdrawn until the Monday of its stage begins. The refusals, in order, are
   `not_approved`, `changed`, `not_in_plan` and `stage_begun`.
 - A withdrawal makes a new revision, and the package stays approved even if no stone is left. The
