@@ -1,4 +1,4 @@
-// Who may do what. Everyone who is signed in may read the walls, the limits and the packages.
+// Who may do what. Everyone who is signed in may read all but the accounts.
 import error
 import json { Json }
 

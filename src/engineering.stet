@@ -1,10 +1,12 @@
 // The routes for what only the engineer decides.
 import error
 import json { Json }
+import time
 import server/http { Request, Response, SignedIn }
 import server/saved_state { Tx }
 import server/verbs { Verbs }
 import ./access
+import ./closures { Closures }
 import ./layout { Place }
 import ./limits { Limits, StoneId }
 import ./package_views { summary }
@@ -14,6 +16,7 @@ import ./state { database }
 
 pub fn add_routes(edit router: http.Router<Text>) {
   router.read("GET /limits", show_limits)
+  router.read("GET /closures", show_closures)
 
   // allow(mass-assignment): the engineer sets all of the limits.
   router.write("PUT /limits", set_limits)
@@ -22,6 +25,9 @@ pub fn add_routes(edit router: http.Router<Text>) {
   router.write("POST /packages/:id/stones/:wall/:course/:position/withdrawal", withdraw_stone)
   router.with(http.Options { cpu: 2s }, group => {
     group.write("POST /packages/:id/approval", approve_package)
+
+    // allow(mass-assignment): the engineer sets both dates of each period.
+    group.write("PUT /closures", set_closures)
   })
 }
 
@@ -31,6 +37,20 @@ fn set_limits(caller: SignedIn<Text>, request: Request, wanted: Limits) -> Respo
   database.write(request, caller, (state, tx) => {
     access.permit(tx.role, :set_limits)
     state.limits = wanted
+    http.json_of(200, wanted)
+  })
+}
+
+data ClosureList is Json { closures: Closures }
+
+fn show_closures(_: SignedIn<Text>) -> ClosureList {
+  ClosureList { closures: database.state().closures }
+}
+
+fn set_closures(caller: SignedIn<Text>, request: Request, wanted: ClosureList) -> Response {
+  database.write(request, caller, (state, tx) => {
+    access.permit(tx.role, :set_limits)
+    state.close(wanted.closures, time.date(tx.now)) catch obstacle { fail refused(obstacle) }
     http.json_of(200, wanted)
   })
 }

@@ -27,6 +27,11 @@ pub data Removal { wall: Text, stone: Stone, week: Week, curing_days: CuringDays
 
 pub fn Removal.id(self) -> StoneId { StoneId { place: @stone.place, wall: @wall } }
 
+// Sorts by week, then wall name, course and position.
+pub fn Removal.order(self) -> (Int, Text, Int, Int) {
+  (@week, @wall, @stone.place.course, @stone.place.position)
+}
+
 // The first day on which a neighbor may be out.
 pub fn Removal.cured_on(self) -> Date {
   claim every day: Date { (day >= result) == has_cured_by(self, day) }

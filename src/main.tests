@@ -16,6 +16,7 @@ fn set_up_team(name: Str) -> Customer {
   wall = "{name}-pier"
   expect mason.get("/walls/{wall}/stones/1/1").status() == 200
   expect engineer.put("/walls/{wall}", unmarking(pier(), ["{wall}/1/1"])).status() == 200
+  expect team.close([("2035-11-01", "2036-03-15"), ("2036-11-01", "2037-03-15")]).status() == 200
   id = team.upload([Entry { wall, course: 1, position: 1 }, Entry { wall, course: 3, position: 2 }])
   expect engineer.delete("/packages/{id}/stones/{wall}/1/1").status() == 200
   expect team.replan(id).status() == 200

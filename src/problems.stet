@@ -3,7 +3,7 @@ import error { Error }
 import json
 import server/http { Request, Response }
 import ./limits { StoneId }
-import ./repair { Obstacle }
+import ./repair { Booking, Obstacle }
 
 pub fn refused(obstacle: Obstacle) -> Error {
   match obstacle {
@@ -24,6 +24,8 @@ pub fn refused(obstacle: Obstacle) -> Error {
     :clash(stone) => about(stone, "clash", "is too near to approved work, so replan")
     :stage_full(stone) => about(stone, "stage_full", "is in a stage that's now full, so replan")
     :stage_begun(stone) => about(stone, "stage_begun", "is in a stage that has begun")
+    :week_booked(booking) =>
+      about_booking(booking, "week_booked", "is approved for a week that this closes")
   }
 }
 
@@ -31,15 +33,24 @@ fn about(stone: StoneId, code: Literal, problem: Literal) -> Error {
   error.with_sentence(error.conflict(code: "{code}"), problem, [("stone", stone.mark())])
 }
 
-// Like the library's errors, but one about a stone also has its mark.
+fn about_booking(booking: Booking, code: Literal, problem: Literal) -> Error {
+  error.with_sentence(error.conflict(code: "{code}"), problem, [
+    ("stone", booking.removal.id().mark()),
+    ("package", booking.package),
+  ])
+}
+
+// Like the library's errors, but one about a stone also has its mark, and may have its package.
 pub fn respond(request: Request, failure: Error) -> Response {
-  if failure.sentence() is not some((problem, [("stone", mark)])) {
+  if failure.sentence() is not some((problem, values))
+      or values.first() is not some(("stone", mark)) {
     return http.coded_errors(request, failure)
   }
 
-  body = json.object()
+  var body = json.object()
     .put("error", failure.client_code())
     .put("message", "{mark} {problem}")
     .put("stone", mark)
+  if values.get(1) is some(("package", id)) { body = body.put("package", id) }
   http.json(failure.status, body.finish())
 }

@@ -300,7 +300,10 @@ pub fn Package.approve(edit self, by: Signature) {
   @approval = by
 }
 
-// Why a package can't be approved, or it or its wall changed.
+// An approved stone, and the id of its package.
+pub data Booking { package: Text, removal: Removal }
+
+// Why a package can't be approved, or it, its wall or the closures changed.
 pub type Obstacle =
   | already_approved
   | not_approved
@@ -318,3 +321,4 @@ pub type Obstacle =
   | clash(StoneId)
   | stage_full(StoneId)
   | stage_begun(StoneId)
+  | week_booked(Booking)

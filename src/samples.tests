@@ -66,6 +66,9 @@ pub fn id_of(course: Int, position: Int) -> StoneId {
   StoneId { place: Place { course, position }, wall: "pier" }
 }
 
+// In the low pier, 1/1 and 1/3 go first, 1/2 two weeks later, and 2/1 two weeks after that.
+pub fn the_four() -> List<Entry> { [entry(1, 1), entry(1, 2), entry(1, 3), entry(2, 1)] }
+
 pub const signature = Signature { member_id: "ann", name: "Ann", at: Moment.epoch() }
 
 // A package for the pier, planned as if there were no other work.

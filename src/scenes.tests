@@ -1,6 +1,7 @@
 // Helpers for the tests that run the real server on a simulated network, disk and clock.
 import json
-import server/scenarios { Reply, TestClient, anonymous, as_user }
+import time
+import server/scenarios { Reply, TestClient, anonymous, as_user, move_clock }
 import ./access { Role }
 import ./limits { Limits }
 import ./main
@@ -10,6 +11,12 @@ import ./survey { Entry }
 
 pub fn with_server(scene: fn()) {
   scenarios.run(main.main, settings: ["ADMIN_NAME=admin", "ADMIN_PASSWORD=admin password"], scene)
+}
+
+// The clock moves by whole milliseconds.
+pub fn set_clock(to: Str) {
+  moment = time.parse(to) else panic("it's a time")
+  move_clock(Duration.from_ms(moment.ms() - Clock.now().ms()))
 }
 
 pub fn try_login(name: Str, password: Str) -> Reply {
@@ -104,6 +111,22 @@ pub fn Team.replan(self, id: Str, start: Str = "2027-03-08") -> Reply {
 // Returns the new package's id.
 pub fn Team.upload(self, entries: List<Entry>, start: Str = "2027-03-08") -> Text {
   @surveyor.post("/packages", survey_of(entries, start)).text_at("id")
+}
+
+// Uploads a survey and approves it. Returns the package's id.
+pub fn Team.book(self, entries: List<Entry>, start: Str = "2035-04-02") -> Text {
+  id = @upload(entries, start)
+  expect @approve(id).status() == 200
+  id
+}
+
+pub fn closures_of(periods: [(Str, Str)]) -> Text {
+  items = periods.map(((from, to)) => json.object().put("from", from).put("to", to).finish())
+  `{"closures":[` + items.join(",") + "]}"
+}
+
+pub fn Team.close(self, periods: [(Str, Str)]) -> Reply {
+  @engineer.put("/closures", closures_of(periods))
 }
 
 // The Monday of the package's first stage.

@@ -7,10 +7,11 @@ import server/saved_state { Tx }
 import server/store
 import ./access { may }
 import ./approval
+import ./closures { ClosedWeeks, Closures, is_closed }
 import ./layout { Place, is_structural_at, touch_in_record }
 import ./limits { Limits, Removal, StoneId, are_apart, cures_before, has_cured_by, number_out }
 import ./masonry { Wall }
-import ./repair { Obstacle, Package, Signature, Site, Upload }
+import ./repair { Booking, Obstacle, Package, Signature, Site, Upload }
 import ./staging { Plan, WallStone, is_same_stone, waits_for_support }
 import ./survey { Refusal, is_in }
 import ./weeks
@@ -19,6 +20,7 @@ pub type State {
   // Walls are kept by name, and packages by id.
   pub readonly walls: store.Table<Text, Wall> = store.Table(),
   pub limits: Limits? = none,
+  pub readonly closures: Closures = [],
   pub packages: store.Table<Text, Package, store.InMemory, PackageIndexes> = store.Table(),
 }
 
@@ -113,6 +115,30 @@ pub fn State.booked_after(self, week: Int, walls: Set<Text>) -> List<Removal> {
   }
 
   removals
+}
+
+// The first approved stone that is `wanted`, of those in `week` or after it.
+fn State.first_booking(self, week: Int, wanted: fn(Removal) -> Bool) -> Booking? {
+  var found = List<Booking>()
+  for id in @packages.all_by(it => it.cured_week).after(week).keys() {
+    first = @packages.read(id, package => {
+      matches = package.plan.removals.filter(removal => removal.week >= week and wanted(removal))
+      copy matches.min_by(removal => removal.order())
+    }) else panic("the index has only rows of its table")
+
+    if first is some(removal) { found.push(Booking { package: id, removal }) }
+  }
+
+  found.min_by(booking => booking.removal.order())
+}
+
+pub fn State.close(edit self, closures: Closures, today: Date) {
+  closed = ClosedWeeks(closures)
+  if @first_booking(weeks.week_of(today), removal => closed.has(removal.week)) is some(booking) {
+    fail Obstacle.week_booked(booking)
+  }
+
+  @closures = closures
 }
 
 // It includes work that has been done since the survey, so that an old survey can't have the same
@@ -214,7 +240,7 @@ pub State is saved_state.Stored {
 
   fn rules(before: State, after: State, edit tx: Tx) {
     // A new table won't compile until it's listed here.
-    State { walls, limits: _, packages } = after
+    State { walls, limits: _, closures, packages } = after
 
     kept_walls = tx.keeps_rule(
       "only a caretaker or an engineer records a wall",
@@ -238,6 +264,12 @@ pub State is saved_state.Stored {
       after.limits == before.limits or may(tx.role, :set_limits),
     )
     proved require kept_limits
+
+    kept_closures = tx.keeps_rule(
+      "only an engineer sets the closures",
+      closures == before.closures or may(tx.role, :set_limits),
+    )
+    proved require kept_closures
 
     kept_approved = tx.keeps_rule(
       "an approved package changes only by the engineer withdrawing a stone before its stage",

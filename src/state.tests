@@ -1,6 +1,7 @@
 // These tests break each rule in `State.rules` on purpose. The routes never do, so nothing else
 // would notice if a rule were weakened or removed.
 import ./access { Role }
+import ./closures { Period }
 import ./samples { draft_of, entry, id_of, pier, signature, usual_limits, wall_of }
 import ./survey { Entry }
 
@@ -35,6 +36,12 @@ test "a wall is never removed, and only an engineer alters a structural stone" {
 test "only an engineer sets the limits" {
   role = each(Role.all)
   expect is_allowed(State {}, role, state => state.limits = usual_limits) == (role is :engineer)
+}
+
+test "only an engineer sets the closures" {
+  (role, day) = (each(Role.all), weeks.monday(10))
+  expect is_allowed(State {}, role, state => state.closures = [Period { from: day, to: day }])
+    == (role is :engineer)
 }
 
 test "an approved package is never removed or replaced" {

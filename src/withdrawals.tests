@@ -1,11 +1,10 @@
 // Withdrawing a stone from an approved package.
 import json
 import tasks
-import time
-import server/scenarios { Reply, kill, move_clock, start }
+import server/scenarios { Reply, kill, start }
 import ./limits { Limits }
 import ./samples { entry, low_pier, usual_limits }
-import ./scenes { Team, hire, new_team, signed_in_team, with_server }
+import ./scenes { Team, hire, new_team, set_clock, signed_in_team, with_server }
 
 with scenarios
 
@@ -116,12 +115,6 @@ test "a withdrawal needs an engineer, an approved package, its revision and one 
       expect reply.status() == 409 and reply.text_at("error") == problem
     }
   })
-}
-
-// The clock moves by whole milliseconds.
-fn set_clock(to: Str) {
-  moment = time.parse(to) else panic("it's a time")
-  move_clock(Duration.from_ms(moment.ms() - Clock.now().ms()))
 }
 
 test "a stone can be withdrawn until the Monday of its stage begins" {

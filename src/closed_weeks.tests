@@ -1,0 +1,75 @@
+// Closing weeks, through the routes.
+import json
+import server/scenarios { kill, start }
+import ./samples { entry, low_pier, the_four }
+import ./scenes { closures_of, new_team, set_clock, signed_in_team, with_server }
+import ./survey { Entry }
+
+with scenarios
+
+test "the engineer replaces the closures, and everyone reads them as they were sent" {
+  with_server(() => {
+    team = new_team()
+    expect team.mason.get("/closures").body == `{"closures":[]}`
+    expect team.close([("2035-04-22", "2035-04-23")]).body
+      == `{"closures":[{"from":"2035-04-22","to":"2035-04-23"}]}`
+
+    week = ("2035-04-09", "2035-04-15")
+    sent = closures_of([week, ("0001-01-01", "9999-12-31"), week])
+    reply = team.engineer.put("/closures", sent)
+    expect reply.status() == 200 and reply.body == sent
+
+    expect team.surveyor.put("/closures", closures_of([])).status() == 403
+    expect team.engineer.put("/closures", `{}`).status() == 400
+    expect team.close([("2035-04-10", "2035-04-09")]).status() == 400
+    expect team.close(List.filled(201, week)).status() == 400
+    kill()
+    start([])
+    expect team.mason.get("/closures").body == sent
+    expect team.close(List.filled(200, week)).status() == 200
+  })
+}
+
+test "an approved stone's week can't be closed until it has ended" {
+  with_server(() => {
+    var team = new_team(wall: low_pier())
+    id = team.book(the_four())
+    reply = team.close([("2035-04-18", "2035-05-31")])
+    expect reply.status() == 409 and reply.text_at("error") == "week_booked"
+    expect reply.text_at("stone") == "pier/1/2" and reply.text_at("package") == id
+    expect team.mason.get("/closures").json_at("closures") == "[]"
+
+    set_clock("2035-04-22T23:59:00Z")
+    team = signed_in_team()
+    expect team.close([("2035-04-18", "2035-04-18")]).text_at("stone") == "pier/1/2"
+    set_clock("2035-04-23T00:00:00Z")
+    expect team.close([("2035-04-18", "2035-05-31")]).text_at("stone") == "pier/2/1"
+    expect team.close([("2035-04-18", "2035-04-18")]).status() == 200
+  })
+}
+
+test "the stone in a closure's way is the first by week, wall, course and position" {
+  with_server(() => {
+    team = new_team()
+    expect team.caretaker.put("/walls/arch", json.encode(low_pier())).status() == 201
+    arch = Entry { wall: "arch", course: 2, position: 2 }
+    last = team.book([Entry { ..arch, course: 1, position: 1 }], "2035-04-09")
+    (a, b, c) = (team.book([entry(3, 1)]), team.book([arch]), team.book([entry(1, 4), entry(1, 2)]))
+    _ = team.upload([entry(1, 1)], "2035-03-05")  // A draft is in nobody's way.
+
+    year = [("2035-01-01", "2035-12-31")]
+    for (id, mark, revision) in [
+      (b, "arch/2/2", 1),
+      (c, "pier/1/2", 1),
+      (c, "pier/1/4", 2),
+      (a, "pier/3/1", 1),
+      (last, "arch/1/1", 1),
+    ] {
+      reply = team.close(year)
+      expect reply.text_at("stone") == mark and reply.text_at("package") == id
+      expect team.withdraw(id, mark, revision).status() == 200
+    }
+
+    expect team.close(year).status() == 200
+  })
+}
