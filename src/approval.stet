@@ -1,10 +1,11 @@
-// What has to be true of a draft on the day that it's approved. The walls, the limits and the other
-// work may all have changed since it was planned.
+// What has to be true of a draft on the day that it's approved. The walls, the limits, the closures
+// and the other work may all have changed since it was planned.
 import time { Date }
+import ./closures { ClosedWeeks }
 import ./layout
 import ./limits { Removal, are_apart, count_out, number_out }
 import ./repair { Obstacle, Package, Site }
-import ./staging { Plan, WallStone, fits_with, is_same_stone }
+import ./staging { Plan, WallStone, fits_with, is_in_open_weeks, is_same_stone }
 import ./survey { Walls, is_in }
 import ./weeks
 
@@ -12,7 +13,8 @@ pub fn check(package: Package, site: Site, today: Date) {
   claim succeeds
     == (package.plan.removals.size > 0
       and is_current(package.plan, site, today)
-      and fits_with(package.plan, site.booked))
+      and fits_with(package.plan, site.booked)
+      and is_in_open_weeks(package.plan, site.closures))
 
   plan = package.plan
   if plan.removals.is_empty() { fail Obstacle.no_stones }
@@ -25,6 +27,12 @@ pub fn check(package: Package, site: Site, today: Date) {
 
     check_stone(removal, site.walls, booked)
     check_room(removal, plan, booked)
+  }
+
+  closed = ClosedWeeks(site.closures)
+  shut_out = plan.removals.filter(removal => closed.has(removal.week))
+  if shut_out.min_by(removal => removal.order()) is some(first) {
+    fail Obstacle.week_closed(first.id())
   }
 }
 

@@ -1,5 +1,6 @@
 // Closing weeks, through the routes.
 import json
+import tasks
 import server/scenarios { kill, start }
 import ./samples { entry, low_pier, the_four }
 import ./scenes { closures_of, new_team, set_clock, signed_in_team, with_server }
@@ -71,5 +72,67 @@ test "the stone in a closure's way is the first by week, wall, course and positi
     }
 
     expect team.close(year).status() == 200
+  })
+}
+
+test "staging skips a week that has a closed day, and curing runs on through it" {
+  with_server(() => {
+    team = new_team(wall: low_pier())
+    expect team.close([("2035-04-22", "2035-04-23")]).status() == 200
+    id = team.upload(the_four(), "2035-04-02")
+    expect team.weeks(id) == ["1/1 04-02", "1/3 04-02", "1/2 04-30", "2/1 05-14"]
+
+    expect team.close([("2035-04-09", "2035-04-15")]).status() == 200
+    expect team.replan(id, "2035-04-02").status() == 200
+    expect team.weeks(id) == ["1/1 04-02", "1/3 04-02", "1/2 04-16", "2/1 04-30"]
+    expect team.approve(id, revision: 2).status() == 200
+  })
+}
+
+test "work is too late if every week is closed" {
+  with_server(() => {
+    team = new_team()
+    id = team.upload([entry(1, 1)])
+    expect team.close([("0001-01-01", "9999-12-31")]).status() == 200
+    expect team.replan(id).text_at("error") == "too_late"
+  })
+}
+
+test "a draft can't be approved while one of its weeks is closed" {
+  with_server(() => {
+    team = new_team(wall: low_pier())
+    id = team.upload(the_four(), "2035-04-02")
+    expect team.close([("2035-04-18", "2035-04-18")]).status() == 200
+    reply = team.approve(id)
+    expect reply.status() == 409 and reply.text_at("error") == "week_closed"
+    expect reply.text_at("stone") == "pier/1/2"
+
+    expect team.close([]).status() == 200
+    expect team.approve(id).status() == 200
+  })
+}
+
+test "a closed week is reported after a clash, and before a missing approval" {
+  with_server(() => {
+    team = new_team()
+    id = team.upload([entry(1, 4), entry(1, 1), entry(3, 2)], "2035-04-02")
+    expect team.close([("2035-04-02", "2035-04-02")]).status() == 200
+    reply = team.approve(id)
+    expect reply.text_at("error") == "week_closed" and reply.text_at("stone") == "pier/1/1"
+
+    _ = team.book([entry(3, 3)])
+    expect team.approve(id).text_at("error") == "clash"
+  })
+}
+
+test "of an approval and a closure of its week at the same time, only one goes through" {
+  with_server(() => {
+    team = new_team()
+    id = team.upload([entry(1, 1)], "2035-04-02")
+    replies = simulate(only: [], () => tasks.map_index(2, i => {
+      if i == 0 { team.approve(id) } else { team.close([("2035-04-08", "2035-04-08")]) }
+    }))
+
+    expect replies.map(reply => reply.status()).sorted() == [200, 409]
   })
 }

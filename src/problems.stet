@@ -24,6 +24,7 @@ pub fn refused(obstacle: Obstacle) -> Error {
     :clash(stone) => about(stone, "clash", "is too near to approved work, so replan")
     :stage_full(stone) => about(stone, "stage_full", "is in a stage that's now full, so replan")
     :stage_begun(stone) => about(stone, "stage_begun", "is in a stage that has begun")
+    :week_closed(stone) => about(stone, "week_closed", "is in a week that's now closed, so replan")
     :week_booked(booking) =>
       about_booking(booking, "week_booked", "is approved for a week that this closes")
   }

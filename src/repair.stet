@@ -1,10 +1,11 @@
 // A repair package: a survey, and the plan that was made from it.
 import time
 import server/store
+import ./closures { Closures }
 import ./layout
 import ./limits { Limits, Removal, StoneId }
 import ./sighting { Sighting, Sightings }
-import ./staging { Plan, WallStone, fits_with }
+import ./staging { Plan, WallStone, fits_with, is_in_open_weeks }
 import ./survey { Reason, Refusal, Survey, Walls, is_in, why_unknown }
 import ./weeks { Week }
 
@@ -50,7 +51,12 @@ pub type Package {
 pub Package is store.Row
 
 // What a plan has to work around. `booked` is its walls' approved work that may not have cured.
-pub type Site { pub walls: read Walls, pub limits: Limits, pub booked: List<Removal> }
+pub type Site {
+  pub walls: read Walls,
+  pub limits: Limits,
+  pub booked: List<Removal>,
+  pub closures: Closures = [],
+}
 
 pub type NewDraft = Package where it.approval is none and it.sign_offs.is_empty()
 
@@ -79,10 +85,12 @@ spec fn is_checked(package: Package, site: Site, left_out: LeftOut) -> Bool {
     }
 }
 
-// Whether the plan keeps to the site's limits, around its booked work, from `start` on.
+// Whether the plan keeps to the site's limits, around its booked work and closures, from `start`
+// on.
 spec fn is_staged(plan: Plan, site: Site, start: Week) -> Bool {
   plan.limits == site.limits
     and fits_with(plan, site.booked)
+    and is_in_open_weeks(plan, site.closures)
     and every removal in plan.removals { removal.week >= start }
 }
 
@@ -98,7 +106,7 @@ pub fn draft(
   claim if succeeds { is_staged(result.plan, site, start) }
 
   checked = upload.survey.check(site.walls, ruled_out(site.booked, left_out))
-  plan = staging.make_plan(checked.accepted, site.booked, site.limits, start)
+  plan = staging.make_plan(checked.accepted, site.booked, site.limits, start, site.closures)
   sightings = sighting.sight_all(upload.survey, site.walls)
   Package { upload, revision, plan, refusals: checked.refusals, sightings }
 }
@@ -321,4 +329,5 @@ pub type Obstacle =
   | clash(StoneId)
   | stage_full(StoneId)
   | stage_begun(StoneId)
+  | week_closed(StoneId)
   | week_booked(Booking)

@@ -133,3 +133,15 @@ pub fn Team.close(self, periods: [(Str, Str)]) -> Reply {
 pub fn Team.first_week(self, id: Str) -> Text {
   @mason.get("/packages/{id}").text_at("accepted.0.week_of")
 }
+
+// Each accepted stone and its Monday, as in "1/1 04-02". It leaves out the pier's name, and 2035.
+pub fn Team.weeks(self, id: Str) -> List<Text> {
+  package = @mason.get("/packages/{id}")
+  List.filled_by(package.int_at("accepted.size"), i => {
+    in_short(["stone", "week_of"].map(field => package.text_at("accepted.{i}.{field}")))
+  })
+}
+
+pub fn in_short(fields: [Text]) -> Text {
+  fields.join(" ").replace("pier/", "").replace("2035-", "")
+}

@@ -1,6 +1,7 @@
 // Divides stones into stages. It works up from the bottom course, and gives each stone the first
-// week that the limits allow. That's always safe, but isn't always the fewest stages.
+// open week that the limits allow. That's always safe, but isn't always the fewest stages.
 import server/store
+import ./closures { ClosedWeeks, Period, is_closed }
 import ./layout { Stone }
 import ./limits { Limits, Removal, StoneId, are_apart, cures_before, number_out }
 import ./weeks { Week }
@@ -84,6 +85,10 @@ pub spec fn fits_with(plan: Plan, booked: [Removal]) -> Bool {
   }
 }
 
+pub spec fn is_in_open_weeks(plan: Plan, closures: [Period]) -> Bool {
+  every removal in plan.removals { not is_closed(closures, removal.week) }
+}
+
 pub spec fn stones_in(removals: [Removal]) -> [WallStone] {
   removals.map(removal => WallStone { wall: removal.wall, stone: removal.stone })
 }
@@ -97,9 +102,16 @@ pub spec fn are_distinct(stones: [WallStone]) -> Bool {
 // The work wouldn't end before the calendar does.
 pub data TooLate {}
 
-pub fn make_plan(stones: [WallStone], booked: [Removal], limits: Limits, start: Week) -> Plan {
+pub fn make_plan(
+  stones: [WallStone],
+  booked: [Removal],
+  limits: Limits,
+  start: Week,
+  closures: [Period],
+) -> Plan {
   proved require are_distinct(stones)
   claim if succeeds { result.limits == limits and fits_with(result, booked) }
+  claim if succeeds { is_in_open_weeks(result, closures) }
   claim if succeeds { is_permutation(stones_in(result.removals), stones) }
   claim if succeeds {
     every removal in result.removals {
@@ -108,7 +120,7 @@ pub fn make_plan(stones: [WallStone], booked: [Removal], limits: Limits, start: 
   }
 
   ordered = stones.sorted_by(each => each.stone.place.course)
-  var calendar = Calendar {}, removals = List<Removal>()
+  var calendar = Calendar { closed: ClosedWeeks(closures) }, removals = List<Removal>()
   for at, removal in booked {
     invariant calendar.removals == booked[..at]
 
@@ -147,7 +159,11 @@ fn after_supports(next: WallStone, planned: [Removal], start: Week) -> Int {
 }
 
 // The removals so far, and how many each wall has in each week.
-type Calendar { removals: List<Removal> = [], counts: Map<(Text, Int), Int> = Map() }
+type Calendar {
+  closed: ClosedWeeks,
+  removals: List<Removal> = [],
+  counts: Map<(Text, Int), Int> = Map(),
+}
   claim every wall: Text {
     every week: Int {
       (@counts.get((wall, week)) else 0) == number_out(@removals, wall, week)
@@ -163,12 +179,21 @@ fn Calendar.add(edit self, removal: Removal) {
 
 fn Calendar.week_with_room(self, wall: Text, from: Int, limits: Limits) -> Week {
   claim if succeeds {
-    result >= from and number_out(@removals, wall, result) < limits.max_out_per_wall
+    result >= from
+      and not @closed.covers(result)
+      and number_out(@removals, wall, result) < limits.max_out_per_wall
   }
 
   var week = from
-  while (@counts.get((wall, week)) else 0) >= limits.max_out_per_wall { week += 1 }
-  Week.of(week) else fail TooLate {}
+  loop {
+    if @closed.closed_until(week) is some(last) {
+      week = last + 1
+    } else if (@counts.get((wall, week)) else 0) >= limits.max_out_per_wall {
+      week += 1
+    } else {
+      return Week.of(week) else fail TooLate {}
+    }
+  }
 }
 
 fn Calendar.first_fit(self, next: WallStone, limits: Limits, start: Week) -> Removal {
@@ -176,6 +201,7 @@ fn Calendar.first_fit(self, next: WallStone, limits: Limits, start: Week) -> Rem
     result.wall == next.wall
       and result.stone == next.stone
       and result.week >= start
+      and not @closed.covers(result.week)
       and result.curing_days == limits.curing_days
       and number_out(@removals, next.wall, result.week) < limits.max_out_per_wall
   }

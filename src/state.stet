@@ -7,7 +7,7 @@ import server/saved_state { Tx }
 import server/store
 import ./access { may }
 import ./approval
-import ./closures { ClosedWeeks, Closures, is_closed }
+import ./closures { ClosedWeeks, Closures, Period, is_closed }
 import ./layout { Place, is_structural_at, touch_in_record }
 import ./limits { Limits, Removal, StoneId, are_apart, cures_before, has_cured_by, number_out }
 import ./masonry { Wall }
@@ -133,6 +133,9 @@ fn State.first_booking(self, week: Int, wanted: fn(Removal) -> Bool) -> Booking?
 }
 
 pub fn State.close(edit self, closures: Closures, today: Date) {
+  claim succeeds == (old self).avoids(closures, weeks.week_of(today))
+  claim @closures == if succeeds { closures } else { old @closures }
+
   closed = ClosedWeeks(closures)
   if @first_booking(weeks.week_of(today), removal => closed.has(removal.week)) is some(booking) {
     fail Obstacle.week_booked(booking)
@@ -146,6 +149,7 @@ pub fn State.close(edit self, closures: Closures, today: Date) {
 pub fn State.site_for(self, upload: Upload, today: Date) -> Site {
   claim succeeds == (@limits is not none)
   claim if succeeds { @limits == result.limits and identical(result.walls, @walls) }
+  claim if succeeds { result.closures == @closures }
   claim if succeeds {
     every removal: Removal {
       result.booked.has(removal)
@@ -157,7 +161,7 @@ pub fn State.site_for(self, upload: Upload, today: Date) -> Site {
 
   limits = @limits else fail error.conflict("the engineer hasn't set the limits", code: "no_limits")
   booked = @booked_after(min(upload.week(), weeks.week_of(today)), upload.survey.walls())
-  Site { walls: @walls, limits, booked }
+  Site { walls: @walls, limits, booked, closures: @closures }
 }
 
 // Other modules can change a wall only through this. `unmark` has the marks that the caller names.
@@ -335,6 +339,9 @@ pub State is saved_state.Stored {
 
       spec this_week = weeks.week_of(today)
       proved require if before.matches_walls(this_week) { after.matches_walls(this_week) }
+      proved require if before.avoids(before.closures, this_week) {
+        after.avoids(closures, this_week)
+      }
     }
 
     tx.guard_rule(

@@ -85,6 +85,17 @@ spec fn State.matches_walls(self, week: Int) -> Bool {
   }
 }
 
+// No approved stone is in a week that these close, from `week` on.
+spec fn State.avoids(self, closures: [Period], week: Int) -> Bool {
+  every id: Text {
+    if @packages.row(id) is some(package) and package.is_approved() {
+      every removal in package.plan.removals {
+        removal.week < week or not is_closed(closures, removal.week)
+      }
+    }
+  }
+}
+
 // No route has a way to approve a package that skips one of the checks.
 spec fn State.approves_only_what_can_be(self, before: State, today: Date) -> Bool {
   every id: Text {
@@ -106,6 +117,7 @@ spec fn State.can_approve(self, id: Str, revision: Int, today: Date) -> Bool {
       (not removal.stone.is_structural or package.sign_offs.has(removal.id()))
         and weeks.monday(removal.week) >= today
         and is_in(@walls, WallStone { wall: removal.wall, stone: removal.stone })
+        and not is_closed(@closures, removal.week)
         and @has_room_for(removal, package, today)
     }
 }
@@ -141,6 +153,7 @@ pub proof fn a_new_state_keeps_the_rules(week: Int) {
   claim State {}.keeps_packages_apart()
   claim State {}.books_stones_once()
   claim State {}.matches_walls(week)
+  claim State {}.avoids(State {}.closures, week)
 }
 
 pub proof fn walls_still_match_as_time_passes(state: State, week: Int, later: Int) {
