@@ -1,5 +1,7 @@
 // Divides stones into stages. It works up from the bottom course, and gives each stone the first
 // open week that the limits allow. That's always safe, but isn't always the fewest stages.
+part restaging
+
 import server/store
 import ./closures { ClosedWeeks, Period, is_closed }
 import ./layout { Stone }
@@ -120,13 +122,7 @@ pub fn make_plan(
   }
 
   ordered = stones.sorted_by(each => each.stone.place.course)
-  var calendar = Calendar { closed: ClosedWeeks(closures) }, removals = List<Removal>()
-  for at, removal in booked {
-    invariant calendar.removals == booked[..at]
-
-    calendar.add(removal)
-  }
-
+  var calendar = Calendar(booked, closures), removals = List<Removal>()
   for at, next in ordered {
     invariant calendar.removals == booked + removals
     invariant removals.size == at
@@ -169,6 +165,20 @@ type Calendar {
       (@counts.get((wall, week)) else 0) == number_out(@removals, wall, week)
     }
   }
+
+fn Calendar.new(booked: [Removal], closures: [Period]) -> Calendar {
+  claim result.removals == booked
+  claim every week: Int { result.closed.covers(week) == is_closed(closures, week) }
+
+  var calendar = Calendar { closed: ClosedWeeks(closures) }
+  for at, removal in booked {
+    invariant calendar.removals == booked[..at]
+
+    calendar.add(removal)
+  }
+
+  calendar
+}
 
 fn Calendar.add(edit self, removal: Removal) {
   claim @removals == old @removals + [removal]

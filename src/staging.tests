@@ -59,6 +59,21 @@ data Pick { in_parapet: Bool, course: Few, position: Few }
 data Job { picks: List<Pick>, start: Few, clearance: Few, most: Few, curing: Few }
   where picks.size <= 12
 
+fn Job.limits(self) -> Limits {
+  Limits {
+    clearance_mm: (@clearance - 1) * 310,
+    max_out_per_wall: @most,
+    curing_days: (@curing - 1) * 5,
+  }
+}
+
+fn Job.stones(self) -> List<WallStone> {
+  Set.of(@picks).keys().map(pick => WallStone {
+    ..in_pier(pick.course, pick.position),
+    wall: if pick.in_parapet { "parapet" } else { "pier" },
+  })
+}
+
 type Jobs = List<Job> where it.size <= 4
 
 type Day = Int where 0 <= it <= 150
@@ -75,38 +90,70 @@ fn has_closed_day(week: Week, closures: [Period]) -> Bool {
   days.any(day => closures.any(period => period.from <= day <= period.to))
 }
 
+// It has to keep clear of the `earlier` work, and wait for its supports among `all` of it.
+fn first_allowed(
+  from: Removal,
+  earlier: [Removal],
+  all: [Removal],
+  limits: Limits,
+  closures: [Period],
+) -> Removal {
+  supports = all.filter(lower => lower.wall == from.wall and from.stone.rests_on(lower.stone))
+  var new = from
+  while not is_free(new, earlier, limits)
+      or has_closed_day(new.week, closures)
+      or supports.any(lower => lower.week >= new.week or busy_days(lower).has(7 * new.week)) {
+    new.week += 1
+  }
+
+  new
+}
+
 test "each stone gets the first week that the model allows" (jobs: Jobs, spells: Spells) {
   closures = periods_of(spells)
   var booked = List<Removal>()
   for job in jobs {
-    limits = Limits {
-      clearance_mm: (job.clearance - 1) * 310,
-      max_out_per_wall: job.most,
-      curing_days: (job.curing - 1) * 5,
-    }
-
-    stones = Set.of(job.picks).keys().map(pick => WallStone {
-      ..in_pier(pick.course, pick.position),
-      wall: if pick.in_parapet { "parapet" } else { "pier" },
-    })
-
+    (limits, stones) = (job.limits(), job.stones())
     plan = make_plan(stones, booked, limits, job.start * 3, closures)
     expect plan.removals.size == stones.size
     for removal in plan.removals {
-      supports = (booked + plan.removals).filter(
-        lower => lower.wall == removal.wall and removal.stone.rests_on(lower.stone)
-      )
-      var expected = Removal { ..removal, week: job.start * 3 }
-      while not is_free(expected, booked, limits)
-          or has_closed_day(expected.week, closures)
-          or supports.any(
-            lower => lower.week >= expected.week or busy_days(lower).has(7 * expected.week)
-          ) {
-        expected.week += 1
-      }
-
-      expect removal == expected
+      earliest = Removal { ..removal, week: job.start * 3 }
+      expect removal == first_allowed(earliest, booked, booked + plan.removals, limits, closures)
       booked.push(removal)
     }
   }
 }
+
+// The generated lists are often short, so the package has every stone that the other one hasn't.
+test "a postponement moves just the stones that the model does" (
+  own: Job,
+  other: Job,
+  today: Job,
+  spells: Spells,
+) {
+  booked = make_plan(other.stones(), [], other.limits(), other.start * 3, []).removals
+  picks =
+    List.filled_by(12, i => Pick { in_parapet: i >= 9, course: 1 + i / 3 % 3, position: 3 - i % 3 })
+  stones = Job { ..own, picks }.stones().filter(stone => not other.stones().has(stone))
+  plan = make_plan(stones, booked, own.limits(), own.start, [])
+
+  (start, closures) = (today.start * 5, periods_of(spells))
+  named = plan.removals.filter(
+    was => was.week < start and today.stones().any(stone => stone.id() == was.id())
+  )
+  restaged =
+    plan.restaged(Set.of(named.map(was => was.id())), booked, today.limits(), start, closures)
+  expect stones_of(restaged) == stones_of(plan)
+
+  limits = Job { ..own, most: today.most, clearance: max(own.clearance, today.clearance) }.limits()
+  lifted = plan.removals.filter(was => named.any(first => first == was or first.week < was.week))
+  var expected = plan.removals.filter(was => not lifted.has(was))
+  for was in lifted.sorted_by(was => "{was.week.zero_pad(4)} {was.id().mark()}") {
+    from = if named.has(was) { Removal { ..was, week: start } } else { was }
+    expected.push(first_allowed(from, booked + expected, booked + expected, limits, closures))
+  }
+
+  expect Set.of(restaged.removals) == Set.of(expected)
+}
+
+fn stones_of(plan: Plan) -> List<StoneId> { plan.removals.map(removal => removal.id()) }
