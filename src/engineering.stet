@@ -1,7 +1,7 @@
 // The routes for what only the engineer decides.
 import error
 import json { Json }
-import time
+import time { Date }
 import server/http { Request, Response, SignedIn }
 import server/saved_state { Tx }
 import server/verbs { Verbs }
@@ -9,10 +9,12 @@ import ./access
 import ./closures { Closures }
 import ./layout { Place }
 import ./limits { Limits, StoneId }
-import ./package_views { summary }
+import ./package_views { summary, summary_with_moves }
+import ./packages { first_week, too_late }
 import ./problems { refused }
-import ./repair { Obstacle, Signature }
-import ./state { database }
+import ./repair { Move, Obstacle, Postponement, Signature }
+import ./staging { TooLate }
+import ./state { State, database }
 
 pub fn add_routes(edit router: http.Router<Text>) {
   router.read("GET /limits", show_limits)
@@ -28,6 +30,10 @@ pub fn add_routes(edit router: http.Router<Text>) {
 
     // allow(mass-assignment): the engineer sets both dates of each period.
     group.write("PUT /closures", set_closures)
+  })
+
+  router.with(http.Options { max_body: 4 << 20, cpu: 10s }, group => {
+    group.write("POST /packages/:id/postponement", postpone_stones)
   })
 }
 
@@ -112,6 +118,29 @@ fn withdraw_stone(
     state.packages.put(id, package)
     http.json_of(200, summary(id, package))
   })
+}
+
+type Marks = List<Text> where 1 <= it.size <= 2_000
+data NewDates is Json { revision: Int, stones: Marks, start: Date }
+
+// Unlike a draft, this books its weeks, so it's staged inside the change.
+fn postpone_stones(caller: SignedIn<Text>, request: Request, id: Str, new: NewDates) -> Response {
+  database.write(request, caller, (state, tx) => {
+    moves = move_stones(edit state, id, new, engineers_signature(tx))
+    http.json_of(200, summary_with_moves(id, error.found(state.packages.get(id)), moves))
+  })
+}
+
+fn move_stones(edit state: State, id: Str, new: NewDates, by: Signature) -> List<Move> {
+  start = first_week(new.start, by.at)
+  wanted = Postponement { revision: new.revision, marks: new.stones, start }
+  state.postpone(id, wanted, by) catch failure {
+    match failure {
+      Obstacle(obstacle) => fail refused(obstacle)
+      TooLate(_) => fail too_late()
+      error.Error(other) => fail other
+    }
+  }
 }
 
 fn approve_package(

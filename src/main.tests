@@ -29,6 +29,7 @@ fn set_up_team(name: Str) -> Customer {
   recalled = team.upload([1, 4].map(position => Entry { wall, course: 1, position }))
   expect team.approve(recalled).status() == 200
   expect team.withdraw(recalled, "{wall}/1/1").status() == 200
+  expect team.postpone(recalled, ["{wall}/1/4", "{wall}/1/4"], "2027-03-15", 2).status() == 200
 
   _ = team.upload([Entry { wall, course: 2, position: 2 }])
 
@@ -48,6 +49,7 @@ fn set_up_team(name: Str) -> Customer {
       (caretaker, "POST PUT DELETE /* except {own_account} /walls/*"),
       (surveyor, "POST PUT DELETE /* except {own_account} /packages/*"),
       (surveyor, "POST /packages/:id/approval"),
+      (surveyor, "POST /packages/:id/postponement"),
       (surveyor, "POST DELETE /packages/:id/stones/*"),
       (mason, "POST PUT DELETE /* except {own_account}"),
     ],

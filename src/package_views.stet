@@ -3,7 +3,7 @@ import format
 import json { Json }
 import time { Date }
 import ./limits { Limits }
-import ./repair { Package, Signature }
+import ./repair { Move, Package, Signature }
 import ./survey { Listing, Reason }
 import ./weeks
 
@@ -35,6 +35,21 @@ pub fn summary(id: Str, package: Package) -> Summary {
   }
 }
 
+data Moved is Json { stone: Text, from: Date, to: Date }
+pub data Moves is Json { summary: format.Flat<Summary>, moved: List<Moved> }
+
+pub fn summary_with_moves(id: Str, package: Package, moves: [Move]) -> Moves {
+  moved = moves.map(move => Moved {
+    stone: move.was.id().mark(),
+    from: weeks.monday(move.was.week),
+    to: weeks.monday(move.now.week),
+  })
+
+  Moves { summary: format.Flat(summary(id, package)), moved }
+}
+
+data LatestMove is Json { by: Text, at: Moment, from: Date }
+
 data Accepted is Json {
   stone: Text,
   entries: List<Int>,
@@ -42,6 +57,7 @@ data Accepted is Json {
   week_of: Date,
   structural: Bool,
   approved: Signed?,
+  postponed: LatestMove?,
 }
 
 data Refused is Json {
@@ -70,6 +86,9 @@ pub fn details(id: Str, package: Package) -> Details {
       week_of: weeks.monday(removal.week),
       structural: removal.stone.is_structural,
       approved: package.sign_offs.get(stone).map(signed),
+      postponed: package.postponed.get(stone).map(move => {
+        LatestMove { by: move.by.name, at: move.by.at, from: weeks.monday(move.from) }
+      }),
     }
   })
 

@@ -102,11 +102,11 @@ fn discard(caller: SignedIn<Text>, request: Request, id: Str) -> Response {
   })
 }
 
-fn first_week(start: Date, now: Moment) -> Week {
+pub fn first_week(start: Date, now: Moment) -> Week {
   error.check(start >= time.date(now), "the start has already passed", code: "start_passed")
   weeks.first_from(start) else fail too_late()
 }
 
-fn too_late() -> error.Error {
+pub fn too_late() -> error.Error {
   error.bad_request("the work would run past the end of the calendar", code: "too_late")
 }

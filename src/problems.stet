@@ -15,6 +15,7 @@ pub fn refused(obstacle: Obstacle) -> Error {
     :limits_changed => error.conflict("the limits have changed, so replan", code: "limits_changed")
     :start_passed => error.conflict("its first stage has begun, so replan", code: "start_passed")
     :not_in_plan(stone) => about(stone, "not_in_plan", "isn't in the plan")
+    :unknown_mark(mark) => about_mark(mark, "not_in_plan", "isn't in the plan")
     :not_structural(stone) => about(stone, "not_structural", "isn't a structural stone in the plan")
     :needs_sign_off(stone) => about(stone, "needs_approval", "is structural, and isn't approved")
     :stone_changed(stone) => about(stone, "stone_changed", "has changed in its wall, so replan")
@@ -24,6 +25,8 @@ pub fn refused(obstacle: Obstacle) -> Error {
     :clash(stone) => about(stone, "clash", "is too near to approved work, so replan")
     :stage_full(stone) => about(stone, "stage_full", "is in a stage that's now full, so replan")
     :stage_begun(stone) => about(stone, "stage_begun", "is in a stage that has begun")
+    :stage_ended(stone) => about(stone, "stage_ended", "is in a stage that has ended")
+    :not_later(stone) => about(stone, "not_later", "is already in that week or a later one")
     :week_closed(stone) => about(stone, "week_closed", "is in a week that's now closed, so replan")
     :week_booked(booking) =>
       about_booking(booking, "week_booked", "is approved for a week that this closes")
@@ -31,7 +34,11 @@ pub fn refused(obstacle: Obstacle) -> Error {
 }
 
 fn about(stone: StoneId, code: Literal, problem: Literal) -> Error {
-  error.with_sentence(error.conflict(code: "{code}"), problem, [("stone", stone.mark())])
+  about_mark(stone.mark(), code, problem)
+}
+
+fn about_mark(mark: Text, code: Literal, problem: Literal) -> Error {
+  error.with_sentence(error.conflict(code: "{code}"), problem, [("stone", mark)])
 }
 
 fn about_booking(booking: Booking, code: Literal, problem: Literal) -> Error {

@@ -1,5 +1,7 @@
 // A repair package: a survey, and the plan that was made from it.
-import time
+part postponing
+
+import time { Date }
 import server/store
 import ./closures { Closures }
 import ./layout
@@ -32,6 +34,7 @@ pub type Package {
   pub readonly approval: Signature? = none,
   // They're in the order in which they were made.
   pub readonly withdrawals: List<Withdrawal> = [],
+  pub readonly postponed: Map<StoneId, Postponed> = Map(),
 }
   // It can't be approved without a sign-off for each structural stone.
   claim @approval is none or every removal in @plan.removals {
@@ -317,6 +320,7 @@ pub type Obstacle =
   | not_approved
   | other_revision
   | not_in_plan(StoneId)
+  | unknown_mark(Text)
   | not_structural(StoneId)
   | needs_sign_off(StoneId)
   | no_stones
@@ -329,5 +333,7 @@ pub type Obstacle =
   | clash(StoneId)
   | stage_full(StoneId)
   | stage_begun(StoneId)
+  | stage_ended(StoneId)
+  | not_later(StoneId)
   | week_closed(StoneId)
   | week_booked(Booking)

@@ -104,6 +104,11 @@ pub fn Team.withdraw(self, id: Str, mark: Str, revision: Int = 1) -> Reply {
   )
 }
 
+pub fn Team.postpone(self, id: Str, marks: [Str], start: Str, revision: Int = 1) -> Reply {
+  body = json.object().put("revision", revision).put("stones", marks).put("start", start)
+  @engineer.post("/packages/{id}/postponement", body.finish())
+}
+
 pub fn Team.replan(self, id: Str, start: Str = "2027-03-08") -> Reply {
   @surveyor.post("/packages/{id}/replan", json.object().put("start", start).finish())
 }
@@ -144,4 +149,10 @@ pub fn Team.weeks(self, id: Str) -> List<Text> {
 
 pub fn in_short(fields: [Text]) -> Text {
   fields.join(" ").replace("pier/", "").replace("2035-", "")
+}
+
+pub fn stages_on(sheets: Reply) -> List<(Int, Text)> {
+  List.filled_by(sheets.int_at("stages.size"), i => {
+    (sheets.int_at("stages.{i}.stage"), sheets.text_at("stages.{i}.first_day"))
+  })
 }

@@ -11,7 +11,7 @@ import ./closures { ClosedWeeks, Closures, Period, is_closed }
 import ./layout { Place, is_structural_at, touch_in_record }
 import ./limits { Limits, Removal, StoneId, are_apart, cures_before, has_cured_by, number_out }
 import ./masonry { Wall }
-import ./repair { Booking, Obstacle, Package, Signature, Site, Upload }
+import ./repair { Booking, Move, Obstacle, Package, Postponement, Signature, Site, Upload }
 import ./staging { Plan, WallStone, is_same_stone, waits_for_support }
 import ./survey { Refusal, is_in }
 import ./weeks
@@ -234,6 +234,20 @@ pub fn State.approve(edit self, id: Str, revision: Int, by: Signature) {
   @packages.put(id, package)
 }
 
+pub fn State.postpone(edit self, id: Str, wanted: Postponement, by: Signature) -> List<Move> {
+  was = error.found(@packages.get(id))
+  var others = copy self
+
+  // allow(lost-edit): the copy is only for looking at the other packages' work.
+  others.packages.remove(id)
+
+  today = time.date(by.at)
+  now = was.with_postponement(wanted, others.site_for(was.upload, today), by)
+  moves = repair.moves(was.plan, now.plan)
+  @packages.put(id, now)
+  moves
+}
+
 pub const database = saved_state.Database<State>.new()
 
 const max_walls = 500
@@ -276,9 +290,10 @@ pub State is saved_state.Stored {
     proved require kept_closures
 
     kept_approved = tx.keeps_rule(
-      "an approved package changes only by the engineer withdrawing a stone before its stage",
+      "an approved package changes only by the engineer withdrawing or postponing stones in time",
       packages.all_changes(before.packages, (_, was, now) => match (was, now) {
-        (some(a), some(b)) => not a.is_approved() or is_one_withdrawal(a, b, tx)
+        (some(a), some(b)) =>
+          not a.is_approved() or is_one_withdrawal(a, b, tx) or is_postponement(a, b, tx)
         (some(a), none) => not a.is_approved()
         (none, _) => true
       }),
@@ -312,9 +327,11 @@ pub State is saved_state.Stored {
     proved require kept_revisions
 
     kept_reviews = tx.keeps_rule(
-      "an approval is never carried over to a plan or a stone that has changed",
+      "an approval is never carried over to a plan or a stone that has changed, unless postponed",
       packages.all_changes(before.packages, (_, was, now) => {
-        (was, now) is not (some(a), some(b)) or approves_only_what_was_read(a, b)
+        (was, now) is not (some(a), some(b))
+          or approves_only_what_was_read(a, b)
+          or is_postponement(a, b, tx)
       }),
     )
     proved require kept_reviews
@@ -362,7 +379,18 @@ pub State is saved_state.Stored {
 // whose stage is still to come.
 fn is_one_withdrawal(was: Package, now: Package, tx: Tx) -> Bool {
   // A new field won't compile until it's listed here.
-  Package { upload, revision, plan, refusals, sightings, sign_offs, approval, withdrawals } = now
+  Package {
+    upload,
+    revision,
+    plan,
+    refusals,
+    sightings,
+    sign_offs,
+    approval,
+    withdrawals,
+    postponed,
+  } = now
+
   last = withdrawals.last() else return false
   is_by_engineer(last.by, tx)
     and time.date(tx.now) < weeks.monday(last.week)
@@ -377,6 +405,49 @@ fn is_one_withdrawal(was: Package, now: Package, tx: Tx) -> Bool {
     and upload == was.upload
     and sightings == was.sightings
     and approval == was.approval
+    and postponed == was.postponed
+}
+
+// Whether all that has happened is that the engineer making this change has moved approved stones
+// later, from stages that haven't ended.
+fn is_postponement(was: Package, now: Package, tx: Tx) -> Bool {
+  // A new field won't compile until it's listed here.
+  Package {
+    upload,
+    revision,
+    plan,
+    refusals,
+    sightings,
+    sign_offs,
+    approval,
+    withdrawals,
+    postponed,
+  } = now
+
+  may(tx.role, :approve)
+    and was.is_approved()
+    and revision > was.revision
+    and plan.limits == was.plan.limits
+    and upload == was.upload
+    and refusals == was.refusals
+    and sightings == was.sightings
+    and sign_offs == was.sign_offs
+    and approval == was.approval
+    and withdrawals == was.withdrawals
+    and plan.removals.size == was.plan.removals.size
+    and every at, from in was.plan.removals {
+      to = plan.removals[at]
+      if to == from {
+        postponed.get(from.id()) == was.postponed.get(from.id())
+      } else {
+        to == Removal { ..from, week: to.week }
+          and to.week > from.week
+          and time.date(tx.now) <= weeks.sunday(from.week)
+          and postponed.get(from.id()) is some(move)
+          and is_by_engineer(move.by, tx)
+          and move.from == was.first_approved_week(from)
+      }
+    }
 }
 
 // Whether each signature that the package has gained is that of the engineer making this change.

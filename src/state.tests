@@ -101,6 +101,36 @@ test "a withdrawal takes out one stone, and changes nothing else" {
   }
 }
 
+fn postpone_first_stone(edit state: State, by: Signature = signature) {
+  _ = state.postpone("p", Postponement { revision: 1, marks: ["pier/1/1"], start: 20 }, by)
+}
+
+test "only an engineer postpones a stone, in their own name, and before its stage has ended" {
+  (role, member_id, day) = (each(Role.all), each("ann", "bo"), each(80, 81))  // Week 11 is day 81.
+  expect is_allowed(
+    with_approved([entry(1, 1), entry(1, 2)]),
+    role,
+    Moment.epoch() + day * 24h,
+    state => {
+      postpone_first_stone(edit state, Signature { ..signature, member_id })
+    },
+  ) == (role is :engineer and member_id == "ann" and day == 80)
+}
+
+test "a postponement moves stones later, and changes nothing else" {
+  var postponed = with_approved([entry(1, 1)])
+  postpone_first_stone(edit postponed)
+  package = error.found(postponed.packages.get("p"))
+
+  // It's put in place of a package with another week, approver or stone.
+  (start, member_id, position) = (each(10, 11, 20, 30), each("bo", "cy"), each(1, 2))
+  var before = State {}, was = draft_of([entry(1, position)], start)
+  was.approve(Signature { ..signature, member_id })
+  before.packages.put("p", was)
+  expect is_allowed(before, :engineer, state => state.packages.put("p", package))
+    == (start == 10 and member_id == "bo" and position == 1)
+}
+
 test "only an engineer approves a package or a stone, and in their own name" {
   (role, member_id) = (each(Role.all), each("ann", "bo"))
   by = Signature { ..signature, member_id }

@@ -1,10 +1,10 @@
 // Withdrawing a stone from an approved package.
 import json
 import tasks
-import server/scenarios { Reply, kill, start }
+import server/scenarios { kill, start }
 import ./limits { Limits }
 import ./samples { entry, low_pier, usual_limits }
-import ./scenes { Team, hire, new_team, set_clock, signed_in_team, with_server }
+import ./scenes { Team, hire, new_team, set_clock, signed_in_team, stages_on, with_server }
 
 with scenarios
 
@@ -47,12 +47,6 @@ test "a withdrawn stone leaves the paperwork, and the others keep their weeks an
     for paper in [list, sheets] {
       expect paper.int_at("revision") == 2 and paper.json_at("withdrawn") == `["pier/1/2"]`
     }
-  })
-}
-
-fn stages_on(sheets: Reply) -> List<(Int, Text)> {
-  List.filled_by(sheets.int_at("stages.size"), i => {
-    (sheets.int_at("stages.{i}.stage"), sheets.text_at("stages.{i}.first_day"))
   })
 }
 

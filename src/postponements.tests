@@ -1,0 +1,167 @@
+// Postponing stones of an approved package.
+import server/scenarios { Reply, kill, start }
+import ./limits { Limits }
+import ./samples { entry, low_pier, the_four }
+import ./scenes {
+  Team, hire, in_short, new_team, set_clock, signed_in_team, stages_on, with_server,
+}
+import ./weeks
+
+with scenarios
+
+fn moved(reply: Reply) -> List<Text> {
+  expect reply.status() == 200
+  List.filled_by(reply.int_at("moved.size"), i => {
+    in_short(["stone", "from", "to"].map(field => reply.text_at("moved.{i}.{field}")))
+  })
+}
+
+fn refusal(reply: Reply) -> Text {
+  expect reply.status() == 409
+  in_short([reply.text_at("error"), reply.text_at("stone")])
+}
+
+test "later stones follow a postponed one, and the paperwork has the new dates" {
+  with_server(() => {
+    var wall = low_pier()
+    wall.courses[1].stones[0].structural = true
+    var team = new_team(wall: wall)
+    id = team.upload(the_four(), "2035-04-02")
+    expect team.approve_stone(id, "pier/2/1").status() == 200
+    expect team.approve(id).status() == 200
+    set_clock("2035-04-06T12:00:00Z")
+    team = signed_in_team()
+
+    reply = team.postpone(id, ["pier/1/1"], "2035-04-07")
+    expect moved(reply) == ["1/1 04-02 04-09", "1/2 04-16 04-23", "2/1 04-30 05-07"]
+    expect reply.int_at("revision") == 2 and reply.text_at("approved.by") == "engineer"
+    if each(false, true) {
+      kill()
+      start([])
+    }
+
+    dates: List<Text> = ["1/3 04-02", "1/1 04-09", "1/2 04-23", "2/1 05-07"]
+    package = team.mason.get("/packages/{id}")
+    expect team.weeks(id) == dates and package.text_at("accepted.3.approved.by") == "engineer"
+    expect not package.json_at("accepted.0").contains("postponed")
+    expect package.text_at("accepted.1.postponed.from") == "2035-04-02"
+    expect package.is_time_near("accepted.1.postponed.at", 0s)
+
+    sheets = team.mason.get("/packages/{id}/stage-sheets")
+    expect stages_on(sheets)
+      == [(1, "2035-04-02"), (2, "2035-04-09"), (3, "2035-04-23"), (4, "2035-05-07")]
+    expect sheets.text_at("stages.1.stones.0.stone") == "pier/1/1"
+    expect sheets.text_at("stages.1.stones.0.cured_on") == "2035-04-23"
+
+    list = team.mason.get("/packages/{id}/cutting-list")
+    expect dates == List.filled_by(list.int_at("stones.size"), i => {
+      in_short(["stone", "needed_by"].map(field => list.text_at("stones.{i}.{field}")))
+    })
+
+    expect team.mason.get("/packages/{id}/cutting-list.csv").body.lines()[1..] == [
+      "pier/1/3,600,300,400,false,2035-04-02",
+      "pier/1/1,600,300,400,false,2035-04-09",
+      "pier/1/2,600,300,400,false,2035-04-23",
+      "pier/2/1,900,300,400,true,2035-05-07",
+    ]
+
+    relief = Team { ..team, engineer: hire("eve", :engineer) }
+    expect moved(relief.postpone(id, ["pier/2/1"], "2035-05-14", 2)) == ["2/1 05-07 05-14"]
+    again = team.mason.get("/packages/{id}")
+    expect again.text_at("accepted.3.postponed.from") == "2035-04-30"
+    expect [2, 3].map(i => again.text_at("accepted.{i}.postponed.by")) == ["engineer", "eve"]
+  })
+}
+
+test "stages are numbered by the new weeks, and by those of withdrawn stones" {
+  with_server(() => {
+    team = new_team(wall: low_pier())
+    id = team.book(the_four())
+    expect team.close([("2035-04-23", "2035-04-29")]).status() == 200
+    expect team.withdraw(id, "pier/1/2").status() == 200
+    expect moved(team.postpone(id, ["pier/1/1"], "2035-04-09", 2)) == ["1/1 04-02 04-09"]
+    expect stages_on(team.mason.get("/packages/{id}/stage-sheets"))
+      == [(1, "2035-04-02"), (2, "2035-04-09"), (4, "2035-04-30")]
+  })
+}
+
+test "a postponement's refusals come in order, and save nothing" {
+  with_server(() => {
+    var team = new_team(wall: low_pier())
+    (id, draft) = (team.book(the_four()), team.upload([entry(2, 2)], "2035-04-02"))
+    expect refusal(team.postpone(id, ["pier/1/2"], "2035-04-10")) == "not_later 1/2"
+    set_clock("2035-04-09T12:00:00Z")
+    team = signed_in_team()
+
+    for (marks, expected) in [
+      ("pier/2/1 pier/1/2", "not_later 2/1"),
+      ("pier/1/2 pier/1/3 pier/1/1", "stage_ended 1/3"),
+      ("pier/1/2 pier/2/2", "not_in_plan 2/2"),
+      ("pier/1/1 keystone pier/2/2", "not_in_plan keystone"),
+    ] {
+      expect refusal(team.postpone(id, marks.words().list(), "2035-04-10")) == expected
+    }
+
+    for (reply, status, problem) in [
+      (team.postpone(id, ["pier/2/2"], "2035-04-10", 2), 409, "changed"),
+      (team.postpone(draft, ["pier/1/1"], "2035-04-10", 2), 409, "not_approved"),
+      (team.postpone(id, ["pier/1/2"], "2035-04-08"), 400, "start_passed"),
+      (team.postpone(id, ["pier/1/2"], "9999-12-31"), 400, "too_late"),
+      (team.postpone(id, ["pier/1/2"], "{weeks.monday(400_000)}"), 400, "too_late"),
+    ] {
+      expect reply.status() == status and reply.text_at("error") == problem
+    }
+
+    expect Team { ..team, engineer: team.surveyor }.postpone(id, ["pier/1/2"], "2035-04-23")
+        .status()
+      == 403
+    expect team.postpone("missing", ["pier/1/2"], "2035-04-23").status() == 404
+    for count in [0, 2_001] {
+      expect team.postpone(id, List.filled(count, "pier/2/1"), "2035-05-07").status() == 400
+    }
+
+    expect moved(team.postpone(id, List.filled(2_000, "pier/2/1"), "2035-05-07"))
+      == ["2/1 04-30 05-07"]
+  })
+}
+
+test "a stone can be postponed until the Sunday of its stage is over" {
+  with_server(() => {
+    id = new_team(wall: low_pier()).book(the_four())
+    set_clock("2035-04-08T23:50:00Z")
+    team = signed_in_team()
+
+    if each(true, false) {
+      set_clock("2035-04-08T23:59:00Z")
+      expect team.postpone(id, ["pier/1/1"], "2035-04-09").status() == 200
+    } else {
+      set_clock("2035-04-09T00:00:00Z")
+      expect refusal(team.postpone(id, ["pier/1/1"], "2035-04-09")) == "stage_ended 1/1"
+    }
+  })
+}
+
+test "a postponed stone goes around other packages, and new work goes by its new date" {
+  with_server(() => {
+    team = new_team(wall: low_pier())
+    (first, second) = (team.book([entry(1, 1)]), team.book([entry(1, 2)]))
+    before = team.mason.get("/packages/{second}").body
+    expect moved(team.postpone(first, ["pier/1/1"], "2035-04-09")) == ["1/1 04-02 04-30"]
+    expect team.mason.get("/packages/{second}").body == before
+    expect team.weeks(team.upload([entry(2, 1)], "2035-04-02")) == ["2/1 05-14"]
+
+    expect team.close([("2035-04-02", "2035-04-02")]).status() == 200
+    expect refusal(team.close([("2035-04-30", "2035-04-30")])) == "week_booked 1/1"
+  })
+}
+
+test "postponed stones keep their curing time, under today's other limits" {
+  with_server(() => {
+    team = new_team(wall: low_pier())
+    (id, marks) = (team.book([entry(1, 1), entry(1, 3)]), ["pier/1/3", "pier/1/1"])
+    team.set_limits(Limits { clearance_mm: 900, max_out_per_wall: 4, curing_days: 28 })
+    expect moved(team.postpone(id, marks, "2035-04-09")) == ["1/1 04-02 04-09", "1/3 04-02 04-23"]
+    expect team.mason.get("/packages/{id}/stage-sheets").text_at("stages.0.stones.0.cured_on")
+      == "2035-04-23"
+  })
+}
