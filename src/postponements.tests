@@ -1,4 +1,5 @@
 // Postponing stones of an approved package.
+import tasks
 import server/scenarios { Reply, kill, start }
 import ./limits { Limits }
 import ./samples { entry, low_pier, the_four }
@@ -163,5 +164,84 @@ test "postponed stones keep their curing time, under today's other limits" {
     expect moved(team.postpone(id, marks, "2035-04-09")) == ["1/1 04-02 04-09", "1/3 04-02 04-23"]
     expect team.mason.get("/packages/{id}/stage-sheets").text_at("stages.0.stones.0.cured_on")
       == "2035-04-23"
+  })
+}
+
+test "a stone can't move past another package's stone that waited for it" {
+  with_server(() => {
+    team = new_team(wall: low_pier())
+    (lower, upper) = (team.book([entry(1, 1)]), team.book([entry(2, 1)]))
+    before = team.mason.get("/packages/{lower}").body
+    reply = team.postpone(lower, ["pier/1/1"], "2035-04-09")
+    expect refusal(reply) == "carries_approved_work 2/1" and reply.text_at("package") == upper
+    expect team.mason.get("/packages/{lower}").body == before
+
+    expect moved(team.postpone(upper, ["pier/2/1"], "2035-04-23")) == ["2/1 04-16 04-23"]
+    expect moved(team.postpone(lower, ["pier/1/1"], "2035-04-09")) == ["1/1 04-02 04-09"]
+  })
+}
+
+test "a stone that isn't named can carry approved work too, and the first upper stone is given" {
+  with_server(() => {
+    team = new_team(wall: low_pier())
+    lower = team.book([entry(1, 3), entry(1, 2)])
+    _ = team.book([entry(2, 1)], "2035-05-14")
+    sooner = team.book([entry(2, 2)])
+    for start in ["2035-04-09", "2035-06-04"] {
+      reply = team.postpone(lower, ["pier/1/3"], start)
+      expect refusal(reply) == "carries_approved_work 2/2" and reply.text_at("package") == sooner
+    }
+  })
+}
+
+test "a stone that didn't wait for the one under it is in nobody's way, but waits once it's moved" {
+  with_server(() => {
+    team = new_team(wall: low_pier())
+    (upper, lower) = (team.book([entry(2, 1)]), team.book([entry(1, 1)]))
+    expect moved(team.postpone(lower, ["pier/1/1"], "2035-05-07")) == ["1/1 04-16 05-07"]
+    expect moved(team.postpone(upper, ["pier/2/1"], "2035-04-09")) == ["2/1 04-02 05-21"]
+  })
+}
+
+test "a stone that a later package has taken can't be moved, even if the clock is set back" {
+  with_server(() => {
+    id = new_team().book([entry(1, 1)])
+    set_clock("2035-04-16T12:00:00Z")
+    _ = signed_in_team().book([entry(1, 1)], "2035-04-16")
+    set_clock("2035-04-03T12:00:00Z")
+    expect refusal(signed_in_team().postpone(id, ["pier/1/1"], "2035-05-07")) == "stage_ended 1/1"
+  })
+}
+
+test "of a postponement and a rival change at the same time, only one goes through" {
+  with_server(() => {
+    team = new_team(wall: low_pier())
+    id = team.book([entry(1, 1)])
+    (upper, rival) = (team.upload([entry(2, 1)], "2035-04-02"), each(0..3))
+    replies = simulate(only: [], () => tasks.map_index(2, i => match (i, rival) {
+      (0, _) => team.postpone(id, ["pier/1/1"], "2035-04-09")
+      (_, 0) => team.postpone(id, ["pier/1/1"], "2035-04-16")
+      (_, 1) => team.withdraw(id, "pier/1/1")
+      else => team.approve(upper)
+    }))
+
+    expect replies.map(reply => reply.status()).sorted() == [200, 409]
+  })
+}
+
+test "a stone is never postponed to a week that's closed at the same time" {
+  with_server(() => {
+    team = new_team()
+    id = team.book([entry(1, 1)])
+    replies = simulate(only: [], () => tasks.map_index(2, i => {
+      if i == 0 {
+        team.postpone(id, ["pier/1/1"], "2035-04-09")
+      } else {
+        team.close([("2035-04-09", "2035-04-09")])
+      }
+    }))
+
+    is_closed = replies[1].status() == 200
+    expect moved(replies[0]) == [if is_closed { "1/1 04-02 04-16" } else { "1/1 04-02 04-09" }]
   })
 }

@@ -9,6 +9,11 @@ pub data Postponed { by: Signature, from: Week }
 
 pub data Move { was: Removal, now: Removal }
 
+// Whether `upper` waited for this stone under it to cure, and no longer would.
+pub fn Move.undermines(self, upper: Removal) -> Bool {
+  upper.is_ahead_of_support(@now) and not upper.is_ahead_of_support(@was)
+}
+
 // `site` has to leave out this package's own work. `State.postpone` sees to that.
 pub fn Package.with_postponement(self, wanted: Postponement, site: Site, by: Signature) -> Package {
   @check_is_approved()
@@ -16,9 +21,17 @@ pub fn Package.with_postponement(self, wanted: Postponement, site: Site, by: Sig
   named = named_stones(@plan, wanted, time.date(by.at))
   plan = @plan.restaged(named, site.booked, site.limits, wanted.start, site.closures)
 
+  // If a later package has a stone too, its stage here had ended before the clock was set back.
+  own_weeks = Map.of(@plan.removals, removal => (removal.id(), removal.week))
+  var taken_again = Set<StoneId>()
+  for other in site.booked {
+    if own_weeks.get(other.id()) is some(week) and week < other.week { taken_again.add(other.id()) }
+  }
+
   var postponed = @postponed
   for at, was in @plan.removals {
     if plan.removals[at].week != was.week {
+      if taken_again.has(was.id()) { fail Obstacle.stage_ended(was.id()) }
       postponed[was.id()] = Postponed { by, from: @first_approved_week(was) }
     }
   }

@@ -27,6 +27,11 @@ pub fn refused(obstacle: Obstacle) -> Error {
     :stage_begun(stone) => about(stone, "stage_begun", "is in a stage that has begun")
     :stage_ended(stone) => about(stone, "stage_ended", "is in a stage that has ended")
     :not_later(stone) => about(stone, "not_later", "is already in that week or a later one")
+    :carries_approved_work(upper) => about_booking(
+      upper,
+      "carries_approved_work",
+      "rests on a stone that would move, so postpone it first",
+    )
     :week_closed(stone) => about(stone, "week_closed", "is in a week that's now closed, so replan")
     :week_booked(booking) =>
       about_booking(booking, "week_booked", "is approved for a week that this closes")

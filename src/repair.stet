@@ -335,5 +335,6 @@ pub type Obstacle =
   | stage_begun(StoneId)
   | stage_ended(StoneId)
   | not_later(StoneId)
+  | carries_approved_work(Booking)
   | week_closed(StoneId)
   | week_booked(Booking)

@@ -244,6 +244,14 @@ pub fn State.postpone(edit self, id: Str, wanted: Postponement, by: Signature) -
   today = time.date(by.at)
   now = was.with_postponement(wanted, others.site_for(was.upload, today), by)
   moves = repair.moves(was.plan, now.plan)
+
+  by_wall = moves.group_by(move => move.was.wall)
+  undermined = others.first_booking(weeks.week_of(today), upper => {
+    by_wall.get(upper.wall) is some(in_wall) and in_wall.any(move => move.undermines(upper))
+  })
+
+  if undermined is some(booking) { fail Obstacle.carries_approved_work(booking) }
+
   @packages.put(id, now)
   moves
 }
