@@ -9,12 +9,12 @@ import ./access
 import ./closures { Closures }
 import ./layout { Place }
 import ./limits { Limits, StoneId }
-import ./package_views { summary, summary_with_moves }
+import ./package_views { summary }
 import ./packages { first_week, too_late }
 import ./problems { refused }
-import ./repair { Move, Obstacle, Postponement, Signature }
+import ./repair { Obstacle, Postponement, Signature }
 import ./staging { TooLate }
-import ./state { State, database }
+import ./state { database }
 
 pub fn add_routes(edit router: http.Router<Text>) {
   router.read("GET /limits", show_limits)
@@ -121,26 +121,30 @@ fn withdraw_stone(
 }
 
 type Marks = List<Text> where 1 <= it.size <= 2_000
-data NewDates is Json { revision: Int, stones: Marks, start: Date }
+data NewDates is Json { revision: Int, stones: Marks, start: Date, preview: Bool = false }
 
 // Unlike a draft, this books its weeks, so it's staged inside the change.
 fn postpone_stones(caller: SignedIn<Text>, request: Request, id: Str, new: NewDates) -> Response {
   database.write(request, caller, (state, tx) => {
-    moves = move_stones(edit state, id, new, engineers_signature(tx))
-    http.json_of(200, summary_with_moves(id, error.found(state.packages.get(id)), moves))
-  })
-}
-
-fn move_stones(edit state: State, id: Str, new: NewDates, by: Signature) -> List<Move> {
-  start = first_week(new.start, by.at)
-  wanted = Postponement { revision: new.revision, marks: new.stones, start }
-  state.postpone(id, wanted, by) catch failure {
-    match failure {
-      Obstacle(obstacle) => fail refused(obstacle)
-      TooLate(_) => fail too_late()
-      error.Error(other) => fail other
+    by = engineers_signature(tx)
+    start = first_week(new.start, tx.now)
+    unchanged = error.found(state.packages.read(id, package => summary(id, package)))
+    wanted = Postponement { revision: new.revision, marks: new.stones, start }
+    moves = state.postpone(id, wanted, by) catch failure {
+      match failure {
+        Obstacle(obstacle) => fail refused(obstacle)
+        TooLate(_) => fail too_late()
+        error.Error(other) => fail other
+      }
     }
-  }
+
+    if new.preview {
+      tx.rollback()
+      return http.json_of(200, unchanged.with_moves(moves))
+    }
+
+    http.json_of(200, summary(id, error.found(state.packages.get(id))).with_moves(moves))
+  })
 }
 
 fn approve_package(

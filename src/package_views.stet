@@ -38,14 +38,14 @@ pub fn summary(id: Str, package: Package) -> Summary {
 data Moved is Json { stone: Text, from: Date, to: Date }
 pub data Moves is Json { summary: format.Flat<Summary>, moved: List<Moved> }
 
-pub fn summary_with_moves(id: Str, package: Package, moves: [Move]) -> Moves {
+pub fn Summary.with_moves(self, moves: [Move]) -> Moves {
   moved = moves.map(move => Moved {
     stone: move.was.id().mark(),
     from: weeks.monday(move.was.week),
     to: weeks.monday(move.now.week),
   })
 
-  Moves { summary: format.Flat(summary(id, package)), moved }
+  Moves { summary: format.Flat(self), moved }
 }
 
 data LatestMove is Json { by: Text, at: Moment, from: Date }

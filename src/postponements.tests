@@ -33,7 +33,12 @@ test "later stones follow a postponed one, and the paperwork has the new dates" 
     set_clock("2035-04-06T12:00:00Z")
     team = signed_in_team()
 
+    before = team.mason.get("/packages/{id}").body
+    preview = team.postpone(id, ["pier/1/1"], "2035-04-07", preview: true)
+    expect preview.int_at("revision") == 1 and team.mason.get("/packages/{id}").body == before
+
     reply = team.postpone(id, ["pier/1/1"], "2035-04-07")
+    expect moved(reply) == moved(preview)
     expect moved(reply) == ["1/1 04-02 04-09", "1/2 04-16 04-23", "2/1 04-30 05-07"]
     expect reply.int_at("revision") == 2 and reply.text_at("approved.by") == "engineer"
     if each(false, true) {
@@ -79,6 +84,9 @@ test "stages are numbered by the new weeks, and by those of withdrawn stones" {
     team = new_team(wall: low_pier())
     id = team.book(the_four())
     expect team.close([("2035-04-23", "2035-04-29")]).status() == 200
+    expect moved(team.postpone(id, ["pier/1/1"], "2035-04-09", preview: true))
+      == ["1/1 04-02 04-09", "1/2 04-16 04-30", "2/1 04-30 05-14"]
+
     expect team.withdraw(id, "pier/1/2").status() == 200
     expect moved(team.postpone(id, ["pier/1/1"], "2035-04-09", 2)) == ["1/1 04-02 04-09"]
     expect stages_on(team.mason.get("/packages/{id}/stage-sheets"))
@@ -160,6 +168,10 @@ test "postponed stones keep their curing time, under today's other limits" {
   with_server(() => {
     team = new_team(wall: low_pier())
     (id, marks) = (team.book([entry(1, 1), entry(1, 3)]), ["pier/1/3", "pier/1/1"])
+    team.set_limits(Limits { clearance_mm: 0, max_out_per_wall: 1, curing_days: 28 })
+    expect moved(team.postpone(id, marks, "2035-04-09", preview: true))
+      == ["1/1 04-02 04-09", "1/3 04-02 04-16"]
+
     team.set_limits(Limits { clearance_mm: 900, max_out_per_wall: 4, curing_days: 28 })
     expect moved(team.postpone(id, marks, "2035-04-09")) == ["1/1 04-02 04-09", "1/3 04-02 04-23"]
     expect team.mason.get("/packages/{id}/stage-sheets").text_at("stages.0.stones.0.cured_on")
@@ -172,7 +184,7 @@ test "a stone can't move past another package's stone that waited for it" {
     team = new_team(wall: low_pier())
     (lower, upper) = (team.book([entry(1, 1)]), team.book([entry(2, 1)]))
     before = team.mason.get("/packages/{lower}").body
-    reply = team.postpone(lower, ["pier/1/1"], "2035-04-09")
+    reply = team.postpone(lower, ["pier/1/1"], "2035-04-09", preview: each(false, true))
     expect refusal(reply) == "carries_approved_work 2/1" and reply.text_at("package") == upper
     expect team.mason.get("/packages/{lower}").body == before
 
@@ -243,5 +255,18 @@ test "a stone is never postponed to a week that's closed at the same time" {
 
     is_closed = replies[1].status() == 200
     expect moved(replies[0]) == [if is_closed { "1/1 04-02 04-16" } else { "1/1 04-02 04-09" }]
+  })
+}
+
+test "a preview doesn't use up an idempotency key, and a postponement under one is made once" {
+  with_server(() => {
+    var team = new_team()
+    id = team.book([entry(1, 1)])
+    team.engineer = team.engineer.with_header("idempotency-key", "rain")
+    for preview in [true, false, false] {
+      reply = team.postpone(id, ["pier/1/1"], "2035-04-09", 1, preview)
+      expect moved(reply) == ["1/1 04-02 04-09"]
+      expect reply.int_at("revision") == if preview { 1 } else { 2 }
+    }
   })
 }

@@ -104,8 +104,16 @@ pub fn Team.withdraw(self, id: Str, mark: Str, revision: Int = 1) -> Reply {
   )
 }
 
-pub fn Team.postpone(self, id: Str, marks: [Str], start: Str, revision: Int = 1) -> Reply {
-  body = json.object().put("revision", revision).put("stones", marks).put("start", start)
+pub fn Team.postpone(
+  self,
+  id: Str,
+  marks: [Str],
+  start: Str,
+  revision: Int = 1,
+  preview: Bool = false,
+) -> Reply {
+  var body = json.object().put("revision", revision).put("stones", marks).put("start", start)
+  if preview { body = body.put("preview", true) }
   @engineer.post("/packages/{id}/postponement", body.finish())
 }
 
