@@ -100,6 +100,20 @@ test "whatever fails, an acknowledged withdrawal is kept, and a stone is never c
   })
 }
 
+test "whatever fails, an acknowledged postponement is kept, and none is half made" {
+  with_server(() => {
+    team = new_team()
+    id = team.book([entry(1, 1), entry(1, 2)])
+    reply = simulate(() => team.postpone(id, ["pier/1/1"], "2035-04-09"))
+
+    if reply.end is :status(200) or team.mason.get("/packages/{id}").int_at("revision") == 2 {
+      expect team.weeks(id) == ["1/1 04-09", "1/2 04-23"]
+    } else {
+      expect team.weeks(id) == ["1/1 04-02", "1/2 04-16"]
+    }
+  })
+}
+
 test "whatever fails, an upload that is sent again under its key makes one package" {
   with_server(() => {
     surveyor = new_team().surveyor.with_header("idempotency-key", "spring")

@@ -22,6 +22,8 @@ type Step =
   | approve(Few)
   | decline(Few)
   | withdraw(Few)
+  | postpone(Few, Few)
+  | close(Few, Few)
   | replan(Few)
   | raise_course(Few)
   | lengthen_stone(Few, Few)
@@ -53,6 +55,8 @@ data Job { package: Text, stage: Int, shown: Shown, out: Int, cured: Int }
 
 fn Job.mark(self) -> Text { @shown.cut.value.stone }
 
+fn Job.is_out_on(self, day_number: Int) -> Bool { @out <= day_number < @out + 7 }
+
 type Season {
   team: Team,
   wall: Wall = pier(),
@@ -60,6 +64,8 @@ type Season {
   drafts: List<Text> = [],
   declined: Set<(Text, Text)> = Set(),
   jobs: List<Job> = [],
+  withdrawn: List<Job> = [],
+  closed_day: Int? = none,
 }
 
 fn today() -> Int { time.date(Clock.now()).day_number() }
@@ -82,6 +88,10 @@ fn Season.take_step(edit self, step: Step) {
       @declined.add((id, listed.stone))
     }
     :withdraw(nth) => if @jobs.get(@jobs.size - nth) is some(job) { @withdraw(copy job) }
+    :postpone(nth, weeks) => if @jobs.get(@jobs.size - nth) is some(job) {
+      @postpone(copy job, weeks)
+    }
+    :close(weeks, days) => @close(today() + 7 * weeks + 3 * days - 13)
     :replan(nth) => if @drafts.get(nth - 1) is some(id) {
       expect @team.replan(id, in_weeks(0)).status() == 200
       @approve_fresh(id)
@@ -185,6 +195,7 @@ fn Season.withdraw(edit self, job: Job) {
   if job.out > today() {
     expect reply.status() == 200
     @jobs.retain(other => other != job)
+    @withdrawn.push(job)
   } else {
     expect reply.text_at("error") == "stage_begun"
   }
@@ -199,11 +210,72 @@ fn Season.withdraw(edit self, job: Job) {
     == left.map(other => other.shown.cut.value)
 }
 
+fn Season.close(edit self, day_number: Int) {
+  date = "{Date.from_day_number(day_number)}"
+  reply = @team.close([(date, date)])
+  if @jobs.any(job => job.is_out_on(day_number) and today() < job.out + 7) {
+    expect reply.text_at("error") == "week_booked"
+  } else {
+    expect reply.status() == 200
+    @closed_day = day_number
+  }
+}
+
+// Each pair of stones in which the upper waits for the lower, with their packages.
+fn Season.waits(self) -> Set<Text> {
+  Set.of(@jobs.flat_map(upper => {
+    @jobs
+      .filter(lower => upper.shown.contacts.rests_on.has(lower.mark()) and lower.cured <= upper.out)
+      .map(lower => "{upper.package} {upper.mark()} {lower.package} {lower.mark()}")
+  }))
+}
+
+fn Season.postpone(edit self, named: Job, weeks: Few) {
+  (id, first_day, waited) = (named.package, max(today(), named.out + 7 * weeks), @waits())
+  reply =
+    @team.postpone(id, [named.mark()], "{Date.from_day_number(first_day)}", @draft(id).revision)
+  if named.out + 7 <= today() {
+    expect reply.text_at("error") == "stage_ended"
+    return
+  }
+
+  if reply.status() == 409 {
+    expect reply.text_at("error") == "carries_approved_work"
+    expect waited.any(
+      pair => pair.starts_with("{reply.text_at("package")} {reply.text_at("stone")} {id}")
+    )
+    return
+  }
+
+  before = @jobs.filter(job => job.package == id)
+  @jobs.retain(job => job.package != id)
+  for sheet in json.decode<Sheets>(@team.mason.get("/packages/{id}/stage-sheets").body).stages {
+    out = sheet.first_day.day_number()
+    for shown in sheet.stones {
+      was = before.first_where(job => job.shown.cut == shown.cut) else panic("it was booked")
+      expect out == was.out or (out > was.out and (was == named or was.out > named.out))
+      expect was != named or out >= first_day
+      @jobs.push(Job { ..was, stage: sheet.stage, out, cured: out + was.cured - was.out })
+    }
+  }
+
+  after = @jobs.filter(job => job.package == id)
+  expect after.map(job => job.mark()).sorted() == before.map(job => job.mark()).sorted()
+  expect @waits().has_all(waited)
+  stage_days = Set.of((after + @withdrawn).filter(job => job.package == id).map(job => job.out))
+  for job in after {
+    expect job.stage == stage_days.count(out => out <= job.out)
+    expect before.any(was => was.mark() == job.mark() and was.out == job.out)
+      or @jobs.count(other => other.out == job.out) <= @limits.max_out_per_wall
+  }
+}
+
 // Compares the work that is still to cure with the wall as it's recorded today.
 fn Season.check_open_jobs(self) {
   open = @jobs.filter(job => job.cured > today())
   expect Set.of(open.map(job => job.mark())).size == open.size
   for job in open {
+    expect job.out + 7 <= today() or @closed_day is not some(closed) or not job.is_out_on(closed)
     path = job.mark().replace("pier/", "/walls/pier/stones/")
     now = json.decode<Shown>(@team.mason.get(path).body)
     expect now == Shown { ..job.shown, contacts: now.contacts }
