@@ -16,6 +16,23 @@ fn withdraw_first_stone(engineer: web.Client, id: Str) {
   if stages.size != 1_999 or stages[0].stage != 2 { panic("the other stages have changed") }
 }
 
+data Period is Json { from: Text, to: Text }
+data Moves is Json { moved: List<Line> }
+
+// Closes 200 winters, and moves all 2,000 stones of a package in among them.
+fn postpone_every_stone(engineer: web.Client, id: Str) {
+  winters = List.filled_by(200, i => Period { from: "{3400 + i}-11-01", to: "{3401 + i}-03-15" })
+  put(engineer, "/closures", json.object().put("closures", winters).finish())
+
+  marks = engineer.get_json<Lines>("/packages/{id}/cutting-list").stones.map(line => line.stone)
+  body = json.object().put("revision", 1).put("stones", marks).put("start", "3401-01-01").finish()
+  moved = engineer.post_json<Moves>("/packages/{id}/postponement", body).moved
+  if moved.map(line => line.stone) != marks { panic("a stone wasn't moved") }
+  for sheet in engineer.get_json<Sheets>("/packages/{id}/stage-sheets").stages {
+    if not ("03-16" <= sheet.first_day[5..] <= "10-25") { panic("a stage is in a closed week") }
+  }
+}
+
 // Marks each stone of the largest wall, under the longest name, and then unmarks them all.
 fn unmark_every_stone(engineer: web.Client) {
   wall = "w".repeat(40)
@@ -54,6 +71,7 @@ fn main() {
   if first_days.size != 20_000 { panic("two neighbors share a stage") }
 
   withdraw_first_stone(engineer, ids[0])
+  postpone_every_stone(engineer, ids[9])
   unmark_every_stone(engineer)
   stop(edit server)
 }
