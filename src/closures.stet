@@ -38,7 +38,22 @@ pub fn ClosedWeeks.new(closures: [Period]) -> ClosedWeeks {
     .map(period => Span { first: weeks.week_of(period.from), last: weeks.week_of(period.to) })
     .sorted_by(span => span.first)
   var spans = List<Span>()
-  for span in ordered {
+  prove every week: Int {
+    ordered.any(span => span.first <= week <= span.last) == is_closed(closures, week)
+  }
+
+  for at, span in ordered {
+    invariant every j in 0..spans.size {
+      every i in 0..j {
+        spans[i].first <= spans[j].first and spans[i].last < spans[j].last
+      }
+    }
+
+    invariant every kept in spans { ordered[..at].has(kept) }
+    invariant every done in ordered[..at] {
+      any kept in spans { kept.first <= done.first and done.last <= kept.last }
+    }
+
     if spans.last() is not some(previous) or previous.last < span.last { spans.push(span) }
   }
 

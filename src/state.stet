@@ -119,8 +119,38 @@ pub fn State.booked_after(self, week: Int, walls: Set<Text>) -> List<Removal> {
 
 // The first approved stone that is `wanted`, of those in `week` or after it.
 fn State.first_booking(self, week: Int, wanted: fn(Removal) -> Bool) -> Booking? {
+  claim if result is some(booking) {
+    @has_approved(booking.removal) and booking.removal.week >= week and wanted(booking.removal)
+  }
+
+  claim if result is none {
+    every id: Text {
+      if @packages.row(id) is some(package) and package.is_approved() {
+        every removal in package.plan.removals { removal.week < week or not wanted(removal) }
+      }
+    }
+  }
+
   var found = List<Booking>()
-  for id in @packages.all_by(it => it.cured_week).after(week).keys() {
+  ids = @packages.all_by(it => it.cured_week).after(week).keys()
+  prove every id: Text {
+    ids.has(id)
+      == (@packages.row(id) is some(package)
+        and package.is_approved()
+        and package.plan.cured_week() > week)
+  }
+
+  for at, id in ids {
+    invariant every booking in found {
+      @has_approved(booking.removal) and booking.removal.week >= week and wanted(booking.removal)
+    }
+
+    invariant found.size > 0 or every done in ids[..at] {
+      if @packages.row(done) is some(package) {
+        every removal in package.plan.removals { removal.week < week or not wanted(removal) }
+      }
+    }
+
     first = @packages.read(id, package => {
       matches = package.plan.removals.filter(removal => removal.week >= week and wanted(removal))
       copy matches.min_by(removal => removal.order())
@@ -156,6 +186,16 @@ pub fn State.site_for(self, upload: Upload, today: Date) -> Site {
         == (@has_approved(removal)
           and is_recent(removal, upload, today)
           and upload.survey.names_wall(removal.wall))
+    }
+  }
+
+  claim if succeeds {
+    every wall: Text {
+      every week: Int {
+        if week >= weeks.week_of(today) and upload.survey.names_wall(wall) {
+          number_out(result.booked, wall, week) == @number_approved(wall, week)
+        }
+      }
     }
   }
 
@@ -235,6 +275,15 @@ pub fn State.approve(edit self, id: Str, revision: Int, by: Signature) {
 }
 
 pub fn State.postpone(edit self, id: Str, wanted: Postponement, by: Signature) -> List<Move> {
+  spec this_week = weeks.week_of(time.date(by.at))
+  claim if (old self).keeps_packages_apart() { @keeps_packages_apart() }
+  claim if (old self).books_stones_once() { @books_stones_once() }
+  claim if (old self).matches_walls(this_week) { @matches_walls(this_week) }
+  claim if (old self).avoids(@closures, this_week) { @avoids(@closures, this_week) }
+  claim @keeps_supports_first(old self)
+  claim @adds_only_within_limit(old self)
+  claim @packages.differs_only_at(old @packages, id)
+
   was = error.found(@packages.get(id))
   var others = copy self
 
@@ -242,17 +291,43 @@ pub fn State.postpone(edit self, id: Str, wanted: Postponement, by: Signature) -
   others.packages.remove(id)
 
   today = time.date(by.at)
-  now = was.with_postponement(wanted, others.site_for(was.upload, today), by)
+  site = others.site_for(was.upload, today)
+  now = was.with_postponement(wanted, site, by)
   moves = repair.moves(was.plan, now.plan)
 
   by_wall = moves.group_by(move => move.was.wall)
+
+  // If a later package has taken a stone again, its stage here ended before the clock was set back.
+  repeat = others.first_booking(weeks.week_of(today), other => {
+    by_wall.get(other.wall) is some(in_wall) and in_wall.any(move => move.is_repeated_by(other))
+  })
+
+  if repeat is some(booking) { fail Obstacle.stage_ended(booking.removal.id()) }
+
   undermined = others.first_booking(weeks.week_of(today), upper => {
     by_wall.get(upper.wall) is some(in_wall) and in_wall.any(move => move.undermines(upper))
   })
 
   if undermined is some(booking) { fail Obstacle.carries_approved_work(booking) }
 
+  prove every move in moves {
+    every other: Removal {
+      if others.has_approved(other) and other.week >= this_week {
+        not move.is_repeated_by(other) and not move.undermines(other)
+      }
+    }
+  }
+
+  prove every removal in was.plan.removals { was.upload.survey.names_wall(removal.wall) }
+  prove every at, to in now.plan.removals {
+    to == was.plan.removals[at] or moves.has(Move { was: was.plan.removals[at], now: to })
+  }
+
+  prove others.can_move(was.plan, now.plan, this_week)
+
+  spec after = now
   @packages.put(id, now)
+  proof moves_keep_the_rules(old self, others, self, id, was, after, this_week)
   moves
 }
 
@@ -358,6 +433,7 @@ pub State is saved_state.Stored {
       proved require if before.keeps_packages_apart() { after.keeps_packages_apart() }
       proved require if before.books_stones_once() { after.books_stones_once() }
       proved require after.adds_only_within_limit(before)
+      proved require after.keeps_supports_first(before)
 
       spec today = time.date(tx.now)
       proved require after.approves_only_what_can_be(before, today)

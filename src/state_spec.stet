@@ -41,13 +41,43 @@ spec fn State.books_stones_once(self) -> Bool {
 }
 
 // Whether each stone that both have had cured, in the `earlier` package, by the day on which the
-// `later` one was uploaded, and by the day on which it was approved.
+// `later` one was uploaded, by the day on which it was approved, and before it comes out again.
 spec fn repeats_only_finished_work(later: Package, earlier: Package) -> Bool {
   later.approval is some(approval) and every again in later.plan.removals {
     every first in earlier.plan.removals {
       if is_same_stone(again, first) {
         has_cured_by(first, time.date(later.upload.by.at))
           and has_cured_by(first, time.date(approval.at))
+          and cures_before(first, again)
+      }
+    }
+  }
+}
+
+// Each approved stone that waited for one under it, in any package, still does.
+spec fn State.keeps_supports_first(self, before: State) -> Bool {
+  every a: Text {
+    every b: Text {
+      if before.packages.row(a) is some(upper)
+          and before.packages.row(b) is some(lower)
+          and upper.is_approved()
+          and lower.is_approved()
+          and @packages.row(a) is some(upper_now)
+          and @packages.row(b) is some(lower_now) {
+        still_waits(upper.plan, lower.plan, upper_now.plan, lower_now.plan)
+      }
+    }
+  }
+}
+
+// Any stone that is now ahead of its support already was.
+spec fn still_waits(upper: Plan, lower: Plan, upper_now: Plan, lower_now: Plan) -> Bool {
+  every above in upper_now.removals {
+    every below in lower_now.removals {
+      waits_for_support(above, below) or any a in upper.removals {
+        any b in lower.removals {
+          is_same_stone(a, above) and is_same_stone(b, below) and not waits_for_support(a, b)
+        }
       }
     }
   }
@@ -135,6 +165,78 @@ spec fn State.has_room_for(self, removal: Removal, package: Package, today: Date
     }
 }
 
+// All that a postponement needs of the other packages, which are the only ones in this State.
+spec fn State.can_move(self, before: Plan, after: Plan, this_week: Int) -> Bool {
+  after.only_delays(before) and every at, now in after.removals {
+    was = before.removals[at]
+    now == was
+      or (was.week >= this_week
+        and not is_closed(@closures, now.week)
+        and @limits is some(limits)
+        and @number_approved(now.wall, now.week) + number_out(after.removals, now.wall, now.week)
+          <= limits.max_out_per_wall
+        and every other: Removal {
+          if @has_approved(other) {
+            are_apart(now, other, 0)
+              and waits_for_support(now, other)
+              and (waits_for_support(other, now) or not waits_for_support(other, was))
+              and not (is_same_stone(was, other) and cures_before(was, other))
+          }
+        })
+  }
+}
+
+proof fn moves_keep_the_rules(
+  before: State,
+  others: State,
+  after: State,
+  id: Str,
+  was: Package,
+  now: Package,
+  week: Int,
+) {
+  require before.packages.row(id) is some(row) and identical(row, was), was.is_approved()
+  require after.packages.row(id) is some(row) and identical(row, now),
+    now.approval == was.approval,
+    now.upload == was.upload
+  require others.packages.row(id) is none, others.can_move(was.plan, now.plan, week)
+  require others.packages.differs_only_at(before.packages, id),
+    after.packages.differs_only_at(before.packages, id)
+  require others.limits == after.limits
+
+  claim if before.books_stones_once() { after.books_stones_once() }
+  claim after.keeps_supports_first(before)
+  claim after.adds_only_within_limit(before)
+
+  prove every other_id: Text {
+    if other_id != id and before.packages.row(other_id) is some(other) and other.is_approved() {
+      (every removal in other.plan.removals { others.has_approved(removal) })
+        and (repeats_only_finished_work(other, now) or not repeats_only_finished_work(other, was))
+        and (repeats_only_finished_work(now, other) or not repeats_only_finished_work(was, other))
+        and still_waits(other.plan, was.plan, other.plan, now.plan)
+        and still_waits(was.plan, other.plan, now.plan, other.plan)
+    }
+  }
+
+  prove every wall: Text {
+    every later: Int {
+      number_out(now.plan.removals, wall, later) <= number_out(was.plan.removals, wall, later)
+        or any at, to in now.plan.removals {
+          to != was.plan.removals[at] and to.wall == wall and to.week == later
+        }
+    }
+  }
+
+  prove every wall: Text {
+    every later: Int {
+      before.number_approved(wall, later)
+          == others.number_approved(wall, later) + number_out(was.plan.removals, wall, later)
+        and after.number_approved(wall, later)
+          == others.number_approved(wall, later) + number_out(now.plan.removals, wall, later)
+    }
+  }
+}
+
 // Whether a removal hadn't cured by the start of this week, or of the survey's week.
 spec fn is_recent(removal: Removal, upload: Upload, today: Date) -> Bool {
   removal.cured_week() > weeks.week_of(today)
@@ -160,6 +262,12 @@ pub proof fn walls_still_match_as_time_passes(state: State, week: Int, later: In
   require state.matches_walls(week), week <= later
 
   claim state.matches_walls(later)
+}
+
+pub proof fn closures_are_still_avoided_as_time_passes(state: State, week: Int, later: Int) {
+  require state.avoids(state.closures, week), week <= later
+
+  claim state.avoids(state.closures, later)
 }
 
 // The harm, with no outlines in it. Of two approved stones that touch in the wall as it's recorded
