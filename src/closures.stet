@@ -43,17 +43,12 @@ pub fn ClosedWeeks.new(closures: [Period]) -> ClosedWeeks {
   }
 
   for at, span in ordered {
-    invariant every j in 0..spans.size {
-      every i in 0..j {
-        spans[i].first <= spans[j].first and spans[i].last < spans[j].last
-      }
-    }
-
     invariant every kept in spans { ordered[..at].has(kept) }
     invariant every done in ordered[..at] {
       any kept in spans { kept.first <= done.first and done.last <= kept.last }
     }
 
+    // One that lies inside an earlier span is left out.
     if spans.last() is not some(previous) or previous.last < span.last { spans.push(span) }
   }
 

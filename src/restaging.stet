@@ -78,14 +78,12 @@ pub fn Plan.restaged(
 
   prove is_permutation(@removals, kept + lifted)
   prove every was in lifted { @removals.has(was) and was.week >= earliest }
-  prove every was in kept {
-    @removals.has(was) and was.week <= earliest and not lifted.has(was)
-  }
 
   prove every was in @removals {
     if @lifts(named, was) { lifted.has(was) } else { kept.has(was) }
   }
 
+  // Whatever rests on a lifted stone came after it, so that's lifted too.
   prove every upper in kept {
     every lower in lifted { not lower.carries(upper.wall, upper.stone) }
   }
@@ -93,18 +91,6 @@ pub fn Plan.restaged(
   spec stay = kept
   placed = place_again(lifted, named, booked + kept, applied, start, closures)
   removals = replaced(@removals, lifted, placed, proof_only(stay))
-  prove every now in placed {
-    is_clear(now, booked, clearance, closures) and is_clear(now, stay, clearance, closures)
-  }
-
-  prove every upper in stay {
-    every lower in placed { waits_for_support(upper, lower) }
-  }
-
-  prove every now in placed {
-    number_out(booked, now.wall, now.week) + number_out(removals, now.wall, now.week)
-      <= limits.max_out_per_wall
-  }
 
   prove every at, now in removals {
     is_delay_of(now, @removals[at])

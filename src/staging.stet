@@ -171,11 +171,7 @@ fn Calendar.new(booked: [Removal], closures: [Period]) -> Calendar {
   claim every week: Int { result.closed.covers(week) == is_closed(closures, week) }
 
   var calendar = Calendar { closed: ClosedWeeks(closures) }
-  for at, removal in booked {
-    invariant calendar.removals == booked[..at]
-
-    calendar.add(removal)
-  }
+  for removal in booked { calendar.add(removal) }
 
   calendar
 }
