@@ -54,6 +54,7 @@ caretaker or a surveyor may. The admin only manages accounts. "All" is everyone 
 | `GET /walls`, `GET /walls/:name` | all | Lists the walls, or shows one as recorded |
 | `GET /walls/:name/stones/:course/:position` | all | What a stone touches, rests on and carries |
 | `PUT /limits` | engineer | Sets the limits, which `GET /limits` shows to all |
+| `PUT /closures` | engineer | Replaces the closed periods, which `GET /closures` shows to all |
 | `POST /packages` | surveyor | Uploads a survey, which makes a draft |
 | `GET /packages?from=&limit=` | all | Lists packages, newest first. `from` is the last page's `next` |
 | `GET /packages/:id` | all | Each accepted stone's week, and each refused stone's reason |
@@ -63,6 +64,7 @@ caretaker or a surveyor may. The admin only manages accounts. "All" is everyone 
 | `DELETE /packages/:id/stones/:wall/:course/:position` | engineer | Declines a stone |
 | `POST /packages/:id/approval` | engineer | Approves the package |
 | `POST /packages/:id/stones/:wall/:course/:position/withdrawal` | engineer | Withdraws an approved stone before its stage. Takes the `revision` |
+| `POST /packages/:id/postponement` | engineer | Moves approved stones later, or previews that |
 | `GET /packages/:id/cutting-list`, `…/cutting-list.csv`, `…/stage-sheets` | all | Once it's approved |
 | `GET /healthz` | | Whether it's up |
 
@@ -87,6 +89,27 @@ A withdrawn stone leaves the stage sheets and both forms of the cutting list. Th
 list give the package's `revision`, and as `withdrawn` the marks in the order withdrawn, so that a
 copy that's out of date can be told from the current one.
 
+The closures are up to 200 periods, as in `{"closures":[{"from":"2035-11-01","to":"2036-03-15"}]}`,
+and each includes both dates. A week is closed, on every wall, if any of its days is in one. Staging
+skips closed weeks, and curing runs on through them. Approving a draft with a stone in one gets 409
+`week_closed`. Closing an approved stone's week before it has ended gets 409 `week_booked`, with the
+`stone` and its `package`.
+
+A postponement is like `{"revision":1,"stones":["north-pier/1/2"],"start":"2035-04-09"}`, with 1 to
+2,000 marks. Those stones are staged again from `start`. So are the package's stones in weeks after
+the earliest of them, each from its old week. They're placed as new work is, but keep their own
+curing time, and use the larger of today's clearance and their package's. The answer has the summary,
+and as `moved` each `stone` whose Monday changed, `from` and `to`. The revision goes up, approvals
+stay, and the paperwork has the new dates. With `"preview":true`, nothing is saved.
+
+A moved stone shows `postponed` in its package: `by` and `at` for its latest move, and `from`, the
+Monday first approved. If another package's stone waited for a moved one under it, and no longer
+would, the answer is 409 `carries_approved_work`, with that `stone` and its `package`. Postpone that
+one first.
+
+**The service takes the engineer's word that a postponed stone is still in the wall. A stage counts
+as done once it has ended,** so postpone its stones before its Sunday is over, in UTC.
+
 Stones have no names but their places, so a replan after a correction goes by where they lie. A
 course that gains one stone and loses another between replans can pass for remeasured. An entry then
 takes its stone's neighbor, even a declined one, so upload a new survey after such a correction.
@@ -99,7 +122,7 @@ that's sent again with the same `idempotency-key` header makes only one package.
 The proofs take the server library's word for how rows are stored, and for who is signed in.
 
 These hold whatever requests are made, and a route that's added later has to prove them too. The
-first three suppose that the clock isn't set back: if it's weeks ahead while a wall is corrected,
+first four suppose that the clock isn't set back: if it's weeks ahead while a wall is corrected,
 and is then put right, two stones that touch can be approved for the same stage.
 
 - Two approved stones of one wall that touch are never out in the same stage, or before the first
@@ -107,6 +130,8 @@ and is then put right, two stones that touch can be approved for the same stage.
 - Until it has cured, each approved stone has the outline, size and structural mark that its wall's
   record gives it, however the wall is corrected.
 - No stone is approved to come out before an already approved stone that it rests on has cured.
+- No approved stone whose stage hasn't ended is in a closed week.
+- An approved stone that waits for one under it, in any package, still does after a postponement.
 - No request adds a stone to a week and leaves its wall with more than `max_out_per_wall` out, over
   all approved packages. A week may stay over a limit that was lowered later.
 - A mark is in two approved packages only if its first replacement had cured by the day on which
@@ -118,10 +143,11 @@ and is then put right, two stones that touch can be approved for the same stage.
 - No package is approved without an approval of each of its structural stones, and no change
   adds more than one to its count of those. Only an engineer adds an approval, in their own name,
   sets the limits, or unmarks, moves or resizes such a stone.
-- A plan can't change without a new revision. A stone's approval isn't kept if its week, size or
-  outline in the plan changes.
-- An approved package changes only by an engineer withdrawing one stone, in their own name, before
-  the Monday of its stage. The other stones keep their weeks and approvals.
+- A plan can't change without a new revision. A stone's approval isn't kept if its size or outline
+  in the plan changes, or its week, except by a postponement.
+- An approved package changes only in two ways, each by an engineer in their own name. One stone is
+  withdrawn before the Monday of its stage, and the others keep their weeks and approvals. Or stones
+  are moved later, from stages that haven't ended, and all keep their approvals and curing time.
 
 These are proved of the functions that do the work. That the routes pass them the right values, and
 send what they return, is only tested.
@@ -139,6 +165,11 @@ send what they return, is only tested.
   approved, unless one of its stones is already booked (see NOTES.md).
 - A withdrawal succeeds just if the package is approved, the revision is current, and the stone is in
   the plan, in a stage that hasn't begun. The weeks by which its stages are numbered stay the same.
+- A list of closures that's well formed is refused just if it closes an approved stone's week that
+  hasn't ended. Staging puts no stone in a closed week.
+- Restaging moves only the named stones and those in weeks after the earliest of them. A named one
+  goes no earlier than the start, and each keeps the larger of the two clearances. A postponement
+  needs the current revision, adds one to it, and keeps each moved stone's first approved week.
 - Saving a wall fails just if a place would stop being structural and `unmark` doesn't name it. No
   route can edit the table of walls directly.
 - A plan's stages hold each of its stones once, and its cutting list has one line for each.
@@ -153,16 +184,20 @@ A change that would break one of these saves nothing.
 ## What's only tested
 
 - What the cutting lists and stage sheets say, as JSON and CSV. Generated seasons of uploads,
-  approvals, withdrawals, corrections, new limits and crashes are judged from that paperwork.
+  approvals, withdrawals, postponements, closures, corrections, new limits and crashes are judged
+  from that paperwork.
 - The marks in a stone's `contacts`, against a drawing of uneven courses on squared paper.
 - Which entries a correction has renumbered, on generated corrections. So that a declined stone
   doesn't come back under another mark is only tested.
-- That planning finds a week for each stone, and the first that's allowed, against a slow model.
+- That planning and postponing find a week for each stone, and the first that's allowed, against a
+  slow model.
+- That a fair postponement is accepted, which stones its marks name, what `moved` says, and that a
+  preview saves nothing. Also which stone and package a refusal gives.
 - That a fair correction to a wall is accepted, what each role is refused, and which refusal comes
   first.
-- Approvals, withdrawals, replans and corrections at the same time, crashes, power cuts and full
-  disks.
-- The largest walls and surveys, through the built server, in test/run.stet.
+- Approvals, withdrawals, postponements, closures, replans and corrections at the same time, crashes,
+  power cuts and full disks.
+- The largest walls, surveys and postponements, through the built server, in test/run.stet.
 - 160,000 booked stones, and 160 of the wordiest surveys, in slow/booked.stet. The gate doesn't run
   that, so after `stet build`:
 
