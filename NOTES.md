@@ -2,18 +2,23 @@
 
 ## Open questions about the spec
 
-- Do a postponement's repeats count towards its 2,000 marks? For now they do, as a survey's repeated
-  entries do, so a list of 2,001 gets 400 whatever is in it.
+- Which limits hold for a stone that's put back, if they've changed since its approval? For now, those
+  of a postponed stone: its own curing time, today's `max_out_per_wall`, and the larger of today's
+  clearance and its package's. So tighter limits can keep a stone out though no other work has changed.
+- May a stone be put back under another package's stone that comes out first? For now it may, as it
+  could be surveyed again and go later, unless it's only later because it was postponed (rule 13).
 
 ## What must always hold
 
 1. Two touching stones are never out in the same stage, counting packages already approved.
 2. No stone comes out while a neighbor's mortar is curing, or beyond the engineer's other limits.
-3. Every accepted stone is in exactly one stage, and once on the cutting list.
+3. Every accepted stone, even one that was put back, is in exactly one stage, and once on the
+   cutting list.
 4. A structural stone is never in an approved package without the engineer's approval of that stone.
 5. Only an engineer approves, and what is approved is the plan that they read. An approved package
-   changes only by the engineer withdrawing a stone whose stage hasn't begun, or moving stones later
-   from stages that haven't ended.
+   changes only by the engineer withdrawing a stone whose stage hasn't begun, moving stones later
+   from stages that haven't ended, or putting back one withdrawn stone before its stage begins, which
+   moves no other.
 6. Nothing on a survey is dropped silently: each entry is accepted, or refused with a reason.
 7. Until it has cured, a stone in approved work is as its wall's record has it.
 8. A stone is never in two approved packages, unless it had cured before the second was surveyed.
@@ -48,6 +53,7 @@
   placed again in that order too.
 - Opening a closed week moves nothing. Work that closures would push off the calendar gets 400
   `too_late`.
+- Repeats count towards a postponement's 2,000 marks, so a list of 2,001 gets 400 whatever is in it.
 - A postponement's refusals, in order, are `not_approved`, `changed`, `not_in_plan`, `stage_ended`,
   `not_later` and `carries_approved_work`. The third to fifth are each checked over all the named
   stones, and give the first at fault in the request. A text that isn't a mark is `not_in_plan`.
@@ -64,6 +70,14 @@
   others keep their weeks, stage numbers and approvals, and an emptied stage is left out.
 - A withdrawn stone is listed as refused, with who withdrew it and when. Its package no longer books
   it for any rule, so its record can be corrected, and another package can take it.
+- A withdrawn stone can be put back until the Monday of its stage begins, and only in that week. The
+  refusals, in order, are `not_approved`, `changed`, `not_withdrawn`, `stage_begun` and
+  `stone_changed`. Then come those that keep the rules above: `already_booked`, `clash`, `stage_full`,
+  `week_closed` and `carries_approved_work`.
+- A stone that another package has replaced since this one's survey can't be put back, even once it
+  has cured.
+- Putting a stone back counts as approving it under rule 11. So it has to wait for each approved stone
+  under it, even one that was approved after it first was.
 - A stone is refused as `already_booked` if an approved package has it, unless its mortar had cured
   by the Monday of the week in which the survey was uploaded.
 - New limits apply to new work, and approved stones keep their weeks. New work uses today's
