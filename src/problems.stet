@@ -15,6 +15,7 @@ pub fn refused(obstacle: Obstacle) -> Error {
     :limits_changed => error.conflict("the limits have changed, so replan", code: "limits_changed")
     :start_passed => error.conflict("its first stage has begun, so replan", code: "start_passed")
     :not_in_plan(stone) => about(stone, "not_in_plan", "isn't in the plan")
+    :not_withdrawn(stone) => about(stone, "not_withdrawn", "isn't withdrawn from this package")
     :unknown_mark(mark) => about_mark(mark, "not_in_plan", "isn't in the plan")
     :not_structural(stone) => about(stone, "not_structural", "isn't a structural stone in the plan")
     :needs_sign_off(stone) => about(stone, "needs_approval", "is structural, and isn't approved")

@@ -1,10 +1,10 @@
 // A repair package: a survey, and the plan that was made from it.
-part postponing
+part postponing, reinstating
 
 import time { Date }
 import server/store
 import ./closures { Closures }
-import ./layout
+import ./layout { Stone }
 import ./limits { Limits, Removal, StoneId, number_out }
 import ./sighting { Sighting, Sightings }
 import ./staging { Plan, WallStone, fits_with, is_in_open_weeks }
@@ -18,8 +18,10 @@ pub data Upload { title: Text, by: Signature, survey: Survey }
 // The week in which the survey was uploaded.
 pub fn Upload.week(self) -> Int { weeks.week_of(time.date(@by.at)) }
 
-// A stone that the engineer took out of an approved package, and the week that it had.
-pub data Withdrawal { stone: StoneId, week: Week, by: Signature }
+// A stone that the engineer took out of an approved package, and the week that it had. Older
+// releases didn't keep `as_approved`.
+pub data Withdrawal { stone: StoneId, week: Week, by: Signature, as_approved: Stone? = none }
+  where as_approved is not some(kept) or kept.place == stone.place
 
 pub type Package {
   pub readonly upload: Upload,
@@ -32,9 +34,11 @@ pub type Package {
   // The engineer's approvals of single stones, and of the whole package.
   pub readonly sign_offs: Map<StoneId, Signature> = Map(),
   pub readonly approval: Signature? = none,
-  // They're in the order in which they were made.
+  // Those that still stand, in the order in which they were made.
   pub readonly withdrawals: List<Withdrawal> = [],
   pub readonly postponed: Map<StoneId, Postponed> = Map(),
+  // The latest time that each stone was put back.
+  pub readonly reinstated: Map<StoneId, Signature> = Map(),
 }
   // It can't be approved without a sign-off for each structural stone.
   claim @approval is none or every removal in @plan.removals {
@@ -253,11 +257,11 @@ pub fn Package.withdraw(edit self, stone: StoneId, revision: Int, by: Signature)
 
   @check_is_approved()
   if revision != @revision { fail Obstacle.other_revision }
-  week = @plan.removals.first_where(removal => removal.id() == stone)?.week
+  gone = @plan.removals.first_where(removal => removal.id() == stone)
     else fail Obstacle.not_in_plan(stone)
-  if weeks.monday(week) <= time.date(by.at) { fail Obstacle.stage_begun(stone) }
+  if weeks.monday(gone.week) <= time.date(by.at) { fail Obstacle.stage_begun(stone) }
   @take_out(stone, :withdrawn)
-  @withdrawals.push(Withdrawal { stone, week, by })
+  @withdrawals.push(Withdrawal { stone, week: gone.week, by, as_approved: gone.stone })
 }
 
 // The weeks of its stages, including any that withdrawals have emptied.
@@ -320,6 +324,7 @@ pub type Obstacle =
   | not_approved
   | other_revision
   | not_in_plan(StoneId)
+  | not_withdrawn(StoneId)
   | unknown_mark(Text)
   | not_structural(StoneId)
   | needs_sign_off(StoneId)

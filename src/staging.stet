@@ -59,6 +59,23 @@ pub fn Plan.without(self, stone: StoneId) -> Plan {
   Plan { limits: @limits, removals: @removals.filter(removal => removal.id() != stone) }
 }
 
+// Adds a stone at this position, or returns false if that would break the plan's claims.
+pub fn Plan.insert(edit self, at: Size, removal: Removal) -> Bool {
+  proved require at <= @removals.size and removal.curing_days == @limits.curing_days
+
+  if @removals.any(other => {
+    other.id() == removal.id()
+      or removal.clashes_with(other, @limits.clearance_mm)
+      or removal.is_ahead_of_support(other)
+      or other.is_ahead_of_support(removal)
+  }) {
+    return false
+  }
+
+  @removals.insert(at, removal)
+  true
+}
+
 // The week by which all of its mortar has cured.
 pub fn Plan.cured_week(self) -> Int {
   claim every removal in @removals { removal.cured_week() <= result }

@@ -473,12 +473,15 @@ fn is_one_withdrawal(was: Package, now: Package, tx: Tx) -> Bool {
     approval,
     withdrawals,
     postponed,
+    reinstated,
   } = now
 
   last = withdrawals.last() else return false
   is_by_engineer(last.by, tx)
     and time.date(tx.now) < weeks.monday(last.week)
-    and was.plan.removals.any(removal => removal.id() == last.stone and removal.week == last.week)
+    and was.plan.removals.any(
+      removal => removal.id() == last.stone and was.removal_of(last) == removal
+    )
     and withdrawals == was.withdrawals + [last]
     and refusals == was.refusals + [Refusal { stone: last.stone, reason: :withdrawn }]
     and plan.removals == was.plan.removals.filter(removal => removal.id() != last.stone)
@@ -490,6 +493,7 @@ fn is_one_withdrawal(was: Package, now: Package, tx: Tx) -> Bool {
     and sightings == was.sightings
     and approval == was.approval
     and postponed == was.postponed
+    and reinstated == was.reinstated
 }
 
 // Whether all that has happened is that the engineer making this change has moved approved stones
@@ -506,6 +510,7 @@ fn is_postponement(was: Package, now: Package, tx: Tx) -> Bool {
     approval,
     withdrawals,
     postponed,
+    reinstated,
   } = now
 
   may(tx.role, :approve)
@@ -518,6 +523,7 @@ fn is_postponement(was: Package, now: Package, tx: Tx) -> Bool {
     and sign_offs == was.sign_offs
     and approval == was.approval
     and withdrawals == was.withdrawals
+    and reinstated == was.reinstated
     and plan.removals.size == was.plan.removals.size
     and every at, from in was.plan.removals {
       to = plan.removals[at]
