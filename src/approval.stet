@@ -1,9 +1,10 @@
-// What has to be true of a draft on the day that it's approved. The walls, the limits, the closures
-// and the other work may all have changed since it was planned.
+// What has to be true of a draft on the day that it's approved, and of a withdrawn stone on the day
+// that it's put back. The walls, the limits, the closures and the other work may all have changed
+// since it was planned.
 import time { Date }
 import ./closures { ClosedWeeks }
 import ./layout
-import ./limits { Removal, are_apart, count_out, number_out }
+import ./limits { Clearance, Limits, Removal, are_apart, count_out, number_out }
 import ./repair { Obstacle, Package, Site }
 import ./staging { Plan, WallStone, fits_with, is_in_open_weeks, is_same_stone }
 import ./survey { Walls, is_in }
@@ -26,7 +27,7 @@ pub fn check(package: Package, site: Site, today: Date) {
     proof other_walls_dont_count(removal, site.booked, booked, plan.limits.clearance_mm)
 
     check_stone(removal, site.walls, booked)
-    check_room(removal, plan, booked)
+    check_room(removal, plan.removals, plan.limits, booked)
   }
 
   closed = ClosedWeeks(site.closures)
@@ -34,6 +35,17 @@ pub fn check(package: Package, site: Site, today: Date) {
   if shut_out.min_by(removal => removal.order()) is some(first) {
     fail Obstacle.week_closed(first.id())
   }
+}
+
+// Like a postponed stone, it keeps the larger of today's clearance and its package's. `site` has
+// just its wall's work, and that includes the rest of its own package.
+pub fn check_put_back(removal: Removal, own_clearance: Clearance, site: Site) {
+  proved require every other in site.booked { other.wall == removal.wall }
+
+  limits = Limits { ..site.limits, clearance_mm: max(site.limits.clearance_mm, own_clearance) }
+  check_stone(removal, site.walls, site.booked)
+  check_room(removal, [removal], limits, site.booked)
+  if ClosedWeeks(site.closures).has(removal.week) { fail Obstacle.week_closed(removal.id()) }
 }
 
 proof fn other_walls_dont_count(removal: Removal, all: [Removal], own: [Removal], clearance: Int) {
@@ -67,18 +79,17 @@ fn check_stone(removal: Removal, walls: Walls, booked: [Removal]) {
   }
 }
 
-fn check_room(removal: Removal, plan: Plan, booked: [Removal]) {
+// `added` is all that would be booked at once, including this stone.
+fn check_room(removal: Removal, added: [Removal], limits: Limits, booked: [Removal]) {
   // Other writers wait for an approval, so a stone is compared only with its own wall's work.
   proved require every other in booked { other.wall == removal.wall }
 
   if booked.any(
-    other => removal.clashes_with(other, plan.limits.clearance_mm)
-      or removal.is_ahead_of_support(other)
+    other => removal.clashes_with(other, limits.clearance_mm) or removal.is_ahead_of_support(other)
   ) {
     fail Obstacle.clash(removal.id())
   }
 
-  out = count_out(booked, removal.wall, removal.week)
-    + count_out(plan.removals, removal.wall, removal.week)
-  if out > plan.limits.max_out_per_wall { fail Obstacle.stage_full(removal.id()) }
+  out = count_out(booked, removal.wall, removal.week) + count_out(added, removal.wall, removal.week)
+  if out > limits.max_out_per_wall { fail Obstacle.stage_full(removal.id()) }
 }

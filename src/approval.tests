@@ -68,3 +68,31 @@ test "approved work under a stone is in its way until it has cured, however far 
     check(upper, site, today)
   }
 }
+
+// Checks stone 1/1, which was withdrawn from week 10.
+fn put_back_among(booked: List<Removal>, limits: Limits = usual_limits, own: Clearance = 0) {
+  var walls: Walls = store.Table()
+  walls.put("pier", pier())
+  check_put_back(draft_of([entry(1, 1)]).plan.removals[0], own, Site { walls, limits, booked })
+}
+
+test "a stone that's put back keeps the larger of today's clearance and its package's" {
+  (today, own) = (each(0, 900), each(0, 900))
+  (booked, limits) =
+    (draft_of([entry(1, 3)]).plan.removals, Limits { ..usual_limits, clearance_mm: today })
+  if today == 0 and own == 0 {
+    put_back_among(booked, limits, own)
+  } else {
+    expect put_back_among(booked, limits, own) fails Obstacle.clash(id_of(1, 1))
+  }
+}
+
+test "a stone that's put back keeps its own curing time, and needs room under today's limit" {
+  limits = Limits { clearance_mm: 0, max_out_per_wall: 2, curing_days: each(0, 28) }
+  put_back_among(draft_of([entry(1, 2)], 12).plan.removals, limits)
+  expect put_back_among(draft_of([entry(1, 2)], 11).plan.removals, limits) fails Obstacle.clash(_)
+
+  far_off = draft_of([entry(3, 1), entry(3, 3)]).plan.removals
+  put_back_among([far_off[0]], limits)
+  expect put_back_among(far_off, limits) fails Obstacle.stage_full(id_of(1, 1))
+}
