@@ -11,7 +11,7 @@ import ./layout { Place }
 import ./limits { Limits, StoneId }
 import ./package_views { summary }
 import ./packages { first_week, too_late }
-import ./problems { refused }
+import ./problems { not_put_back, refused }
 import ./repair { Obstacle, Postponement, Signature }
 import ./staging { TooLate }
 import ./state { database }
@@ -27,6 +27,7 @@ pub fn add_routes(edit router: http.Router<Text>) {
   router.write("POST /packages/:id/stones/:wall/:course/:position/withdrawal", withdraw_stone)
   router.with(http.Options { cpu: 2s }, group => {
     group.write("POST /packages/:id/approval", approve_package)
+    group.write("POST /packages/:id/stones/:wall/:course/:position/reinstatement", reinstate_stone)
 
     // allow(mass-assignment): the engineer sets both dates of each period.
     group.write("PUT /closures", set_closures)
@@ -61,7 +62,7 @@ fn set_closures(caller: SignedIn<Text>, request: Request, wanted: ClosureList) -
   })
 }
 
-// An approval or a withdrawal names the revision that the engineer read.
+// An approval, a withdrawal or a reinstatement names the revision that the engineer read.
 data Reviewed is Json { revision: Int }
 
 fn approve_stone(
@@ -117,6 +118,26 @@ fn withdraw_stone(
     package.withdraw(stone, reviewed.revision, by) catch obstacle { fail refused(obstacle) }
     state.packages.put(id, package)
     http.json_of(200, summary(id, package))
+  })
+}
+
+fn reinstate_stone(
+  caller: SignedIn<Text>,
+  request: Request,
+  id: Str,
+  wall: Str,
+  course: Int,
+  position: Int,
+  reviewed: Reviewed,
+) -> Response {
+  stone = StoneId { place: Place { course, position }, wall }
+  database.write(request, caller, (state, tx) => {
+    by = engineers_signature(tx)
+    state.reinstate(id, stone, reviewed.revision, by) catch Obstacle(obstacle) {
+      fail not_put_back(obstacle)
+    }
+
+    http.json_of(200, summary(id, error.found(state.packages.get(id))))
   })
 }
 

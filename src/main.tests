@@ -30,6 +30,8 @@ fn set_up_team(name: Str) -> Customer {
   expect team.approve(recalled).status() == 200
   expect team.withdraw(recalled, "{wall}/1/1").status() == 200
   expect team.postpone(recalled, ["{wall}/1/4", "{wall}/1/4"], "2027-03-15", 2).status() == 200
+  expect team.reinstate(recalled, "{wall}/1/1", 3).status() == 200
+  expect team.withdraw(recalled, "{wall}/1/1", 4).status() == 200
 
   _ = team.upload([Entry { wall, course: 2, position: 2 }])
 

@@ -58,6 +58,7 @@ data Accepted is Json {
   structural: Bool,
   approved: Signed?,
   postponed: LatestMove?,
+  reinstated: Signed?,
 }
 
 data Refused is Json {
@@ -89,6 +90,7 @@ pub fn details(id: Str, package: Package) -> Details {
       postponed: package.postponed.get(stone).map(move => {
         LatestMove { by: move.by.name, at: move.by.at, from: weeks.monday(move.from) }
       }),
+      reinstated: package.reinstated.get(stone).map(signed),
     }
   })
 

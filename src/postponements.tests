@@ -4,7 +4,7 @@ import server/scenarios { Reply, kill, start }
 import ./limits { Limits }
 import ./samples { entry, low_pier, the_four }
 import ./scenes {
-  Team, hire, in_short, new_team, set_clock, signed_in_team, stages_on, with_server,
+  Team, hire, in_short, new_team, refusal, set_clock, signed_in_team, stages_on, with_server,
 }
 import ./weeks
 
@@ -15,11 +15,6 @@ fn moved(reply: Reply) -> List<Text> {
   List.filled_by(reply.int_at("moved.size"), i => {
     in_short(["stone", "from", "to"].map(field => reply.text_at("moved.{i}.{field}")))
   })
-}
-
-fn refusal(reply: Reply) -> Text {
-  expect reply.status() == 409
-  in_short([reply.text_at("error"), reply.text_at("stone")])
 }
 
 test "later stones follow a postponed one, and the paperwork has the new dates" {

@@ -39,6 +39,18 @@ pub fn refused(obstacle: Obstacle) -> Error {
   }
 }
 
+// An approved package can't be replanned, so these don't advise it.
+pub fn not_put_back(obstacle: Obstacle) -> Error {
+  match obstacle {
+    :stone_changed(stone) => about(stone, "stone_changed", "isn't known to be as it was approved")
+    :already_booked(stone) => about(stone, "already_booked", "has been taken by another package")
+    :clash(stone) => about(stone, "clash", "is now too near to approved work")
+    :stage_full(stone) => about(stone, "stage_full", "was in a stage that's now full")
+    :week_closed(stone) => about(stone, "week_closed", "was in a week that's now closed")
+    else => refused(obstacle)
+  }
+}
+
 fn about(stone: StoneId, code: Literal, problem: Literal) -> Error {
   about_mark(stone.mark(), code, problem)
 }

@@ -104,6 +104,13 @@ pub fn Team.withdraw(self, id: Str, mark: Str, revision: Int = 1) -> Reply {
   )
 }
 
+pub fn Team.reinstate(self, id: Str, mark: Str, revision: Int = 2) -> Reply {
+  @engineer.post(
+    "/packages/{id}/stones/{mark}/reinstatement",
+    json.object().put("revision", revision).finish(),
+  )
+}
+
 pub fn Team.postpone(
   self,
   id: Str,
@@ -157,6 +164,11 @@ pub fn Team.weeks(self, id: Str) -> List<Text> {
 
 pub fn in_short(fields: [Text]) -> Text {
   fields.join(" ").replace("pier/", "").replace("2035-", "")
+}
+
+pub fn refusal(reply: Reply) -> Text {
+  expect reply.status() == 409
+  in_short([reply.text_at("error"), reply.text_at("stone")])
 }
 
 pub fn stages_on(sheets: Reply) -> List<(Int, Text)> {

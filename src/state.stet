@@ -331,6 +331,22 @@ pub fn State.postpone(edit self, id: Str, wanted: Postponement, by: Signature) -
   moves
 }
 
+pub fn State.reinstate(edit self, id: Str, stone: StoneId, revision: Int, by: Signature) {
+  var package = error.found(@packages.get(id))
+  today = time.date(by.at)
+  removal = package.to_put_back(stone, revision, today)
+
+  // Work that has been done since the survey counts too, so that no stone is replaced twice.
+  since = min(package.upload.week(), weeks.week_of(today))
+  booked = @booked_after(since, Set.of([removal.wall]))
+  limits = @limits else panic("a package was approved under them")
+  site = Site { walls: @walls, limits, booked, closures: @closures }
+  approval.check_put_back(removal, package.plan.limits.clearance_mm, site)
+
+  package.reinstate(removal, by)
+  @packages.put(id, package)
+}
+
 pub const database = saved_state.Database<State>.new()
 
 const max_walls = 500
@@ -373,10 +389,12 @@ pub State is saved_state.Stored {
     proved require kept_closures
 
     kept_approved = tx.keeps_rule(
-      "an approved package changes only by the engineer withdrawing or postponing stones in time",
+      "an approved package changes only by the engineer's withdrawal, postponement or reinstatement",
       packages.all_changes(before.packages, (_, was, now) => match (was, now) {
-        (some(a), some(b)) =>
-          not a.is_approved() or is_one_withdrawal(a, b, tx) or is_postponement(a, b, tx)
+        (some(a), some(b)) => not a.is_approved()
+          or is_one_withdrawal(a, b, tx)
+          or is_postponement(a, b, tx)
+          or is_one_reinstatement(a, b, tx)
         (some(a), none) => not a.is_approved()
         (none, _) => true
       }),
@@ -410,11 +428,12 @@ pub State is saved_state.Stored {
     proved require kept_revisions
 
     kept_reviews = tx.keeps_rule(
-      "an approval is never carried over to a plan or a stone that has changed, unless postponed",
+      "no approval is carried over to a changed plan or stone, unless it's postponed or put back",
       packages.all_changes(before.packages, (_, was, now) => {
         (was, now) is not (some(a), some(b))
           or approves_only_what_was_read(a, b)
           or is_postponement(a, b, tx)
+          or is_one_reinstatement(a, b, tx)
       }),
     )
     proved require kept_reviews
@@ -538,6 +557,58 @@ fn is_postponement(was: Package, now: Package, tx: Tx) -> Bool {
           and move.from == was.first_approved_week(from)
       }
     }
+}
+
+// Whether all that has happened is that the engineer making this change has put back one withdrawn
+// stone, as it was, in a stage that is still to come.
+fn is_one_reinstatement(was: Package, now: Package, tx: Tx) -> Bool {
+  // A new field won't compile until it's listed here.
+  Package {
+    upload,
+    revision,
+    plan,
+    refusals,
+    sightings,
+    sign_offs,
+    approval,
+    withdrawals,
+    postponed,
+    reinstated,
+  } = now
+
+  planned = Set.of(plan.removals)
+  was.is_approved()
+    and revision > was.revision
+    and plan.limits == was.plan.limits
+    and upload == was.upload
+    and sightings == was.sightings
+    and approval == was.approval
+    and postponed == was.postponed
+    and was.withdrawals.any(back => {
+      was.removal_of(back) is some(removal)
+        and planned.has(removal)
+        and time.date(tx.now) < weeks.monday(removal.week)
+        and plan.removals.filter(other => other != removal) == was.plan.removals
+        and refusals == was.refusals.filter(refusal => refusal.stone != back.stone)
+        and withdrawals == was.withdrawals.filter(gone => gone.stone != back.stone)
+        and reinstated.get(back.stone) is some(by)
+        and is_by_engineer(by, tx)
+        and differ_only_at(back.stone, was.reinstated, reinstated)
+        and if removal.stone.is_structural {
+          sign_offs.get(back.stone) == by and differ_only_at(back.stone, was.sign_offs, sign_offs)
+        } else {
+          sign_offs == was.sign_offs
+        }
+    })
+}
+
+fn differ_only_at(
+  one: StoneId,
+  was: Map<StoneId, Signature>,
+  now: Map<StoneId, Signature>,
+) -> Bool {
+  was.all((stone, by) => stone == one or now.get(stone) == by)
+    and now.all((stone, _) => stone == one or was.has(stone))
 }
 
 // Whether each signature that the package has gained is that of the engineer making this change.

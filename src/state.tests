@@ -131,6 +131,43 @@ test "a postponement moves stones later, and changes nothing else" {
     == (start == 10 and member_id == "bo" and position == 1)
 }
 
+// As `with_approved`, and then Ann has withdrawn the stones of the bottom course.
+fn with_withdrawn(entries: [Entry]) -> State {
+  var state = with_approved(entries)
+  var package = error.found(state.packages.get("p"))
+  for each in entries.filter(each => each.course == 1) {
+    package.withdraw(each.stone(), package.revision, signature)
+  }
+
+  state.packages.put("p", package)
+  state
+}
+
+test "only an engineer puts a stone back, in their own name, and before its stage" {
+  (role, member_id, day) = (each(Role.all), each("ann", "bo"), each(73, 74))  // Week 10 is day 74.
+  expect is_allowed(with_withdrawn([entry(1, 1)]), role, Moment.epoch() + day * 24h, state => {
+    state.reinstate("p", id_of(1, 1), 2, Signature { ..signature, member_id })
+  }) == (role is :engineer and member_id == "ann" and day == 73)
+}
+
+test "a reinstatement puts back one stone, and changes nothing else" {
+  before = with_withdrawn([entry(1, 1), entry(1, 3), entry(3, 4)])
+  also = each("nothing", "another stone", "a withdrawal", "a move of it", "a move of another")
+  expect is_allowed(before, :engineer, state => {
+    state.reinstate("p", id_of(1, 1), 3, signature)
+    var package = error.found(state.packages.get("p"))
+    if also == "another stone" {
+      state.reinstate("p", id_of(1, 3), 4, signature)
+    } else if also == "a withdrawal" {
+      package.withdraw(id_of(3, 4), 4, signature)
+      state.packages.put("p", package)
+    } else if also != "nothing" {
+      mark: Text = if also == "a move of it" { "pier/1/1" } else { "pier/3/4" }
+      _ = state.postpone("p", Postponement { revision: 4, marks: [mark], start: 20 }, signature)
+    }
+  }) == (also == "nothing")
+}
+
 test "only an engineer approves a package or a stone, and in their own name" {
   (role, member_id) = (each(Role.all), each("ann", "bo"))
   by = Signature { ..signature, member_id }
