@@ -1,7 +1,9 @@
 // Putting a withdrawn stone back.
 import json
+import tasks
 import server/scenarios { kill, start }
-import ./samples { low_pier, the_four }
+import ./limits { Limits }
+import ./samples { entry, low_pier, the_four, usual_limits, wall_of }
 import ./scenes {
   Team, hire, new_team, refusal, set_clock, signed_in_team, stages_on, unmarking, with_server,
 }
@@ -183,5 +185,126 @@ test "a stone can be put back until the Monday of its stage begins" {
       set_clock("2035-04-16T00:00:00Z")
       expect refusal(team.reinstate(id, "pier/1/2")) == "stage_begun 1/2"
     }
+  })
+}
+
+// Expects this refusal, and that nothing was saved.
+fn Team.expect_kept_out(self, id: Str, place: Str, problem: Str) {
+  before = @mason.get("/packages/{id}")
+  reply = @reinstate(id, "pier/{place}", before.int_at("revision"))
+  expect refusal(reply) == "{problem} {place}" and not reply.text_at("message").contains("replan")
+  expect @mason.get("/packages/{id}").body == before.body
+}
+
+test "work that was approved while a stone was out keeps it out, until that is withdrawn" {
+  with_server(() => {
+    team = new_team()
+    team.set_limits(Limits { ..usual_limits, max_out_per_wall: 1 })
+    id = team.book([entry(2, 1)], "2035-04-16")
+    expect team.withdraw(id, "pier/2/1").status() == 200
+
+    (rival, monday, problem) = each(
+      (entry(2, 1), "2035-04-16", "already_booked"),
+      (entry(2, 1), "2036-04-14", "already_booked"),
+      (entry(2, 2), "2035-04-09", "clash"),
+      (entry(2, 2), "2035-04-16", "clash"),
+      (entry(2, 2), "2035-04-23", "clash"),
+      (entry(1, 1), "2036-04-14", "clash"),
+      (entry(1, 4), "2035-04-16", "stage_full"),
+    )
+    other = team.book([rival], monday)
+    team.expect_kept_out(id, "2/1", problem)
+    expect team.withdraw(other, rival.stone().mark()).status() == 200
+    expect team.reinstate(id, "pier/2/1").status() == 200
+  })
+}
+
+test "other work, limits and closures that leave a stone room don't keep it out" {
+  with_server(() => {
+    team = new_team()
+    id = team.book([entry(2, 1)], "2035-04-16")
+    expect team.withdraw(id, "pier/2/1").status() == 200
+    _ = team.book([entry(1, 1)], "2035-04-02")
+    _ = team.book([entry(1, 4)], "2035-04-16")
+    _ = team.book([entry(2, 2)], "2035-04-30")
+    expect team.close([("2035-04-09", "2035-04-15"), ("2035-04-23", "2035-04-29")]).status() == 200
+    team.set_limits(Limits { clearance_mm: 300, max_out_per_wall: 2, curing_days: 28 })
+    expect team.reinstate(id, "pier/2/1").status() == 200
+  })
+}
+
+test "a stone that another package has replaced meanwhile stays out, even once that has cured" {
+  with_server(() => {
+    var team = new_team()
+    id = team.book([entry(1, 1)], "2035-09-03")
+    expect team.withdraw(id, "pier/1/1").status() == 200
+    _ = team.book([entry(1, 1)], "2035-04-02")
+    set_clock("2035-08-01T12:00:00Z")
+    team = signed_in_team()
+    team.expect_kept_out(id, "1/1", "already_booked")
+
+    // That work doesn't count against a package that was surveyed after it.
+    later = team.book([entry(1, 1)], "2035-09-03")
+    expect team.withdraw(later, "pier/1/1").status() == 200
+    expect team.reinstate(later, "pier/1/1").status() == 200
+  })
+}
+
+test "a stone stays out while its week is closed, or the limits leave it no room" {
+  with_server(() => {
+    team = new_team(wall: low_pier())
+    id = team.book([entry(1, 1), entry(1, 3)])
+    expect team.withdraw(id, "pier/1/3").status() == 200
+    expect team.postpone(id, ["pier/1/1"], "2035-04-09", 2).status() == 200
+    expect team.close([("2035-04-08", "2035-04-08")]).status() == 200
+    team.expect_kept_out(id, "1/3", "week_closed")
+    team.set_limits(Limits { ..usual_limits, clearance_mm: 900 })
+    team.expect_kept_out(id, "1/3", "clash")
+
+    team.set_limits(usual_limits)
+    expect team.close([]).status() == 200
+    expect team.reinstate(id, "pier/1/3", 3).status() == 200
+    expect team.postpone(id, ["pier/1/3"], "2035-04-09", 4).status() == 200
+    expect team.withdraw(id, "pier/1/3", 5).status() == 200
+    team.set_limits(Limits { ..usual_limits, max_out_per_wall: 1 })
+    team.expect_kept_out(id, "1/3", "stage_full")
+  })
+}
+
+test "a stone stays out if its own package has moved a neighbor to it, or a support past it" {
+  with_server(() => {
+    team = new_team(wall: low_pier())
+    (place, monday) = each(("1/2", "2035-04-09"), ("2/1", "2035-06-04"))
+    id = team.book_all_but("pier/{place}")
+    expect team.postpone(id, ["pier/1/1"], monday, 2).status() == 200
+    team.expect_kept_out(id, place, "clash")
+  })
+}
+
+test "a stone isn't put back under one of its own package that would come out first" {
+  with_server(() => {
+    team = new_team(wall: low_pier())
+    id = team.book_all_but("pier/2/1")
+    expect team.postpone(id, ["pier/1/2"], "2035-06-04", 2).status() == 200
+    expect team.withdraw(id, "pier/1/2", 3).status() == 200
+    expect team.reinstate(id, "pier/2/1", 4).status() == 200
+    team.expect_kept_out(id, "1/2", "clash")
+  })
+}
+
+test "of a reinstatement and a rival change at the same time, only one goes through" {
+  with_server(() => {
+    team = new_team(wall: low_pier())
+    id = team.book_all_but("pier/2/1")
+    (draft, rival) = (team.upload([entry(2, each(1, 2))], "2035-04-30"), each(0..5))
+    replies = simulate(only: [], () => tasks.map_index(2, i => match (i, rival) {
+      (0, _) | (_, 0) => team.reinstate(id, "pier/2/1")
+      (_, 1) => team.approve(draft)
+      (_, 2) => team.postpone(id, ["pier/1/2"], "2035-04-23", 2)
+      (_, 3) => team.close([("2035-04-30", "2035-04-30")])
+      else => team.caretaker.put("/walls/pier", json.encode(wall_of([[600, 600, 600], [800]])))
+    }))
+
+    expect replies.map(reply => reply.status()).sorted() == [200, 409]
   })
 }
