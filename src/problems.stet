@@ -47,6 +47,8 @@ pub fn not_put_back(obstacle: Obstacle) -> Error {
     :clash(stone) => about(stone, "clash", "is now too near to approved work")
     :stage_full(stone) => about(stone, "stage_full", "was in a stage that's now full")
     :week_closed(stone) => about(stone, "week_closed", "was in a week that's now closed")
+    :carries_approved_work(upper) =>
+      about_booking(upper, "carries_approved_work", "rests on that stone, and would go before it")
     else => refused(obstacle)
   }
 }

@@ -292,6 +292,36 @@ test "a stone isn't put back under one of its own package that would come out fi
   })
 }
 
+test "a stone may go back under another package's earlier work, as it could be surveyed again" {
+  with_server(() => {
+    team = new_team(wall: low_pier())
+    is_upper_first = each(true, false)
+    if is_upper_first { _ = team.book([entry(2, 1)]) }
+    lower = team.book([entry(1, 1)], "2035-05-07")
+    expect team.withdraw(lower, "pier/1/1").status() == 200
+    if not is_upper_first { _ = team.book([entry(2, 1)]) }
+    expect team.reinstate(lower, "pier/1/1").status() == 200
+  })
+}
+
+test "withdrawing two stones in turn doesn't get a support postponed past the stone on it" {
+  with_server(() => {
+    team = new_team(wall: low_pier())
+    (lower, upper) = (team.book([entry(1, 1)]), team.book([entry(2, 1)]))
+    expect team.withdraw(upper, "pier/2/1").status() == 200
+    expect team.postpone(lower, ["pier/1/1"], "2035-05-07").status() == 200
+    team.expect_kept_out(upper, "2/1", "clash")
+
+    expect team.withdraw(lower, "pier/1/1", 2).status() == 200
+    expect team.reinstate(upper, "pier/2/1").status() == 200
+    reply = team.reinstate(lower, "pier/1/1", 3)
+    expect refusal(reply) == "carries_approved_work 2/1" and reply.text_at("package") == upper
+
+    expect team.postpone(upper, ["pier/2/1"], "2035-05-21", 3).status() == 200
+    expect team.reinstate(lower, "pier/1/1", 3).status() == 200
+  })
+}
+
 test "of a reinstatement and a rival change at the same time, only one goes through" {
   with_server(() => {
     team = new_team(wall: low_pier())

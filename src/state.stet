@@ -344,6 +344,12 @@ pub fn State.reinstate(edit self, id: Str, stone: StoneId, revision: Int, by: Si
   approval.check_put_back(removal, package.plan.limits.clearance_mm, site)
 
   package.reinstate(removal, by)
+
+  // If it was postponed while a stone on it was withdrawn, that one may have been put back first.
+  was = Removal { ..removal, week: package.first_approved_week(removal) }
+  undermined = @first_booking(was.week, upper => Move { was, now: removal }.undermines(upper))
+  if undermined is some(booking) { fail Obstacle.carries_approved_work(booking) }
+
   @packages.put(id, package)
 }
 
