@@ -102,6 +102,25 @@ test "whatever fails, an acknowledged withdrawal is kept, and a stone is never c
   })
 }
 
+test "whatever fails, an acknowledged reinstatement is kept, and its rival is never approved too" {
+  with_server(() => {
+    team = new_team()
+    id = team.book([entry(1, 1)])
+    expect team.withdraw(id, "pier/1/1").status() == 200
+    rival = team.upload([entry(1, 1)])
+    replies = simulate(() => tasks.map_index(2, i => {
+      if i == 0 { team.reinstate(id, "pier/1/1") } else { team.approve(rival) }
+    }))
+
+    list = team.mason.get("/packages/{id}/cutting-list")
+    is_back = list.int_at("stones.size") == 1
+    expect list.int_at("withdrawn.size") == if is_back { 0 } else { 1 }
+    if replies[0].end is :status(200) { expect is_back }
+    _ = team.approve(rival)
+    expect (team.mason.get("/packages/{rival}/cutting-list").status() == 200) != is_back
+  })
+}
+
 test "whatever fails, an acknowledged postponement is kept, and none is half made" {
   with_server(() => {
     team = new_team()

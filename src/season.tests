@@ -22,6 +22,8 @@ type Step =
   | approve(Few)
   | decline(Few)
   | withdraw(Few)
+  | reinstate(Few)
+  | overtake_withdrawn(Few, Picks, Few)
   | postpone(Few, Few)
   | close(Few, Few)
   | replan(Few)
@@ -51,17 +53,27 @@ data Sheet is Json { stage: Int, first_day: Date, stones: List<Shown> }
 data Sheets is Json { stages: List<Sheet> }
 
 // A stone on a stage sheet, with the day numbers on which it comes out and on which it has cured.
-data Job { package: Text, stage: Int, shown: Shown, out: Int, cured: Int }
+// `delay` is how many days it has been postponed by.
+data Job { package: Text, stage: Int, shown: Shown, out: Int, cured: Int, delay: Int = 0 }
 
 fn Job.mark(self) -> Text { @shown.cut.value.stone }
 
 fn Job.is_out_on(self, day_number: Int) -> Bool { @out <= day_number < @out + 7 }
+
+// This goes by the sheets' measurements, which stay true of finished work when its marks don't.
+fn Job.lies_on(self, lower: Job) -> Bool {
+  (above, below) = (@shown, lower.shown)
+  above.from_bottom_mm == below.from_bottom_mm + below.cut.value.height_mm + pier().joint_mm
+    and above.from_left_mm < below.from_left_mm + below.cut.value.length_mm
+    and below.from_left_mm < above.from_left_mm + above.cut.value.length_mm
+}
 
 type Season {
   team: Team,
   wall: Wall = pier(),
   limits: Limits = usual_limits,
   drafts: List<Text> = [],
+  survey_mondays: Map<Text, Int> = Map(),
   declined: Set<(Text, Text)> = Set(),
   jobs: List<Job> = [],
   withdrawn: List<Job> = [],
@@ -69,6 +81,8 @@ type Season {
 }
 
 fn today() -> Int { time.date(Clock.now()).day_number() }
+
+fn this_monday() -> Int { today() - (time.date(Clock.now()).weekday() - 1) }
 
 fn in_weeks(count: Int) -> Text { "{Date.from_day_number(today() + 7 * count)}" }
 
@@ -88,6 +102,14 @@ fn Season.take_step(edit self, step: Step) {
       @declined.add((id, listed.stone))
     }
     :withdraw(nth) => if @jobs.get(@jobs.size - nth) is some(job) { @withdraw(copy job) }
+    :reinstate(nth) => if @withdrawn.get(@withdrawn.size - nth) is some(job) {
+      @reinstate(copy job)
+    }
+    :overtake_withdrawn(nth, picks, weeks) => {
+      @take_step(:withdraw(nth))
+      @take_step(:draft_and_approve(picks, weeks))
+      @take_step(:reinstate(1))
+    }
     :postpone(nth, weeks) => if @jobs.get(@jobs.size - nth) is some(job) {
       @postpone(copy job, weeks)
     }
@@ -120,6 +142,7 @@ fn Season.upload(edit self, picks: Picks, weeks: Few) -> Text {
   stones = [picks.first, picks.second else picks.first, picks.third else picks.first]
   id = @team.upload(stones.map(pick => entry(pick.course, pick.position)), in_weeks(weeks - 1))
   @drafts.insert(0, id)
+  @survey_mondays[id] = this_monday()
   id
 }
 
@@ -135,8 +158,7 @@ fn Season.correct(edit self, change: fn(edit Wall)) {
     @wall = wall
   } else {
     // The stone that it names has to be one whose work hadn't cured when this week began.
-    monday = today() - (time.date(Clock.now()).weekday() - 1)
-    expect @jobs.any(job => job.cured > monday and job.mark() == reply.text_at("stone"))
+    expect @jobs.any(job => job.cured > this_monday() and job.mark() == reply.text_at("stone"))
   }
 }
 
@@ -210,6 +232,57 @@ fn Season.withdraw(edit self, job: Job) {
     == left.map(other => other.shown.cut.value)
 }
 
+// Why a withdrawn stone has to stay out, or none if it has to be put back.
+fn Season.why_kept_out(self, job: Job) -> Text? {
+  if job.out <= today() { return "stage_begun" }
+  now = @as_recorded(job)
+  if now != Shown { ..job.shown, contacts: now.contacts } { return "stone_changed" }
+  if @jobs.any(other => other.mark() == job.mark() and other.cured > @survey_mondays[job.package]) {
+    return "already_booked"
+  }
+
+  if @jobs.any(other => {
+    now.contacts.touches.has(other.mark())
+      and other.cured > job.out
+      and (other.out < job.cured or now.contacts.rests_on.has(other.mark()))
+  }) {
+    return "clash"
+  }
+
+  if @jobs.count(other => other.out == job.out) >= @limits.max_out_per_wall { return "stage_full" }
+  if @closed_day is some(closed) and job.is_out_on(closed) { return "week_closed" }
+  ahead = @jobs.filter(upper => upper.lies_on(job) and upper.out < job.cured)
+  if ahead.any(upper => upper.package == job.package) { return "clash" }
+  if ahead.any(upper => upper.out >= job.cured - job.delay) { return "carries_approved_work" }
+  none
+}
+
+fn Season.reinstate(edit self, job: Job) {
+  (id, expected) = (job.package, @why_kept_out(job))
+  reply = @team.reinstate(id, job.mark(), @draft(id).revision)
+  if expected is some(problem) {
+    expect reply.text_at("error") == problem
+    return
+  }
+
+  expect reply.status() == 200
+  @withdrawn.retain(other => other != job)
+  before = @jobs.filter(other => other.package == id)
+  var after = List<Job>()
+  for sheet in json.decode<Sheets>(@team.mason.get("/packages/{id}/stage-sheets").body).stages {
+    for shown in sheet.stones {
+      was = before.first_where(other => other.shown.cut == shown.cut) else job
+      expect shown.cut == was.shown.cut and sheet.first_day.day_number() == was.out
+      after.push(Job { ..was, stage: sheet.stage })
+    }
+  }
+
+  expect after.size == before.size + 1 and after.filter(each => each.mark() != job.mark()) == before
+  expect json.decode<Cuts>(@team.mason.get("/packages/{id}/cutting-list").body).stones
+    == after.map(each => each.shown.cut.value)
+  @jobs = @jobs.filter(other => other.package != id) + after
+}
+
 fn Season.close(edit self, day_number: Int) {
   date = "{Date.from_day_number(day_number)}"
   reply = @team.close([(date, date)])
@@ -255,7 +328,14 @@ fn Season.postpone(edit self, named: Job, weeks: Few) {
       was = before.first_where(job => job.shown.cut == shown.cut) else panic("it was booked")
       expect out == was.out or (out > was.out and (was == named or was.out > named.out))
       expect was != named or out >= first_day
-      @jobs.push(Job { ..was, stage: sheet.stage, out, cured: out + was.cured - was.out })
+      days = out - was.out
+      @jobs.push(Job {
+        ..was,
+        stage: sheet.stage,
+        out,
+        cured: was.cured + days,
+        delay: was.delay + days,
+      })
     }
   }
 
@@ -270,14 +350,17 @@ fn Season.postpone(edit self, named: Job, weeks: Few) {
   }
 }
 
+fn Season.as_recorded(self, job: Job) -> Shown {
+  json.decode<Shown>(@team.mason.get(job.mark().replace("pier/", "/walls/pier/stones/")).body)
+}
+
 // Compares the work that is still to cure with the wall as it's recorded today.
 fn Season.check_open_jobs(self) {
   open = @jobs.filter(job => job.cured > today())
   expect Set.of(open.map(job => job.mark())).size == open.size
   for job in open {
     expect job.out + 7 <= today() or @closed_day is not some(closed) or not job.is_out_on(closed)
-    path = job.mark().replace("pier/", "/walls/pier/stones/")
-    now = json.decode<Shown>(@team.mason.get(path).body)
+    now = @as_recorded(job)
     expect now == Shown { ..job.shown, contacts: now.contacts }
     for other in open.filter(other => now.contacts.touches.has(other.mark())) {
       expect job.cured <= other.out or other.cured <= job.out
