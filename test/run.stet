@@ -16,6 +16,15 @@ fn withdraw_first_stone(engineer: web.Client, id: Str) {
   if stages.size != 1_999 or stages[0].stage != 2 { panic("the other stages have changed") }
 }
 
+// It's checked against 19,999 neighbors.
+fn put_first_stone_back(engineer: web.Client, id: Str) {
+  _ = engineer.post("/packages/{id}/stones/parapet/1/1/reinstatement", :json(`{"revision":2}`))
+  stages = engineer.get_json<Sheets>("/packages/{id}/stage-sheets").stages
+  if stages.size != 2_000 or stages[0].stones != [Line { stone: "parapet/1/1" }] {
+    panic("the stone isn't back in its stage")
+  }
+}
+
 data Period is Json { from: Text, to: Text }
 data Moves is Json { moved: List<Line> }
 
@@ -72,6 +81,7 @@ fn main() {
 
   withdraw_first_stone(engineer, ids[0])
   postpone_every_stone(engineer, ids[9])
+  put_first_stone_back(engineer, ids[0])
   unmark_every_stone(engineer)
   stop(edit server)
 }
