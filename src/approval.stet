@@ -41,6 +41,11 @@ pub fn check(package: Package, site: Site, today: Date) {
 // just its wall's work, and that includes the rest of its own package.
 pub fn check_put_back(removal: Removal, own_clearance: Clearance, site: Site) {
   proved require every other in site.booked { other.wall == removal.wall }
+  spec clearance = max(site.limits.clearance_mm, own_clearance)
+  claim succeeds
+    == (is_available(removal, site.walls, site.booked)
+      and staging.is_clear(removal, site.booked, clearance, site.closures)
+      and number_out(site.booked, removal.wall, removal.week) < site.limits.max_out_per_wall)
 
   limits = Limits { ..site.limits, clearance_mm: max(site.limits.clearance_mm, own_clearance) }
   check_stone(removal, site.walls, site.booked)

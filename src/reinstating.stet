@@ -7,9 +7,21 @@ pub fn Package.removal_of(self, gone: Withdrawal) -> Removal? {
   Removal { wall: gone.stone.wall, stone, week: gone.week, curing_days: @plan.limits.curing_days }
 }
 
+pub spec fn Package.has_withdrawn(self, removal: Removal) -> Bool {
+  @withdrawals.any(gone => @removal_of(gone) == removal)
+}
+
 // What putting this stone back would add to the plan. It fails if the package itself rules that
 // out.
 pub fn Package.to_put_back(self, stone: StoneId, revision: Int, today: Date) -> Removal {
+  claim if succeeds {
+    @is_approved()
+      and revision == @revision
+      and result.id() == stone
+      and @has_withdrawn(result)
+      and today.day_number() < weeks.day_number_of_monday(result.week)
+  }
+
   @check_is_approved()
   if revision != @revision { fail Obstacle.other_revision }
   gone =
@@ -20,12 +32,24 @@ pub fn Package.to_put_back(self, stone: StoneId, revision: Int, today: Date) -> 
 
 // This knows nothing of the walls or other packages. `State.reinstate` checks against those.
 pub fn Package.reinstate(edit self, removal: Removal, by: Signature) {
-  proved require @withdrawals.any(gone => @removal_of(gone) == removal)
+  proved require @has_withdrawn(removal)
+
+  claim if succeeds {
+    @only_adds(removal, old self, by) and @revision == old @revision + 1
+  }
+
+  // So no stage gets another number.
+  claim if succeeds {
+    every week: Week {
+      @stage_weeks().has(week) == (old self).stage_weeks().has(week)
+    }
+  }
 
   stone = removal.id()
+  standing = @withdrawals.filter(gone => @removal_of(gone) != removal)
   if not @plan.insert(@old_position(stone), removal) { fail Obstacle.clash(stone) }
   @refusals.retain(refusal => refusal.stone != stone)
-  @withdrawals.retain(gone => gone.stone != stone)
+  @withdrawals = standing
   if removal.stone.is_structural { @sign_offs[stone] = by }
   @reinstated[stone] = by
   @revision += 1
@@ -40,4 +64,47 @@ fn Package.old_position(self, stone: StoneId) -> Size {
     course = other.stone.place.course
     course < stone.place.course or (course == stone.place.course and earlier.has(other.id()))
   })
+}
+
+// Whether this package is as it `was`, but for that stone having been put back.
+pub fn Package.only_adds(self, removal: Removal, was: Package, by: Signature) -> Bool {
+  // A new field won't compile until it's listed here.
+  Package {
+    upload,
+    revision,
+    plan,
+    refusals,
+    sightings,
+    sign_offs,
+    approval,
+    withdrawals,
+    postponed,
+    reinstated,
+  } = self
+
+  stone = removal.id()
+  sign_off = if removal.stone.is_structural { some(by) } else { was.sign_offs.get(stone) }
+  plan.removals.has(removal)
+    and plan.removals.filter(other => other != removal) == was.plan.removals
+    and refusals == was.refusals.filter(refusal => refusal.stone != stone)
+    and withdrawals == was.withdrawals.filter(gone => was.removal_of(gone) != removal)
+    and reinstated.get(stone) == by
+    and differ_only_at(stone, was.reinstated, reinstated)
+    and differ_only_at(stone, was.sign_offs, sign_offs)
+    and sign_offs.get(stone) == sign_off
+    and revision > was.revision
+    and plan.limits == was.plan.limits
+    and upload == was.upload
+    and sightings == was.sightings
+    and approval == was.approval
+    and postponed == was.postponed
+}
+
+fn differ_only_at(
+  one: StoneId,
+  was: Map<StoneId, Signature>,
+  now: Map<StoneId, Signature>,
+) -> Bool {
+  was.all((stone, by) => stone == one or now.get(stone) == by)
+    and now.all((stone, _) => stone == one or was.has(stone))
 }

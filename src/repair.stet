@@ -65,7 +65,8 @@ pub type Site {
   pub closures: Closures = [],
 }
 
-pub type NewDraft = Package where it.approval is none and it.sign_offs.is_empty()
+pub type NewDraft = Package
+  where it.approval is none and it.sign_offs.is_empty() and it.withdrawals.is_empty()
 
 // The stones of its survey that a package will never take.
 pub data LeftOut { declined: List<StoneId> = [], renumbered: List<StoneId> = [] }
@@ -248,6 +249,11 @@ pub fn Package.withdraw(edit self, stone: StoneId, revision: Int, by: Signature)
   claim if succeeds {
     @refusals == old @refusals + [Refusal { stone, reason: :withdrawn }]
       and @plan.removals == (old @plan).removals.filter(removal => removal.id() != stone)
+  }
+
+  // It's kept just as it was planned, so that it can be put back.
+  claim every removal in (old @plan).removals {
+    if succeeds and removal.id() == stone { @has_withdrawn(removal) }
   }
 
   // So no stage gets another number.

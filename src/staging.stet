@@ -62,6 +62,19 @@ pub fn Plan.without(self, stone: StoneId) -> Plan {
 // Adds a stone at this position, or returns false if that would break the plan's claims.
 pub fn Plan.insert(edit self, at: Size, removal: Removal) -> Bool {
   proved require at <= @removals.size and removal.curing_days == @limits.curing_days
+  claim result == every other in old @removals {
+    not is_same_stone(removal, other)
+      and are_apart(removal, other, @limits.clearance_mm)
+      and waits_for_support(removal, other)
+      and waits_for_support(other, removal)
+  }
+
+  claim if result {
+    @removals == (old @removals)[..at] + [removal] + (old @removals)[at..]
+      and @removals.filter(other => other != removal) == old @removals
+  } else {
+    @removals == old @removals
+  }
 
   if @removals.any(other => {
     other.id() == removal.id()

@@ -332,17 +332,46 @@ pub fn State.postpone(edit self, id: Str, wanted: Postponement, by: Signature) -
 }
 
 pub fn State.reinstate(edit self, id: Str, stone: StoneId, revision: Int, by: Signature) {
+  spec this_week = weeks.week_of(time.date(by.at))
+  claim if (old self).keeps_packages_apart() { @keeps_packages_apart() }
+  claim if (old self).books_stones_once() and (old self).starts_after_approval() {
+    @books_stones_once()
+  }
+
+  claim if (old self).starts_after_approval() { @starts_after_approval() }
+  claim if (old self).matches_walls(this_week) { @matches_walls(this_week) }
+  claim if (old self).avoids(@closures, this_week) { @avoids(@closures, this_week) }
+  claim @keeps_supports_first(old self)
+  claim @adds_only_within_limit(old self)
+  claim @packages.differs_only_at(old @packages, id)
+
+  claim if succeeds {
+    (old @packages).row(id) is some(was)
+      and @packages.row(id) is some(now)
+      and was.is_approved()
+      and was.revision == revision
+      and any back in was.withdrawals {
+        back.stone == stone
+          and time.date(by.at) < weeks.monday(back.week)
+          and was.removal_of(back) is some(removal)
+          and now.only_adds(removal, was, by)
+      }
+  }
+
   var package = error.found(@packages.get(id))
   today = time.date(by.at)
   removal = package.to_put_back(stone, revision, today)
 
-  // Work that has been done since the survey counts too, so that no stone is replaced twice.
-  since = min(package.upload.week(), weeks.week_of(today))
+  // Work that has been done since the survey counts too, so that no stone is replaced twice. If the
+  // clock was set back, the survey may not be the earliest of these.
+  approved = package.approval else panic("it has just been checked")
+  since = min(package.upload.week(), weeks.week_of(min(time.date(approved.at), today)))
   booked = @booked_after(since, Set.of([removal.wall]))
   limits = @limits else panic("a package was approved under them")
   site = Site { walls: @walls, limits, booked, closures: @closures }
   approval.check_put_back(removal, package.plan.limits.clearance_mm, site)
 
+  spec before = package
   package.reinstate(removal, by)
 
   // If it was postponed while a stone on it was withdrawn, that one may have been put back first.
@@ -350,7 +379,15 @@ pub fn State.reinstate(edit self, id: Str, stone: StoneId, revision: Int, by: Si
   undermined = @first_booking(was.week, upper => Move { was, now: removal }.undermines(upper))
   if undermined is some(booking) { fail Obstacle.carries_approved_work(booking) }
 
+  prove every other: Removal {
+    if @has_approved(other) { can_go_back_beside(removal, before, other) }
+  }
+
+  prove @number_approved(removal.wall, removal.week) < limits.max_out_per_wall
+
+  spec after = package
   @packages.put(id, package)
+  proof a_return_keeps_the_rules(old self, self, id, before, after, removal)
 }
 
 pub const database = saved_state.Database<State>.new()
@@ -456,7 +493,11 @@ pub State is saved_state.Stored {
 
     if not tx.skips_proof {
       proved require if before.keeps_packages_apart() { after.keeps_packages_apart() }
-      proved require if before.books_stones_once() { after.books_stones_once() }
+      proved require if before.starts_after_approval() { after.starts_after_approval() }
+      proved require if before.books_stones_once() and before.starts_after_approval() {
+        after.books_stones_once()
+      }
+
       proved require after.adds_only_within_limit(before)
       proved require after.keeps_supports_first(before)
 
@@ -504,9 +545,9 @@ fn is_one_withdrawal(was: Package, now: Package, tx: Tx) -> Bool {
   last = withdrawals.last() else return false
   is_by_engineer(last.by, tx)
     and time.date(tx.now) < weeks.monday(last.week)
-    and was.plan.removals.any(
-      removal => removal.id() == last.stone and was.removal_of(last) == removal
-    )
+    and was.plan.removals.any(removal => {
+      removal.id() == last.stone and removal.week == last.week and last.as_approved == removal.stone
+    })
     and withdrawals == was.withdrawals + [last]
     and refusals == was.refusals + [Refusal { stone: last.stone, reason: :withdrawn }]
     and plan.removals == was.plan.removals.filter(removal => removal.id() != last.stone)
@@ -568,53 +609,13 @@ fn is_postponement(was: Package, now: Package, tx: Tx) -> Bool {
 // Whether all that has happened is that the engineer making this change has put back one withdrawn
 // stone, as it was, in a stage that is still to come.
 fn is_one_reinstatement(was: Package, now: Package, tx: Tx) -> Bool {
-  // A new field won't compile until it's listed here.
-  Package {
-    upload,
-    revision,
-    plan,
-    refusals,
-    sightings,
-    sign_offs,
-    approval,
-    withdrawals,
-    postponed,
-    reinstated,
-  } = now
-
-  planned = Set.of(plan.removals)
-  was.is_approved()
-    and revision > was.revision
-    and plan.limits == was.plan.limits
-    and upload == was.upload
-    and sightings == was.sightings
-    and approval == was.approval
-    and postponed == was.postponed
-    and was.withdrawals.any(back => {
-      was.removal_of(back) is some(removal)
-        and planned.has(removal)
-        and time.date(tx.now) < weeks.monday(removal.week)
-        and plan.removals.filter(other => other != removal) == was.plan.removals
-        and refusals == was.refusals.filter(refusal => refusal.stone != back.stone)
-        and withdrawals == was.withdrawals.filter(gone => gone.stone != back.stone)
-        and reinstated.get(back.stone) is some(by)
-        and is_by_engineer(by, tx)
-        and differ_only_at(back.stone, was.reinstated, reinstated)
-        and if removal.stone.is_structural {
-          sign_offs.get(back.stone) == by and differ_only_at(back.stone, was.sign_offs, sign_offs)
-        } else {
-          sign_offs == was.sign_offs
-        }
-    })
-}
-
-fn differ_only_at(
-  one: StoneId,
-  was: Map<StoneId, Signature>,
-  now: Map<StoneId, Signature>,
-) -> Bool {
-  was.all((stone, by) => stone == one or now.get(stone) == by)
-    and now.all((stone, _) => stone == one or was.has(stone))
+  was.is_approved() and was.withdrawals.any(back => {
+    now.reinstated.get(back.stone) is some(by)
+      and is_by_engineer(by, tx)
+      and time.date(tx.now) < weeks.monday(back.week)
+      and was.removal_of(back) is some(removal)
+      and now.only_adds(removal, was, by)
+  })
 }
 
 // Whether each signature that the package has gained is that of the engineer making this change.

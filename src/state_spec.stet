@@ -54,6 +54,21 @@ spec fn repeats_only_finished_work(later: Package, earlier: Package) -> Bool {
   }
 }
 
+// No stone is, or was withdrawn from, a week that had begun before its package's day of approval.
+// So two packages can't each have finished with a stone before the other was approved.
+spec fn State.starts_after_approval(self) -> Bool {
+  every id: Text {
+    if @packages.row(id) is some(package) { has_no_early_week(package) }
+  }
+}
+
+spec fn has_no_early_week(package: Package) -> Bool {
+  by = package.approval else return package.withdrawals.is_empty()
+  day = time.date(by.at).day_number()
+  (every removal in package.plan.removals { day <= weeks.day_number_of_monday(removal.week) })
+    and every gone in package.withdrawals { day <= weeks.day_number_of_monday(gone.week) }
+}
+
 // Each approved stone that waited for one under it, in any package, still does.
 spec fn State.keeps_supports_first(self, before: State) -> Bool {
   every a: Text {
@@ -64,22 +79,29 @@ spec fn State.keeps_supports_first(self, before: State) -> Bool {
           and lower.is_approved()
           and @packages.row(a) is some(upper_now)
           and @packages.row(b) is some(lower_now) {
-        still_waits(upper.plan, lower.plan, upper_now.plan, lower_now.plan)
+        still_waits(upper.plan, lower, upper_now.plan, lower_now.plan)
       }
     }
   }
 }
 
-// Any stone that is now ahead of its support already was.
-spec fn still_waits(upper: Plan, lower: Plan, upper_now: Plan, lower_now: Plan) -> Bool {
+// Any stone that is now ahead of its support already was. A support that has been put back
+// counts as having been in the week that it was first approved for.
+spec fn still_waits(upper: Plan, lower: Package, upper_now: Plan, lower_now: Plan) -> Bool {
   every above in upper_now.removals {
     every below in lower_now.removals {
-      waits_for_support(above, below) or any a in upper.removals {
-        any b in lower.removals {
-          is_same_stone(a, above) and is_same_stone(b, below) and not waits_for_support(a, b)
-        }
-      }
+      waits_for_support(above, below)
+        or any a in upper.removals { is_same_stone(a, above) and was_ahead(a, below, lower) }
     }
+  }
+}
+
+spec fn was_ahead(above: Removal, below: Removal, lower: Package) -> Bool {
+  if lower.plan.removals.any(b => is_same_stone(b, below)) {
+    lower.plan.removals.any(b => is_same_stone(b, below) and not waits_for_support(above, b))
+  } else {
+    lower.has_withdrawn(below)
+      and not waits_for_support(above, Removal { ..below, week: lower.first_approved_week(below) })
   }
 }
 
@@ -213,8 +235,8 @@ proof fn moves_keep_the_rules(
       (every removal in other.plan.removals { others.has_approved(removal) })
         and (repeats_only_finished_work(other, now) or not repeats_only_finished_work(other, was))
         and (repeats_only_finished_work(now, other) or not repeats_only_finished_work(was, other))
-        and still_waits(other.plan, was.plan, other.plan, now.plan)
-        and still_waits(was.plan, other.plan, now.plan, other.plan)
+        and still_waits(other.plan, was, other.plan, now.plan)
+        and still_waits(was.plan, other, now.plan, other.plan)
     }
   }
 
@@ -237,6 +259,112 @@ proof fn moves_keep_the_rules(
   }
 }
 
+// All that a stone that's put back in this package needs of another approved stone.
+spec fn can_go_back_beside(removal: Removal, package: Package, other: Removal) -> Bool {
+  first = Removal { ..removal, week: package.first_approved_week(removal) }
+  are_apart(removal, other, 0)
+    and waits_for_support(removal, other)
+    and (waits_for_support(other, removal) or not waits_for_support(other, first))
+    and if is_same_stone(removal, other) {
+      package.approval is some(approval)
+        and has_cured_by(other, time.date(package.upload.by.at))
+        and has_cured_by(other, time.date(approval.at))
+        and cures_before(other, removal)
+    } else {
+      true
+    }
+}
+
+proof fn a_return_repeats_only_finished_work(
+  was: Package,
+  now: Package,
+  other: Package,
+  removal: Removal,
+) {
+  require was.is_approved(), other.is_approved(), has_no_early_week(was), has_no_early_week(other)
+  require now.approval == was.approval, now.upload == was.upload
+  require every each in now.plan.removals { each == removal or was.plan.removals.has(each) }
+  require every each in other.plan.removals { can_go_back_beside(removal, was, each) }
+  require repeats_only_finished_work(was, other) or repeats_only_finished_work(other, was)
+
+  claim repeats_only_finished_work(now, other) or repeats_only_finished_work(other, now)
+}
+
+proof fn a_return_keeps_the_rules(
+  before: State,
+  after: State,
+  id: Str,
+  was: Package,
+  now: Package,
+  removal: Removal,
+) {
+  require before.packages.row(id) is some(row) and identical(row, was),
+    was.is_approved(),
+    was.has_withdrawn(removal)
+  require after.packages.row(id) is some(row) and identical(row, now),
+    now.approval == was.approval,
+    now.upload == was.upload
+  require after.packages.differs_only_at(before.packages, id)
+  require every each: Removal {
+    now.plan.removals.has(each) == (each == removal or was.plan.removals.has(each))
+  }
+
+  require every each in was.plan.removals { not is_same_stone(each, removal) }
+  require every gone in now.withdrawals { was.withdrawals.has(gone) }
+  require every other: Removal {
+    if before.has_approved(other) { can_go_back_beside(removal, was, other) }
+  }
+
+  require every wall: Text {
+    every week: Int {
+      number_out(now.plan.removals, wall, week)
+        == number_out(was.plan.removals, wall, week) + number_out([removal], wall, week)
+    }
+  }
+
+  require after.limits is some(limits)
+    and before.number_approved(removal.wall, removal.week) < limits.max_out_per_wall
+
+  claim if before.starts_after_approval() { after.starts_after_approval() }
+  claim if before.books_stones_once() and before.starts_after_approval() {
+    after.books_stones_once()
+  }
+
+  claim after.keeps_supports_first(before)
+  claim after.adds_only_within_limit(before)
+
+  prove every other_id: Text {
+    if other_id != id and before.packages.row(other_id) is some(other) and other.is_approved() {
+      (every each in other.plan.removals {
+        before.has_approved(each) and can_go_back_beside(removal, was, each)
+      })
+        and still_waits(other.plan, was, other.plan, now.plan)
+        and still_waits(was.plan, other, now.plan, other.plan)
+    }
+  }
+
+  prove every other_id: Text {
+    if other_id != id
+        and before.packages.row(other_id) is some(other)
+        and other.is_approved()
+        and before.books_stones_once()
+        and before.starts_after_approval() {
+      repeats_only_finished_work(now, other) or repeats_only_finished_work(other, now)
+    }
+  } by {
+    if before.packages.row(other_id) is some(other) {
+      a_return_repeats_only_finished_work(was, now, other, removal)
+    }
+  }
+
+  prove every wall: Text {
+    every week: Int {
+      after.number_approved(wall, week)
+        == before.number_approved(wall, week) + number_out([removal], wall, week)
+    }
+  }
+}
+
 // Whether a removal hadn't cured by the start of this week, or of the survey's week.
 spec fn is_recent(removal: Removal, upload: Upload, today: Date) -> Bool {
   removal.cured_week() > weeks.week_of(today)
@@ -254,6 +382,7 @@ spec fn State.has_approved(self, removal: Removal) -> Bool {
 pub proof fn a_new_state_keeps_the_rules(week: Int) {
   claim State {}.keeps_packages_apart()
   claim State {}.books_stones_once()
+  claim State {}.starts_after_approval()
   claim State {}.matches_walls(week)
   claim State {}.avoids(State {}.closures, week)
 }
