@@ -64,6 +64,7 @@ caretaker or a surveyor may. The admin only manages accounts. "All" is everyone 
 | `DELETE /packages/:id/stones/:wall/:course/:position` | engineer | Declines a stone |
 | `POST /packages/:id/approval` | engineer | Approves the package |
 | `POST /packages/:id/stones/:wall/:course/:position/withdrawal` | engineer | Withdraws an approved stone before its stage. Takes the `revision` |
+| `POST /packages/:id/stones/:wall/:course/:position/reinstatement` | engineer | Puts a withdrawn stone back before its stage. Takes the `revision` |
 | `POST /packages/:id/postponement` | engineer | Moves approved stones later, or previews that |
 | `GET /packages/:id/cutting-list`, `…/cutting-list.csv`, `…/stage-sheets` | all | Once it's approved |
 | `GET /healthz` | | Whether it's up |
@@ -88,6 +89,17 @@ keeps its weeks, and a stone under it may still be surveyed and go later.
 A withdrawn stone leaves the stage sheets and both forms of the cutting list. The sheets and the JSON
 list give the package's `revision`, and as `withdrawn` the marks in the order withdrawn, so that a
 copy that's out of date can be told from the current one.
+
+A stone that's put back returns to the week from which it was withdrawn, and to its old place on the
+paperwork. It shows `reinstated`, with `by` and `at` for the latest time. For a structural stone, the
+request is also that engineer's approval of it. It gets 409 `stone_changed` if its wall's record no
+longer has it as it was approved. **A stone that was withdrawn before the service could put stones
+back gets `stone_changed` too,** since its sizes weren't kept. It needs a new survey.
+
+A withdrawn stone books nothing, so its week may be lost. Putting it back then gets 409
+`already_booked`, `clash`, `stage_full` or `week_closed`, under the limits that a postponed stone
+has (below). If it was postponed, and another package's stone on it would have waited for its first
+week but doesn't for this one, it gets `carries_approved_work`, with that `stone` and its `package`.
 
 The closures are up to 200 periods, as in `{"closures":[{"from":"2035-11-01","to":"2036-03-15"}]}`,
 and each includes both dates. A week is closed, on every wall, if any of its days is in one. Staging
@@ -129,7 +141,8 @@ and is then put right, two stones that touch can be approved for the same stage.
   has cured, in one package or across several.
 - Until it has cured, each approved stone has the outline, size and structural mark that its wall's
   record gives it, however the wall is corrected.
-- No stone is approved to come out before an already approved stone that it rests on has cured.
+- No stone is approved or put back to come out before an already approved stone that it rests on has
+  cured.
 - No approved stone whose stage hasn't ended is in a closed week.
 - An approved stone that waits for one under it, in any package, still does after a postponement.
 - No request adds a stone to a week and leaves its wall with more than `max_out_per_wall` out, over
@@ -144,10 +157,12 @@ and is then put right, two stones that touch can be approved for the same stage.
   adds more than one to its count of those. Only an engineer adds an approval, in their own name,
   sets the limits, or unmarks, moves or resizes such a stone.
 - A plan can't change without a new revision. A stone's approval isn't kept if its size or outline
-  in the plan changes, or its week, except by a postponement.
-- An approved package changes only in two ways, each by an engineer in their own name. One stone is
+  in the plan changes, or its week, except by a postponement. A structural stone that's put back is
+  approved by the engineer who does so.
+- An approved package changes only in three ways, each by an engineer in their own name. One stone is
   withdrawn before the Monday of its stage, and the others keep their weeks and approvals. Or stones
   are moved later, from stages that haven't ended, and all keep their approvals and curing time.
+  Or one withdrawn stone is put back as it was, before the Monday of its stage, and no other moves.
 
 These are proved of the functions that do the work. That the routes pass them the right values, and
 send what they return, is only tested.
@@ -165,6 +180,9 @@ send what they return, is only tested.
   approved, unless one of its stones is already booked (see NOTES.md).
 - A withdrawal succeeds just if the package is approved, the revision is current, and the stone is in
   the plan, in a stage that hasn't begun. The weeks by which its stages are numbered stay the same.
+- Putting a stone back needs the current revision, adds one to it, and leaves the weeks by which
+  stages are numbered the same. The stone keeps the larger of the two clearances from the work that
+  it's checked against.
 - A list of closures that's well formed is refused just if it closes an approved stone's week that
   hasn't ended. Staging puts no stone in a closed week.
 - Restaging moves only the named stones and those in weeks after the earliest of them. A named one
@@ -184,8 +202,8 @@ A change that would break one of these saves nothing.
 ## What's only tested
 
 - What the cutting lists and stage sheets say, as JSON and CSV. Generated seasons of uploads,
-  approvals, withdrawals, postponements, closures, corrections, new limits and crashes are judged
-  from that paperwork.
+  approvals, withdrawals, reinstatements, postponements, closures, corrections, new limits and
+  crashes are judged from that paperwork.
 - The marks in a stone's `contacts`, against a drawing of uneven courses on squared paper.
 - Which entries a correction has renumbered, on generated corrections. So that a declined stone
   doesn't come back under another mark is only tested.
@@ -193,11 +211,13 @@ A change that would break one of these saves nothing.
   slow model.
 - That a fair postponement is accepted, which stones its marks name, what `moved` says, and that a
   preview saves nothing. Also which stone and package a refusal gives.
+- That a stone is put back whenever nothing is in its way, and at its old place within its stage.
 - That a fair correction to a wall is accepted, what each role is refused, and which refusal comes
   first.
-- Approvals, withdrawals, postponements, closures, replans and corrections at the same time, crashes,
-  power cuts and full disks.
-- The largest walls, surveys and postponements, through the built server, in test/run.stet.
+- Approvals, withdrawals, reinstatements, postponements, closures, replans and corrections at the
+  same time, crashes, power cuts and full disks.
+- The largest walls, surveys, postponements and reinstatements, through the built server, in
+  test/run.stet.
 - 160,000 booked stones, and 160 of the wordiest surveys, in slow/booked.stet. The gate doesn't run
   that, so after `stet build`:
 
