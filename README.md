@@ -131,7 +131,8 @@ that's sent again with the same `idempotency-key` header makes only one package.
 
 ## What's proved
 
-The proofs take the server library's word for how rows are stored, and for who is signed in.
+The proofs take the server library's word for how rows are stored, and for who is signed in. Below,
+a stone has "cured" after the curing time that its package was planned with, even if today's is longer.
 
 These hold whatever requests are made, and a route that's added later has to prove them too. The
 first four suppose that the clock isn't set back: if it's weeks ahead while a wall is corrected,
@@ -139,57 +140,59 @@ and is then put right, two stones that touch can be approved for the same stage.
 
 - Two approved stones of one wall that touch are never out in the same stage, or before the first
   has cured, in one package or across several.
-- Until it has cured, each approved stone has the outline, size and structural mark that its wall's
+- Until it has cured, each approved stone has the position, size and structural mark that its wall's
   record gives it, however the wall is corrected.
 - No stone is approved or put back to come out before an already approved stone that it rests on has
-  cured.
+  cured. The lower stone can still come out later, if it's approved or put back after the upper one.
 - No approved stone whose stage hasn't ended is in a closed week.
 - An approved stone that waits for one under it, in any package, still does after a postponement.
-- No request adds a stone to a week and leaves its wall with more than `max_out_per_wall` out, over
-  all approved packages. A week may stay over a limit that was lowered later.
+- The number of stones out of a wall in a week, over all approved packages, never rises to more than
+  `max_out_per_wall`. A week may stay over a limit that was lowered later.
 - A mark is in two approved packages only if its first replacement had cured by the day on which
   the second survey was uploaded. An old survey that's uploaded again after that counts as new.
+  This goes by marks, so a stone that corrections renumber can be replaced twice (see REVIEWS.md).
 - A plan keeps the engineer's clearance and curing time within itself, and a stone waits for those
   in its package that it rests on. When it's approved, its limits are the current ones, its first
-  day hasn't passed, and it keeps that clearance from all approved work.
+  day hasn't passed, and it keeps that clearance from all work approved so far.
 - Each stone on a package's survey is either refused, or in the plan once.
-- No package is approved without an approval of each of its structural stones, and no change
-  adds more than one to its count of those. Only an engineer adds an approval, in their own name,
-  sets the limits, or unmarks, moves or resizes such a stone.
-- A plan can't change without a new revision. A stone's approval isn't kept if its size or outline
-  in the plan changes, or its week, except by a postponement. A structural stone that's put back is
-  approved by the engineer who does so.
-- An approved package changes only in three ways, each by an engineer in their own name. One stone is
-  withdrawn before the Monday of its stage, and the others keep their weeks and approvals. Or stones
-  are moved later, from stages that haven't ended, and all keep their approvals and curing time.
-  Or one withdrawn stone is put back as it was, before the Monday of its stage, and no other moves.
+- No package is approved without an approval of each of its structural stones, and no request raises
+  its count of those by more than one. A structural stone that's put back is approved by the
+  engineer who does so.
+- Only an engineer approves, withdraws, postpones or puts back, and it's recorded against their own
+  account. Only an engineer sets the limits or closures, or unmarks, moves or resizes a structural stone.
+- A plan can't change without a new revision. A stone loses its approval if its size or position in
+  the plan changes. It also does if its week changes, unless that's by a postponement.
+- An approved package changes in only three ways:
+  - One stone is withdrawn before the Monday of its stage. The others keep their weeks and approvals.
+  - Stones are moved later, from stages that haven't ended. All keep their approvals and curing time.
+  - One withdrawn stone is put back as it was, before the Monday of its stage. No other moves.
 
 These are proved of the functions that do the work. That the routes pass them the right values, and
 send what they return, is only tested.
 
-- A stone's outline is where the record's heights, lengths, joints, offsets and openings put it.
-  Two outlines meet just if the stones follow each other in a course with no opening between, or
-  are in adjacent courses and at most a joint apart along the wall. A stone rests on just those in
-  the course below whose faces it overlaps.
-- Merging loses no entry. Planning refuses a stone just if it was declined, was found to be
-  renumbered, is already booked or isn't in the masonry, and gives that reason.
-- A replan is checked and staged as an upload is, from the same survey, and leaves out each stone
+- A stone lies where the record's heights, lengths, joints, offsets and openings put it. Two stones
+  touch just if they follow each other in a course with no opening between, or are in adjacent
+  courses and at most a joint apart along the wall. A stone rests on just those in the course below
+  whose faces it overlaps.
+- When repeats are merged, each entry's number is kept with its stone. Planning refuses a stone just
+  if it was declined, was found to be renumbered, is already booked or isn't in the masonry, and
+  gives that reason.
+- A replan is checked and staged as an upload is, from the same survey, and leaves out each mark
   that was declined. A mark that stays in the plan is on a stone that overlaps where it was before.
   A planned stone that is unchanged stays in, unless it has been booked meanwhile.
 - Approval needs the current revision. A draft that has stones and meets the rules above is
   approved, unless one of its stones is already booked (see NOTES.md).
 - A withdrawal succeeds just if the package is approved, the revision is current, and the stone is in
-  the plan, in a stage that hasn't begun. The weeks by which its stages are numbered stay the same.
-- Putting a stone back needs the current revision, adds one to it, and leaves the weeks by which
-  stages are numbered the same. The stone keeps the larger of the two clearances from the work that
-  it's checked against.
+  the plan, in a stage that hasn't begun.
+- Postponing or putting back needs the current revision, and adds one to it. A stone that's moved or
+  put back keeps the larger of today's clearance and its package's from approved work.
+- Withdrawing a stone or putting it back doesn't change which weeks count as the package's stages.
 - A list of closures that's well formed is refused just if it closes an approved stone's week that
   hasn't ended. Staging puts no stone in a closed week.
-- Restaging moves only the named stones and those in weeks after the earliest of them. A named one
-  goes no earlier than the start, and each keeps the larger of the two clearances. A postponement
-  needs the current revision, adds one to it, and keeps each moved stone's first approved week.
-- Saving a wall fails just if a place would stop being structural and `unmark` doesn't name it. No
-  route can edit the table of walls directly.
+- A postponement moves only the named stones and those in weeks after the earliest of them. A named
+  one goes no earlier than the `start`. Each moved stone records the week first approved for it.
+- A correction gets `would_unmark` just if a place would stop being structural, `unmark` doesn't name
+  it, and no other refusal comes first. No route can save a wall without that check.
 - A plan's stages hold each of its stones once, and its cutting list has one line for each.
 
 ## What's checked at each change
@@ -205,8 +208,9 @@ A change that would break one of these saves nothing.
   approvals, withdrawals, reinstatements, postponements, closures, corrections, new limits and
   crashes are judged from that paperwork.
 - The marks in a stone's `contacts`, against a drawing of uneven courses on squared paper.
-- Which entries a correction has renumbered, on generated corrections. So that a declined stone
-  doesn't come back under another mark is only tested.
+- That a survey's notes are kept, and the name and time that are shown as `by` and `at`.
+- Which entries a correction has renumbered, on generated corrections. That is what keeps a declined
+  stone from coming back under another mark, with the exception given under Routes.
 - That planning and postponing find a week for each stone, and the first that's allowed, against a
   slow model.
 - That a fair postponement is accepted, which stones its marks name, what `moved` says, and that a
