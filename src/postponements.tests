@@ -2,7 +2,7 @@
 import tasks
 import server/scenarios { Reply, kill, start }
 import ./limits { Limits }
-import ./samples { entry, low_pier, the_four }
+import ./samples { entry, low_pier, the_four, three_courses }
 import ./scenes {
   Team, hire, in_short, new_team, refusal, set_clock, signed_in_team, stages_on, with_server,
 }
@@ -263,5 +263,22 @@ test "a preview doesn't use up an idempotency key, and a postponement under one 
       expect moved(reply) == ["1/1 04-02 04-09"]
       expect reply.int_at("revision") == if preview { 1 } else { 2 }
     }
+  })
+}
+
+const to_june = `{"revision":1,"stones":["pier/1/1"],"start":"2035-06-04"}`
+
+test "a preview that's asked for in the URL is refused, and moves nothing" {
+  with_server(() => {
+    team = new_team(wall: three_courses())
+    id = team.book([entry(1, 1)])
+    for query in ["preview=true", "preveiw=true"] {
+      expect team.engineer.post("/packages/{id}/postponement?{query}", to_june).status() == 400
+    }
+
+    expect moved(team.postpone(id, ["pier/1/1"], "2035-06-04", preview: true))
+      == ["1/1 04-02 06-04"]
+    expect team.mason.get("/packages/{id}").int_at("revision") == 1
+    expect team.weeks(id) == ["1/1 04-02"]
   })
 }

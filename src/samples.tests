@@ -35,6 +35,13 @@ pub fn pier() -> Wall {
 //     [ 1/1 ][ 1/2 ][ 1/3  ]
 pub fn low_pier() -> Wall { wall_of([[600, 600, 600], [900, 900]]) }
 
+// The first stones of its two lower courses are alike:
+//
+//     [   3/1   ][   3/2   ]
+//     [ 2/1 ][     2/2     ]
+//     [ 1/1 ][ 1/2 ][ 1/3  ]
+pub fn three_courses() -> Wall { wall_of([[600, 600, 600], [600, 1_210], [900, 910]]) }
+
 // Its courses are 450, 50 and 320 mm high, with joints of 25 mm:
 //
 //     [     3/1     ][      3/2      ]
