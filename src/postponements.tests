@@ -1,4 +1,5 @@
 // Postponing stones of an approved package.
+import json
 import tasks
 import server/scenarios { Reply, kill, start }
 import ./limits { Limits }
@@ -280,5 +281,58 @@ test "a preview that's asked for in the URL is refused, and moves nothing" {
       == ["1/1 04-02 06-04"]
     expect team.mason.get("/packages/{id}").int_at("revision") == 1
     expect team.weeks(id) == ["1/1 04-02"]
+  })
+}
+
+type Name = preview | misspelled | start | other(Text)
+type Value = yes | no | quoted | null | other(Text)
+data Field { name: Name, value: Value? }
+type Fields = List<Field> where it.size <= 2
+
+fn Name.word(self) -> Text {
+  match self {
+    :preview => "preview"
+    :misspelled => "Preview"
+    :start => "start"
+    :other(text) => "x{text}"
+  }
+}
+
+fn Value.as_json(self) -> Text {
+  match self {
+    :yes => "true"
+    :no => "false"
+    :quoted => `"true"`
+    :null => "null"
+    :other(text) => json.quote(text)
+  }
+}
+
+fn Field.in_query(self) -> Text {
+  name = @name.word().percent_encode()
+  if @value is some(value) { "{name}={value.as_json().percent_encode()}" } else { name }
+}
+
+fn Field.in_body(self) -> Text { "{json.quote(@name.word())}:{@value?.as_json() else ""}," }
+
+test "whatever else a postponement says, and wherever, stones move only if that's plainly meant" (
+  query: Fields,
+  extras: Fields,
+) {
+  set_time_limit(5m)
+  with_server(() => {
+    team = new_team()
+    id = team.book([entry(1, 1)])
+    before = team.mason.get("/packages/{id}").body
+    reply = team.engineer.post(
+      "/packages/{id}/postponement?{query.map(field => field.in_query()).join("&")}",
+      "\{{extras.map(field => field.in_body()).join("")}{to_june[1..]}",
+    )
+
+    is_preview = query.is_empty() and extras == [Field { name: :preview, value: :yes }]
+    is_meant =
+      query.is_empty() and (extras.is_empty() or extras == [Field { name: :preview, value: :no }])
+    expect reply.status() == if is_preview or is_meant { 200 } else { 400 }
+    expect (team.mason.get("/packages/{id}").body != before) == is_meant
   })
 }
