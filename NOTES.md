@@ -27,6 +27,7 @@
 11. No stone is approved to come out before an already approved stone that it rests on has cured.
 12. No approved stone whose stage hasn't ended is in a closed week.
 13. After a postponement, every stone that waited for its support still does.
+14. A request for a preview never moves a stone.
 
 ## Other rules that a user would notice
 
@@ -53,6 +54,7 @@
   placed again in that order too.
 - Opening a closed week moves nothing. Work that closures would push off the calendar gets 400
   `too_late`.
+- A postponement's query is refused before its caller's role is, as a malformed body is.
 - Repeats count towards a postponement's 2,000 marks, so a list of 2,001 gets 400 whatever is in it.
 - A postponement's refusals, in order, are `not_approved`, `changed`, `not_in_plan`, `stage_ended`,
   `not_later` and `carries_approved_work`. The third to fifth are each checked over all the named

@@ -112,7 +112,8 @@ A postponement is like `{"revision":1,"stones":["north-pier/1/2"],"start":"2035-
 the earliest of them, each from its old week. They're placed as new work is, but keep their own
 curing time, and use the larger of today's clearance and their package's. The answer has the summary,
 and as `moved` each `stone` whose Monday changed, `from` and `to`. The revision goes up, approvals
-stay, and the paperwork has the new dates. With `"preview":true`, nothing is saved.
+stay, and the paperwork has the new dates. With `"preview":true` in the body, nothing is saved. A
+postponement with any query parameter, even `?preview=true`, gets 400 and saves nothing.
 
 A moved stone shows `postponed` in its package: `by` and `at` for its latest move, and `from`, the
 Monday first approved. If another package's stone waited for a moved one under it, and no longer
@@ -214,7 +215,7 @@ A change that would break one of these saves nothing.
 - That planning and postponing find a week for each stone, and the first that's allowed, against a
   slow model.
 - That a fair postponement is accepted, which stones its marks name, what `moved` says, and that a
-  preview saves nothing. Also which stone and package a refusal gives.
+  preview or a request with a query saves nothing. Also which stone and package a refusal gives.
 - That a stone is put back whenever nothing is in its way, and at its old place within its stage.
 - That a fair correction to a wall is accepted, what each role is refused, and which refusal comes
   first.

@@ -146,6 +146,10 @@ data NewDates is Json { revision: Int, stones: Marks, start: Date, preview: Bool
 
 // Unlike a draft, this books its weeks, so it's staged inside the change.
 fn postpone_stones(caller: SignedIn<Text>, request: Request, id: Str, new: NewDates) -> Response {
+  // The library would ignore ?preview=true, and the stones couldn't be moved back.
+  (_, query) = request.target().cut('?')
+  error.check((query else "").is_empty(), "this takes no query, so put `preview` in the body")
+
   database.write(request, caller, (state, tx) => {
     by = engineers_signature(tx)
     start = first_week(new.start, tx.now)
