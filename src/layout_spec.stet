@@ -48,6 +48,32 @@ spec fn height_of(courses: [Course], joint: Int) -> Int {
   courses.sum(course => course.height_mm + joint)
 }
 
+// Whether a correction from `was` to `now` may have given this place to another stone. It need have
+// no stone in either.
+pub spec fn is_renumbered(was: Wall, now: Wall, place: Place) -> Bool {
+  any changed: Place {
+    is_moved_or_resized(was, now, changed)
+      and if was.courses.size != now.courses.size {
+        changed.course <= place.course
+      } else {
+        changed.course == place.course
+          and changed.position <= place.position
+          and was.courses[place.course - 1].stones.size != now.courses[place.course - 1].stones.size
+      }
+  }
+}
+
+spec fn is_moved_or_resized(was: Wall, now: Wall, place: Place) -> Bool {
+  if not (has_place(was, place) and has_place(now, place)) { return false }
+  (row, at) = (place.course - 1, place.position - 1)
+  (before, after) = (was.courses[row], now.courses[row])
+  face_left(before, at, was.joint_mm) != face_left(after, at, now.joint_mm)
+    or height_of(was.courses[..row], was.joint_mm) != height_of(now.courses[..row], now.joint_mm)
+    or before.height_mm != after.height_mm
+    or before.stones[at].length_mm != after.stones[at].length_mm
+    or before.stones[at].depth_mm != after.stones[at].depth_mm
+}
+
 // How much two faces overlap along the wall, without their joints. It's negative if there's a gap.
 spec fn overlap(wall: Wall, a: Place, b: Place) -> Int {
   if not (has_place(wall, a) and has_place(wall, b)) { return 0 }

@@ -8,7 +8,7 @@ import server/store
 import ./access { may }
 import ./approval
 import ./closures { ClosedWeeks, Closures, Period, is_closed }
-import ./layout { Place, is_structural_at, touch_in_record }
+import ./layout { Place, is_renumbered, is_structural_at, touch_in_record }
 import ./limits { Limits, Removal, StoneId, are_apart, cures_before, has_cured_by, number_out }
 import ./masonry { Wall }
 import ./repair { Booking, Move, Obstacle, Package, Postponement, Signature, Site, Upload }
@@ -506,6 +506,7 @@ pub State is saved_state.Stored {
 
       spec this_week = weeks.week_of(today)
       proved require if before.matches_walls(this_week) { after.matches_walls(this_week) }
+      proved require after.keeps_booked_numbers(before, this_week)
       proved require if before.avoids(before.closures, this_week) {
         after.avoids(closures, this_week)
       }

@@ -137,6 +137,22 @@ spec fn State.matches_walls(self, week: Int) -> Bool {
   }
 }
 
+// No approved stone that hasn't cured by the start of `week` has been renumbered since `before`.
+spec fn State.keeps_booked_numbers(self, before: State, week: Int) -> Bool {
+  every removal: Removal {
+    if before.has_approved(removal) and removal.cured_week() > week {
+      not @renumbers(before, removal.id())
+    }
+  }
+}
+
+// Whether the change from `before` renumbers this place.
+spec fn State.renumbers(self, before: State, stone: StoneId) -> Bool {
+  before.walls.row(stone.wall) is some(was)
+    and @walls.row(stone.wall) is some(now)
+    and is_renumbered(was, now, stone.place)
+}
+
 // No approved stone is in a week that these close, from `week` on.
 spec fn State.avoids(self, closures: [Period], week: Int) -> Bool {
   every id: Text {
