@@ -27,7 +27,8 @@
 11. No stone is approved to come out before an already approved stone that it rests on has cured.
 12. No approved stone whose stage hasn't ended is in a closed week.
 13. After a postponement, every stone that waited for its support still does.
-14. A request for a preview never moves a stone.
+14. No correction renumbers a stone in approved work before it has cured.
+15. A request for a preview never moves a stone.
 
 ## Other rules that a user would notice
 
@@ -85,8 +86,8 @@
 - New limits apply to new work, and approved stones keep their weeks. New work uses today's
   clearance, even if it's less than approved work was planned with. It waits for an approved stone's
   own curing time, even if today's is longer.
-- A wall can't be removed. A correction can't move, resize, mark or unmark a stone in approved work
-  until the first Monday on which it has cured.
+- A wall can't be removed. A correction can't move, resize, renumber, mark or unmark a stone in
+  approved work until the first Monday on which it has cured.
 - A caretaker may mark a stone as structural. Only an engineer may unmark, move or resize one.
 - A correction's other refusals come before `would_unmark`. Marks in `unmark` that the correction
   doesn't unmark are ignored.

@@ -120,6 +120,77 @@ pub fn all_stones(wall: Wall) -> List<Stone> {
   stones
 }
 
+// Places that a correction renumbers together, whether or not they have stones.
+pub type Span = rest_of_course(Place) | courses_from(Int)
+
+pub fn Span.has(self, place: Place) -> Bool {
+  match self {
+    :rest_of_course(first) => place.course == first.course and place.position >= first.position
+    :courses_from(lowest) => place.course >= lowest
+  }
+}
+
+// The places that a new record of a wall may have given to other stones, even if they look the
+// same.
+pub fn renumbered(was: Wall, now: Wall) -> List<Span> {
+  claim every place: Place {
+    result.any(span => span.has(place)) == is_renumbered(was, now, place)
+  }
+
+  var spans = List<Span>()
+  for row in 0..min(was.courses.size, now.courses.size) {
+    invariant was.courses.size == now.courses.size or spans.is_empty()
+    invariant every place: Place {
+      spans.any(span => span.has(place)) == (place.course <= row and is_renumbered(was, now, place))
+    }
+
+    if was.courses.size != now.courses.size {
+      if first_moved_or_resized(was, now, row + 1) is not none { return [:courses_from(row + 1)] }
+    } else if was.courses[row].stones.size != now.courses[row].stones.size {
+      if first_moved_or_resized(was, now, row + 1) is some(first) {
+        spans.push(:rest_of_course(first))
+      }
+    }
+  }
+
+  spans
+}
+
+fn first_moved_or_resized(was: Wall, now: Wall, course: Int) -> Place? {
+  claim if result is some(first) {
+    first.course == course and is_moved_or_resized(was, now, first)
+  }
+
+  claim every place: Place {
+    if place.course == course and is_moved_or_resized(was, now, place) {
+      result is some(first) and first.position <= place.position
+    }
+  }
+
+  (before, after) = (course_stones(was, course), course_stones(now, course))
+  for at in 0..min(before.size, after.size) {
+    if before[at].measurements() != after[at].measurements() { return before[at].place }
+  }
+
+  none
+}
+
+// Where its face starts, and its sizes. A new joint or structural mark doesn't change these.
+fn Stone.measurements(self) -> (Distance, Distance, StoneSize, StoneSize, StoneSize) {
+  (@outline.left, @outline.bottom, @length_mm, @height_mm, @depth_mm)
+}
+
+// The first of these stones that a new record of a wall renumbers, or doesn't have exactly as it's
+// given.
+pub fn first_changed(stones: [Stone], was: Wall, now: Wall) -> Stone? {
+  claim (result is none) == every stone in stones {
+    is_in_wall(stone, now) and not is_renumbered(was, now, stone.place)
+  }
+
+  (in_wall, spans) = (Set.of(all_stones(now)), renumbered(was, now))
+  stones.first_where(stone => not in_wall.has(stone) or spans.any(span => span.has(stone.place)))
+}
+
 // The first of these stones that the wall doesn't have exactly as it's given.
 pub fn first_missing(stones: [Stone], wall: Wall) -> Stone? {
   claim (result is none) == every stone in stones { is_in_wall(stone, wall) }

@@ -63,6 +63,53 @@ test "the far corner of the longest and highest wall can be laid out" {
     == Outline { left: 106_044_950, right: 106_050_000, bottom: 1_004_950, top: 1_010_000 }
 }
 
+fn spans_between(was: [List<Int>], now: [List<Int>]) -> List<Span> {
+  renumbered(wall_of(was), wall_of(now))
+}
+
+fn rest_of(course: Int, position: Int) -> Span { :rest_of_course(Place { course, position }) }
+
+test "a course that gains or loses stones is renumbered from the first that changes" {
+  expect spans_between([[600, 1_210, 900], [900]], [[600, 600, 600, 900], [950]]) == [rest_of(1, 2)]
+  expect spans_between([[600, 700], [800, 900]], [[700], [800, 100, 900]])
+    == [rest_of(1, 1), rest_of(2, 2)]
+}
+
+test "a wall that gains or loses courses is renumbered from the lowest that changes" {
+  expect spans_between([[600], [600, 700]], [[600], [600, 800], [600, 700]]) == [:courses_from(2)]
+  expect spans_between([[600], [700], [600]], [[700], [600]]) == [:courses_from(1)]
+}
+
+test "remeasuring, or adding and dropping at the right end and the top, renumbers nothing" {
+  was: List<List<Int>> = [[600, 600], [900]]
+  expect spans_between(was, [[650, 550], [800]]) == []
+  expect spans_between(was, [[600, 600, 600], [900, 100], [500]]) == []
+  expect spans_between(was, [[600]]) == []
+}
+
+test "a stone is moved or resized by any of its measurements, but not by a mark or its own joint" {
+  (was, change) = (wall_of([[600], [600, 600]]), each(0..7))
+  var now = wall_of([[600], [600, 600, 600]])
+  match change {
+    0 => now.courses[0].height_mm = 301
+    1 => now.courses[1].height_mm = 301
+    2 => now.courses[1].offset_mm = 1
+    3 => now.courses[1].stones[1].opening_before_mm = 100
+    4 => now.courses[1].stones[1].depth_mm = 401
+    5 => {
+      now.joint_mm = 9
+      now.courses[0].height_mm = 301
+    }
+    else => now.courses[1].stones[0].structural = true
+  }
+
+  expect renumbered(was, now) == match change {
+    0..=2 => [rest_of(2, 1)]
+    3..=5 => [rest_of(2, 2)]
+    else => []
+  }
+}
+
 // These count squares of 100 mm. A stone's squares include its joints.
 type Squares = Int where 1 <= it <= 4
 type Blanks = Int where 0 <= it <= 2
