@@ -203,7 +203,9 @@ pub fn first_missing(stones: [Stone], wall: Wall) -> Stone? {
 // enough, since adding a stone before it would pass the mark to a different one.
 pub fn keeps_structural_stones(was: Wall, now: Wall) -> Bool {
   claim result == every stone: Stone {
-    if stone.is_structural and is_in_wall(stone, was) { is_in_wall(stone, now) }
+    if stone.is_structural and is_in_wall(stone, was) {
+      is_in_wall(stone, now) and not is_renumbered(was, now, stone.place)
+    }
   }
 
   first_missing(all_stones(was).filter(stone => stone.is_structural), now) is none

@@ -206,10 +206,12 @@ pub fn State.site_for(self, upload: Upload, today: Date) -> Site {
 
 // Other modules can change a wall only through this. `unmark` has the marks that the caller names.
 pub fn State.record_wall(edit self, name: Str, wall: Wall, unmark: Set<Text>) {
-  // It's refused just if a place would stop being structural without being named.
+  // It's refused just if a place would stop being structural, or is structural and would be
+  // renumbered, without being named.
   claim succeeds
     == ((old @walls).row(name) is not some(was) or every place: Place {
-      if is_structural_at(was, place) and not is_structural_at(wall, place) {
+      if is_structural_at(was, place)
+          and (not is_structural_at(wall, place) or is_renumbered(was, wall, place)) {
         unmark.has(layout.mark(name, place))
       }
     })
