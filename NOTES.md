@@ -27,7 +27,8 @@
 11. No stone is approved to come out before an already approved stone that it rests on has cured.
 12. No approved stone whose stage hasn't ended is in a closed week.
 13. After a postponement, every stone that waited for its support still does.
-14. No correction renumbers a stone in approved work before it has cured.
+14. No correction renumbers a stone in approved work before it has cured, or a structural stone
+    unless the engineer names it.
 15. A request for a preview never moves a stone.
 
 ## Other rules that a user would notice
@@ -88,9 +89,9 @@
   own curing time, even if today's is longer.
 - A wall can't be removed. A correction can't move, resize, renumber, mark or unmark a stone in
   approved work until the first Monday on which it has cured.
-- A caretaker may mark a stone as structural. Only an engineer may unmark, move or resize one.
+- A caretaker may mark a stone as structural. Only an engineer may unmark, move, resize or renumber one.
 - A correction's other refusals come before `would_unmark`. Marks in `unmark` that the correction
-  doesn't unmark are ignored.
+  doesn't unmark or renumber are ignored.
 - A survey names stones by their places. A replan keeps a stone that lies just where it did. It
   keeps one that has moved or changed size only if it overlaps where it was, and its wall has as
   many courses, and its course as many stones. Any other is refused as `renumbered`, along with that

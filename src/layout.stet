@@ -191,14 +191,6 @@ pub fn first_changed(stones: [Stone], was: Wall, now: Wall) -> Stone? {
   stones.first_where(stone => not in_wall.has(stone) or spans.any(span => span.has(stone.place)))
 }
 
-// The first of these stones that the wall doesn't have exactly as it's given.
-pub fn first_missing(stones: [Stone], wall: Wall) -> Stone? {
-  claim (result is none) == every stone in stones { is_in_wall(stone, wall) }
-
-  in_wall = Set.of(all_stones(wall))
-  stones.first_where(stone => not in_wall.has(stone))
-}
-
 // Whether a new record of a wall leaves each structural stone as it was. Its place alone isn't
 // enough, since adding a stone before it would pass the mark to a different one.
 pub fn keeps_structural_stones(was: Wall, now: Wall) -> Bool {
@@ -208,22 +200,31 @@ pub fn keeps_structural_stones(was: Wall, now: Wall) -> Bool {
     }
   }
 
-  first_missing(all_stones(was).filter(stone => stone.is_structural), now) is none
+  first_changed(all_stones(was).filter(stone => stone.is_structural), was, now) is none
 }
 
-// The structural places that a new record of a wall has unmarked, or doesn't have. They're in order
-// of course, and then of position.
+// The structural places that a new record of a wall has unmarked or renumbered, or doesn't have.
+// They're in order of course, and then of position.
 pub fn unmarked_places(was: Wall, now: Wall) -> List<Place> {
   claim every place: Place {
-    result.has(place) == (is_structural_at(was, place) and not is_structural_at(now, place))
+    result.has(place)
+      == (is_structural_at(was, place)
+        and (not is_structural_at(now, place) or is_renumbered(was, now, place)))
   }
 
+  (spans, still_marked) = (renumbered(was, now), Set.of(structural_places(now)))
+  structural_places(was).filter(place => {
+    not still_marked.has(place) or spans.any(span => span.has(place))
+  })
+}
+
+fn structural_places(wall: Wall) -> List<Place> {
+  claim every place: Place { result.has(place) == is_structural_at(wall, place) }
+
   var places = List<Place>()
-  for row, course in was.courses {
+  for row, course in wall.courses {
     for at, stone in course.stones {
-      if stone.structural and now.courses.get(row)?.stones.get(at)?.structural != true {
-        places.push(Place { course: row + 1, position: at + 1 })
-      }
+      if stone.structural { places.push(Place { course: row + 1, position: at + 1 }) }
     }
   }
 

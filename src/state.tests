@@ -33,6 +33,17 @@ test "a wall is never removed, and only an engineer alters a structural stone" {
     == (role is :engineer)
 }
 
+test "only an engineer renumbers a structural stone, even if its record is the same" {
+  var before = State {}, was = wall_of([[600, 600]]), now = wall_of([[600, 600, 600]])
+  was.courses[0].stones[1].structural = true
+  now.courses[0].stones[1].structural = true
+  now.courses[0].stones[0].depth_mm = 700
+  before.walls.put("pier", was)
+
+  role = each(Role.all)
+  expect is_allowed(before, role, state => state.walls.put("pier", now)) == (role is :engineer)
+}
+
 test "only an engineer sets the limits" {
   role = each(Role.all)
   expect is_allowed(State {}, role, state => state.limits = usual_limits) == (role is :engineer)

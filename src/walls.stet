@@ -69,7 +69,7 @@ fn show_stone(_: SignedIn<Text>, name: WallName, course: Int, position: Int) -> 
   stone_view(name, wall, error.found(layout.stone_at(wall, Place { course, position })))
 }
 
-// `unmark` has the marks of the places that are meant to stop being structural. It isn't stored.
+// `unmark` has the structural places that are meant to be unmarked or renumbered. It isn't stored.
 data NewWall is Json { wall: format.Flat<Wall>, unmark: List<Text> = [] }
 
 fn record(caller: SignedIn<Text>, request: Request, name: WallName, new: NewWall) -> Response {
