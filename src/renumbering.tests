@@ -1,9 +1,11 @@
 // Corrections that add or drop a stone or a course, and so give a place to another stone.
 import json
-import server/scenarios { Reply }
+import server/scenarios { Reply, kill, start }
 import ./masonry { Wall }
 import ./samples { entry, three_courses, wall_of }
-import ./scenes { Team, new_team, refusal, unmarking, with_server }
+import ./scenes {
+  Team, in_short, new_team, refusal, set_clock, signed_in_team, unmarking, with_server,
+}
 
 with scenarios
 
@@ -26,6 +28,7 @@ test "a correction can't pass approved work to a stone that looks the same" {
 
     expect team.withdraw(id, "pier/2/1").status() == 200
     expect team.correct(with_footing()).status() == 200
+    expect refusal(team.reinstate(id, "pier/2/1")) == "stone_changed 2/1"
   })
 }
 
@@ -61,5 +64,83 @@ test "a split doesn't pass a structural mark along its course unnamed" {
     now = marking(wall_of([[600, 600, 600, 900]]), [(1, 2)])
     expect team.caretaker.put("/walls/cope", json.encode(was)).status() == 201
     expect refusal(team.engineer.put("/walls/cope", json.encode(now))) == "would_unmark cope/1/2"
+  })
+}
+
+// Each refused stone and its reason, as in "1/1 declined".
+fn Team.reasons(self, id: Str) -> List<Text> {
+  package = @mason.get("/packages/{id}")
+  List.filled_by(package.int_at("refused.size"), i => {
+    in_short(["stone", "reason"].map(field => package.text_at("refused.{i}.{field}")))
+  })
+}
+
+test "a declined stone isn't cut in place of a surveyed one that looks the same" {
+  with_server(() => {
+    team = new_team(wall: three_courses())
+    id = team.upload([entry(1, 1), entry(2, 1)], "2035-04-02")
+    expect team.engineer.delete("/packages/{id}/stones/pier/1/1").status() == 200
+    expect team.correct(with_footing()).status() == 200
+    kill()
+    start([])
+
+    expect refusal(team.approve(id, 2)) == "stone_changed 2/1"
+    expect team.replan(id, "2035-04-02").int_at("accepted_stones") == 0
+    expect team.reasons(id) == ["1/1 declined", "2/1 renumbered"]
+    expect team.weeks(team.book([entry(3, 1)])) == ["3/1 04-02"]
+  })
+}
+
+// The old 1/3 hasn't moved, but is now 1/4.
+fn with_split() -> Wall { wall_of([[295, 295, 600, 600], [600, 1_210], [900, 910]]) }
+
+test "an entry that had no stone doesn't come to name one that has just been replaced" {
+  with_server(() => {
+    var team = new_team(wall: three_courses())
+    _ = team.book([entry(1, 3)])
+    id = team.upload([entry(1, 4), entry(3, 1)], "2035-04-02")
+    expect team.reasons(id) == ["1/4 unknown_stone"]
+
+    set_clock("2035-04-16T12:00:00Z")
+    team = signed_in_team()
+    expect team.correct(with_split()).status() == 200
+    expect team.replan(id, "2035-04-23").status() == 200
+    expect team.reasons(id) == ["1/4 renumbered"] and team.weeks(id) == ["3/1 04-23"]
+  })
+}
+
+test "a stone that was replaced under another mark isn't put back when its old record is" {
+  with_server(() => {
+    var team = new_team(wall: three_courses())
+    id = team.book([entry(1, 3)], "2035-09-03")
+    expect team.withdraw(id, "pier/1/3").status() == 200
+    expect team.correct(with_split()).status() == 200
+    expect team.weeks(team.book([entry(1, 4)])) == ["1/4 04-02"]
+
+    set_clock("2035-08-01T12:00:00Z")
+    team = signed_in_team()
+    expect team.correct(three_courses()).status() == 200
+    expect refusal(team.reinstate(id, "pier/1/3")) == "stone_changed 1/3"
+    expect team.mason.get("/packages/{id}").int_at("revision") == 2
+  })
+}
+
+test "a survey keeps its places through corrections to their right and above them" {
+  with_server(() => {
+    team = new_team(wall: three_courses())
+    _ = team.book([entry(1, 1)])
+    id = team.upload([entry(2, 1), entry(3, 3), entry(4, 1)], "2035-04-02")
+    expect team.reasons(id) == ["3/3 unknown_stone", "4/1 unknown_stone"]
+    for wall in [
+      wall_of([[600, 600, 295, 295], [600, 1_210], [900, 910]]),
+      wall_of([[600, 600, 295, 295], [600, 1_210], [900, 910, 600]]),
+      wall_of([[600, 600, 295, 295], [600, 1_210], [900, 910, 600], [1_820]]),
+    ] {
+      expect team.correct(wall).status() == 200
+    }
+
+    expect team.replan(id, "2035-04-02").status() == 200
+    expect team.weeks(id) == ["3/3 04-02", "2/1 04-16", "4/1 04-16"]
+    expect team.approve(id, 2).status() == 200
   })
 }
