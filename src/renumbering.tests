@@ -1,6 +1,7 @@
 // Corrections that add or drop a stone or a course, and so give a place to another stone.
 import json
 import server/scenarios { Reply, kill, start }
+import ./layout { Place, stone_at }
 import ./masonry { Wall }
 import ./samples { entry, three_courses, wall_of }
 import ./scenes {
@@ -142,5 +143,110 @@ test "a survey keeps its places through corrections to their right and above the
     expect team.replan(id, "2035-04-02").status() == 200
     expect team.weeks(id) == ["3/3 04-02", "2/1 04-16", "4/1 04-16"]
     expect team.approve(id, 2).status() == 200
+  })
+}
+
+// The generated walls have stones of just two lengths, so that one often passes for another.
+type Lengths = List<List<Int>>
+type Index = Int where 0 <= it <= 3
+
+type Edit =
+  | add_stone(Index, Index, Bool)
+  | drop_stone(Index, Index)
+  | add_course(Index, Bool)
+  | drop_course(Index)
+  | restore(Index)
+
+type Edits = List<Edit> where it.size <= 4
+
+// Returns the next record, after all of those so far.
+fn Edit.after(self, records: [Lengths]) -> Lengths {
+  var wall = records[records.size - 1]
+  match self {
+    :add_stone(row, at, is_short) => {
+      edit stones = wall[row % wall.size]
+      stones.insert(at % (stones.size + 1), if is_short { 295 } else { 600 })
+    }
+    :drop_stone(row, at) => {
+      edit stones = wall[row % wall.size]
+      if stones.size > 1 { _ = stones.remove(at % stones.size) }
+    }
+    :add_course(row, is_short) =>
+      wall.insert(row % (wall.size + 1), [600, if is_short { 295 } else { 600 }])
+    :drop_course(row) => if wall.size > 1 { _ = wall.remove(row % wall.size) }
+    :restore(nth) => return records[nth % records.size]
+  }
+
+  wall
+}
+
+// The ticket's rule. These courses are equally high, so a stone moves only if one before it is
+// resized.
+fn renumbers(was: Lengths, now: Lengths, place: Place) -> Bool {
+  for row in 0..min(was.size, now.size) {
+    both = min(was[row].size, now[row].size)
+    first = List.filled_by(both, at => was[row][at] != now[row][at]).find(true) else continue
+    if was.size != now.size { return place.course > row }
+    if place.course == row + 1 {
+      return was[row].size != now[row].size and place.position > first
+    }
+  }
+
+  false
+}
+
+fn Team.apply(self, edits: Edits, edit records: List<Lengths>) {
+  for each in edits {
+    records.push(each.after(records))
+    expect @correct(wall_of(records[records.size - 1])).status() == 200
+  }
+}
+
+test "whatever stones and courses come and go, a package takes no place that has been renumbered" (
+  before_survey: Edits,
+  after_survey: Edits,
+) {
+  set_time_limit(5m)
+  with_server(() => {
+    var records: List<Lengths> = [[[600, 295, 600], [600, 600], [600, 295]]]
+    team = new_team(wall: wall_of(records[0]))
+    team.apply(before_survey, edit records)
+
+    // One survey is of every place, one of each stone, and one is approved and then all withdrawn.
+    surveyed_at = records.size - 1
+    surveyed = wall_of(records[surveyed_at])
+    entries = List.filled_by(16, i => entry(1 + i / 4, 1 + i % 4))
+    stones = entries.filter(each => stone_at(surveyed, each.stone().place) is not none)
+    (whole, drafts) = (team.upload(entries), stones.map(each => team.upload([each])))
+    recalled = team.book(stones)
+    var revision = 1
+    for each in stones {
+      revision = team.withdraw(recalled, each.stone().mark(), revision).int_at("revision")
+    }
+
+    team.apply(after_survey, edit records)
+    now = wall_of(records[records.size - 1])
+    expect team.replan(whole).status() == 200
+    reasons = team.reasons(whole)
+
+    for each in entries {
+      (place, mark) = (each.stone().place, each.stone().mark())
+      is_lost = any at in surveyed_at + 1..records.size {
+        renumbers(records[at - 1], records[at], place)
+      }
+
+      if is_lost { expect reasons.has(in_short([mark, "renumbered"])) }
+      draft = drafts[stones.find(each) else continue]
+      if is_lost or stone_at(now, place) != stone_at(surveyed, place) {
+        for reply in [team.approve(draft), team.reinstate(recalled, mark, revision)] {
+          expect refusal(reply) == in_short(["stone_changed", mark])
+        }
+      } else {
+        expect not reasons.has(in_short([mark, "renumbered"]))
+        expect team.approve(draft).status() == 200 and team.withdraw(draft, mark).status() == 200
+        expect team.reinstate(recalled, mark, revision).status() == 200
+        revision = team.withdraw(recalled, mark, revision + 1).int_at("revision")
+      }
+    }
   })
 }
