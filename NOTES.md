@@ -29,7 +29,9 @@
 13. After a postponement, every stone that waited for its support still does.
 14. No correction renumbers a stone in approved work before it has cured, or a structural stone
     unless the engineer names it.
-15. A request for a preview never moves a stone.
+15. No package approves or puts back a stone at a place that was renumbered after its survey was
+    uploaded.
+16. A request for a preview never moves a stone.
 
 ## Other rules that a user would notice
 

@@ -7,7 +7,7 @@ import ./layout
 import ./limits { Clearance, Limits, Removal, are_apart, count_out, number_out }
 import ./repair { Obstacle, Package, Site }
 import ./staging { Plan, WallStone, fits_with, is_in_open_weeks, is_same_stone }
-import ./survey { Walls, is_in }
+import ./survey { is_in }
 import ./weeks
 
 pub fn check(package: Package, site: Site, today: Date) {
@@ -26,7 +26,7 @@ pub fn check(package: Package, site: Site, today: Date) {
     booked: [Removal] = by_wall.get(removal.wall) else []
     proof other_walls_dont_count(removal, site.booked, booked, plan.limits.clearance_mm)
 
-    check_stone(removal, site.walls, booked)
+    check_stone(removal, site, booked)
     check_room(removal, plan.removals, plan.limits, booked)
   }
 
@@ -43,12 +43,12 @@ pub fn check_put_back(removal: Removal, own_clearance: Clearance, site: Site) {
   proved require every other in site.booked { other.wall == removal.wall }
   spec clearance = max(site.limits.clearance_mm, own_clearance)
   claim succeeds
-    == (is_available(removal, site.walls, site.booked)
+    == (is_available(removal, site, site.booked)
       and staging.is_clear(removal, site.booked, clearance, site.closures)
       and number_out(site.booked, removal.wall, removal.week) < site.limits.max_out_per_wall)
 
   limits = Limits { ..site.limits, clearance_mm: max(site.limits.clearance_mm, own_clearance) }
-  check_stone(removal, site.walls, site.booked)
+  check_stone(removal, site, site.booked)
   check_room(removal, [removal], limits, site.booked)
   if ClosedWeeks(site.closures).has(removal.week) { fail Obstacle.week_closed(removal.id()) }
 }
@@ -62,23 +62,27 @@ proof fn other_walls_dont_count(removal: Removal, all: [Removal], own: [Removal]
 }
 
 // Whether the plan is under today's limits, is all still to come, has each stone as its wall has it
-// now, and repeats none that is booked.
+// now, and has none that is renumbered or booked.
 pub spec fn is_current(plan: Plan, site: Site, today: Date) -> Bool {
   plan.limits == site.limits and every removal in plan.removals {
-    weeks.monday(removal.week) >= today and is_available(removal, site.walls, site.booked)
+    weeks.monday(removal.week) >= today and is_available(removal, site, site.booked)
   }
 }
 
-spec fn is_available(removal: Removal, walls: Walls, booked: [Removal]) -> Bool {
-  is_in(walls, WallStone { wall: removal.wall, stone: removal.stone })
+spec fn is_available(removal: Removal, site: Site, booked: [Removal]) -> Bool {
+  is_in(site.walls, WallStone { wall: removal.wall, stone: removal.stone })
+    and not site.renumbered.has(removal.id())
     and every other in booked { not is_same_stone(removal, other) }
 }
 
-fn check_stone(removal: Removal, walls: Walls, booked: [Removal]) {
-  claim succeeds == is_available(removal, walls, booked)
+fn check_stone(removal: Removal, site: Site, booked: [Removal]) {
+  claim succeeds == is_available(removal, site, booked)
 
-  in_wall = walls.read(removal.wall, wall => layout.stone_at(wall, removal.stone.place))
-  if in_wall != some(some(removal.stone)) { fail Obstacle.stone_changed(removal.id()) }
+  in_wall = site.walls.read(removal.wall, wall => layout.stone_at(wall, removal.stone.place))
+  if in_wall != some(some(removal.stone)) or site.renumbered.has(removal.id()) {
+    fail Obstacle.stone_changed(removal.id())
+  }
+
   if booked.any(other => other.stone.place == removal.stone.place and other.wall == removal.wall) {
     fail Obstacle.already_booked(removal.id())
   }

@@ -42,7 +42,8 @@ type Title = ShortText where not it.is_blank(), "can't be blank"
 data NewSurvey is Json { title: Title, start: Date, stones: Entries }
 
 // Planning can take longer than a change may, so it's done first. A draft books nothing, so it
-// does no harm if the walls or the approved work change meanwhile.
+// does no harm if the walls or the approved work change meanwhile. A correction in between counts
+// as one after the upload.
 fn upload_survey(caller: SignedIn<Text>, request: Request, new: NewSurvey) -> Response {
   access.permit(caller.role, :plan)
   now = Clock.now()
@@ -50,7 +51,13 @@ fn upload_survey(caller: SignedIn<Text>, request: Request, new: NewSurvey) -> Re
   member = error.found(database.members().get(caller.id))
   by = Signature { member_id: member.id, name: member.name, at: now }
   package: NewDraft = database.read(request, state => {
-    upload = Upload { title: new.title, by, survey: survey.merge(new.stones) }
+    upload = Upload {
+      title: new.title,
+      by,
+      survey: survey.merge(new.stones),
+      corrections_seen: state.history.corrections,
+    }
+
     repair.draft(upload, state.site_for(upload, time.date(now)), start) catch TooLate {} {
       fail too_late()
     }

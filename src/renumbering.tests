@@ -1,12 +1,14 @@
 // Corrections that add or drop a stone or a course, and so give a place to another stone.
 import json
+import tasks
 import server/scenarios { Reply, kill, start }
 import ./layout { Place, stone_at }
 import ./masonry { Wall }
 import ./samples { entry, three_courses, wall_of }
 import ./scenes {
-  Team, in_short, new_team, refusal, set_clock, signed_in_team, unmarking, with_server,
+  Team, in_short, new_team, refusal, set_clock, signed_in_team, survey_of, unmarking, with_server,
 }
+import ./survey { Entry }
 
 with scenarios
 
@@ -146,6 +148,67 @@ test "a survey keeps its places through corrections to their right and above the
   })
 }
 
+test "a correction renumbers only its own wall, and counts even if the clock is set back" {
+  with_server(() => {
+    set_clock("2035-03-01T12:00:00Z")
+    var team = new_team(wall: three_courses())
+    expect team.caretaker.put("/walls/cope", json.encode(three_courses())).status() == 201
+    id = team.upload([entry(2, 1), Entry { ..entry(2, 1), wall: "cope" }], "2035-04-02")
+
+    set_clock("2035-02-01T12:00:00Z")
+    team = signed_in_team()
+    expect team.correct(with_footing()).status() == 200
+    expect team.replan(id, "2035-04-02").status() == 200
+    expect team.reasons(id) == ["2/1 renumbered"] and team.weeks(id) == ["cope/2/1 04-02"]
+  })
+}
+
+test "of a renumbering and an approval or a reinstatement at the same time, only one goes through" {
+  with_server(() => {
+    team = new_team(wall: three_courses())
+    (id, is_withdrawn) = (team.upload([entry(2, 1)]), each(false, true))
+    if is_withdrawn {
+      expect team.approve(id).status() == 200 and team.withdraw(id, "pier/2/1").status() == 200
+    }
+
+    replies = simulate(only: [], () => tasks.map_index(2, i => match (i, is_withdrawn) {
+      (0, _) => team.correct(with_footing())
+      (_, true) => team.reinstate(id, "pier/2/1")
+      else => team.approve(id)
+    }))
+
+    expect replies.map(reply => reply.status()).sorted() == [200, 409]
+  })
+}
+
+test "a renumbering isn't missed by an upload or a replan that's being planned meanwhile" {
+  with_server(() => {
+    team = new_team(wall: three_courses())
+    (earlier, entries) = (team.upload([entry(2, 1)]), [entry(2, 1), entry(4, 1)])
+    replies = simulate(only: [], () => tasks.map_index(3, i => match i {
+      0 => team.surveyor.post("/packages", survey_of(entries))
+      1 => team.replan(earlier)
+      else => team.correct(with_footing())
+    }))
+
+    expect team.approve(earlier, 2).status() == 409
+    saw_the_footing = replies[0].int_at("accepted_stones") == 2
+    expect (team.approve(replies[0].text_at("id")).status() == 200) == saw_the_footing
+  })
+}
+
+test "whatever fails, a wall is never saved without what it renumbered" {
+  with_server(() => {
+    team = new_team(wall: three_courses())
+    id = team.upload([entry(2, 1)])
+    reply = simulate(() => team.correct(with_footing()))
+
+    is_saved = team.mason.get("/walls/pier").body == json.encode(with_footing())
+    if reply.end is :status(200) { expect is_saved }
+    expect team.approve(id).status() == if is_saved { 409 } else { 200 }
+  })
+}
+
 // The generated walls have stones of just two lengths, so that one often passes for another.
 type Lengths = List<List<Int>>
 type Index = Int where 0 <= it <= 3
@@ -180,7 +243,7 @@ fn Edit.after(self, records: [Lengths]) -> Lengths {
   wall
 }
 
-// The ticket's rule. These courses are equally high, so a stone moves only if one before it is
+// The rule in README.md. These courses are equally high, so a stone moves only if one before it is
 // resized.
 fn renumbers(was: Lengths, now: Lengths, place: Place) -> Bool {
   for row in 0..min(was.size, now.size) {

@@ -13,7 +13,8 @@ import ./weeks { Week }
 
 pub data Signature { member_id: Text, name: Text, at: Moment }
 
-pub data Upload { title: Text, by: Signature, survey: Survey }
+// `corrections_seen` is how many the walls' history had when the survey was first checked.
+pub data Upload { title: Text, by: Signature, survey: Survey, corrections_seen: Int = 0 }
 
 // The week in which the survey was uploaded.
 pub fn Upload.week(self) -> Int { weeks.week_of(time.date(@by.at)) }
@@ -63,6 +64,8 @@ pub type Site {
   pub limits: Limits,
   pub booked: List<Removal>,
   pub closures: Closures = [],
+  // The survey's places that have been renumbered since it was uploaded.
+  pub renumbered: List<StoneId> = [],
 }
 
 pub type NewDraft = Package
@@ -136,7 +139,7 @@ pub fn Package.replanned(self, site: Site, start: Week) -> NewDraft {
   }
 
   claim if succeeds {
-    is_checked(result, site, @left_out(site.walls)) and is_staged(result.plan, site, start)
+    is_checked(result, site, @left_out(site)) and is_staged(result.plan, site, start)
   }
 
   // Each stone of the survey that the engineer declined stays declined, and no other becomes so.
@@ -161,23 +164,25 @@ pub fn Package.replanned(self, site: Site, start: Week) -> NewDraft {
     }
   }
 
-  // A stone that is still as it was planned stays in, unless it has been booked meanwhile.
+  // A stone that is still as it was planned stays in, unless it has been booked or renumbered.
   claim if succeeds {
     every was in @plan.removals {
       if is_in(site.walls, WallStone { wall: was.wall, stone: was.stone })
-          and not site.booked.any(other => other.id() == was.id()) {
+          and not site.booked.any(other => other.id() == was.id())
+          and not site.renumbered.has(was.id()) {
         result.plan.removals.any(now => now.id() == was.id())
       }
     }
   }
 
   @check_is_draft()
-  draft(@upload, site, start, @revision + 1, @left_out(site.walls))
+  draft(@upload, site, start, @revision + 1, @left_out(site))
 }
 
-fn Package.left_out(self, walls: Walls) -> LeftOut {
+fn Package.left_out(self, site: Site) -> LeftOut {
   earlier = @refusals.filter(refusal => refusal.reason is :renumbered).map(refusal => refusal.stone)
-  renumbered = earlier + sighting.renumbered(@upload.survey, @last_seen(), walls)
+  renumbered =
+    earlier + site.renumbered + sighting.renumbered(@upload.survey, @last_seen(), site.walls)
   LeftOut { declined: @declined(), renumbered }
 }
 

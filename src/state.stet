@@ -8,6 +8,7 @@ import server/store
 import ./access { may }
 import ./approval
 import ./closures { ClosedWeeks, Closures, Period, is_closed }
+import ./history { History }
 import ./layout { Place, is_renumbered, is_structural_at, touch_in_record }
 import ./limits { Limits, Removal, StoneId, are_apart, cures_before, has_cured_by, number_out }
 import ./masonry { Wall }
@@ -19,6 +20,7 @@ import ./weeks
 pub type State {
   // Walls are kept by name, and packages by id.
   pub readonly walls: store.Table<Text, Wall> = store.Table(),
+  pub readonly history: History = History(),
   pub limits: Limits? = none,
   pub readonly closures: Closures = [],
   pub packages: store.Table<Text, Package, store.InMemory, PackageIndexes> = store.Table(),
@@ -201,7 +203,12 @@ pub fn State.site_for(self, upload: Upload, today: Date) -> Site {
 
   limits = @limits else fail error.conflict("the engineer hasn't set the limits", code: "no_limits")
   booked = @booked_after(min(upload.week(), weeks.week_of(today)), upload.survey.walls())
-  Site { walls: @walls, limits, booked, closures: @closures }
+  Site { walls: @walls, limits, booked, closures: @closures, renumbered: @renumbered_since(upload) }
+}
+
+fn State.renumbered_since(self, upload: Upload) -> List<StoneId> {
+  stones = upload.survey.listings.map(listing => listing.stone)
+  stones.filter(stone => @history.has_renumbered(stone, upload.corrections_seen))
 }
 
 // Other modules can change a wall only through this. `unmark` has the marks that the caller names.
@@ -223,6 +230,7 @@ pub fn State.record_wall(edit self, name: Str, wall: Wall, unmark: Set<Text>) {
     unnamed = layout.unmarked_places(was, wall)
       .first_where(place => not unmark.has(layout.mark(name, place)))
     if unnamed is some(place) { fail Obstacle.would_unmark(StoneId { place, wall: name }) }
+    @history.add(name, layout.renumbered(was, wall))
   }
 
   @walls.put(name, wall)
@@ -370,7 +378,8 @@ pub fn State.reinstate(edit self, id: Str, stone: StoneId, revision: Int, by: Si
   since = min(package.upload.week(), weeks.week_of(min(time.date(approved.at), today)))
   booked = @booked_after(since, Set.of([removal.wall]))
   limits = @limits else panic("a package was approved under them")
-  site = Site { walls: @walls, limits, booked, closures: @closures }
+  renumbered = @renumbered_since(package.upload)
+  site = Site { walls: @walls, limits, booked, closures: @closures, renumbered }
   approval.check_put_back(removal, package.plan.limits.clearance_mm, site)
 
   spec before = package
@@ -402,7 +411,7 @@ pub State is saved_state.Stored {
 
   fn rules(before: State, after: State, edit tx: Tx) {
     // A new table won't compile until it's listed here.
-    State { walls, limits: _, closures, packages } = after
+    State { walls, history: _, limits: _, closures, packages } = after
 
     kept_walls = tx.keeps_rule(
       "only a caretaker or an engineer records a wall",

@@ -185,6 +185,7 @@ spec fn State.can_approve(self, id: Str, revision: Int, today: Date) -> Bool {
       (not removal.stone.is_structural or package.sign_offs.has(removal.id()))
         and weeks.monday(removal.week) >= today
         and is_in(@walls, WallStone { wall: removal.wall, stone: removal.stone })
+        and not @history.has_renumbered(removal.id(), package.upload.corrections_seen)
         and not is_closed(@closures, removal.week)
         and @has_room_for(removal, package, today)
     }
