@@ -26,9 +26,29 @@ pub fn History.has_renumbered(self, stone: StoneId, seen: Int) -> Bool {
 }
 
 pub fn History.add(edit self, name: Str, spans: [Span]) {
+  claim @corrections >= old @corrections
+  claim every stone: StoneId {
+    every seen: Int {
+      if seen <= old @corrections {
+        @has_renumbered(stone, seen)
+          == ((old self).has_renumbered(stone, seen)
+            or (stone.wall == name and spans.any(span => span.has(stone.place))))
+      }
+    }
+  }
+
   if spans.is_empty() { return }
   @corrections += 1
   var wall = @walls.get(name) else WallHistory {}
-  for span in spans { wall.latest[span] = @corrections }
+  spec before = wall.latest
+  for at, span in spans {
+    invariant every each: Span {
+      wall.latest.get(each)
+        == if spans[..at].has(each) { some(@corrections) } else { before.get(each) }
+    }
+
+    wall.latest[span] = @corrections
+  }
+
   @walls.put(name, wall)
 }

@@ -349,6 +349,7 @@ pub fn State.reinstate(edit self, id: Str, stone: StoneId, revision: Int, by: Si
   }
 
   claim if (old self).starts_after_approval() { @starts_after_approval() }
+  claim @takes_no_renumbered_place(old self)
   claim if (old self).matches_walls(this_week) { @matches_walls(this_week) }
   claim if (old self).avoids(@closures, this_week) { @avoids(@closures, this_week) }
   claim @keeps_supports_first(old self)
@@ -411,7 +412,7 @@ pub State is saved_state.Stored {
 
   fn rules(before: State, after: State, edit tx: Tx) {
     // A new table won't compile until it's listed here.
-    State { walls, history: _, limits: _, closures, packages } = after
+    State { walls, history, limits: _, closures, packages } = after
 
     kept_walls = tx.keeps_rule(
       "only a caretaker or an engineer records a wall",
@@ -502,6 +503,14 @@ pub State is saved_state.Stored {
       }),
     )
 
+    // An upload is worked out before its change too.
+    tx.guard_rule(
+      "no survey has seen a correction that is still to come",
+      packages.all_changes(before.packages, (_, _, now) => {
+        now is not some(package) or package.upload.corrections_seen <= history.corrections
+      }),
+    )
+
     if not tx.skips_proof {
       proved require if before.keeps_packages_apart() { after.keeps_packages_apart() }
       proved require if before.starts_after_approval() { after.starts_after_approval() }
@@ -511,6 +520,8 @@ pub State is saved_state.Stored {
 
       proved require after.adds_only_within_limit(before)
       proved require after.keeps_supports_first(before)
+      proved require after.remembers_renumbering(before)
+      proved require after.takes_no_renumbered_place(before)
 
       spec today = time.date(tx.now)
       proved require after.approves_only_what_can_be(before, today)

@@ -253,6 +253,17 @@ test "a package keeps its survey, and a stone that was declined stays declined" 
   expect not is_allowed(before, :surveyor, state => state.packages.put("p", shortened))
 }
 
+test "no survey has seen a correction that is still to come" {
+  var before = State { limits: usual_limits }
+  for wall in [wall_of([[600]]), wall_of([[300, 300]])] { before.record_wall("pier", wall, Set()) }
+
+  corrections_seen = each(0..3)
+  upload = Upload { ..draft_of([entry(1, 1)]).upload, corrections_seen }
+  package = repair.draft(upload, before.site_for(upload, weeks.monday(0)), 10)
+  expect is_allowed(before, :surveyor, state => state.packages.put("p", package))
+    == (corrections_seen <= 1)
+}
+
 test "there are at most 500 walls" {
   wall = wall_of([[600]])
   expect is_allowed(State {}, :caretaker, state => for i in 0..500 { state.walls.put("{i}", wall) })

@@ -146,6 +146,33 @@ spec fn State.keeps_booked_numbers(self, before: State, week: Int) -> Bool {
   }
 }
 
+// For each survey that may have been uploaded so far, the history gains just the places that the
+// change from `before` renumbers, and forgets none.
+spec fn State.remembers_renumbering(self, before: State) -> Bool {
+  @history.corrections >= before.history.corrections and every stone: StoneId {
+    every seen: Int {
+      if seen <= before.history.corrections {
+        @history.has_renumbered(stone, seen)
+          == (before.history.has_renumbered(stone, seen) or @renumbers(before, stone))
+      }
+    }
+  }
+}
+
+// No stone has become approved, in any way, at a place that was renumbered after its survey.
+spec fn State.takes_no_renumbered_place(self, before: State) -> Bool {
+  every id: Text {
+    if @packages.row(id) is some(package) and package.is_approved() {
+      every removal in package.plan.removals {
+        not @history.has_renumbered(removal.id(), package.upload.corrections_seen)
+          or (before.packages.row(id) is some(was)
+            and was.is_approved()
+            and was.plan.removals.any(other => is_same_stone(other, removal)))
+      }
+    }
+  }
+}
+
 // Whether the change from `before` renumbers this place.
 spec fn State.renumbers(self, before: State, stone: StoneId) -> Bool {
   before.walls.row(stone.wall) is some(was)
