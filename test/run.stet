@@ -2,7 +2,9 @@
 import exec
 import json { Json }
 import web
-import ./built { hire, largest_survey, largest_wall, put, start, stop, upload_and_approve }
+import ./built {
+  Entry, Survey, hire, largest_survey, largest_wall, put, start, stop, upload_and_approve,
+}
 
 data Line is Json { stone: Text }
 data Lines is Json { stones: List<Line> }
@@ -50,6 +52,35 @@ fn unmark_every_stone(engineer: web.Client) {
   put(engineer, "/walls/{wall}", `{"unmark":` + json.encode(marks) + "," + largest_wall()[1..])
 }
 
+// The tallest wall, of 20,000 structural stones. `is_dropped` leaves out each course's first.
+fn tower(is_dropped: Bool) -> Text {
+  stone = `{"length_mm":50,"depth_mm":50,"structural":true}`
+  stones = List.filled(if is_dropped { 99 } else { 100 }, stone).join(",")
+  offset = if is_dropped { 60 } else { 0 }
+  course = `{"height_mm":50,"offset_mm":` + "{offset}" + `,"stones":[` + stones + "]}"
+  `{"joint_mm":10,"courses":[` + List.filled(200, course).join(",") + "]}"
+}
+
+data Draft is Json { id: Text, accepted_stones: Int }
+
+// Renumbers each course under the largest survey, and then restores the record.
+fn renumber_every_stone(engineer: web.Client) {
+  put(engineer, "/walls/tower", tower(is_dropped: false))
+  stones =
+    List.filled_by(2_000, i => Entry { wall: "tower", course: 1 + i / 10, position: 1 + i % 10 })
+  draft = engineer.post_json<Draft>("/packages", json.encode(Survey { stones }))
+
+  marks = json.encode(List.filled_by(20_000, i => "tower/{1 + i / 100}/{1 + i % 100}"))
+  for is_dropped in [true, false] {
+    put(engineer, "/walls/tower", `{"unmark":` + marks + "," + tower(is_dropped)[1..])
+  }
+
+  replanned = engineer.post_json<Draft>("/packages/{draft.id}/replan", `{"start":"3000-01-01"}`)
+  if (draft.accepted_stones, replanned.accepted_stones) != (2_000, 0) {
+    panic("the replan kept a renumbered place")
+  }
+}
+
 fn main() {
   var server = start()
   (caretaker, surveyor, engineer) = (hire("caretaker"), hire("surveyor"), hire("engineer"))
@@ -83,5 +114,6 @@ fn main() {
   postpone_every_stone(engineer, ids[9])
   put_first_stone_back(engineer, ids[0])
   unmark_every_stone(engineer)
+  renumber_every_stone(engineer)
   stop(edit server)
 }
