@@ -2,11 +2,8 @@
 
 ## Open questions about the spec
 
-- Which limits hold for a stone that's put back, if they've changed since its approval? For now, those
-  of a postponed stone: its own curing time, today's `max_out_per_wall`, and the larger of today's
-  clearance and its package's. So tighter limits can keep a stone out though no other work has changed.
-- May a stone be put back under another package's stone that comes out first? For now it may, as it
-  could be surveyed again and go later, unless it's only later because it was postponed (rule 13).
+- Should the other routes that write refuse a query too? Only a postponement has a preview, so for
+  now they ignore one. A withdrawal, an approval or a replan with `?preview=true` is really made.
 
 ## What must always hold
 
@@ -84,6 +81,11 @@
   has cured.
 - Putting a stone back counts as approving it under rule 11. So it has to wait for each approved stone
   under it, even one that was approved after it first was.
+- A stone that's put back has a postponed stone's limits: its own curing time, today's
+  `max_out_per_wall`, and the larger of today's clearance and its package's. So tighter limits can
+  keep it out though no other work has changed.
+- A stone may be put back under another package's stone that comes out first, as it could be surveyed
+  again and go later, unless it's only later because it was postponed (rule 13).
 - A stone is refused as `already_booked` if an approved package has it, unless its mortar had cured
   by the Monday of the week in which the survey was uploaded.
 - New limits apply to new work, and approved stones keep their weeks. New work uses today's
@@ -94,10 +96,16 @@
 - A caretaker may mark a stone as structural. Only an engineer may unmark, move, resize or renumber one.
 - A correction's other refusals come before `would_unmark`. Marks in `unmark` that the correction
   doesn't unmark or renumber are ignored.
-- A survey names stones by their places. A replan keeps a stone that lies just where it did. It
+- For renumbering, a stone is moved if its face starts elsewhere, along the wall or up it, and resized
+  if its length, height or depth changes. A new structural mark is neither.
+- A correction that's saved while an upload is being planned counts as one after the upload.
+- A draft's structural stone can still be approved singly once it has changed or been renumbered. The
+  draft itself can't be, and a replan drops that approval.
+- At a place that no correction has renumbered, a replan keeps a stone that lies just where it did. It
   keeps one that has moved or changed size only if it overlaps where it was, and its wall has as
-  many courses, and its course as many stones. Any other is refused as `renumbered`, along with that
-  wall's entries that had no stone. They stay refused, and need a new survey.
+  many courses, and its course as many stones. Any other is refused as `renumbered` too. A stone that
+  fails that check takes with it that wall's entries that had no stone. They stay refused, and need a
+  new survey.
 - A stage sheet's `contacts` come from the wall as it's recorded today. The rest of it is fixed. So
   they can be wrong for a stone that has cured, once a correction has moved or renumbered it.
 - In the CSV, a mark that a spreadsheet would misread, such as 3/1/1, has a ' before it.

@@ -73,10 +73,35 @@ A wall's courses go from the bottom up and their stones from left to right, both
 a stone's mark is like `north-pier/2/1`. A course may have an `offset_mm` from the wall's left edge,
 and a stone an `opening_before_mm`, as for an arch.
 
-A correction replaces the whole wall. If it unmarks or drops a place that is structural, the engineer
-has to name that place, as in `"unmark":["north-pier/2/1"]`. Otherwise nothing is saved, and the
-answer is 409 `would_unmark`, with the first such `stone` by course and position. The list isn't
-stored.
+A correction replaces the whole wall. If it unmarks, drops or renumbers a place that is structural,
+the engineer has to name that place, as in `"unmark":["north-pier/2/1"]`. Otherwise nothing is saved,
+and the answer is 409 `would_unmark`, with the first such `stone` by course and position. The list
+isn't stored.
+
+Stones have no names but their places, and a correction can give a place to another stone. So it
+**renumbers** these places, whether or not they have stones:
+
+- If it changes a course's number of stones: the first place there whose stone it moves or resizes,
+  and every place to its right.
+- If it changes the number of courses: every place in the lowest course where it moves or resizes a
+  stone, and in all courses above.
+
+Only adding or dropping stones at the right end, or courses at the top, renumbers nothing. A
+renumbered place counts as changed, even if its record looks the same:
+
+- If it's in approved work that hasn't cured, the correction gets 409 `in_approved_work`.
+- If it was structural, a caretaker gets 403, and an engineer has to name it in `unmark`. The wall is
+  then saved as sent, so the engineer has to mark the structural stone at its new place.
+- A package that was uploaded before the correction can never take it, even if the old record is
+  restored. A replan refuses it as `renumbered`, unless it's declined. Approving a draft that plans
+  it, or putting it back, gets 409 `stone_changed`. A new survey may name it.
+
+**A record can't always show which stone is which, so that rule has limits.** Among equal stones or
+courses, the one added or dropped is taken to be the last. A correction that keeps both numbers, as
+when a course gains one stone and loses another, can pass for remeasuring. Either way a mark can come
+to name another stone, even a declined one, so after such a correction check the approved work and
+the structural marks, and upload new surveys. Corrections that were made before the service had this
+rule don't count.
 
 Stones within `clearance_mm` of each other are neighbors. They're never out in the same stage, and
 `curing_days` pass between the end of one's stage and the start of the other's. A stage has at most
@@ -123,10 +148,6 @@ one first.
 **The service takes the engineer's word that a postponed stone is still in the wall. A stage counts
 as done once it has ended,** so postpone its stones before its Sunday is over, in UTC.
 
-Stones have no names but their places, so a replan after a correction goes by where they lie. A
-course that gains one stone and loses another between replans can pass for remeasured. An entry then
-takes its stone's neighbor, even a declined one, so upload a new survey after such a correction.
-
 A refusal has an `error` code, a `message`, and often the `field` or `stone` at fault. An upload
 that's sent again with the same `idempotency-key` header makes only one package.
 
@@ -142,7 +163,7 @@ and is then put right, two stones that touch can be approved for the same stage.
 - Two approved stones of one wall that touch are never out in the same stage, or before the first
   has cured, in one package or across several.
 - Until it has cured, each approved stone has the position, size and structural mark that its wall's
-  record gives it, however the wall is corrected.
+  record gives it, however the wall is corrected. No correction renumbers it.
 - No stone is approved or put back to come out before an already approved stone that it rests on has
   cured. The lower stone can still come out later, if it's approved or put back after the upper one.
 - No approved stone whose stage hasn't ended is in a closed week.
@@ -151,7 +172,10 @@ and is then put right, two stones that touch can be approved for the same stage.
   `max_out_per_wall`. A week may stay over a limit that was lowered later.
 - A mark is in two approved packages only if its first replacement had cured by the day on which
   the second survey was uploaded. An old survey that's uploaded again after that counts as new.
-  This goes by marks, so a stone that corrections renumber can be replaced twice (see REVIEWS.md).
+  This goes by marks, so it shares the limits of the rule for renumbering.
+- Each change records just the places that it renumbers, and none is forgotten. No package approves
+  or puts back a stone at a place that was renumbered by a correction that its survey hadn't seen.
+  That an upload notes just the corrections made so far is only tested.
 - A plan keeps the engineer's clearance and curing time within itself, and a stone waits for those
   in its package that it rests on. When it's approved, its limits are the current ones, its first
   day hasn't passed, and it keeps that clearance from all work approved so far.
@@ -160,7 +184,8 @@ and is then put right, two stones that touch can be approved for the same stage.
   its count of those by more than one. A structural stone that's put back is approved by the
   engineer who does so.
 - Only an engineer approves, withdraws, postpones or puts back, and it's recorded against their own
-  account. Only an engineer sets the limits or closures, or unmarks, moves or resizes a structural stone.
+  account. Only an engineer sets the limits or closures, or unmarks, moves, resizes or renumbers a
+  structural stone.
 - A plan can't change without a new revision. A stone loses its approval if its size or position in
   the plan changes. It also does if its week changes, unless that's by a postponement.
 - An approved package changes in only three ways:
@@ -180,7 +205,7 @@ send what they return, is only tested.
   gives that reason.
 - A replan is checked and staged as an upload is, from the same survey, and leaves out each mark
   that was declined. A mark that stays in the plan is on a stone that overlaps where it was before.
-  A planned stone that is unchanged stays in, unless it has been booked meanwhile.
+  A planned stone that is unchanged stays in, unless it has been booked or renumbered meanwhile.
 - Approval needs the current revision. A draft that has stones and meets the rules above is
   approved, unless one of its stones is already booked (see NOTES.md).
 - A withdrawal succeeds just if the package is approved, the revision is current, and the stone is in
@@ -192,8 +217,9 @@ send what they return, is only tested.
   hasn't ended. Staging puts no stone in a closed week.
 - A postponement moves only the named stones and those in weeks after the earliest of them. A named
   one goes no earlier than the `start`. Each moved stone records the week first approved for it.
-- A correction gets `would_unmark` just if a place would stop being structural, `unmark` doesn't name
-  it, and no other refusal comes first. No route can save a wall without that check.
+- A correction gets `would_unmark` just if a place is structural and would be unmarked, dropped or
+  renumbered, `unmark` doesn't name it, and no other refusal comes first. No route can save a wall
+  without that check.
 - A plan's stages hold each of its stones once, and its cutting list has one line for each.
 
 ## What's checked at each change
@@ -201,6 +227,7 @@ send what they return, is only tested.
 A change that would break one of these saves nothing.
 
 - A package keeps its survey and its declined stones, even if one is declined during a replan.
+- No survey counts as having seen a correction that is still to come.
 - There are at most 500 walls and 10,000 packages.
 
 ## What's only tested
@@ -210,8 +237,9 @@ A change that would break one of these saves nothing.
   crashes are judged from that paperwork.
 - The marks in a stone's `contacts`, against a drawing of uneven courses on squared paper.
 - That a survey's notes are kept, and the name and time that are shown as `by` and `at`.
-- Which entries a correction has renumbered, on generated corrections. That is what keeps a declined
-  stone from coming back under another mark, with the exception given under Routes.
+- That a declined stone doesn't come back under another mark, within the limits given under Routes.
+  Also which entries a replan gives as `renumbered`, and that a new survey may name them. These are
+  tried on generated corrections, among stones that differ and among stones that look alike.
 - That planning and postponing find a week for each stone, and the first that's allowed, against a
   slow model.
 - That a fair postponement is accepted, which stones its marks name, what `moved` says, and that a
@@ -221,8 +249,8 @@ A change that would break one of these saves nothing.
   first.
 - Approvals, withdrawals, reinstatements, postponements, closures, replans and corrections at the
   same time, crashes, power cuts and full disks.
-- The largest walls, surveys, postponements and reinstatements, through the built server, in
-  test/run.stet.
+- The largest walls, surveys, renumberings, postponements and reinstatements, through the built
+  server, in test/run.stet.
 - 160,000 booked stones, and 160 of the wordiest surveys, in slow/booked.stet. The gate doesn't run
   that, so after `stet build`:
 

@@ -1,5 +1,8 @@
 # Reviews
 
+The four bugs below have since been fixed, and the second review's questions 1 and 2 settled, by the
+rules in README.md for renumbering and previews. The rest stands as it was written.
+
 ## 2027-01-08, at c3307c2
 
 One bug was found, and it needs a rare pair of corrections.

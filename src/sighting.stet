@@ -1,6 +1,6 @@
 // A survey names stones by their places, and a correction to a wall can give those places to other
-// stones. The record has no names for stones, so this tells that from a new measurement by where
-// they lie.
+// stones. The history misses one that keeps the numbers of stones and courses, or is older than it
+// is. So a replan also tells that from a new measurement by where the stones lie.
 import ./layout { Outline, Place }
 import ./limits { StoneId }
 import ./masonry { Wall }
