@@ -139,7 +139,6 @@ pub fn renumbered(was: Wall, now: Wall) -> List<Span> {
 
   var spans = List<Span>()
   for row in 0..min(was.courses.size, now.courses.size) {
-    invariant was.courses.size == now.courses.size or spans.is_empty()
     invariant every place: Place {
       spans.any(span => span.has(place)) == (place.course <= row and is_renumbered(was, now, place))
     }
