@@ -1,10 +1,5 @@
 # Notes
 
-## Open questions about the spec
-
-- Should the other routes that write refuse a query too? Only a postponement has a preview, so for
-  now they ignore one. A withdrawal, an approval or a replan with `?preview=true` is really made.
-
 ## What must always hold
 
 1. Two touching stones are never out in the same stage, counting packages already approved.
@@ -75,8 +70,9 @@
   it for any rule, so its record can be corrected, and another package can take it.
 - A withdrawn stone can be put back until the Monday of its stage begins, and only in that week. The
   refusals, in order, are `not_approved`, `changed`, `not_withdrawn`, `stage_begun` and
-  `stone_changed`. Then come those that keep the rules above: `already_booked`, `clash`, `stage_full`,
-  `week_closed` and `carries_approved_work`.
+  `stone_changed`. Then come `already_booked`, `clash`, `stage_full` and `week_closed`. Last is a stone
+  on it that would come out first, which gives `clash` if it's in the same package, and otherwise
+  `carries_approved_work`.
 - A stone that another package has replaced since this one's survey can't be put back, even once it
   has cured.
 - Putting a stone back counts as approving it under rule 11. So it has to wait for each approved stone

@@ -148,6 +148,9 @@ one first.
 **The service takes the engineer's word that a postponed stone is still in the wall. A stage counts
 as done once it has ended,** so postpone its stones before its Sunday is over, in UTC.
 
+**Only a postponement has a preview. The other routes that write ignore a query,** so a withdrawal, an
+approval or a replan with `?preview=true` is really made.
+
 A refusal has an `error` code, a `message`, and often the `field` or `stone` at fault. An upload
 that's sent again with the same `idempotency-key` header makes only one package.
 
