@@ -56,7 +56,7 @@ test "the stone in a closure's way is the first by week, wall, course and positi
     arch = Entry { wall: "arch", course: 2, position: 2 }
     last = team.book([Entry { ..arch, course: 1, position: 1 }], "2035-04-09")
     (a, b, c) = (team.book([entry(3, 1)]), team.book([arch]), team.book([entry(1, 4), entry(1, 2)]))
-    _ = team.upload([entry(1, 1)], "2035-03-05")  // A draft is in nobody's way.
+    _ = team.upload([entry(1, 1)], "2035-03-26")  // A draft is in nobody's way.
 
     year = [("2035-01-01", "2035-12-31")]
     for (id, mark, revision) in [
@@ -79,11 +79,11 @@ test "staging skips a week that has a closed day, and curing runs on through it"
   with_server(() => {
     team = new_team(wall: low_pier())
     expect team.close([("2035-04-22", "2035-04-23")]).status() == 200
-    id = team.upload(the_four(), "2035-04-02")
+    id = team.upload(the_four())
     expect team.weeks(id) == ["1/1 04-02", "1/3 04-02", "1/2 04-30", "2/1 05-14"]
 
     expect team.close([("2035-04-09", "2035-04-15")]).status() == 200
-    expect team.replan(id, "2035-04-02").status() == 200
+    expect team.replan(id).status() == 200
     expect team.weeks(id) == ["1/1 04-02", "1/3 04-02", "1/2 04-16", "2/1 04-30"]
     expect team.approve(id, revision: 2).status() == 200
   })
@@ -101,7 +101,7 @@ test "work is too late if every week is closed" {
 test "a draft can't be approved while one of its weeks is closed" {
   with_server(() => {
     team = new_team(wall: low_pier())
-    id = team.upload(the_four(), "2035-04-02")
+    id = team.upload(the_four())
     expect team.close([("2035-04-18", "2035-04-18")]).status() == 200
     reply = team.approve(id)
     expect reply.status() == 409 and reply.text_at("error") == "week_closed"
@@ -115,7 +115,7 @@ test "a draft can't be approved while one of its weeks is closed" {
 test "a closed week is reported after a clash, and before a missing approval" {
   with_server(() => {
     team = new_team()
-    id = team.upload([entry(1, 4), entry(1, 1), entry(3, 2)], "2035-04-02")
+    id = team.upload([entry(1, 4), entry(1, 1), entry(3, 2)])
     expect team.close([("2035-04-02", "2035-04-02")]).status() == 200
     reply = team.approve(id)
     expect reply.text_at("error") == "week_closed" and reply.text_at("stone") == "pier/1/1"
@@ -128,7 +128,7 @@ test "a closed week is reported after a clash, and before a missing approval" {
 test "of an approval and a closure of its week at the same time, only one goes through" {
   with_server(() => {
     team = new_team()
-    id = team.upload([entry(1, 1)], "2035-04-02")
+    id = team.upload([entry(1, 1)])
     replies = simulate(only: [], () => tasks.map_index(2, i => {
       if i == 0 { team.approve(id) } else { team.close([("2035-04-08", "2035-04-08")]) }
     }))

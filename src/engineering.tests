@@ -42,7 +42,7 @@ test "a new survey is staged around approved work, even after a crash" {
 
     package = team.mason.get("/packages/{team.upload([entry(1, 1), entry(1, 2)])}")
     expect package.text_at("refused.0.reason") == "already_booked"
-    expect package.text_at("accepted.0.week_of") == "2027-03-22"
+    expect package.text_at("accepted.0.week_of") == "2035-04-16"
   })
 }
 
@@ -59,12 +59,12 @@ test "of three drafts that touch and are approved at once, only one goes through
 test "a stone that has been replaced is open to a new survey, but not to an old one" {
   with_server(() => {
     team = new_team()
-    old_survey = team.upload([entry(1, 1)], "2028-01-03")
+    old_survey = team.upload([entry(1, 1)], "2036-01-28")
     expect team.approve(team.upload([entry(1, 1)])).status() == 200
 
     wait(21 * day)  // Its stage is over, and its mortar has cured.
     expect team.approve(old_survey).text_at("error") == "already_booked"
-    expect team.approve(team.upload([entry(1, 1)], "2027-03-22")).status() == 200
+    expect team.approve(team.upload([entry(1, 1)], "2035-04-16")).status() == 200
   })
 }
 
@@ -78,7 +78,7 @@ test "a package in which every stone was refused can't be approved" {
 test "of two drafts that share a stone in different weeks, only one is ever approved" {
   with_server(() => {
     team = new_team()
-    ids = ["2027-03-08", "2027-09-06"].map(start => team.upload([entry(1, 1)], start))
+    ids = ["2035-04-02", "2035-10-01"].map(start => team.upload([entry(1, 1)], start))
     replies = simulate(only: [], () => tasks.map_index(2, i => team.approve(ids[i])))
     expect replies.count(reply => reply.status() == 200) == 1
 
@@ -99,7 +99,7 @@ test "of three drafts that are approved at once, only as many go through as thei
     last = replies.find_where(reply => reply.status() == 409) else panic("one was refused")
     expect replies[last].text_at("error") == "stage_full"
     expect team.replan(ids[last]).status() == 200
-    expect team.mason.get("/packages/{ids[last]}").text_at("accepted.0.week_of") == "2027-03-15"
+    expect team.mason.get("/packages/{ids[last]}").text_at("accepted.0.week_of") == "2035-04-09"
     expect team.approve(ids[last], revision: 2).status() == 200
   })
 }
@@ -108,7 +108,7 @@ test "a lower limit leaves a full stage as it is, and a higher one makes room in
   with_server(() => {
     team = new_team()
     expect team.approve(team.upload([entry(1, 1), entry(1, 3)])).status() == 200
-    (most, expected) = each((1, "2027-03-15"), (2, "2027-03-15"), (3, "2027-03-08"))
+    (most, expected) = each((1, "2035-04-09"), (2, "2035-04-09"), (3, "2035-04-02"))
     team.set_limits(Limits { ..usual_limits, max_out_per_wall: most })
 
     id = team.upload([entry(3, 4)])

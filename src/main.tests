@@ -5,35 +5,43 @@ import server/access_test { Customer }
 import server/request_search
 import server/scenarios
 import ./samples { entry, pier }
-import ./scenes { Team, hire, new_team, signed_in, survey_of, unmarking, with_server }
+import ./scenes {
+  Team, hire, new_team, signed_in, survey_of, unmarking, with_server, with_unset_clock,
+}
 import ./survey { Entry }
 
 with scenarios
 
+// The request search would replay a change of the clock, which ends its sessions. So this goes by
+// the simulator's own date, and its work starts a week after that.
 fn set_up_team(name: Str) -> Customer {
+  start = "2027-03-08"
   team = new_team("{name}-")
   Team { caretaker, surveyor, engineer, mason } = team
   wall = "{name}-pier"
   expect mason.get("/walls/{wall}/stones/1/1").status() == 200
   expect engineer.put("/walls/{wall}", unmarking(pier(), ["{wall}/1/1"])).status() == 200
   expect team.close([("2035-11-01", "2036-03-15"), ("2036-11-01", "2037-03-15")]).status() == 200
-  id = team.upload([Entry { wall, course: 1, position: 1 }, Entry { wall, course: 3, position: 2 }])
+  id = team.upload(
+    [Entry { wall, course: 1, position: 1 }, Entry { wall, course: 3, position: 2 }],
+    start,
+  )
   expect engineer.delete("/packages/{id}/stones/{wall}/1/1").status() == 200
-  expect team.replan(id).status() == 200
+  expect team.replan(id, start).status() == 200
   expect team.approve_stone(id, "{wall}/3/2", revision: 3).status() == 200
   expect team.approve(id, revision: 3).status() == 200
   for paper in ["cutting-list", "cutting-list.csv", "stage-sheets"] {
     expect mason.get("/packages/{id}/{paper}").status() == 200
   }
 
-  recalled = team.upload([1, 4].map(position => Entry { wall, course: 1, position }))
+  recalled = team.upload([1, 4].map(position => Entry { wall, course: 1, position }), start)
   expect team.approve(recalled).status() == 200
   expect team.withdraw(recalled, "{wall}/1/1").status() == 200
   expect team.postpone(recalled, ["{wall}/1/4", "{wall}/1/4"], "2027-03-15", 2).status() == 200
   expect team.reinstate(recalled, "{wall}/1/1", 3).status() == 200
   expect team.withdraw(recalled, "{wall}/1/1", 4).status() == 200
 
-  _ = team.upload([Entry { wall, course: 2, position: 2 }])
+  _ = team.upload([Entry { wall, course: 2, position: 2 }], start)
 
   change = json.object()
     .put("old_password", "{name}-spare password")
@@ -61,12 +69,12 @@ fn set_up_team(name: Str) -> Customer {
 // Everyone works on the same viaduct, so all of the data is shared.
 test "each route refuses those who may not use it" {
   set_time_limit(5m)
-  access_test.run(with_server, set_up_team, [:shared("/*")])
+  access_test.run(with_unset_clock, set_up_team, [:shared("/*")])
 }
 
 test "no sequence of requests breaks a rule" (seed: request_search.Seed) {
   set_time_limit(5m)
-  request_search.run(with_server, seed, set_up_team)
+  request_search.run(with_unset_clock, seed, set_up_team)
 }
 
 // `simulate` tries a crash, a power loss, a full disk and a failed sync at each write in turn.
@@ -105,7 +113,7 @@ test "whatever fails, an acknowledged withdrawal is kept, and a stone is never c
 test "whatever fails, an acknowledged reinstatement is kept, and its rival is never approved too" {
   with_server(() => {
     team = new_team()
-    id = team.book([entry(1, 1)])
+    id = team.book([entry(1, 1)], "2035-09-03")
     expect team.withdraw(id, "pier/1/1").status() == 200
     rival = team.upload([entry(1, 1)])
     replies = simulate(() => tasks.map_index(2, i => {

@@ -14,9 +14,9 @@ test "a survey is merged, checked and staged" {
     package = team.mason.get("/packages/{id}")
     expect package.text_at("uploaded.by") == "surveyor" and package.int_at("accepted_stones") == 3
     expect package.json_at("accepted.0")
-      == `{"stone":"pier/1/2","entries":[1,4],"notes":["cracked"],"week_of":"2027-03-08","structural":false}`
+      == `{"stone":"pier/1/2","entries":[1,4],"notes":["cracked"],"week_of":"2035-04-02","structural":false}`
     expect package.text_at("accepted.2.stone") == "pier/1/1"
-    expect package.text_at("accepted.2.week_of") == "2027-03-22"
+    expect package.text_at("accepted.2.week_of") == "2035-04-16"
     expect package.json_at("refused")
       == `[{"stone":"pier/9/1","entries":[3],"notes":[],"reason":"unknown_stone"}]`
   })
@@ -38,9 +38,9 @@ test "a survey needs stones, a start that is still to come, and the engineer's l
     surveyor = hire("sue", :surveyor)
     expect surveyor.post("/packages", survey_of([])).text_at("field") == "stones"
     for (start, problem) in [
-      ("2027-02-28", "start_passed"),
+      ("2035-03-25", "start_passed"),
       ("9999-12-31", "too_late"),
-      ("2027-03-01", "no_limits"),
+      ("2035-03-26", "no_limits"),
     ] {
       expect surveyor.post("/packages", survey_of([entry(1, 1)], start)).text_at("error") == problem
     }
@@ -56,7 +56,7 @@ test "a draft that approved work has overtaken is replanned, and read again" {
     expect team.approve(id).text_at("error") == "clash"
 
     expect team.replan(id).int_at("revision") == 2
-    expect team.mason.get("/packages/{id}").text_at("accepted.0.week_of") == "2027-03-22"
+    expect team.mason.get("/packages/{id}").text_at("accepted.0.week_of") == "2035-04-16"
     expect team.approve_stone(id, "pier/3/2", revision: 1).text_at("error") == "changed"
     expect team.approve(id, revision: 2).text_at("error") == "needs_approval"
     expect team.approve_stone(id, "pier/3/2", revision: 2).status() == 200
@@ -90,12 +90,12 @@ test "of an approval and a replan at the same time, only one goes through" {
     team = new_team()
     id = team.upload([entry(1, 1)])
     statuses = simulate(only: [], () => tasks.map_index(2, i => {
-      if i == 0 { team.approve(id).status() } else { team.replan(id, "2027-04-05").status() }
+      if i == 0 { team.approve(id).status() } else { team.replan(id, "2035-04-30").status() }
     }))
 
     expect statuses.has(200) and statuses.has(409)
     expect team.mason.get("/packages/{id}").text_at("accepted.0.week_of")
-      == if statuses[0] == 200 { "2027-03-08" } else { "2027-04-05" }
+      == if statuses[0] == 200 { "2035-04-02" } else { "2035-04-30" }
   })
 }
 

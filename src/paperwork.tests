@@ -26,9 +26,9 @@ test "the cutting list has each accepted stone once, in the order that they're n
     expect team.mason.get("/packages/{id}/cutting-list.csv").body.trim_prefix("\u{feff}").lines()
       == [
         "stone,length_mm,height_mm,depth_mm,structural,needed_by",
-        "pier/1/1,600,300,400,false,2027-03-08",
-        "pier/2/4,900,300,400,false,2027-03-08",
-        "pier/2/1,300,300,400,false,2027-03-22",
+        "pier/1/1,600,300,400,false,2035-04-02",
+        "pier/2/4,900,300,400,false,2035-04-02",
+        "pier/2/1,300,300,400,false,2035-04-16",
       ]
 
     list = team.mason.get("/packages/{id}/cutting-list")
@@ -45,11 +45,11 @@ test "a stage sheet says what comes out, what it carries and when it has cured" 
     papers = team.mason.get("/packages/{id}/stage-sheets")
     expect papers.int_at("stages.size") == 2 and papers.int_at("stages.0.stones.size") == 2
     expect papers.json_at("stages.1")
-      == `{"stage":2,"first_day":"2027-03-22","last_day":"2027-03-28",`
+      == `{"stage":2,"first_day":"2035-04-16","last_day":"2035-04-22",`
         + `"stones":[{"stone":"pier/2/1","length_mm":300,"height_mm":300,"depth_mm":400,`
         + `"structural":false,"from_left_mm":0,"from_bottom_mm":310,"contacts":{`
         + `"touches":["pier/1/1","pier/2/2","pier/3/1"],"rests_on":["pier/1/1"],"carries":["pier/3/1"]},`
-        + `"notes":["spalled"],"cured_on":"2027-04-05"}]}`
+        + `"notes":["spalled"],"cured_on":"2035-04-30"}]}`
   })
 }
 
@@ -60,9 +60,9 @@ test "in a wall of uneven courses, touching stones are staged apart and cut to t
     id = team.upload([3, 2, 1].map(course => Entry { wall: "arch", course, position: 2 }))
     expect team.approve(id).status() == 200
     expect team.mason.get("/packages/{id}/cutting-list.csv").body.lines()[1..] == [
-      "arch/1/2,600,450,400,false,2027-03-08",
-      "arch/2/2,650,50,275,false,2027-03-22",
-      "arch/3/2,1000,320,400,false,2027-04-05",
+      "arch/1/2,600,450,400,false,2035-04-02",
+      "arch/2/2,650,50,275,false,2035-04-16",
+      "arch/3/2,1000,320,400,false,2035-04-30",
     ]
   })
 }

@@ -23,7 +23,7 @@ test "later stones follow a postponed one, and the paperwork has the new dates" 
     var wall = low_pier()
     wall.courses[1].stones[0].structural = true
     var team = new_team(wall: wall)
-    id = team.upload(the_four(), "2035-04-02")
+    id = team.upload(the_four())
     expect team.approve_stone(id, "pier/2/1").status() == 200
     expect team.approve(id).status() == 200
     set_clock("2035-04-06T12:00:00Z")
@@ -93,7 +93,7 @@ test "stages are numbered by the new weeks, and by those of withdrawn stones" {
 test "a postponement's refusals come in order, and save nothing" {
   with_server(() => {
     var team = new_team(wall: low_pier())
-    (id, draft) = (team.book(the_four()), team.upload([entry(2, 2)], "2035-04-02"))
+    (id, draft) = (team.book(the_four()), team.upload([entry(2, 2)]))
     expect refusal(team.postpone(id, ["pier/1/2"], "2035-04-10")) == "not_later 1/2"
     set_clock("2035-04-09T12:00:00Z")
     team = signed_in_team()
@@ -153,7 +153,7 @@ test "a postponed stone goes around other packages, and new work goes by its new
     before = team.mason.get("/packages/{second}").body
     expect moved(team.postpone(first, ["pier/1/1"], "2035-04-09")) == ["1/1 04-02 04-30"]
     expect team.mason.get("/packages/{second}").body == before
-    expect team.weeks(team.upload([entry(2, 1)], "2035-04-02")) == ["2/1 05-14"]
+    expect team.weeks(team.upload([entry(2, 1)])) == ["2/1 05-14"]
 
     expect team.close([("2035-04-02", "2035-04-02")]).status() == 200
     expect refusal(team.close([("2035-04-30", "2035-04-30")])) == "week_booked 1/1"
@@ -225,7 +225,7 @@ test "of a postponement and a rival change at the same time, only one goes throu
   with_server(() => {
     team = new_team(wall: low_pier())
     id = team.book([entry(1, 1)])
-    (upper, rival) = (team.upload([entry(2, 1)], "2035-04-02"), each(0..3))
+    (upper, rival) = (team.upload([entry(2, 1)]), each(0..3))
     replies = simulate(only: [], () => tasks.map_index(2, i => match (i, rival) {
       (0, _) => team.postpone(id, ["pier/1/1"], "2035-04-09")
       (_, 0) => team.postpone(id, ["pier/1/1"], "2035-04-16")

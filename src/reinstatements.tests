@@ -87,7 +87,7 @@ test "putting back a structural stone is that engineer's approval of it" {
     var wall = low_pier()
     wall.courses[1].stones[0].structural = true
     team = new_team(wall: wall)
-    id = team.upload(the_four(), "2035-04-02")
+    id = team.upload(the_four())
     expect team.approve_stone(id, "pier/2/1").status() == 200
     expect team.approve(id).status() == 200
     expect team.withdraw(id, "pier/2/1").status() == 200
@@ -147,7 +147,7 @@ test "a stone is put back only while its wall's record has it as it was approved
 test "a reinstatement needs an engineer, an approved package, its revision and a withdrawn stone" {
   with_server(() => {
     team = new_team(wall: low_pier())
-    id = team.upload(the_four(), "2035-04-02")
+    id = team.upload(the_four())
     expect team.engineer.delete("/packages/{id}/stones/pier/1/3").status() == 200
     for revision in [1, 2] {
       reply = team.reinstate(id, "pier/1/3", revision)
@@ -224,7 +224,7 @@ test "other work, limits and closures that leave a stone room don't keep it out"
     team = new_team()
     id = team.book([entry(2, 1)], "2035-04-16")
     expect team.withdraw(id, "pier/2/1").status() == 200
-    _ = team.book([entry(1, 1)], "2035-04-02")
+    _ = team.book([entry(1, 1)])
     _ = team.book([entry(1, 4)], "2035-04-16")
     _ = team.book([entry(2, 2)], "2035-04-30")
     expect team.close([("2035-04-09", "2035-04-15"), ("2035-04-23", "2035-04-29")]).status() == 200
@@ -238,7 +238,7 @@ test "a stone that another package has replaced meanwhile stays out, even once t
     var team = new_team()
     id = team.book([entry(1, 1)], "2035-09-03")
     expect team.withdraw(id, "pier/1/1").status() == 200
-    _ = team.book([entry(1, 1)], "2035-04-02")
+    _ = team.book([entry(1, 1)])
     set_clock("2035-08-01T12:00:00Z")
     team = signed_in_team()
     team.expect_kept_out(id, "1/1", "already_booked")

@@ -81,14 +81,14 @@ fn Team.reasons(self, id: Str) -> List<Text> {
 test "a declined stone isn't cut in place of a surveyed one that looks the same" {
   with_server(() => {
     team = new_team(wall: three_courses())
-    id = team.upload([entry(1, 1), entry(2, 1)], "2035-04-02")
+    id = team.upload([entry(1, 1), entry(2, 1)])
     expect team.engineer.delete("/packages/{id}/stones/pier/1/1").status() == 200
     expect team.correct(with_footing()).status() == 200
     kill()
     start([])
 
     expect refusal(team.approve(id, 2)) == "stone_changed 2/1"
-    expect team.replan(id, "2035-04-02").int_at("accepted_stones") == 0
+    expect team.replan(id).int_at("accepted_stones") == 0
     expect team.reasons(id) == ["1/1 declined", "2/1 renumbered"]
     expect team.weeks(team.book([entry(3, 1)])) == ["3/1 04-02"]
   })
@@ -101,7 +101,7 @@ test "an entry that had no stone doesn't come to name one that has just been rep
   with_server(() => {
     var team = new_team(wall: three_courses())
     _ = team.book([entry(1, 3)])
-    id = team.upload([entry(1, 4), entry(3, 1)], "2035-04-02")
+    id = team.upload([entry(1, 4), entry(3, 1)])
     expect team.reasons(id) == ["1/4 unknown_stone"]
 
     set_clock("2035-04-16T12:00:00Z")
@@ -132,7 +132,7 @@ test "a survey keeps its places through corrections to their right and above the
   with_server(() => {
     team = new_team(wall: three_courses())
     _ = team.book([entry(1, 1)])
-    id = team.upload([entry(2, 1), entry(3, 3), entry(4, 1)], "2035-04-02")
+    id = team.upload([entry(2, 1), entry(3, 3), entry(4, 1)])
     expect team.reasons(id) == ["3/3 unknown_stone", "4/1 unknown_stone"]
     for wall in [
       wall_of([[600, 600, 295, 295], [600, 1_210], [900, 910]]),
@@ -142,7 +142,7 @@ test "a survey keeps its places through corrections to their right and above the
       expect team.correct(wall).status() == 200
     }
 
-    expect team.replan(id, "2035-04-02").status() == 200
+    expect team.replan(id).status() == 200
     expect team.weeks(id) == ["3/3 04-02", "2/1 04-16", "4/1 04-16"]
     expect team.approve(id, 2).status() == 200
   })
@@ -153,12 +153,12 @@ test "a correction renumbers only its own wall, and counts even if the clock is 
     set_clock("2035-03-01T12:00:00Z")
     var team = new_team(wall: three_courses())
     expect team.caretaker.put("/walls/cope", json.encode(three_courses())).status() == 201
-    id = team.upload([entry(2, 1), Entry { ..entry(2, 1), wall: "cope" }], "2035-04-02")
+    id = team.upload([entry(2, 1), Entry { ..entry(2, 1), wall: "cope" }])
 
     set_clock("2035-02-01T12:00:00Z")
     team = signed_in_team()
     expect team.correct(with_footing()).status() == 200
-    expect team.replan(id, "2035-04-02").status() == 200
+    expect team.replan(id).status() == 200
     expect team.reasons(id) == ["2/1 renumbered"] and team.weeks(id) == ["cope/2/1 04-02"]
   })
 }

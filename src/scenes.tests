@@ -9,7 +9,19 @@ import ./masonry { Wall }
 import ./samples { pier, usual_limits }
 import ./survey { Entry }
 
+// Surveys and replans start on this Monday, unless a test says otherwise.
+const usual_start = "2035-04-02"
+
+// Runs a scene that begins on the Monday before the usual start.
 pub fn with_server(scene: fn()) {
+  with_unset_clock(() => {
+    set_clock("2035-03-26T09:00:00Z")
+    scene()
+  })
+}
+
+// Runs a scene that begins on the simulator's own date, Monday 2027-03-01.
+pub fn with_unset_clock(scene: fn()) {
   scenarios.run(main.main, settings: ["ADMIN_NAME=admin", "ADMIN_PASSWORD=admin password"], scene)
 }
 
@@ -81,8 +93,7 @@ pub fn unmarking(wall: Wall, marks: List<Text>) -> Text {
     .finish()
 }
 
-// A scene begins on Monday 2027-03-01, so the usual start is a week away.
-pub fn survey_of(entries: List<Entry>, start: Str = "2027-03-08") -> Text {
+pub fn survey_of(entries: List<Entry>, start: Str = usual_start) -> Text {
   json.object().put("title", "Frost damage").put("start", start).put("stones", entries).finish()
 }
 
@@ -124,17 +135,17 @@ pub fn Team.postpone(
   @engineer.post("/packages/{id}/postponement", body.finish())
 }
 
-pub fn Team.replan(self, id: Str, start: Str = "2027-03-08") -> Reply {
+pub fn Team.replan(self, id: Str, start: Str = usual_start) -> Reply {
   @surveyor.post("/packages/{id}/replan", json.object().put("start", start).finish())
 }
 
 // Returns the new package's id.
-pub fn Team.upload(self, entries: List<Entry>, start: Str = "2027-03-08") -> Text {
+pub fn Team.upload(self, entries: List<Entry>, start: Str = usual_start) -> Text {
   @surveyor.post("/packages", survey_of(entries, start)).text_at("id")
 }
 
 // Uploads a survey and approves it. Returns the package's id.
-pub fn Team.book(self, entries: List<Entry>, start: Str = "2035-04-02") -> Text {
+pub fn Team.book(self, entries: List<Entry>, start: Str = usual_start) -> Text {
   id = @upload(entries, start)
   expect @approve(id).status() == 200
   id

@@ -10,7 +10,7 @@ with scenarios
 
 // Approves 1/1, 1/2 and 2/1 for 2035-04-02, 04-16 and 04-30, and withdraws 1/2.
 fn withdraw_the_middle_stage(team: Team) -> Text {
-  id = team.upload([entry(1, 1), entry(1, 2), entry(2, 1)], "2035-04-02")
+  id = team.upload([entry(1, 1), entry(1, 2), entry(2, 1)])
   expect team.approve(id).status() == 200
   expect team.mason.get("/packages/{id}").text_at("accepted.1.week_of") == "2035-04-16"
 
@@ -58,14 +58,14 @@ test "the paperwork lists withdrawn stones in the order withdrawn, but not decli
     expect team.approve(id, revision: 2).status() == 200
     approved = team.mason.get("/packages/{id}/stage-sheets")
     expect approved.int_at("revision") == 2 and approved.json_at("withdrawn") == "[]"
-    expect stages_on(approved) == [(1, "2027-03-08"), (2, "2027-04-05"), (3, "2027-04-19")]
+    expect stages_on(approved) == [(1, "2035-04-02"), (2, "2035-04-30"), (3, "2035-05-14")]
 
     for at, mark in ["pier/1/3", "pier/2/1", "pier/1/1"] {
       expect team.withdraw(id, mark, revision: 2 + at).status() == 200
     }
 
     sheets = team.mason.get("/packages/{id}/stage-sheets")
-    expect stages_on(sheets) == [(3, "2027-04-19")]
+    expect stages_on(sheets) == [(3, "2035-05-14")]
     expect sheets.json_at("withdrawn") == `["pier/1/3","pier/2/1","pier/1/1"]`
   })
 }
@@ -78,7 +78,7 @@ test "a withdrawn stone can be marked, and then needs its own approval in a new 
     wall.courses[0].stones[1].structural = true
     expect team.caretaker.put("/walls/pier", json.encode(wall)).status() == 200
 
-    id = team.upload([entry(1, 2)], "2035-04-02")
+    id = team.upload([entry(1, 2)])
     expect team.first_week(id) == "2035-04-16"
     expect team.approve(id).text_at("error") == "needs_approval"
     expect team.approve_stone(id, "pier/1/2").status() == 200
@@ -98,7 +98,7 @@ test "a withdrawal needs an engineer, an approved package, its revision and one 
     expect team.surveyor.post(path, `{"revision":2}`).status() == 403
     expect team.withdraw("missing", "pier/1/1").status() == 404
 
-    draft = team.upload([entry(1, 3)], "2035-04-02")
+    draft = team.upload([entry(1, 3)])
     for (reply, problem) in [
       (team.withdraw(draft, "pier/1/3"), "not_approved"),
       (team.withdraw(draft, "pier/9/9", revision: 9), "not_approved"),
