@@ -1,9 +1,8 @@
 // Closing weeks, through the routes.
-import json
 import tasks
 import server/scenarios { kill, start }
 import ./samples { entry, low_pier, the_four }
-import ./scenes { closures_of, new_team, set_clock, signed_in_team, with_server }
+import ./scenes { closures_of, new_team, put_wall, set_clock, signed_in_team, with_server }
 import ./survey { Entry }
 
 with scenarios
@@ -52,7 +51,7 @@ test "an approved stone's week can't be closed until it has ended" {
 test "the stone in a closure's way is the first by week, wall, course and position" {
   with_server(() => {
     team = new_team()
-    expect team.caretaker.put("/walls/arch", json.encode(low_pier())).status() == 201
+    expect put_wall(team.caretaker, low_pier(), name: "arch").status() == 201
     arch = Entry { wall: "arch", course: 2, position: 2 }
     last = team.book([Entry { ..arch, course: 1, position: 1 }], "2035-04-09")
     (a, b, c) = (team.book([entry(3, 1)]), team.book([arch]), team.book([entry(1, 4), entry(1, 2)]))

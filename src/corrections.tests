@@ -5,7 +5,7 @@ import server/scenarios
 import ./layout { Place, Stone, stone_at }
 import ./masonry { Course, RecordedStone, Wall }
 import ./samples { entry }
-import ./scenes { Team, new_team, unmarking, with_server }
+import ./scenes { Team, new_team, put_wall, with_server }
 
 with scenarios
 
@@ -18,11 +18,6 @@ fn wall_with(courses: [List<(Int, Int)>]) -> Wall {
       stones: stones.map(((length_mm, depth_mm)) => RecordedStone { length_mm, depth_mm }),
     }),
   }
-}
-
-// A new team's pier has a structural stone, and these walls have none.
-fn record(team: Team, wall: Wall) {
-  expect team.engineer.put("/walls/pier", unmarking(wall, ["pier/3/2"])).status() == 200
 }
 
 data Cut is Json { length_mm: Int, depth_mm: Int }
@@ -38,13 +33,15 @@ fn replan_and_cut(team: Team, id: Str) -> List<Cut> {
 
 test "a declined stone doesn't come back under its neighbor's number" {
   with_server(() => {
-    team = new_team()
-    record(team, wall_with([[(1_210, 401), (700, 402), (800, 403)], [(900, 404)]]))
+    team = new_team(wall: wall_with([[(1_210, 401), (700, 402), (800, 403)], [(900, 404)]]))
     id = team.upload([entry(1, 2), entry(1, 3), entry(2, 1)])
-    expect team.engineer.delete("/packages/{id}/stones/pier/1/2").status() == 200
+    expect team.decline(id, "pier/1/2").status() == 200
 
     // The first stone turns out to be two, so the declined one is now 1/3.
-    record(team, wall_with([[(600, 401), (600, 405), (700, 402), (800, 403)], [(900, 404)]]))
+    expect put_wall(team.engineer, wall_with([
+      [(600, 401), (600, 405), (700, 402), (800, 403)],
+      [(900, 404)],
+    ])).status() == 200
     expect replan_and_cut(team, id) == [Cut { length_mm: 900, depth_mm: 404 }]
     expect team.mason.get("/packages/{id}").text_at("refused.1.reason") == "renumbered"
   })
@@ -52,10 +49,10 @@ test "a declined stone doesn't come back under its neighbor's number" {
 
 test "a replan takes a stone that has been measured again, and one that has been recorded since" {
   with_server(() => {
-    team = new_team()
-    record(team, wall_with([[(600, 401)], [(900, 402)]]))
+    team = new_team(wall: wall_with([[(600, 401)], [(900, 402)]]))
     id = team.upload([entry(1, 1), entry(2, 2)])
-    record(team, wall_with([[(650, 401)], [(900, 402), (700, 403)]]))
+    expect put_wall(team.engineer, wall_with([[(650, 401)], [(900, 402), (700, 403)]])).status()
+      == 200
     expect replan_and_cut(team, id)
       == [Cut { length_mm: 650, depth_mm: 401 }, Cut { length_mm: 700, depth_mm: 403 }]
   })
@@ -63,21 +60,22 @@ test "a replan takes a stone that has been measured again, and one that has been
 
 test "a declined stone doesn't come back under a number that the wall didn't have" {
   with_server(() => {
-    team = new_team()
-    record(team, wall_with([[(1_210, 401), (700, 402)]]))
+    team = new_team(wall: wall_with([[(1_210, 401), (700, 402)]]))
     id = team.upload([entry(1, 2), entry(1, 3)])
-    expect team.engineer.delete("/packages/{id}/stones/pier/1/2").status() == 200
-    record(team, wall_with([[(600, 401), (600, 403), (700, 402)]]))
+    expect team.decline(id, "pier/1/2").status() == 200
+    expect put_wall(team.engineer, wall_with([[(600, 401), (600, 403), (700, 402)]])).status()
+      == 200
     expect replan_and_cut(team, id) == []
   })
 }
 
 test "a course is renumbered by a split and a merge, though it has as many stones" {
   with_server(() => {
-    team = new_team()
-    record(team, wall_with([[(1_210, 401), (700, 402), (600, 403), (600, 404)]]))
+    team = new_team(wall: wall_with([[(1_210, 401), (700, 402), (600, 403), (600, 404)]]))
     id = team.upload([entry(1, 2)])
-    record(team, wall_with([[(600, 401), (600, 405), (700, 402), (1_210, 403)]]))
+    expect put_wall(team.engineer, wall_with([[(600, 401), (600, 405), (700, 402), (1_210, 403)]]))
+        .status()
+      == 200
     expect replan_and_cut(team, id) == []
   })
 }
@@ -140,16 +138,15 @@ test "however a wall is corrected, the quarry is asked only for the stones that 
 ) {
   set_time_limit(5m)
   with_server(() => {
-    team = new_team()
     var wall = wall_with([0, 3, 6].map(n => [n, n + 1, n + 2].map(k => (600 + 37 * k, 400 + k))))
-    record(team, wall)
+    team = new_team(wall: wall)
     places = Set.of(picks.map(pick => pick.place())).keys()
     id = team.upload(places.map(place => entry(place.course, place.position)))
 
     var declined = Set<Int>()
     for pick in picks.filter(pick => pick.is_declined) {
       declined.add((stone_at(wall, pick.place()) else continue).depth_mm)
-      _ = team.engineer.delete("/packages/{id}/stones/{layout.mark("pier", pick.place())}")
+      _ = team.decline(id, layout.mark("pier", pick.place()))
     }
 
     // An entry means the first stone that the record had at its place. That has to be kept if it
@@ -158,7 +155,7 @@ test "however a wall is corrected, the quarry is asked only for the stones that 
     var meant = Map.of(kept, stone => (stone.place, stone.depth_mm))
     for at, correction in corrections {
       correction.apply(edit wall, RecordedStone { length_mm: 213 - 100 * at, depth_mm: 500 + at })
-      record(team, wall)
+      expect put_wall(team.engineer, wall).status() == 200
       expect team.replan(id).status() == 200
 
       found = places.filter_map(place => stone_at(wall, place))

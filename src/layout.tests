@@ -1,4 +1,4 @@
-import ./samples { arch, pier, stone_of, wall_of }
+import ./samples { arch, marking, pier, stone_of, wall_of }
 
 fn around(wall: Wall, course: Int, position: Int) -> Contacts {
   contacts("w", wall, stone_at(wall, Place { course, position }) else panic("it's in the wall"))
@@ -100,7 +100,7 @@ test "a stone is moved or resized by any of its measurements, but not by a mark 
       now.joint_mm = 9
       now.courses[0].height_mm = 301
     }
-    else => now.courses[1].stones[0].structural = true
+    else => now = marking(now, [(2, 1)])
   }
 
   expect renumbered(was, now) == match change {

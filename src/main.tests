@@ -6,7 +6,7 @@ import server/request_search
 import server/scenarios
 import ./samples { entry, pier }
 import ./scenes {
-  Team, hire, new_team, signed_in, survey_of, unmarking, with_server, with_unset_clock,
+  Team, hire, new_team, put_wall, signed_in, survey_of, with_server, with_unset_clock,
 }
 import ./survey { Entry }
 
@@ -20,13 +20,13 @@ fn set_up_team(name: Str) -> Customer {
   Team { caretaker, surveyor, engineer, mason } = team
   wall = "{name}-pier"
   expect mason.get("/walls/{wall}/stones/1/1").status() == 200
-  expect engineer.put("/walls/{wall}", unmarking(pier(), ["{wall}/1/1"])).status() == 200
+  expect put_wall(engineer, pier(), unmark: ["{wall}/1/1"], name: wall).status() == 200
   expect team.close([("2035-11-01", "2036-03-15"), ("2036-11-01", "2037-03-15")]).status() == 200
   id = team.upload(
     [Entry { wall, course: 1, position: 1 }, Entry { wall, course: 3, position: 2 }],
     start,
   )
-  expect engineer.delete("/packages/{id}/stones/{wall}/1/1").status() == 200
+  expect team.decline(id, "{wall}/1/1").status() == 200
   expect team.replan(id, start).status() == 200
   expect team.approve_stone(id, "{wall}/3/2", revision: 3).status() == 200
   expect team.approve(id, revision: 3).status() == 200

@@ -70,17 +70,13 @@ test "a stone that the engineer declines stays out, even if it's replanned at th
     team = new_team()
     id = team.upload([entry(1, 1), entry(3, 2)])
     statuses = simulate(only: [], () => tasks.map_index(2, i => {
-      if i == 0 {
-        team.engineer.delete("/packages/{id}/stones/pier/3/2").status()
-      } else {
-        team.replan(id).status()
-      }
+      if i == 0 { team.decline(id, "pier/3/2").status() } else { team.replan(id).status() }
     }))
 
     expect statuses[0] == 200
     revision = team.replan(id).int_at("revision")
     expect team.mason.get("/packages/{id}").text_at("refused.0.reason") == "declined"
-    expect team.engineer.delete("/packages/{id}/stones/pier/3/2").text_at("error") == "not_in_plan"
+    expect team.decline(id, "pier/3/2").text_at("error") == "not_in_plan"
     expect team.approve(id, revision).int_at("accepted_stones") == 1
   })
 }
@@ -107,7 +103,7 @@ test "only a draft can be changed or discarded" {
     for reply in [
       team.replan(approved),
       team.surveyor.delete("/packages/{approved}"),
-      team.engineer.delete("/packages/{approved}/stones/pier/1/1"),
+      team.decline(approved, "pier/1/1"),
     ] {
       expect reply.text_at("error") == "already_approved"
     }

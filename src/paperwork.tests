@@ -1,7 +1,6 @@
-import json
 import server/scenarios
 import ./samples { arch, entry }
-import ./scenes { new_team, with_server }
+import ./scenes { new_team, put_wall, with_server }
 import ./survey { Entry }
 
 with scenarios
@@ -20,7 +19,7 @@ test "the cutting list has each accepted stone once, in the order that they're n
   with_server(() => {
     team = new_team()
     id = team.upload([entry(2, 1), entry(1, 1), entry(2, 1), entry(7, 7), entry(2, 4), entry(3, 3)])
-    expect team.engineer.delete("/packages/{id}/stones/pier/3/3").status() == 200
+    expect team.decline(id, "pier/3/3").status() == 200
     expect team.approve(id, revision: 2).status() == 200
 
     expect team.mason.get("/packages/{id}/cutting-list.csv").body.trim_prefix("\u{feff}").lines()
@@ -56,7 +55,7 @@ test "a stage sheet says what comes out, what it carries and when it has cured" 
 test "in a wall of uneven courses, touching stones are staged apart and cut to their own sizes" {
   with_server(() => {
     team = new_team()
-    expect team.caretaker.put("/walls/arch", json.encode(arch())).status() == 201
+    expect put_wall(team.caretaker, arch(), name: "arch").status() == 201
     id = team.upload([3, 2, 1].map(course => Entry { wall: "arch", course, position: 2 }))
     expect team.approve(id).status() == 200
     expect team.mason.get("/packages/{id}/cutting-list.csv").body.lines()[1..] == [

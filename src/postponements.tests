@@ -3,7 +3,7 @@ import json
 import tasks
 import server/scenarios { Reply, kill, start }
 import ./limits { Limits }
-import ./samples { entry, low_pier, the_four, three_courses }
+import ./samples { entry, low_pier, marking, the_four, three_courses }
 import ./scenes {
   Team, hire, in_short, new_team, refusal, set_clock, signed_in_team, stages_on, with_server,
 }
@@ -20,9 +20,7 @@ fn moved(reply: Reply) -> List<Text> {
 
 test "later stones follow a postponed one, and the paperwork has the new dates" {
   with_server(() => {
-    var wall = low_pier()
-    wall.courses[1].stones[0].structural = true
-    var team = new_team(wall: wall)
+    var team = new_team(wall: marking(low_pier(), [(2, 1)]))
     id = team.upload(the_four())
     expect team.approve_stone(id, "pier/2/1").status() == 200
     expect team.approve(id).status() == 200

@@ -1,11 +1,10 @@
 // Putting a withdrawn stone back.
-import json
 import tasks
 import server/scenarios { kill, start }
 import ./limits { Limits }
-import ./samples { entry, low_pier, the_four, usual_limits, wall_of }
+import ./samples { entry, low_pier, marking, the_four, usual_limits, wall_of }
 import ./scenes {
-  Team, hire, new_team, refusal, set_clock, signed_in_team, stages_on, unmarking, with_server,
+  Team, hire, new_team, put_wall, refusal, set_clock, signed_in_team, stages_on, with_server,
 }
 
 with scenarios
@@ -84,9 +83,7 @@ test "a stone returns to its old place on the sheets, and can be withdrawn again
 
 test "putting back a structural stone is that engineer's approval of it" {
   with_server(() => {
-    var wall = low_pier()
-    wall.courses[1].stones[0].structural = true
-    team = new_team(wall: wall)
+    team = new_team(wall: marking(low_pier(), [(2, 1)]))
     id = team.upload(the_four())
     expect team.approve_stone(id, "pier/2/1").status() == 200
     expect team.approve(id).status() == 200
@@ -130,16 +127,16 @@ test "a stone is put back only while its wall's record has it as it was approved
     var wall = low_pier()
     match each(0..4) {
       0 => wall.courses[1].stones[0].depth_mm = 450
-      1 => wall.courses[1].stones[0].structural = true
+      1 => wall = marking(wall, [(2, 1)])
       2 => wall.courses[1].offset_mm = 10
       else => wall.courses.truncate(1)
     }
 
-    expect team.caretaker.put("/walls/pier", json.encode(wall)).status() == 200
+    expect put_wall(team.caretaker, wall).status() == 200
     expect refusal(team.reinstate(id, "pier/2/1")) == "stone_changed 2/1"
     expect team.mason.get("/packages/{id}").int_at("revision") == 2
 
-    expect team.engineer.put("/walls/pier", unmarking(low_pier(), ["pier/2/1"])).status() == 200
+    expect put_wall(team.engineer, low_pier(), unmark: ["pier/2/1"]).status() == 200
     expect team.reinstate(id, "pier/2/1").status() == 200
   })
 }
@@ -148,7 +145,7 @@ test "a reinstatement needs an engineer, an approved package, its revision and a
   with_server(() => {
     team = new_team(wall: low_pier())
     id = team.upload(the_four())
-    expect team.engineer.delete("/packages/{id}/stones/pier/1/3").status() == 200
+    expect team.decline(id, "pier/1/3").status() == 200
     for revision in [1, 2] {
       reply = team.reinstate(id, "pier/1/3", revision)
       expect reply.status() == 409 and reply.text_at("error") == "not_approved"
@@ -332,7 +329,7 @@ test "of a reinstatement and a rival change at the same time, only one goes thro
       (_, 1) => team.approve(draft)
       (_, 2) => team.postpone(id, ["pier/1/2"], "2035-04-23", 2)
       (_, 3) => team.close([("2035-04-30", "2035-04-30")])
-      else => team.caretaker.put("/walls/pier", json.encode(wall_of([[600, 600, 600], [800]])))
+      else => put_wall(team.caretaker, wall_of([[600, 600, 600], [800]]))
     }))
 
     expect replies.map(reply => reply.status()).sorted() == [200, 409]

@@ -4,9 +4,9 @@ import tasks
 import server/scenarios { Reply, kill, start }
 import ./layout { Place, stone_at }
 import ./masonry { Wall }
-import ./samples { entry, three_courses, wall_of }
+import ./samples { entry, marking, three_courses, wall_of }
 import ./scenes {
-  Team, in_short, new_team, refusal, set_clock, signed_in_team, survey_of, unmarking, with_server,
+  Team, in_short, new_team, put_wall, refusal, set_clock, signed_in_team, survey_of, with_server,
 }
 import ./survey { Entry }
 
@@ -17,31 +17,20 @@ fn with_footing() -> Wall {
   wall_of([[1_820], [600, 600, 600], [600, 1_210], [900, 910]])
 }
 
-fn Team.correct(self, wall: Wall) -> Reply { @caretaker.put("/walls/pier", json.encode(wall)) }
-
 test "a correction can't pass approved work to a stone that looks the same" {
   with_server(() => {
     team = new_team(wall: three_courses())
     id = team.book([entry(2, 1)])
     for client in [team.caretaker, team.engineer] {
-      reply = client.put("/walls/pier", json.encode(with_footing()))
+      reply = put_wall(client, with_footing())
       expect refusal(reply) == "in_approved_work 2/1"
       expect team.mason.get("/walls/pier").body == json.encode(three_courses())
     }
 
     expect team.withdraw(id, "pier/2/1").status() == 200
-    expect team.correct(with_footing()).status() == 200
+    expect put_wall(team.caretaker, with_footing()).status() == 200
     expect refusal(team.reinstate(id, "pier/2/1")) == "stone_changed 2/1"
   })
-}
-
-fn marking(wall: Wall, places: [(Int, Int)]) -> Wall {
-  var marked = wall
-  for (course, position) in places {
-    marked.courses[course - 1].stones[position - 1].structural = true
-  }
-
-  marked
 }
 
 test "a structural place is renumbered only by an engineer who names it" {
@@ -49,13 +38,13 @@ test "a structural place is renumbered only by an engineer who names it" {
     was = marking(three_courses(), [(2, 1)])
     team = new_team(wall: was)
     passed_on = marking(with_footing(), [(2, 1)])
-    expect team.correct(passed_on).status() == 403
-    expect team.caretaker.put("/walls/pier", unmarking(passed_on, ["pier/2/1"])).status() == 403
-    expect refusal(team.engineer.put("/walls/pier", json.encode(passed_on))) == "would_unmark 2/1"
+    expect put_wall(team.caretaker, passed_on).status() == 403
+    expect put_wall(team.caretaker, passed_on, unmark: ["pier/2/1"]).status() == 403
+    expect refusal(put_wall(team.engineer, passed_on)) == "would_unmark 2/1"
     expect team.mason.get("/walls/pier").body == json.encode(was)
 
     both = marking(with_footing(), [(2, 1), (3, 1)])
-    expect team.engineer.put("/walls/pier", unmarking(both, ["pier/2/1"])).status() == 200
+    expect put_wall(team.engineer, both, unmark: ["pier/2/1"]).status() == 200
     expect team.mason.get("/walls/pier").body == json.encode(both)
   })
 }
@@ -65,8 +54,8 @@ test "a split doesn't pass a structural mark along its course unnamed" {
     team = new_team()
     was = marking(wall_of([[1_210, 600, 900]]), [(1, 2)])
     now = marking(wall_of([[600, 600, 600, 900]]), [(1, 2)])
-    expect team.caretaker.put("/walls/cope", json.encode(was)).status() == 201
-    expect refusal(team.engineer.put("/walls/cope", json.encode(now))) == "would_unmark cope/1/2"
+    expect put_wall(team.caretaker, was, name: "cope").status() == 201
+    expect refusal(put_wall(team.engineer, now, name: "cope")) == "would_unmark cope/1/2"
   })
 }
 
@@ -82,8 +71,8 @@ test "a declined stone isn't cut in place of a surveyed one that looks the same"
   with_server(() => {
     team = new_team(wall: three_courses())
     id = team.upload([entry(1, 1), entry(2, 1)])
-    expect team.engineer.delete("/packages/{id}/stones/pier/1/1").status() == 200
-    expect team.correct(with_footing()).status() == 200
+    expect team.decline(id, "pier/1/1").status() == 200
+    expect put_wall(team.caretaker, with_footing()).status() == 200
     kill()
     start([])
 
@@ -106,7 +95,7 @@ test "an entry that had no stone doesn't come to name one that has just been rep
 
     set_clock("2035-04-16T12:00:00Z")
     team = signed_in_team()
-    expect team.correct(with_split()).status() == 200
+    expect put_wall(team.caretaker, with_split()).status() == 200
     expect team.replan(id, "2035-04-23").status() == 200
     expect team.reasons(id) == ["1/4 renumbered"] and team.weeks(id) == ["3/1 04-23"]
   })
@@ -117,12 +106,12 @@ test "a stone that was replaced under another mark isn't put back when its old r
     var team = new_team(wall: three_courses())
     id = team.book([entry(1, 3)], "2035-09-03")
     expect team.withdraw(id, "pier/1/3").status() == 200
-    expect team.correct(with_split()).status() == 200
+    expect put_wall(team.caretaker, with_split()).status() == 200
     expect team.weeks(team.book([entry(1, 4)])) == ["1/4 04-02"]
 
     set_clock("2035-08-01T12:00:00Z")
     team = signed_in_team()
-    expect team.correct(three_courses()).status() == 200
+    expect put_wall(team.caretaker, three_courses()).status() == 200
     expect refusal(team.reinstate(id, "pier/1/3")) == "stone_changed 1/3"
     expect team.mason.get("/packages/{id}").int_at("revision") == 2
   })
@@ -139,7 +128,7 @@ test "a survey keeps its places through corrections to their right and above the
       wall_of([[600, 600, 295, 295], [600, 1_210], [900, 910, 600]]),
       wall_of([[600, 600, 295, 295], [600, 1_210], [900, 910, 600], [1_820]]),
     ] {
-      expect team.correct(wall).status() == 200
+      expect put_wall(team.caretaker, wall).status() == 200
     }
 
     expect team.replan(id).status() == 200
@@ -152,12 +141,12 @@ test "a correction renumbers only its own wall, and counts even if the clock is 
   with_server(() => {
     set_clock("2035-03-01T12:00:00Z")
     var team = new_team(wall: three_courses())
-    expect team.caretaker.put("/walls/cope", json.encode(three_courses())).status() == 201
+    expect put_wall(team.caretaker, three_courses(), name: "cope").status() == 201
     id = team.upload([entry(2, 1), Entry { ..entry(2, 1), wall: "cope" }])
 
     set_clock("2035-02-01T12:00:00Z")
     team = signed_in_team()
-    expect team.correct(with_footing()).status() == 200
+    expect put_wall(team.caretaker, with_footing()).status() == 200
     expect team.replan(id).status() == 200
     expect team.reasons(id) == ["2/1 renumbered"] and team.weeks(id) == ["cope/2/1 04-02"]
   })
@@ -172,7 +161,7 @@ test "of a renumbering and an approval or a reinstatement at the same time, only
     }
 
     replies = simulate(only: [], () => tasks.map_index(2, i => match (i, is_withdrawn) {
-      (0, _) => team.correct(with_footing())
+      (0, _) => put_wall(team.caretaker, with_footing())
       (_, true) => team.reinstate(id, "pier/2/1")
       else => team.approve(id)
     }))
@@ -188,7 +177,7 @@ test "a renumbering isn't missed by an upload or a replan that's being planned m
     replies = simulate(only: [], () => tasks.map_index(3, i => match i {
       0 => team.surveyor.post("/packages", survey_of(entries))
       1 => team.replan(earlier)
-      else => team.correct(with_footing())
+      else => put_wall(team.caretaker, with_footing())
     }))
 
     expect team.approve(earlier, 2).status() == 409
@@ -201,7 +190,7 @@ test "whatever fails, a wall is never saved without what it renumbered" {
   with_server(() => {
     team = new_team(wall: three_courses())
     id = team.upload([entry(2, 1)])
-    reply = simulate(() => team.correct(with_footing()))
+    reply = simulate(() => put_wall(team.caretaker, with_footing()))
 
     is_saved = team.mason.get("/walls/pier").body == json.encode(with_footing())
     if reply.end is :status(200) { expect is_saved }
@@ -261,7 +250,7 @@ fn renumbers(was: Lengths, now: Lengths, place: Place) -> Bool {
 fn Team.apply(self, edits: Edits, edit records: List<Lengths>) {
   for each in edits {
     records.push(each.after(records))
-    expect @correct(wall_of(records[records.size - 1])).status() == 200
+    expect put_wall(@caretaker, wall_of(records[records.size - 1])).status() == 200
   }
 }
 

@@ -18,15 +18,23 @@ pub fn wall_of(courses: [List<Int>]) -> Wall {
   }
 }
 
+// The wall, with the stones at these courses and positions marked as structural.
+pub fn marking(wall: Wall, places: [(Int, Int)]) -> Wall {
+  var marked = wall
+  for (course, position) in places {
+    marked.courses[course - 1].stones[position - 1].structural = true
+  }
+
+  marked
+}
+
 // Its stones are at these places, and 3/2 is structural:
 //
 //     [  3/1  ][  3/2  ][  3/3  ][  3/4  ]
 //     [2/1][  2/2  ][  2/3  ][    2/4    ]
 //     [  1/1  ][  1/2  ][  1/3  ][  1/4  ]
 pub fn pier() -> Wall {
-  var wall = wall_of([[600, 600, 600, 600], [300, 600, 600, 900], [600, 600, 600, 600]])
-  wall.courses[2].stones[1].structural = true
-  wall
+  marking(wall_of([[600, 600, 600, 600], [300, 600, 600, 900], [600, 600, 600, 600]]), [(3, 2)])
 }
 
 // Each stone of its upper course rests on two:

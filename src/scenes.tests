@@ -65,7 +65,7 @@ pub fn new_team(prefix: Str = "", wall: Wall = pier()) -> Team {
     mason: hire("{prefix}mason", :mason),
   }
 
-  expect team.caretaker.put("/walls/{prefix}pier", json.encode(wall)).status() == 201
+  expect put_wall(team.caretaker, wall, name: "{prefix}pier").status() == 201
   team.set_limits(usual_limits)
   team
 }
@@ -84,13 +84,11 @@ pub fn Team.set_limits(self, limits: Limits) {
   expect @engineer.put("/limits", json.encode(limits)).status() == 200
 }
 
-// The body of a correction that names these marks.
-pub fn unmarking(wall: Wall, marks: List<Text>) -> Text {
-  json.object()
-    .put("joint_mm", wall.joint_mm)
-    .put("courses", wall.courses)
-    .put("unmark", marks)
-    .finish()
+// Records or corrects a wall. The body has an `unmark` only if there are marks to name.
+pub fn put_wall(client: TestClient, wall: Wall, unmark: [Str] = [], name: Str = "pier") -> Reply {
+  var body = json.object().put("joint_mm", wall.joint_mm).put("courses", wall.courses)
+  if not unmark.is_empty() { body = body.put("unmark", unmark) }
+  client.put("/walls/{name}", body.finish())
 }
 
 pub fn survey_of(entries: List<Entry>, start: Str = usual_start) -> Text {
@@ -106,6 +104,10 @@ pub fn Team.approve_stone(self, id: Str, mark: Str, revision: Int = 1) -> Reply 
     "/packages/{id}/stones/{mark}/approval",
     json.object().put("revision", revision).finish(),
   )
+}
+
+pub fn Team.decline(self, id: Str, mark: Str) -> Reply {
+  @engineer.delete("/packages/{id}/stones/{mark}")
 }
 
 pub fn Team.withdraw(self, id: Str, mark: Str, revision: Int = 1) -> Reply {

@@ -6,8 +6,8 @@ import time { Date }
 import server/scenarios { day, kill, start, wait }
 import ./limits { Limits }
 import ./masonry { Wall }
-import ./samples { entry, pier, usual_limits }
-import ./scenes { Team, new_team, signed_in_team, with_server }
+import ./samples { entry, marking, pier, usual_limits }
+import ./scenes { Team, new_team, put_wall, signed_in_team, with_server }
 
 with scenarios
 
@@ -98,7 +98,7 @@ fn Season.take_step(edit self, step: Step) {
     :approve(nth) => if @drafts.get(nth - 1) is some(id) { _ = @try_to_approve(id) }
     :decline(nth) => if @drafts.get(nth - 1) is some(id)
         and @draft(id).accepted.first() is some(listed) {
-      expect @team.engineer.delete("/packages/{id}/stones/{listed.stone}").status() == 200
+      expect @team.decline(id, listed.stone).status() == 200
       @declined.add((id, listed.stone))
     }
     :withdraw(nth) => if @jobs.get(@jobs.size - nth) is some(job) { @withdraw(copy job) }
@@ -122,7 +122,7 @@ fn Season.take_step(edit self, step: Step) {
     :lengthen_stone(course, position) =>
       @correct(wall => wall.courses[course - 1].stones[position - 1].length_mm += 150)
     :mark_structural(course, position) =>
-      @correct(wall => wall.courses[course - 1].stones[position - 1].structural = true)
+      @correct(wall => wall = marking(wall, [(course, position)]))
     :set_limits(most, curing) => {
       @limits = Limits { clearance_mm: 0, max_out_per_wall: most, curing_days: (curing - 1) * 5 }
       @team.set_limits(@limits)
@@ -153,7 +153,7 @@ fn Season.draft(self, id: Str) -> Draft {
 fn Season.correct(edit self, change: fn(edit Wall)) {
   var wall = @wall
   change(edit wall)
-  reply = @team.engineer.put("/walls/pier", json.encode(wall))
+  reply = put_wall(@team.engineer, wall)
   if reply.status() == 200 {
     @wall = wall
   } else {

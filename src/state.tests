@@ -2,7 +2,7 @@
 // would notice if a rule were weakened or removed.
 import ./access { Role }
 import ./closures { Period }
-import ./samples { draft_of, entry, id_of, pier, signature, usual_limits, wall_of }
+import ./samples { draft_of, entry, id_of, marking, pier, signature, usual_limits, wall_of }
 import ./survey { Entry }
 
 fn is_allowed(
@@ -34,11 +34,9 @@ test "a wall is never removed, and only an engineer alters a structural stone" {
 }
 
 test "only an engineer renumbers a structural stone, even if its record is the same" {
-  var before = State {}, was = wall_of([[600, 600]]), now = wall_of([[600, 600, 600]])
-  was.courses[0].stones[1].structural = true
-  now.courses[0].stones[1].structural = true
+  var before = State {}, now = marking(wall_of([[600, 600, 600]]), [(1, 2)])
   now.courses[0].stones[0].depth_mm = 700
-  before.walls.put("pier", was)
+  before.walls.put("pier", marking(wall_of([[600, 600]]), [(1, 2)]))
 
   role = each(Role.all)
   expect is_allowed(before, role, state => state.walls.put("pier", now)) == (role is :engineer)
@@ -192,9 +190,8 @@ test "only an engineer approves a package or a stone, and in their own name" {
 }
 
 test "structural stones are approved one at a time" {
-  var before = State { limits: usual_limits }, wall = pier()
-  wall.courses[0].stones[0].structural = true
-  before.walls.put("pier", wall)
+  var before = State { limits: usual_limits }
+  before.walls.put("pier", marking(pier(), [(1, 1)]))
   upload = draft_of([entry(1, 1), entry(3, 2)]).upload
   var package: Package = repair.draft(upload, before.site_for(upload, weeks.monday(0)), 10)
   before.packages.put("p", package)

@@ -1,16 +1,16 @@
 import tasks
 import server/scenarios { anonymous, day, kill, start, wait }
 import ./masonry { RecordedStone }
-import ./samples { arch, entry, low_pier, pier, wall_of }
-import ./scenes { hire, new_team, unmarking, with_server }
+import ./samples { arch, entry, low_pier, marking, pier, wall_of }
+import ./scenes { hire, new_team, put_wall, refusal, with_server }
 
 with scenarios
 
 test "a wall is recorded, corrected and kept through a crash" {
   with_server(() => {
     caretaker = hire("cat", :caretaker)
-    expect caretaker.put("/walls/pier", json.encode(wall_of([[600]]))).status() == 201
-    expect caretaker.put("/walls/pier", json.encode(pier())).status() == 200
+    expect put_wall(caretaker, wall_of([[600]])).status() == 201
+    expect put_wall(caretaker, pier()).status() == 200
 
     kill()
     start([])
@@ -43,7 +43,7 @@ test "a wall that can't be right is refused" {
 test "a stone shows where it is, and what is around it" {
   with_server(() => {
     caretaker = hire("cat", :caretaker)
-    _ = caretaker.put("/walls/pier", json.encode(pier()))
+    _ = put_wall(caretaker, pier())
     stone = caretaker.get("/walls/pier/stones/3/2")
     expect stone.int_at("from_left_mm") == 610 and stone.int_at("from_bottom_mm") == 620
     expect stone.json_at("structural") == "true"
@@ -55,39 +55,33 @@ test "a stone shows where it is, and what is around it" {
 test "a caretaker can mark a stone as structural, but can't unmark or shift one" {
   with_server(() => {
     team = new_team()
-    var marked = pier(), shifted = pier()
+    var shifted = pier()
     shifted.courses[2].stones[0].length_mm = 300
-    expect team.caretaker.put("/walls/pier", json.encode(shifted)).status() == 403
+    expect put_wall(team.caretaker, shifted).status() == 403
 
-    marked.courses[0].stones[0].structural = true
-    expect team.caretaker.put("/walls/pier", json.encode(marked)).status() == 200
-    expect team.caretaker.put("/walls/pier", json.encode(pier())).status() == 403
-    expect team.engineer.put("/walls/pier", unmarking(pier(), ["pier/1/1"])).status() == 200
+    marked = marking(pier(), [(1, 1)])
+    expect put_wall(team.caretaker, marked).status() == 200
+    expect put_wall(team.caretaker, pier()).status() == 403
+    expect put_wall(team.engineer, pier(), unmark: ["pier/1/1"]).status() == 200
   })
 }
 
 test "an old copy of a wall is refused, until the engineer names each stone that it unmarks" {
   with_server(() => {
     team = new_team(wall: low_pier())
-    var marked = low_pier()
-    marked.courses[0].stones[2].structural = true
-    marked.courses[1].stones[0].structural = true
-    expect team.caretaker.put("/walls/pier", json.encode(marked)).status() == 200
+    marked = marking(low_pier(), [(1, 3), (2, 1)])
+    expect put_wall(team.caretaker, marked).status() == 200
 
-    for (body, stone) in [
-      (json.encode(low_pier()), "pier/1/3"),
-      (unmarking(low_pier(), ["pier/1/3"]), "pier/2/1"),
-    ] {
-      reply = team.engineer.put("/walls/pier", body)
-      expect reply.status() == 409 and reply.text_at("error") == "would_unmark"
-      expect reply.text_at("stone") == stone
+    both = ["pier/1/3", "pier/2/1"]
+    for named, next in ["1/3", "2/1"] {
+      reply = put_wall(team.engineer, low_pier(), unmark: both[..named])
+      expect refusal(reply) == "would_unmark {next}"
       expect team.mason.get("/walls/pier").body == json.encode(marked)
     }
 
-    both = unmarking(low_pier(), ["pier/1/3", "pier/2/1"])
-    expect team.caretaker.put("/walls/pier", both).status() == 403
-    expect team.engineer.put("/walls/pier", both).status() == 200
-    expect team.engineer.put("/walls/pier", both).status() == 200
+    expect put_wall(team.caretaker, low_pier(), unmark: both).status() == 403
+    expect put_wall(team.engineer, low_pier(), unmark: both).status() == 200
+    expect put_wall(team.engineer, low_pier(), unmark: both).status() == 200
     expect team.mason.get("/walls/pier").body == json.encode(low_pier())
   })
 }
@@ -100,19 +94,19 @@ test "a structural place has to be named if it's gone, or its mark has moved alo
     no_stone.courses[2].stones.truncate(1)
     shifted.courses[2].stones.insert(0, RecordedStone { length_mm: 100, depth_mm: 400 })
     resized.courses[2].stones[1].length_mm = 650
-    expect team.engineer.put("/walls/pier", json.encode(resized)).status() == 200
+    expect put_wall(team.engineer, resized).status() == 200
 
     wall = each(no_course, no_stone, shifted)
-    others: List<Text> = ["arch/3/2", "pier/3/3", "pier/9/9", "3/2", ""]
-    expect team.engineer.put("/walls/pier", unmarking(wall, others)).text_at("stone") == "pier/3/2"
-    expect team.engineer.put("/walls/pier", unmarking(wall, others + ["pier/3/2"])).status() == 200
+    others: List<Str> = ["arch/3/2", "pier/3/3", "pier/9/9", "3/2", ""]
+    expect put_wall(team.engineer, wall, unmark: others).text_at("stone") == "pier/3/2"
+    expect put_wall(team.engineer, wall, unmark: others + ["pier/3/2"]).status() == 200
   })
 }
 
 test "naming a stone doesn't unmark it, nor free it from approved work" {
   with_server(() => {
     team = new_team()
-    expect team.caretaker.put("/walls/pier", unmarking(pier(), ["pier/3/2"])).status() == 200
+    expect put_wall(team.caretaker, pier(), unmark: ["pier/3/2"]).status() == 200
     expect team.mason.get("/walls/pier").body == json.encode(pier())
 
     id = team.upload([entry(3, 2)])
@@ -120,23 +114,17 @@ test "naming a stone doesn't unmark it, nor free it from approved work" {
     expect team.approve(id).status() == 200
     var wall = pier()
     wall.courses[2].stones[1].structural = false
-    for body in [json.encode(wall), unmarking(wall, ["pier/3/2"])] {
-      expect team.engineer.put("/walls/pier", body).text_at("error") == "in_approved_work"
-    }
+    expect refusal(put_wall(team.engineer, wall)) == "in_approved_work 3/2"
+    expect refusal(put_wall(team.engineer, wall, unmark: ["pier/3/2"])) == "in_approved_work 3/2"
   })
 }
 
 test "a mark isn't lost to a correction that is sent at the same time" {
   with_server(() => {
     team = new_team()
-    var marked = pier()
-    marked.courses[0].stones[0].structural = true
+    marked = marking(pier(), [(1, 1)])
     _ = simulate(only: [], () => tasks.map_index(2, i => {
-      if i == 0 {
-        team.caretaker.put("/walls/pier", json.encode(marked))
-      } else {
-        team.engineer.put("/walls/pier", json.encode(pier()))
-      }
+      if i == 0 { put_wall(team.caretaker, marked) } else { put_wall(team.engineer, pier()) }
     }))
 
     expect team.mason.get("/walls/pier").body == json.encode(marked)
@@ -147,9 +135,8 @@ test "a stone that is marked after its survey still needs its own approval" {
   with_server(() => {
     team = new_team()
     id = team.upload([entry(1, 1)])
-    var marked = pier()
-    marked.courses[0].stones[0].structural = true
-    expect team.caretaker.put("/walls/pier", json.encode(marked)).status() == 200
+    marked = marking(pier(), [(1, 1)])
+    expect put_wall(team.caretaker, marked).status() == 200
     expect team.approve(id).text_at("error") == "stone_changed"
     expect team.replan(id).int_at("stones_to_approve") == 1
   })
@@ -163,14 +150,13 @@ test "a stone in approved work can't be changed until it has cured, but others c
 
     var wall = pier()
     wall.courses[0].stones[2].length_mm = 650
-    expect team.caretaker.put("/walls/pier", json.encode(wall)).status() == 200
+    expect put_wall(team.caretaker, wall).status() == 200
 
     wall.courses[0].stones[0].length_mm = 650
     wait(20 * day)
-    expect team.engineer.put("/walls/pier", json.encode(wall)).text_at("stone") == "pier/1/2"
+    expect put_wall(team.engineer, wall).text_at("stone") == "pier/1/2"
     wait(day)
-    expect team.engineer.put("/walls/pier", unmarking(wall_of([[50]]), ["pier/3/2"])).status()
-      == 200
+    expect put_wall(team.engineer, wall_of([[50]]), unmark: ["pier/3/2"]).status() == 200
     expect team.mason.get("/packages/{id}/stage-sheets").int_at("stages.0.stones.0.length_mm")
       == 600
   })
@@ -181,24 +167,22 @@ test "a correction can't move a stone in approved work by way of the courses or 
     team = new_team()
     expect team.approve(team.upload([entry(2, 2)])).status() == 200
 
-    var raised = pier(), shifted = pier(), parted = pier(), marked = pier()
+    var raised = pier(), shifted = pier(), parted = pier()
     raised.courses[0].height_mm = 301
     shifted.courses[1].offset_mm = 1
     parted.courses[1].stones[0].opening_before_mm = 100
-    marked.courses[1].stones[1].structural = true
     for wall in [
       raised,
       shifted,
       parted,
-      marked,
+      marking(pier(), [(2, 2)]),
       Wall { ..pier(), joint_mm: 9 },
       wall_of([[600]]),
     ] {
-      expect team.engineer.put("/walls/pier", json.encode(wall)).text_at("error")
-        == "in_approved_work"
+      expect put_wall(team.engineer, wall).text_at("error") == "in_approved_work"
     }
 
-    expect team.caretaker.put("/walls/arch", json.encode(arch())).status() == 201
+    expect put_wall(team.caretaker, arch(), name: "arch").status() == 201
   })
 }
 
@@ -209,11 +193,7 @@ test "of an approval and a correction to its stone at the same time, only one go
     var wall = pier()
     wall.courses[0].stones[0].length_mm = 650
     statuses = simulate(only: [], () => tasks.map_index(2, i => {
-      if i == 0 {
-        team.approve(id).status()
-      } else {
-        team.caretaker.put("/walls/pier", json.encode(wall)).status()
-      }
+      if i == 0 { team.approve(id).status() } else { put_wall(team.caretaker, wall).status() }
     }))
 
     expect statuses.has(200) and statuses.has(409)

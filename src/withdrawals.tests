@@ -1,10 +1,11 @@
 // Withdrawing a stone from an approved package.
-import json
 import tasks
 import server/scenarios { kill, start }
 import ./limits { Limits }
-import ./samples { entry, low_pier, usual_limits }
-import ./scenes { Team, hire, new_team, set_clock, signed_in_team, stages_on, with_server }
+import ./samples { entry, low_pier, marking, usual_limits }
+import ./scenes {
+  Team, hire, new_team, put_wall, refusal, set_clock, signed_in_team, stages_on, with_server,
+}
 
 with scenarios
 
@@ -54,7 +55,7 @@ test "the paperwork lists withdrawn stones in the order withdrawn, but not decli
   with_server(() => {
     team = new_team(wall: low_pier())
     id = team.upload([entry(1, 1), entry(1, 2), entry(1, 3), entry(2, 1), entry(2, 2)])
-    expect team.engineer.delete("/packages/{id}/stones/pier/1/2").status() == 200
+    expect team.decline(id, "pier/1/2").status() == 200
     expect team.approve(id, revision: 2).status() == 200
     approved = team.mason.get("/packages/{id}/stage-sheets")
     expect approved.int_at("revision") == 2 and approved.json_at("withdrawn") == "[]"
@@ -74,9 +75,8 @@ test "a withdrawn stone can be marked, and then needs its own approval in a new 
   with_server(() => {
     team = new_team(wall: low_pier())
     _ = withdraw_the_middle_stage(team)
-    var wall = low_pier()
-    wall.courses[0].stones[1].structural = true
-    expect team.caretaker.put("/walls/pier", json.encode(wall)).status() == 200
+    wall = marking(low_pier(), [(1, 2)])
+    expect put_wall(team.caretaker, wall).status() == 200
 
     id = team.upload([entry(1, 2)])
     expect team.first_week(id) == "2035-04-16"
@@ -84,9 +84,7 @@ test "a withdrawn stone can be marked, and then needs its own approval in a new 
     expect team.approve_stone(id, "pier/1/2").status() == 200
     expect team.approve(id).status() == 200
 
-    wall.courses[0].stones[0].structural = true
-    expect team.caretaker.put("/walls/pier", json.encode(wall)).text_at("error")
-      == "in_approved_work"
+    expect refusal(put_wall(team.caretaker, marking(wall, [(1, 1)]))) == "in_approved_work 1/1"
   })
 }
 
