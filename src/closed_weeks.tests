@@ -2,7 +2,7 @@
 import tasks
 import server/scenarios { kill, start }
 import ./samples { entry, low_pier, the_four }
-import ./scenes { closures_of, new_team, put_wall, set_clock, signed_in_team, with_server }
+import ./scenes { closures_of, new_team, put_wall, refusal, set_clock, signed_in_team, with_server }
 import ./survey { Entry }
 
 with scenarios
@@ -35,15 +35,14 @@ test "an approved stone's week can't be closed until it has ended" {
     var team = new_team(wall: low_pier())
     id = team.book(the_four())
     reply = team.close([("2035-04-18", "2035-05-31")])
-    expect reply.status() == 409 and reply.text_at("error") == "week_booked"
-    expect reply.text_at("stone") == "pier/1/2" and reply.text_at("package") == id
+    expect refusal(reply) == "week_booked 1/2" and reply.text_at("package") == id
     expect team.mason.get("/closures").json_at("closures") == "[]"
 
     set_clock("2035-04-22T23:59:00Z")
     team = signed_in_team()
-    expect team.close([("2035-04-18", "2035-04-18")]).text_at("stone") == "pier/1/2"
+    expect refusal(team.close([("2035-04-18", "2035-04-18")])) == "week_booked 1/2"
     set_clock("2035-04-23T00:00:00Z")
-    expect team.close([("2035-04-18", "2035-05-31")]).text_at("stone") == "pier/2/1"
+    expect refusal(team.close([("2035-04-18", "2035-05-31")])) == "week_booked 2/1"
     expect team.close([("2035-04-18", "2035-04-18")]).status() == 200
   })
 }
@@ -102,9 +101,7 @@ test "a draft can't be approved while one of its weeks is closed" {
     team = new_team(wall: low_pier())
     id = team.upload(the_four())
     expect team.close([("2035-04-18", "2035-04-18")]).status() == 200
-    reply = team.approve(id)
-    expect reply.status() == 409 and reply.text_at("error") == "week_closed"
-    expect reply.text_at("stone") == "pier/1/2"
+    expect refusal(team.approve(id)) == "week_closed 1/2"
 
     expect team.close([]).status() == 200
     expect team.approve(id).status() == 200
@@ -116,11 +113,10 @@ test "a closed week is reported after a clash, and before a missing approval" {
     team = new_team()
     id = team.upload([entry(1, 4), entry(1, 1), entry(3, 2)])
     expect team.close([("2035-04-02", "2035-04-02")]).status() == 200
-    reply = team.approve(id)
-    expect reply.text_at("error") == "week_closed" and reply.text_at("stone") == "pier/1/1"
+    expect refusal(team.approve(id)) == "week_closed 1/1"
 
     _ = team.book([entry(3, 3)])
-    expect team.approve(id).text_at("error") == "clash"
+    expect refusal(team.approve(id)) == "clash 3/2"
   })
 }
 

@@ -1,7 +1,7 @@
 import tasks
 import server/scenarios { day, kill, start, wait }
 import ./samples { entry, usual_limits }
-import ./scenes { hire, new_team, with_server }
+import ./scenes { hire, new_team, refusal, with_server }
 
 with scenarios
 
@@ -23,20 +23,20 @@ test "each structural stone needs its own approval, in each package" {
     (id, twin) = (team.upload([entry(1, 1), entry(3, 2)]), team.upload([entry(3, 2)]))
     expect team.approve(id).body
       == `{"error":"needs_approval","message":"pier/3/2 is structural, and isn't approved","stone":"pier/3/2"}`
-    expect team.approve_stone(id, "pier/1/1").text_at("error") == "not_structural"
+    expect refusal(team.approve_stone(id, "pier/1/1")) == "not_structural 1/1"
     expect team.approve_stone(id, "pier/3/2").int_at("stones_to_approve") == 0
-    expect team.approve(twin).text_at("error") == "needs_approval"
+    expect refusal(team.approve(twin)) == "needs_approval 3/2"
 
     expect team.approve(id).text_at("approved.by") == "engineer"
     expect team.mason.get("/packages/{id}").text_at("accepted.1.approved.by") == "engineer"
-    expect team.approve(id).text_at("error") == "already_approved"
+    expect refusal(team.approve(id)) == "already_approved"
   })
 }
 
 test "a new survey is staged around approved work, even after a crash" {
   with_server(() => {
     team = new_team()
-    expect team.approve(team.upload([entry(1, 1)])).status() == 200
+    _ = team.book([entry(1, 1)])
     kill()
     start([])
 
@@ -60,18 +60,18 @@ test "a stone that has been replaced is open to a new survey, but not to an old 
   with_server(() => {
     team = new_team()
     old_survey = team.upload([entry(1, 1)], "2036-01-28")
-    expect team.approve(team.upload([entry(1, 1)])).status() == 200
+    _ = team.book([entry(1, 1)])
 
     wait(21 * day)  // Its stage is over, and its mortar has cured.
-    expect team.approve(old_survey).text_at("error") == "already_booked"
-    expect team.approve(team.upload([entry(1, 1)], "2035-04-16")).status() == 200
+    expect refusal(team.approve(old_survey)) == "already_booked 1/1"
+    _ = team.book([entry(1, 1)], "2035-04-16")
   })
 }
 
 test "a package in which every stone was refused can't be approved" {
   with_server(() => {
     team = new_team()
-    expect team.approve(team.upload([entry(9, 9)])).text_at("error") == "no_stones"
+    expect refusal(team.approve(team.upload([entry(9, 9)]))) == "no_stones"
   })
 }
 
@@ -83,7 +83,7 @@ test "of two drafts that share a stone in different weeks, only one is ever appr
     expect replies.count(reply => reply.status() == 200) == 1
 
     loser = if replies[0].status() == 200 { 1 } else { 0 }
-    expect replies[loser].text_at("error") == "already_booked"
+    expect refusal(replies[loser]) == "already_booked 1/1"
     expect team.replan(ids[loser]).int_at("accepted_stones") == 0
   })
 }
@@ -99,7 +99,7 @@ test "of three drafts that are approved at once, only as many go through as thei
     last = replies.find_where(reply => reply.status() == 409) else panic("one was refused")
     expect replies[last].text_at("error") == "stage_full"
     expect team.replan(ids[last]).status() == 200
-    expect team.mason.get("/packages/{ids[last]}").text_at("accepted.0.week_of") == "2035-04-09"
+    expect team.first_week(ids[last]) == "2035-04-09"
     expect team.approve(ids[last], revision: 2).status() == 200
   })
 }
@@ -107,12 +107,11 @@ test "of three drafts that are approved at once, only as many go through as thei
 test "a lower limit leaves a full stage as it is, and a higher one makes room in it" {
   with_server(() => {
     team = new_team()
-    expect team.approve(team.upload([entry(1, 1), entry(1, 3)])).status() == 200
+    _ = team.book([entry(1, 1), entry(1, 3)])
     (most, expected) = each((1, "2035-04-09"), (2, "2035-04-09"), (3, "2035-04-02"))
     team.set_limits(Limits { ..usual_limits, max_out_per_wall: most })
 
-    id = team.upload([entry(3, 4)])
-    expect team.approve(id).status() == 200
-    expect team.mason.get("/packages/{id}").text_at("accepted.0.week_of") == expected
+    id = team.book([entry(3, 4)])
+    expect team.first_week(id) == expected
   })
 }

@@ -34,8 +34,7 @@ fn set_up_team(name: Str) -> Customer {
     expect mason.get("/packages/{id}/{paper}").status() == 200
   }
 
-  recalled = team.upload([1, 4].map(position => Entry { wall, course: 1, position }), start)
-  expect team.approve(recalled).status() == 200
+  recalled = team.book([1, 4].map(position => Entry { wall, course: 1, position }), start)
   expect team.withdraw(recalled, "{wall}/1/1").status() == 200
   expect team.postpone(recalled, ["{wall}/1/4", "{wall}/1/4"], "2027-03-15", 2).status() == 200
   expect team.reinstate(recalled, "{wall}/1/1", 3).status() == 200

@@ -1,7 +1,7 @@
 import tasks
 import server/scenarios
 import ./samples { entry, pier }
-import ./scenes { hire, new_team, survey_of, with_server }
+import ./scenes { hire, new_team, refusal, survey_of, with_server }
 import ./survey { Entry }
 
 with scenarios
@@ -52,15 +52,15 @@ test "a draft that approved work has overtaken is replanned, and read again" {
     team = new_team()
     id = team.upload([entry(3, 2)])
     expect team.approve_stone(id, "pier/3/2").status() == 200
-    expect team.approve(team.upload([entry(3, 1)])).status() == 200
-    expect team.approve(id).text_at("error") == "clash"
+    _ = team.book([entry(3, 1)])
+    expect refusal(team.approve(id)) == "clash 3/2"
 
     expect team.replan(id).int_at("revision") == 2
-    expect team.mason.get("/packages/{id}").text_at("accepted.0.week_of") == "2035-04-16"
-    expect team.approve_stone(id, "pier/3/2", revision: 1).text_at("error") == "changed"
-    expect team.approve(id, revision: 2).text_at("error") == "needs_approval"
+    expect team.first_week(id) == "2035-04-16"
+    expect refusal(team.approve_stone(id, "pier/3/2", revision: 1)) == "changed"
+    expect refusal(team.approve(id, revision: 2)) == "needs_approval 3/2"
     expect team.approve_stone(id, "pier/3/2", revision: 2).status() == 200
-    expect team.approve(id, revision: 1).text_at("error") == "changed"
+    expect refusal(team.approve(id, revision: 1)) == "changed"
     expect team.approve(id, revision: 2).status() == 200
   })
 }
@@ -76,7 +76,7 @@ test "a stone that the engineer declines stays out, even if it's replanned at th
     expect statuses[0] == 200
     revision = team.replan(id).int_at("revision")
     expect team.mason.get("/packages/{id}").text_at("refused.0.reason") == "declined"
-    expect team.decline(id, "pier/3/2").text_at("error") == "not_in_plan"
+    expect refusal(team.decline(id, "pier/3/2")) == "not_in_plan 3/2"
     expect team.approve(id, revision).int_at("accepted_stones") == 1
   })
 }
@@ -90,8 +90,7 @@ test "of an approval and a replan at the same time, only one goes through" {
     }))
 
     expect statuses.has(200) and statuses.has(409)
-    expect team.mason.get("/packages/{id}").text_at("accepted.0.week_of")
-      == if statuses[0] == 200 { "2035-04-02" } else { "2035-04-30" }
+    expect team.first_week(id) == if statuses[0] == 200 { "2035-04-02" } else { "2035-04-30" }
   })
 }
 
@@ -105,7 +104,7 @@ test "only a draft can be changed or discarded" {
       team.surveyor.delete("/packages/{approved}"),
       team.decline(approved, "pier/1/1"),
     ] {
-      expect reply.text_at("error") == "already_approved"
+      expect refusal(reply) == "already_approved"
     }
 
     expect team.surveyor.delete("/packages/{draft}").status() == 204

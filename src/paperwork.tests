@@ -1,6 +1,6 @@
 import server/scenarios
 import ./samples { arch, entry }
-import ./scenes { new_team, put_wall, with_server }
+import ./scenes { new_team, put_wall, refusal, with_server }
 import ./survey { Entry }
 
 with scenarios
@@ -10,7 +10,7 @@ test "there is no paperwork until the package is approved" {
     team = new_team()
     id = team.upload([entry(1, 1)])
     for paper in ["cutting-list", "cutting-list.csv", "stage-sheets"] {
-      expect team.mason.get("/packages/{id}/{paper}").text_at("error") == "not_approved"
+      expect refusal(team.mason.get("/packages/{id}/{paper}")) == "not_approved"
     }
   })
 }
@@ -38,8 +38,7 @@ test "the cutting list has each accepted stone once, in the order that they're n
 test "a stage sheet says what comes out, what it carries and when it has cured" {
   with_server(() => {
     team = new_team()
-    id = team.upload([Entry { ..entry(2, 1), note: "spalled" }, entry(1, 1), entry(2, 4)])
-    expect team.approve(id).status() == 200
+    id = team.book([Entry { ..entry(2, 1), note: "spalled" }, entry(1, 1), entry(2, 4)])
 
     papers = team.mason.get("/packages/{id}/stage-sheets")
     expect papers.int_at("stages.size") == 2 and papers.int_at("stages.0.stones.size") == 2
@@ -56,8 +55,7 @@ test "in a wall of uneven courses, touching stones are staged apart and cut to t
   with_server(() => {
     team = new_team()
     expect put_wall(team.caretaker, arch(), name: "arch").status() == 201
-    id = team.upload([3, 2, 1].map(course => Entry { wall: "arch", course, position: 2 }))
-    expect team.approve(id).status() == 200
+    id = team.book([3, 2, 1].map(course => Entry { wall: "arch", course, position: 2 }))
     expect team.mason.get("/packages/{id}/cutting-list.csv").body.lines()[1..] == [
       "arch/1/2,600,450,400,false,2035-04-02",
       "arch/2/2,650,50,275,false,2035-04-16",

@@ -147,15 +147,13 @@ test "a reinstatement needs an engineer, an approved package, its revision and a
     id = team.upload(the_four())
     expect team.decline(id, "pier/1/3").status() == 200
     for revision in [1, 2] {
-      reply = team.reinstate(id, "pier/1/3", revision)
-      expect reply.status() == 409 and reply.text_at("error") == "not_approved"
+      expect refusal(team.reinstate(id, "pier/1/3", revision)) == "not_approved"
     }
 
     expect team.approve(id, 2).status() == 200
     expect team.withdraw(id, "pier/1/2", 2).status() == 200
     for mark in ["pier/1/2", "pier/1/1"] {
-      reply = team.reinstate(id, mark, 2)
-      expect reply.status() == 409 and reply.text_at("error") == "changed"
+      expect refusal(team.reinstate(id, mark, 2)) == "changed"
     }
 
     for place in ["1/1", "1/3", "2/2"] {

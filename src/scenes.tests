@@ -179,9 +179,11 @@ pub fn in_short(fields: [Text]) -> Text {
   fields.join(" ").replace("pier/", "").replace("2035-", "")
 }
 
+// A 409's code, and its stone if it gives one, as in "clash 1/2".
 pub fn refusal(reply: Reply) -> Text {
   expect reply.status() == 409
-  in_short([reply.text_at("error"), reply.text_at("stone")])
+  code = reply.text_at("error")
+  if reply.body.contains(`"stone":`) { in_short([code, reply.text_at("stone")]) } else { code }
 }
 
 pub fn stages_on(sheets: Reply) -> List<(Int, Text)> {

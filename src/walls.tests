@@ -98,7 +98,7 @@ test "a structural place has to be named if it's gone, or its mark has moved alo
 
     wall = each(no_course, no_stone, shifted)
     others: List<Str> = ["arch/3/2", "pier/3/3", "pier/9/9", "3/2", ""]
-    expect put_wall(team.engineer, wall, unmark: others).text_at("stone") == "pier/3/2"
+    expect refusal(put_wall(team.engineer, wall, unmark: others)) == "would_unmark 3/2"
     expect put_wall(team.engineer, wall, unmark: others + ["pier/3/2"]).status() == 200
   })
 }
@@ -137,7 +137,7 @@ test "a stone that is marked after its survey still needs its own approval" {
     id = team.upload([entry(1, 1)])
     marked = marking(pier(), [(1, 1)])
     expect put_wall(team.caretaker, marked).status() == 200
-    expect team.approve(id).text_at("error") == "stone_changed"
+    expect refusal(team.approve(id)) == "stone_changed 1/1"
     expect team.replan(id).int_at("stones_to_approve") == 1
   })
 }
@@ -145,8 +145,7 @@ test "a stone that is marked after its survey still needs its own approval" {
 test "a stone in approved work can't be changed until it has cured, but others can" {
   with_server(() => {
     team = new_team()
-    id = team.upload([entry(1, 2)])
-    expect team.approve(id).status() == 200
+    id = team.book([entry(1, 2)])
 
     var wall = pier()
     wall.courses[0].stones[2].length_mm = 650
@@ -154,7 +153,7 @@ test "a stone in approved work can't be changed until it has cured, but others c
 
     wall.courses[0].stones[0].length_mm = 650
     wait(20 * day)
-    expect put_wall(team.engineer, wall).text_at("stone") == "pier/1/2"
+    expect refusal(put_wall(team.engineer, wall)) == "in_approved_work 1/2"
     wait(day)
     expect put_wall(team.engineer, wall_of([[50]]), unmark: ["pier/3/2"]).status() == 200
     expect team.mason.get("/packages/{id}/stage-sheets").int_at("stages.0.stones.0.length_mm")
@@ -165,7 +164,7 @@ test "a stone in approved work can't be changed until it has cured, but others c
 test "a correction can't move a stone in approved work by way of the courses or joints around it" {
   with_server(() => {
     team = new_team()
-    expect team.approve(team.upload([entry(2, 2)])).status() == 200
+    _ = team.book([entry(2, 2)])
 
     var raised = pier(), shifted = pier(), parted = pier()
     raised.courses[0].height_mm = 301
@@ -179,7 +178,7 @@ test "a correction can't move a stone in approved work by way of the courses or 
       Wall { ..pier(), joint_mm: 9 },
       wall_of([[600]]),
     ] {
-      expect put_wall(team.engineer, wall).text_at("error") == "in_approved_work"
+      expect refusal(put_wall(team.engineer, wall)) == "in_approved_work 2/2"
     }
 
     expect put_wall(team.caretaker, arch(), name: "arch").status() == 201

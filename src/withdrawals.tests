@@ -11,8 +11,7 @@ with scenarios
 
 // Approves 1/1, 1/2 and 2/1 for 2035-04-02, 04-16 and 04-30, and withdraws 1/2.
 fn withdraw_the_middle_stage(team: Team) -> Text {
-  id = team.upload([entry(1, 1), entry(1, 2), entry(2, 1)])
-  expect team.approve(id).status() == 200
+  id = team.book([entry(1, 1), entry(1, 2), entry(2, 1)])
   expect team.mason.get("/packages/{id}").text_at("accepted.1.week_of") == "2035-04-16"
 
   reply = team.withdraw(id, "pier/1/2")
@@ -80,7 +79,7 @@ test "a withdrawn stone can be marked, and then needs its own approval in a new 
 
     id = team.upload([entry(1, 2)])
     expect team.first_week(id) == "2035-04-16"
-    expect team.approve(id).text_at("error") == "needs_approval"
+    expect refusal(team.approve(id)) == "needs_approval 1/2"
     expect team.approve_stone(id, "pier/1/2").status() == 200
     expect team.approve(id).status() == 200
 
@@ -102,9 +101,9 @@ test "a withdrawal needs an engineer, an approved package, its revision and one 
       (team.withdraw(draft, "pier/9/9", revision: 9), "not_approved"),
       (team.withdraw(id, "pier/1/1", revision: 1), "changed"),
       (team.withdraw(id, "pier/1/2", revision: 1), "changed"),
-      (team.withdraw(id, "pier/1/2", revision: 2), "not_in_plan"),
+      (team.withdraw(id, "pier/1/2", revision: 2), "not_in_plan 1/2"),
     ] {
-      expect reply.status() == 409 and reply.text_at("error") == problem
+      expect refusal(reply) == problem
     }
   })
 }
@@ -120,8 +119,7 @@ test "a stone can be withdrawn until the Monday of its stage begins" {
       expect team.withdraw(id, "pier/1/1", revision: 2).status() == 200
     } else {
       set_clock("2035-04-02T00:00:00Z")
-      reply = team.withdraw(id, "pier/1/1", revision: 2)
-      expect reply.status() == 409 and reply.text_at("error") == "stage_begun"
+      expect refusal(team.withdraw(id, "pier/1/1", revision: 2)) == "stage_begun 1/1"
       expect team.withdraw(id, "pier/2/1", revision: 2).status() == 200
     }
   })
@@ -143,7 +141,7 @@ test "another engineer's withdrawal keeps the approvals, even of a package with 
     emptied = relief.withdraw(id, "pier/3/2", revision: 2)
     expect emptied.int_at("accepted_stones") == 0 and emptied.text_at("approved.by") == "engineer"
     expect team.mason.get("/packages/{id}/stage-sheets").json_at("stages") == "[]"
-    expect team.surveyor.delete("/packages/{id}").text_at("error") == "already_approved"
+    expect refusal(team.surveyor.delete("/packages/{id}")) == "already_approved"
   })
 }
 
@@ -155,7 +153,7 @@ test "a withdrawn stone is out of the way of the drafts that it held up" {
       each((entry(1, 1), "already_booked"), (entry(1, 2), "clash"), (entry(1, 4), "stage_full"))
     (id, draft) = (team.upload([entry(1, 1)]), team.upload([rival]))
     expect team.approve(id).status() == 200
-    expect team.approve(draft).text_at("error") == problem
+    expect refusal(team.approve(draft)) == "{problem} 1/{rival.position}"
 
     expect team.withdraw(id, "pier/1/1").status() == 200
     expect team.approve(draft).status() == 200
@@ -165,13 +163,12 @@ test "a withdrawn stone is out of the way of the drafts that it held up" {
 test "of two withdrawals from one revision at the same time, only one goes through" {
   with_server(() => {
     team = new_team()
-    id = team.upload([entry(1, 1), entry(1, 3)])
-    expect team.approve(id).status() == 200
+    id = team.book([entry(1, 1), entry(1, 3)])
     marks = ["pier/1/1", "pier/1/3"]
     replies = simulate(only: [], () => tasks.map_index(2, i => team.withdraw(id, marks[i])))
 
     loser = if replies[0].status() == 200 { 1 } else { 0 }
-    expect replies[1 - loser].status() == 200 and replies[loser].text_at("error") == "changed"
+    expect replies[1 - loser].status() == 200 and refusal(replies[loser]) == "changed"
     expect team.mason.get("/packages/{id}").text_at("accepted.0.stone") == marks[loser]
   })
 }
