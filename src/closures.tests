@@ -1,3 +1,4 @@
+// Which weeks a list of periods closes. closure_routes.tests runs them through the server.
 type Day = Int where 0 <= it <= 90
 type Lengths = List<(Day, Day)> where it.size <= 200
 

@@ -1,4 +1,4 @@
-// Closing weeks, through the routes.
+// Setting the closures, and what they do to staging and approval.
 import tasks
 import server/scenarios { kill, start }
 import ./samples { entry, low_pier, the_four }
