@@ -1,7 +1,7 @@
 import tasks
 import server/scenarios { day, kill, start, wait }
-import ./samples { entry, usual_limits }
-import ./scenes { hire, new_team, refusal, with_server }
+import ./samples { entry, low_pier, marking, usual_limits }
+import ./scenes { Team, hire, new_team, put_wall, refusal, with_server }
 
 with scenarios
 
@@ -30,6 +30,38 @@ test "each structural stone needs its own approval, in each package" {
     expect team.approve(id).text_at("approved.by") == "engineer"
     expect team.mason.get("/packages/{id}").text_at("accepted.1.approved.by") == "engineer"
     expect refusal(team.approve(id)) == "already_approved"
+  })
+}
+
+test "a stone's first approval stands, and declining another stone leaves it and its week" {
+  with_server(() => {
+    team = new_team(wall: marking(low_pier(), [(2, 1)]))
+    relief = Team { ..team, engineer: hire("eve", :engineer) }
+    id = team.upload([entry(1, 1), entry(2, 1)])
+    expect team.approve_stone(id, "pier/2/1").status() == 200
+    expect relief.approve_stone(id, "pier/2/1").status() == 200
+
+    declined = team.decline(id, "pier/1/1")
+    expect declined.int_at("revision") == 2 and declined.int_at("stones_to_approve") == 0
+    expect team.weeks(id) == ["2/1 04-16"]
+    expect team.mason.get("/packages/{id}").text_at("accepted.0.approved.by") == "engineer"
+    expect team.approve(id, revision: 2).status() == 200
+  })
+}
+
+test "a stone that has changed can be approved singly, but its draft can't, and a replan drops that" {
+  with_server(() => {
+    var wall = marking(low_pier(), [(2, 1)])
+    team = new_team(wall: wall)
+    id = team.upload([entry(2, 1)])
+    wall.courses[1].stones[0].depth_mm = 450
+    expect put_wall(team.engineer, wall).status() == 200
+
+    expect team.approve_stone(id, "pier/2/1").status() == 200
+    expect refusal(team.approve(id)) == "stone_changed 2/1"
+    replanned = team.replan(id)
+    expect replanned.int_at("revision") == 2
+    expect replanned.int_at("accepted_stones") == 1 and replanned.int_at("stones_to_approve") == 1
   })
 }
 

@@ -1,5 +1,5 @@
 import server/scenarios
-import ./samples { arch, entry }
+import ./samples { arch, entry, low_pier }
 import ./scenes { new_team, put_wall, refusal, with_server }
 import ./survey { Entry }
 
@@ -32,6 +32,17 @@ test "the cutting list has each accepted stone once, in the order that they're n
 
     list = team.mason.get("/packages/{id}/cutting-list")
     expect list.int_at("stones.size") == 3 and list.text_at("stones.2.stone") == "pier/2/1"
+  })
+}
+
+test "a mark that a spreadsheet would misread has an apostrophe in the CSV, but not in the JSON" {
+  with_server(() => {
+    team = new_team()
+    expect put_wall(team.caretaker, low_pier(), name: "3").status() == 201
+    id = team.book([Entry { wall: "3", course: 1, position: 1 }])
+    csv_text = team.mason.get("/packages/{id}/cutting-list.csv").body
+    expect csv_text.lines()[1..] == [`"'3/1/1","600","300","400","false","2035-04-02"`]
+    expect team.mason.get("/packages/{id}/cutting-list").text_at("stones.0.stone") == "3/1/1"
   })
 }
 

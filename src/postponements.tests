@@ -3,7 +3,7 @@ import json
 import tasks
 import server/scenarios { Reply, kill, start }
 import ./limits { Limits }
-import ./samples { entry, low_pier, marking, the_four, three_courses }
+import ./samples { entry, low_pier, marking, the_four, three_courses, usual_limits, wall_of }
 import ./scenes {
   Team, hire, in_short, new_team, refusal, set_clock, signed_in_team, stages_on, with_server,
 }
@@ -173,6 +173,18 @@ test "postponed stones keep their curing time, under today's other limits" {
   })
 }
 
+test "a later stone that's far from the named one moves if its stage is over a lowered limit" {
+  with_server(() => {
+    team = new_team(wall: wall_of([List.filled(6, 600)]))
+    id = team.book([1, 2, 5, 6].map(position => entry(1, position)))
+    expect team.weeks(id) == ["1/1 04-02", "1/5 04-02", "1/2 04-16", "1/6 04-16"]
+
+    team.set_limits(Limits { ..usual_limits, max_out_per_wall: 1 })
+    expect moved(team.postpone(id, ["pier/1/1"], "2035-06-04"))
+      == ["1/1 04-02 06-04", "1/6 04-16 04-23"]
+  })
+}
+
 test "a stone can't move past another package's stone that waited for it" {
   with_server(() => {
     team = new_team(wall: low_pier())
@@ -279,6 +291,15 @@ test "a preview that's asked for in the URL is refused, and moves nothing" {
       == ["1/1 04-02 06-04"]
     expect team.mason.get("/packages/{id}").int_at("revision") == 1
     expect team.weeks(id) == ["1/1 04-02"]
+  })
+}
+
+test "a postponement's query is refused before its caller's role is" {
+  with_server(() => {
+    team = new_team(wall: low_pier())
+    path = "/packages/{team.book([entry(1, 1)])}/postponement"
+    expect team.surveyor.post("{path}?x=1", to_june).status() == 400
+    expect team.surveyor.post(path, to_june).status() == 403
   })
 }
 

@@ -287,6 +287,35 @@ test "a stone isn't put back under one of its own package that would come out fi
   })
 }
 
+test "a closed week is reported before a stone of its own package that would come out first" {
+  with_server(() => {
+    team = new_team(wall: low_pier())
+    id = team.book([entry(1, 1), entry(2, 1)])
+    expect team.withdraw(id, "pier/2/1").status() == 200
+    expect team.postpone(id, ["pier/1/1"], "2035-09-03", 2).status() == 200
+    expect team.withdraw(id, "pier/1/1", 3).status() == 200
+    expect team.reinstate(id, "pier/2/1", 4).status() == 200
+
+    expect team.close([("2035-09-03", "2035-09-03")]).status() == 200
+    expect refusal(team.reinstate(id, "pier/1/1", 5)) == "week_closed 1/1"
+    expect team.close([]).status() == 200
+    expect refusal(team.reinstate(id, "pier/1/1", 5)) == "clash 1/1"
+  })
+}
+
+test "a withdrawal can't be undone, even at once, beside work approved under a smaller clearance" {
+  with_server(() => {
+    team = new_team(wall: low_pier())
+    team.set_limits(Limits { ..usual_limits, clearance_mm: 900 })
+    id = team.book([entry(1, 1)])
+    team.set_limits(usual_limits)
+    expect team.weeks(team.book([entry(1, 3)])) == ["1/3 04-02"]
+
+    expect team.withdraw(id, "pier/1/1").status() == 200
+    team.expect_kept_out(id, "1/1", "clash")
+  })
+}
+
 test "a stone may go back under another package's earlier work, as it could be surveyed again" {
   with_server(() => {
     team = new_team(wall: low_pier())

@@ -108,6 +108,16 @@ test "a withdrawal needs an engineer, an approved package, its revision and one 
   })
 }
 
+test "a withdrawal has no preview, and ignores a query" {
+  with_server(() => {
+    team = new_team(wall: low_pier())
+    id = team.book([entry(1, 1)])
+    path = "/packages/{id}/stones/pier/1/1/withdrawal?preview=true"
+    expect team.engineer.post(path, `{"revision":1}`).status() == 200
+    expect team.mason.get("/packages/{id}").int_at("revision") == 2 and team.weeks(id) == []
+  })
+}
+
 test "a stone can be withdrawn until the Monday of its stage begins" {
   with_server(() => {
     id = withdraw_the_middle_stage(new_team(wall: low_pier()))
