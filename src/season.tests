@@ -52,11 +52,26 @@ data Shown is Json {
 data Sheet is Json { stage: Int, first_day: Date, stones: List<Shown> }
 data Sheets is Json { stages: List<Sheet> }
 
-// A stone on a stage sheet, with the day numbers on which it comes out and on which it has cured.
-// `delay` is how many days it has been postponed by.
+// A stone on a stage sheet, with the day number on which it comes out.
+data Line { stage: Int, out: Int, shown: Shown }
+
+// A booked stone, with the day numbers on which it comes out and on which it has cured. `delay` is
+// how many days it has been postponed by.
 data Job { package: Text, stage: Int, shown: Shown, out: Int, cured: Int, delay: Int = 0 }
 
+data PackageStone { package: Text, mark: Text }
+
+// The upper stone rests on the lower, and doesn't come out until that has cured.
+data Wait { upper: PackageStone, lower: PackageStone }
+
 fn Job.mark(self) -> Text { @shown.cut.value.stone }
+
+fn Job.stone(self) -> PackageStone { PackageStone { package: @package, mark: @mark() } }
+
+fn Job.moved_to(self, line: Line) -> Job {
+  days = line.out - @out
+  Job { ..self, stage: line.stage, out: line.out, cured: @cured + days, delay: @delay + days }
+}
 
 fn Job.is_out_on(self, day_number: Int) -> Bool { @out <= day_number < @out + 7 }
 
@@ -74,7 +89,7 @@ type Season {
   limits: Limits = usual_limits,
   drafts: List<Text> = [],
   survey_mondays: Map<Text, Int> = Map(),
-  declined: Set<(Text, Text)> = Set(),
+  declined: Set<PackageStone> = Set(),
   jobs: List<Job> = [],
   withdrawn: List<Job> = [],
   closed_day: Int? = none,
@@ -99,7 +114,7 @@ fn Season.take_step(edit self, step: Step) {
     :decline(nth) => if @drafts.get(nth - 1) is some(id)
         and @draft(id).accepted.first() is some(listed) {
       expect @team.decline(id, listed.stone).status() == 200
-      @declined.add((id, listed.stone))
+      @declined.add(PackageStone { package: id, mark: listed.stone })
     }
     :withdraw(nth) => if @jobs.get(@jobs.size - nth) is some(job) { @withdraw(copy job) }
     :reinstate(nth) => if @withdrawn.get(@withdrawn.size - nth) is some(job) {
@@ -179,32 +194,51 @@ fn Season.try_to_approve(edit self, id: Str) -> Bool {
   if status == 409 { return false }
 
   @drafts.retain(other => other != id)
-  expect accepted.all(listed => not @declined.has((id, listed.stone)))
+  expect accepted.all(listed => not @declined.has(PackageStone { package: id, mark: listed.stone }))
   @book(id, accepted.map(listed => listed.stone))
   true
 }
 
-// Reads a newly approved package's paperwork.
-fn Season.book(edit self, id: Str, marks: [Text]) {
-  var jobs = List<Job>()
-  for sheet in json.decode<Sheets>(@team.mason.get("/packages/{id}/stage-sheets").body).stages {
-    out = sheet.first_day.day_number()
-    expect out >= today()
-    expect sheet.stones.size + @jobs.count(job => job.out == out) <= @limits.max_out_per_wall
-    jobs += sheet.stones.map(shown => Job {
-      package: id,
-      stage: sheet.stage,
-      shown,
-      out,
-      cured: out + 7 + @limits.curing_days,
-    })
-  }
-
+// Reads a package's stage sheets. They and its cutting list have to have just these marks, and
+// agree.
+fn Season.read_paperwork(self, id: Str, marks: [Text]) -> List<Line> {
+  sheets = json.decode<Sheets>(@team.mason.get("/packages/{id}/stage-sheets").body).stages
   cuts = json.decode<Cuts>(@team.mason.get("/packages/{id}/cutting-list").body).stones
+  lines = sheets.flat_map(sheet => {
+    sheet.stones.map(shown => Line { stage: sheet.stage, out: sheet.first_day.day_number(), shown })
+  })
+
+  expect cuts == lines.map(line => line.shown.cut.value)
   expect cuts.map(cut => cut.stone).sorted() == marks.sorted()
-  expect jobs.size == cuts.size and cuts.all(cut => jobs.any(job => job.shown.cut.value == cut))
+  lines
+}
+
+// All of a package's jobs, in the order, stages and weeks that its paperwork now gives them.
+fn Season.reread(self, id: Str, jobs: [Job]) -> List<Job> {
+  @read_paperwork(id, jobs.map(job => job.mark())).map(line => {
+    job = jobs.first_where(each => each.shown.cut == line.shown.cut) else panic("a cut has changed")
+    job.moved_to(line)
+  })
+}
+
+fn Season.jobs_of(self, id: Str) -> List<Job> { @jobs.filter(job => job.package == id) }
+
+fn Season.replace_jobs(edit self, id: Str, jobs: [Job]) {
+  @jobs = @jobs.filter(job => job.package != id) + jobs
+}
+
+fn Season.count_out(self, monday: Int) -> Int { @jobs.count(job => job.out == monday) }
+
+// Adds the jobs of a newly approved package.
+fn Season.book(edit self, id: Str, marks: [Text]) {
+  jobs = @read_paperwork(id, marks).map(line => {
+    Line { stage, out, shown } = line
+    Job { package: id, stage, shown, out, cured: out + 7 + @limits.curing_days }
+  })
+
   @jobs += jobs
   for job in jobs {
+    expect job.out >= today() and @count_out(job.out) <= @limits.max_out_per_wall
     supports = @jobs.filter(other => job.shown.contacts.rests_on.has(other.mark()))
     expect supports.all(support => support.cured <= job.out)
   }
@@ -222,14 +256,8 @@ fn Season.withdraw(edit self, job: Job) {
     expect reply.text_at("error") == "stage_begun"
   }
 
-  left = @jobs.filter(other => other.package == id)
-  sheets = json.decode<Sheets>(@team.mason.get("/packages/{id}/stage-sheets").body).stages
-  expect sheets.flat_map(sheet => {
-    sheet.stones.map(shown => (sheet.stage, Int(sheet.first_day.day_number()), shown.cut.value))
-  }) == left.map(other => (other.stage, other.out, other.shown.cut.value))
-
-  expect json.decode<Cuts>(@team.mason.get("/packages/{id}/cutting-list").body).stones
-    == left.map(other => other.shown.cut.value)
+  left = @jobs_of(id)
+  expect @reread(id, left) == left
 }
 
 // Why a withdrawn stone has to stay out, or none if it has to be put back.
@@ -249,7 +277,7 @@ fn Season.why_kept_out(self, job: Job) -> Text? {
     return "clash"
   }
 
-  if @jobs.count(other => other.out == job.out) >= @limits.max_out_per_wall { return "stage_full" }
+  if @count_out(job.out) >= @limits.max_out_per_wall { return "stage_full" }
   if @closed_day is some(closed) and job.is_out_on(closed) { return "week_closed" }
   ahead = @jobs.filter(upper => upper.lies_on(job) and upper.out < job.cured)
   if ahead.any(upper => upper.package == job.package) { return "clash" }
@@ -267,20 +295,11 @@ fn Season.reinstate(edit self, job: Job) {
 
   expect reply.status() == 200
   @withdrawn.retain(other => other != job)
-  before = @jobs.filter(other => other.package == id)
-  var after = List<Job>()
-  for sheet in json.decode<Sheets>(@team.mason.get("/packages/{id}/stage-sheets").body).stages {
-    for shown in sheet.stones {
-      was = before.first_where(other => other.shown.cut == shown.cut) else job
-      expect shown.cut == was.shown.cut and sheet.first_day.day_number() == was.out
-      after.push(Job { ..was, stage: sheet.stage })
-    }
-  }
-
-  expect after.size == before.size + 1 and after.filter(each => each.mark() != job.mark()) == before
-  expect json.decode<Cuts>(@team.mason.get("/packages/{id}/cutting-list").body).stones
-    == after.map(each => each.shown.cut.value)
-  @jobs = @jobs.filter(other => other.package != id) + after
+  before = @jobs_of(id)
+  after = @reread(id, before + [job])
+  @replace_jobs(id, after)
+  expect after.any(back => back.mark() == job.mark() and back.out == job.out)
+  expect after.filter(other => other.mark() != job.mark()) == before
 }
 
 fn Season.close(edit self, day_number: Int) {
@@ -294,12 +313,11 @@ fn Season.close(edit self, day_number: Int) {
   }
 }
 
-// Each pair of stones in which the upper waits for the lower, with their packages.
-fn Season.waits(self) -> Set<Text> {
+fn Season.waits(self) -> Set<Wait> {
   Set.of(@jobs.flat_map(upper => {
     @jobs
       .filter(lower => upper.shown.contacts.rests_on.has(lower.mark()) and lower.cured <= upper.out)
-      .map(lower => "{upper.package} {upper.mark()} {lower.package} {lower.mark()}")
+      .map(lower => Wait { upper: upper.stone(), lower: lower.stone() })
   }))
 }
 
@@ -314,39 +332,25 @@ fn Season.postpone(edit self, named: Job, weeks: Few) {
 
   if reply.status() == 409 {
     expect reply.text_at("error") == "carries_approved_work"
-    expect waited.any(
-      pair => pair.starts_with("{reply.text_at("package")} {reply.text_at("stone")} {id}")
-    )
+    upper = PackageStone { package: reply.text_at("package"), mark: reply.text_at("stone") }
+    expect waited.any(pair => pair.upper == upper and pair.lower.package == id)
     return
   }
 
-  before = @jobs.filter(job => job.package == id)
-  @jobs.retain(job => job.package != id)
-  for sheet in json.decode<Sheets>(@team.mason.get("/packages/{id}/stage-sheets").body).stages {
-    out = sheet.first_day.day_number()
-    for shown in sheet.stones {
-      was = before.first_where(job => job.shown.cut == shown.cut) else panic("it was booked")
-      expect out == was.out or (out > was.out and (was == named or was.out > named.out))
-      expect was != named or out >= first_day
-      days = out - was.out
-      @jobs.push(Job {
-        ..was,
-        stage: sheet.stage,
-        out,
-        cured: was.cured + days,
-        delay: was.delay + days,
-      })
-    }
-  }
-
-  after = @jobs.filter(job => job.package == id)
-  expect after.map(job => job.mark()).sorted() == before.map(job => job.mark()).sorted()
+  before = @jobs_of(id)
+  after = @reread(id, before)
+  @replace_jobs(id, after)
   expect @waits().has_all(waited)
+
   stage_days = Set.of((after + @withdrawn).filter(job => job.package == id).map(job => job.out))
-  for job in after {
-    expect job.stage == stage_days.count(out => out <= job.out)
-    expect before.any(was => was.mark() == job.mark() and was.out == job.out)
-      or @jobs.count(other => other.out == job.out) <= @limits.max_out_per_wall
+  for was in before {
+    now = after.first_where(job => job.mark() == was.mark()) else panic("it was reread")
+    expect now.stage == stage_days.count(out => out <= now.out)
+    if was == named { expect now.out >= first_day }
+    if now.out != was.out {
+      expect was == named or was.out > named.out
+      expect now.out > was.out and @count_out(now.out) <= @limits.max_out_per_wall
+    }
   }
 }
 
