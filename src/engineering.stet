@@ -7,11 +7,10 @@ import server/saved_state { Tx }
 import server/verbs { Verbs }
 import ./access
 import ./closures { Closures }
-import ./layout { Place }
-import ./limits { Limits, StoneId }
+import ./layout { Place, StoneId }
+import ./limits { Limits }
 import ./package_views { summary }
-import ./packages { first_week, too_late }
-import ./problems { not_put_back, refused }
+import ./problems { first_week, not_put_back, refused, too_late }
 import ./repair { Obstacle, Postponement, Signature }
 import ./staging { TooLate }
 import ./state { database }

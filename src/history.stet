@@ -1,8 +1,7 @@
 // Which places have been renumbered, and by which corrections. The walls' records can't show that,
 // since another stone may look the same, or an old record may have been restored.
 import server/store
-import ./layout { Span }
-import ./limits { StoneId }
+import ./layout { Span, StoneId }
 
 // Corrections are counted and not timed, so that the clock can't put one before a survey.
 pub type History {

@@ -10,6 +10,10 @@ pub data Place is Json { course: Int, position: Int }
 // What is painted on a stone, as in north-pier/3/12.
 pub fn mark(wall: Str, place: Place) -> Text { "{wall}/{place.course}/{place.position}" }
 
+pub data StoneId { place: Place, wall: Text }
+
+pub fn StoneId.mark(self) -> Text { mark(@wall, @place) }
+
 // Millimeters along a wall's face. The largest wall that can be recorded is well within this.
 pub type Distance = Int where 0 <= it <= 1_000_000_000
 

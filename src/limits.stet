@@ -1,7 +1,7 @@
 // The engineer's limits, and what they say about taking a stone out in a given week.
 import json { Json }
 import time { Date }
-import ./layout { Place, Stone }
+import ./layout { Stone, StoneId }
 import ./weeks { Week }
 
 pub type Clearance = Int where 0 <= it <= 100_000
@@ -16,10 +16,6 @@ pub data Limits is Json {
   // The whole days between the end of a stone's stage and the start of a neighbor's.
   curing_days: CuringDays,
 }
-
-pub data StoneId { place: Place, wall: Text }
-
-pub fn StoneId.mark(self) -> Text { layout.mark(@wall, @place) }
 
 // A stone that is out for one week. It keeps the curing time that it was planned with, whatever the
 // limits become.

@@ -6,12 +6,11 @@ import server/http { Created, Reply, Request, Response, SignedIn }
 import server/verbs { Verbs }
 import ./access
 import ./package_views { Details, Summary, details, summary }
-import ./problems { refused }
+import ./problems { first_week, refused, too_late }
 import ./repair { NewDraft, Obstacle, Signature, Upload }
 import ./staging { TooLate }
 import ./state { database }
 import ./survey { Entries, ShortText }
-import ./weeks { Week }
 
 pub fn add_routes(edit router: http.Router<Text>) {
   router.read("GET /packages", list)
@@ -107,13 +106,4 @@ fn discard(caller: SignedIn<Text>, request: Request, id: Str) -> Response {
     state.packages.remove(id)
     http.empty(204)
   })
-}
-
-pub fn first_week(start: Date, now: Moment) -> Week {
-  error.check(start >= time.date(now), "the start has already passed", code: "start_passed")
-  weeks.first_from(start) else fail too_late()
-}
-
-pub fn too_late() -> error.Error {
-  error.bad_request("the work would run past the end of the calendar", code: "too_late")
 }

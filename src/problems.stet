@@ -1,9 +1,11 @@
 // What clients are told when a request is refused.
 import error { Error }
 import json
+import time { Date }
 import server/http { Request, Response }
-import ./limits { StoneId }
+import ./layout { StoneId }
 import ./repair { Booking, Obstacle }
+import ./weeks { Week }
 
 pub fn refused(obstacle: Obstacle) -> Error {
   match obstacle {
@@ -51,6 +53,17 @@ pub fn not_put_back(obstacle: Obstacle) -> Error {
       about_booking(upper, "carries_approved_work", "rests on that stone, and would go before it")
     else => refused(obstacle)
   }
+}
+
+// The first week from a request's `start` on. It refuses one that has passed, or is off the
+// calendar.
+pub fn first_week(start: Date, now: Moment) -> Week {
+  error.check(start >= time.date(now), "the start has already passed", code: "start_passed")
+  weeks.first_from(start) else fail too_late()
+}
+
+pub fn too_late() -> Error {
+  error.bad_request("the work would run past the end of the calendar", code: "too_late")
 }
 
 fn about(stone: StoneId, code: Literal, problem: Literal) -> Error {

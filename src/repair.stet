@@ -4,8 +4,8 @@ part postponing, reinstating
 import time { Date }
 import server/store
 import ./closures { Closures }
-import ./layout { Stone }
-import ./limits { Limits, Removal, StoneId, number_out }
+import ./layout { Stone, StoneId }
+import ./limits { Limits, Removal, number_out }
 import ./sighting { Sighting, Sightings }
 import ./staging { Plan, WallStone, fits_with, is_in_open_weeks }
 import ./survey { Reason, Refusal, Survey, Walls, is_in, why_unknown }

@@ -1,7 +1,7 @@
 // Masonry for the tests.
 import server/store
-import ./layout { Place, Stone }
-import ./limits { Limits, StoneId }
+import ./layout { Place, Stone, StoneId }
+import ./limits { Limits }
 import ./masonry { Course, RecordedStone, Wall }
 import ./repair { Package, Signature, Site, Upload }
 import ./survey { Entry, Walls }

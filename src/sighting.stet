@@ -1,8 +1,7 @@
 // A survey names stones by their places, and a correction to a wall can give those places to other
 // stones. The history misses one that keeps the numbers of stones and courses, or is older than it
 // is. So a replan also tells that from a new measurement by where the stones lie.
-import ./layout { Outline, Place }
-import ./limits { StoneId }
+import ./layout { Outline, Place, StoneId }
 import ./masonry { Wall }
 import ./staging { WallStone }
 import ./survey { Survey, Walls, is_in }

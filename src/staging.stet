@@ -4,8 +4,8 @@ part restaging
 
 import server/store
 import ./closures { ClosedWeeks, Period, is_closed }
-import ./layout { Stone }
-import ./limits { Limits, Removal, StoneId, are_apart, cures_before, number_out }
+import ./layout { Stone, StoneId }
+import ./limits { Limits, Removal, are_apart, cures_before, number_out }
 import ./weeks { Week }
 
 pub data WallStone { wall: Text, stone: Stone }

@@ -1,8 +1,7 @@
 // A surveyor's list of stones to replace, and checking it against the masonry.
 import json { Json }
 import server/store
-import ./layout { Place, has_place, is_in_wall }
-import ./limits { StoneId }
+import ./layout { Place, StoneId, has_place, is_in_wall }
 import ./masonry { Wall }
 import ./staging { WallStone, are_distinct }
 

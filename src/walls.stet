@@ -6,8 +6,7 @@ import time { Date }
 import server/http { Request, Response, SignedIn }
 import server/verbs { Verbs }
 import ./access
-import ./layout { Contacts, Place, Stone }
-import ./limits { StoneId }
+import ./layout { Contacts, Place, Stone, StoneId }
 import ./masonry { Wall, WallName }
 import ./problems { refused }
 import ./state { State, database }
