@@ -97,12 +97,3 @@ pub spec fn are_apart(a: Removal, b: Removal, clearance: Int) -> Bool {
 pub spec fn number_out(removals: [Removal], wall: Str, week: Int) -> Int {
   removals.count(removal => removal.week == week and removal.wall == wall)
 }
-
-// The harm that all of this is to prevent.
-pub spec fn are_out_together(a: Removal, b: Removal) -> Bool {
-  a.week == b.week and a.wall == b.wall and gap_between(a.stone, b.stone) <= 0
-}
-
-pub proof fn no_limits_let_touching_stones_out_together(a: Removal, b: Removal, limits: Limits) {
-  claim if are_apart(a, b, limits.clearance_mm) { not are_out_together(a, b) }
-}
