@@ -1,0 +1,205 @@
+// The changes that have to be checked against the approved work.
+part of state
+
+pub fn State.close(edit self, closures: Closures, today: Date) {
+  claim succeeds == (old self).avoids(closures, weeks.week_of(today))
+  claim @closures == if succeeds { closures } else { old @closures }
+
+  closed = ClosedWeeks(closures)
+  if @first_booking(weeks.week_of(today), removal => closed.has(removal.week)) is some(booking) {
+    fail Obstacle.week_booked(booking)
+  }
+
+  @closures = closures
+}
+
+// Other modules can change a wall only through this. `unmark` has the marks that the caller names.
+pub fn State.record_wall(edit self, name: Str, wall: Wall, unmark: Set<Text>) {
+  // It's refused just if a place would stop being structural, or is structural and would be
+  // renumbered, without being named.
+  claim succeeds
+    == ((old @walls).row(name) is not some(was) or every place: Place {
+      if is_structural_at(was, place)
+          and (not is_structural_at(wall, place) or is_renumbered(was, wall, place)) {
+        unmark.has(layout.mark(name, place))
+      }
+    })
+
+  claim if succeeds { @walls.row(name) == wall } else { identical(@walls, old @walls) }
+  claim @walls.differs_only_at(old @walls, name)
+
+  if @walls.get(name) is some(was) {
+    unnamed = layout.unmarked_places(was, wall)
+      .first_where(place => not unmark.has(layout.mark(name, place)))
+    if unnamed is some(place) { fail Obstacle.would_unmark(StoneId { place, wall: name }) }
+    @history.add(name, layout.renumbered(was, wall))
+  }
+
+  @walls.put(name, wall)
+}
+
+pub fn State.approve(edit self, id: Str, revision: Int, by: Signature) {
+  // It's refused only for a reason.
+  claim succeeds == (old self).can_approve(id, revision, time.date(by.at))
+
+  // The plan was made under today's limits, and has each stone as its wall has it today.
+  claim if succeeds {
+    @packages.row(id) is some(package)
+      and package.revision == revision
+      and package.is_approved()
+      and @limits == package.plan.limits
+      and every removal in package.plan.removals {
+        is_in(@walls, WallStone { wall: removal.wall, stone: removal.stone })
+      }
+  }
+
+  // It keeps the engineer's clearance and curing time from every other approved package, and has
+  // none of their stones unless that work was finished.
+  claim if succeeds {
+    @packages.row(id) is some(package) and every other_id: Text {
+      if other_id != id and @packages.row(other_id) is some(other) and other.is_approved() {
+        are_plans_apart(package.plan, other.plan, package.plan.limits.clearance_mm)
+          and repeats_only_finished_work(package, other)
+      }
+    }
+  }
+
+  // With all of the approved work counted, none of its stages has too many stones out of a wall.
+  claim if succeeds {
+    @packages.row(id) is some(package) and every removal in package.plan.removals {
+      @number_approved(removal.wall, removal.week) <= package.plan.limits.max_out_per_wall
+    }
+  }
+
+  claim @adds_only_within_limit(old self)
+  claim @packages.differs_only_at(old @packages, id)
+
+  var package = error.found(@packages.get(id))
+  package.check_is_revision(revision)
+  today = time.date(by.at)
+  approval.check(package, @site_for(package.upload, today), today)
+
+  // So whatever had cured by this week, and wasn't checked, can't be in the way.
+  prove every removal in package.plan.removals { weeks.week_of(today) <= removal.week }
+
+  package.approve(by)
+  @packages.put(id, package)
+}
+
+pub fn State.postpone(edit self, id: Str, wanted: Postponement, by: Signature) -> List<Move> {
+  spec this_week = weeks.week_of(time.date(by.at))
+  claim if (old self).keeps_packages_apart() { @keeps_packages_apart() }
+  claim if (old self).books_stones_once() { @books_stones_once() }
+  claim if (old self).matches_walls(this_week) { @matches_walls(this_week) }
+  claim if (old self).avoids(@closures, this_week) { @avoids(@closures, this_week) }
+  claim @keeps_supports_first(old self)
+  claim @adds_only_within_limit(old self)
+  claim @packages.differs_only_at(old @packages, id)
+
+  was = error.found(@packages.get(id))
+  var others = copy self
+
+  // allow(lost-edit): the copy is only for looking at the other packages' work.
+  others.packages.remove(id)
+
+  today = time.date(by.at)
+  site = others.site_for(was.upload, today)
+  now = was.with_postponement(wanted, site, by)
+  moves = repair.moves(was.plan, now.plan)
+
+  by_wall = moves.group_by(move => move.was.wall)
+
+  // If a later package has taken a stone again, its stage here ended before the clock was set back.
+  repeat = others.first_booking(weeks.week_of(today), other => {
+    by_wall.get(other.wall) is some(in_wall) and in_wall.any(move => move.is_repeated_by(other))
+  })
+
+  if repeat is some(booking) { fail Obstacle.stage_ended(booking.removal.id()) }
+
+  undermined = others.first_booking(weeks.week_of(today), upper => {
+    by_wall.get(upper.wall) is some(in_wall) and in_wall.any(move => move.undermines(upper))
+  })
+
+  if undermined is some(booking) { fail Obstacle.carries_approved_work(booking) }
+
+  prove every move in moves {
+    every other: Removal {
+      if others.has_approved(other) and other.week >= this_week {
+        not move.is_repeated_by(other) and not move.undermines(other)
+      }
+    }
+  }
+
+  prove every removal in was.plan.removals { was.upload.survey.names_wall(removal.wall) }
+  prove every at, to in now.plan.removals {
+    to == was.plan.removals[at] or moves.has(Move { was: was.plan.removals[at], now: to })
+  }
+
+  prove others.can_move(was.plan, now.plan, this_week)
+
+  spec after = now
+  @packages.put(id, now)
+  proof moves_keep_the_rules(old self, others, self, id, was, after, this_week)
+  moves
+}
+
+pub fn State.reinstate(edit self, id: Str, stone: StoneId, revision: Int, by: Signature) {
+  spec this_week = weeks.week_of(time.date(by.at))
+  claim if (old self).keeps_packages_apart() { @keeps_packages_apart() }
+  claim if (old self).books_stones_once() and (old self).starts_after_approval() {
+    @books_stones_once()
+  }
+
+  claim if (old self).starts_after_approval() { @starts_after_approval() }
+  claim @takes_no_renumbered_place(old self)
+  claim if (old self).matches_walls(this_week) { @matches_walls(this_week) }
+  claim if (old self).avoids(@closures, this_week) { @avoids(@closures, this_week) }
+  claim @keeps_supports_first(old self)
+  claim @adds_only_within_limit(old self)
+  claim @packages.differs_only_at(old @packages, id)
+
+  claim if succeeds {
+    (old @packages).row(id) is some(was)
+      and @packages.row(id) is some(now)
+      and was.is_approved()
+      and was.revision == revision
+      and any back in was.withdrawals {
+        back.stone == stone
+          and time.date(by.at) < weeks.monday(back.week)
+          and was.removal_of(back) is some(removal)
+          and now.only_adds(removal, was, by)
+      }
+  }
+
+  var package = error.found(@packages.get(id))
+  today = time.date(by.at)
+  removal = package.to_put_back(stone, revision, today)
+
+  // Work that has been done since the survey counts too, so that no stone is replaced twice. If the
+  // clock was set back, the survey may not be the earliest of these.
+  approved = package.approval else panic("it has just been checked")
+  since = min(package.upload.week(), weeks.week_of(min(time.date(approved.at), today)))
+  booked = @booked_after(since, Set.of([removal.wall]))
+  limits = @limits else panic("a package was approved under them")
+  renumbered = @renumbered_since(package.upload)
+  site = Site { walls: @walls, limits, booked, closures: @closures, renumbered }
+  approval.check_put_back(removal, package.plan.limits.clearance_mm, site)
+
+  spec before = package
+  package.reinstate(removal, by)
+
+  // If it was postponed while a stone on it was withdrawn, that one may have been put back first.
+  was = Removal { ..removal, week: package.first_approved_week(removal) }
+  undermined = @first_booking(was.week, upper => Move { was, now: removal }.undermines(upper))
+  if undermined is some(booking) { fail Obstacle.carries_approved_work(booking) }
+
+  prove every other: Removal {
+    if @has_approved(other) { can_go_back_beside(removal, before, other) }
+  }
+
+  prove @number_approved(removal.wall, removal.week) < limits.max_out_per_wall
+
+  spec after = package
+  @packages.put(id, package)
+  proof a_return_keeps_the_rules(old self, self, id, before, after, removal)
+}
