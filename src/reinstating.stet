@@ -35,7 +35,7 @@ pub fn Package.reinstate(edit self, removal: Removal, by: Signature) {
   proved require @has_withdrawn(removal)
 
   claim if succeeds {
-    @only_adds(removal, old self, by) and @revision == old @revision + 1
+    @only_puts_back(old self, removal, by) and @revision == old @revision + 1
   }
 
   // So no stage gets another number.
@@ -64,47 +64,4 @@ fn Package.old_position(self, stone: StoneId) -> Size {
     course = other.stone.place.course
     course < stone.place.course or (course == stone.place.course and earlier.has(other.id()))
   })
-}
-
-// Whether this package is as it `was`, but for that stone having been put back.
-pub fn Package.only_adds(self, removal: Removal, was: Package, by: Signature) -> Bool {
-  // A new field won't compile until it's listed here.
-  Package {
-    upload,
-    revision,
-    plan,
-    refusals,
-    sightings,
-    sign_offs,
-    approval,
-    withdrawals,
-    postponed,
-    reinstated,
-  } = self
-
-  stone = removal.id()
-  sign_off = if removal.stone.is_structural { some(by) } else { was.sign_offs.get(stone) }
-  plan.removals.has(removal)
-    and plan.removals.filter(other => other != removal) == was.plan.removals
-    and refusals == was.refusals.filter(refusal => refusal.stone != stone)
-    and withdrawals == was.withdrawals.filter(gone => was.removal_of(gone) != removal)
-    and reinstated.get(stone) == by
-    and differ_only_at(stone, was.reinstated, reinstated)
-    and differ_only_at(stone, was.sign_offs, sign_offs)
-    and sign_offs.get(stone) == sign_off
-    and revision > was.revision
-    and plan.limits == was.plan.limits
-    and upload == was.upload
-    and sightings == was.sightings
-    and approval == was.approval
-    and postponed == was.postponed
-}
-
-fn differ_only_at(
-  one: StoneId,
-  was: Map<StoneId, Signature>,
-  now: Map<StoneId, Signature>,
-) -> Bool {
-  was.all((stone, by) => stone == one or now.get(stone) == by)
-    and now.all((stone, _) => stone == one or was.has(stone))
 }

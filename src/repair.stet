@@ -1,5 +1,5 @@
 // A repair package: a survey, and the plan that was made from it.
-part postponing, reinstating
+part postponing, reinstating, amendments
 
 import time { Date }
 import server/store

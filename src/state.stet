@@ -14,7 +14,7 @@ import ./limits { Limits, Removal, are_apart, cures_before, has_cured_by, number
 import ./masonry { Wall }
 import ./repair { Booking, Move, Obstacle, Package, Postponement, Signature, Site, Upload }
 import ./staging { Plan, WallStone, is_same_stone, waits_for_support }
-import ./survey { Refusal, is_in }
+import ./survey { is_in }
 import ./weeks
 
 pub type State {

@@ -167,7 +167,7 @@ pub fn State.reinstate(edit self, id: Str, stone: StoneId, revision: Int, by: Si
         back.stone == stone
           and time.date(by.at) < weeks.monday(back.week)
           and was.removal_of(back) is some(removal)
-          and now.only_adds(removal, was, by)
+          and now.only_puts_back(was, removal, by)
       }
   }
 

@@ -148,81 +148,23 @@ pub State is saved_state.Stored {
 // Whether all that has happened is that the engineer making this change has withdrawn one stone,
 // whose stage is still to come.
 fn is_one_withdrawal(was: Package, now: Package, tx: Tx) -> Bool {
-  // A new field won't compile until it's listed here.
-  Package {
-    upload,
-    revision,
-    plan,
-    refusals,
-    sightings,
-    sign_offs,
-    approval,
-    withdrawals,
-    postponed,
-    reinstated,
-  } = now
-
-  last = withdrawals.last() else return false
-  is_by_engineer(last.by, tx)
-    and time.date(tx.now) < weeks.monday(last.week)
-    and was.plan.removals.any(removal => {
-      removal.id() == last.stone and removal.week == last.week and last.as_approved == removal.stone
-    })
-    and withdrawals == was.withdrawals + [last]
-    and refusals == was.refusals + [Refusal { stone: last.stone, reason: :withdrawn }]
-    and plan.removals == was.plan.removals.filter(removal => removal.id() != last.stone)
-    and was.sign_offs.all((stone, by) => stone == last.stone or sign_offs.get(stone) == by)
-    and sign_offs.all((stone, _) => was.sign_offs.has(stone))
-    and revision > was.revision
-    and plan.limits == was.plan.limits
-    and upload == was.upload
-    and sightings == was.sightings
-    and approval == was.approval
-    and postponed == was.postponed
-    and reinstated == was.reinstated
+  now.withdrawals.last() is some(gone)
+    and is_by_engineer(gone.by, tx)
+    and time.date(tx.now) < weeks.monday(gone.week)
+    and now.only_withdraws(was, gone)
 }
 
 // Whether all that has happened is that the engineer making this change has moved approved stones
 // later, from stages that haven't ended.
 fn is_postponement(was: Package, now: Package, tx: Tx) -> Bool {
-  // A new field won't compile until it's listed here.
-  Package {
-    upload,
-    revision,
-    plan,
-    refusals,
-    sightings,
-    sign_offs,
-    approval,
-    withdrawals,
-    postponed,
-    reinstated,
-  } = now
-
   may(tx.role, :approve)
     and was.is_approved()
-    and revision > was.revision
-    and plan.limits == was.plan.limits
-    and upload == was.upload
-    and refusals == was.refusals
-    and sightings == was.sightings
-    and sign_offs == was.sign_offs
-    and approval == was.approval
-    and withdrawals == was.withdrawals
-    and reinstated == was.reinstated
-    and plan.removals.size == was.plan.removals.size
+    and now.only_postpones(was)
     and every at, from in was.plan.removals {
-      to = plan.removals[at]
-      if to == from {
-        postponed.get(from.id()) == was.postponed.get(from.id())
-      } else {
-        to == Removal { ..from, week: to.week }
-          and to.week > from.week
-          and time.date(tx.now) <= weeks.sunday(from.week)
-          and postponed.get(from.id()) is some(move)
+      now.plan.removals[at] == from
+        or (now.postponed.get(from.id()) is some(move)
           and is_by_engineer(move.by, tx)
-          and move.from == was.first_approved_week(from)
-      }
+          and time.date(tx.now) <= weeks.sunday(from.week))
     }
 }
 
@@ -234,7 +176,7 @@ fn is_one_reinstatement(was: Package, now: Package, tx: Tx) -> Bool {
       and is_by_engineer(by, tx)
       and time.date(tx.now) < weeks.monday(back.week)
       and was.removal_of(back) is some(removal)
-      and now.only_adds(removal, was, by)
+      and now.only_puts_back(was, removal, by)
   })
 }
 
