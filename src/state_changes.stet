@@ -96,6 +96,13 @@ pub fn State.postpone(edit self, id: Str, wanted: Postponement, by: Signature) -
   claim @adds_only_within_limit(old self)
   claim @packages.differs_only_at(old @packages, id)
 
+  claim if succeeds {
+    (old @packages).row(id) is some(was)
+      and @packages.row(id) is some(now)
+      and was.is_approved()
+      and now.only_postpones(was)
+  }
+
   was = error.found(@packages.get(id))
   var others = copy self
 

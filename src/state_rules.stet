@@ -9,105 +9,16 @@ pub State is saved_state.Stored {
 
   fn rules(before: State, after: State, edit tx: Tx) {
     // A new table won't compile until it's listed here.
-    State { walls, history, limits: _, closures, packages } = after
+    State { walls: _, history: _, limits: _, closures: _, packages: _ } = after
 
-    kept_walls = tx.keeps_rule(
-      "only a caretaker or an engineer records a wall",
-      walls.all_changes(before.walls, (_, _, _) => may(tx.role, :record_walls)),
-    )
-    proved require kept_walls
+    rules_for_walls(before, after, edit tx)
+    rules_for_limits(before, after, edit tx)
+    rules_for_approvals(before, after, edit tx)
+    rules_for_revisions(before, after, edit tx)
+    rules_for_surveys(before, after, edit tx)
+    rules_for_capacity(before, after, edit tx)
 
-    kept_marks = tx.keeps_rule(
-      "a wall is never removed, and only an engineer alters a structural stone",
-      walls.all_changes(before.walls, (_, was, now) => match (was, now) {
-        (some(a), some(b)) =>
-          may(tx.role, :alter_structural) or layout.keeps_structural_stones(a, b)
-        (some(_), none) => false
-        (none, _) => true
-      }),
-    )
-    proved require kept_marks
-
-    kept_limits = tx.keeps_rule(
-      "only an engineer sets the limits",
-      after.limits == before.limits or may(tx.role, :set_limits),
-    )
-    proved require kept_limits
-
-    kept_closures = tx.keeps_rule(
-      "only an engineer sets the closures",
-      closures == before.closures or may(tx.role, :set_limits),
-    )
-    proved require kept_closures
-
-    kept_approved = tx.keeps_rule(
-      "an approved package changes only by the engineer's withdrawal, postponement or reinstatement",
-      packages.all_changes(before.packages, (_, was, now) => match (was, now) {
-        (some(a), some(b)) => not a.is_approved()
-          or is_one_withdrawal(a, b, tx)
-          or is_postponement(a, b, tx)
-          or is_one_reinstatement(a, b, tx)
-        (some(a), none) => not a.is_approved()
-        (none, _) => true
-      }),
-    )
-    proved require kept_approved
-
-    kept_signatures = tx.keeps_rule(
-      "only an engineer approves a package or a stone, and in their own name",
-      packages.all_changes(before.packages, (_, was, now) => {
-        now is not some(package) or is_truly_signed(was, package, tx)
-      }),
-    )
-    proved require kept_signatures
-
-    kept_individual = tx.keeps_rule(
-      "structural stones are approved one at a time",
-      packages.all_changes(before.packages, (_, was, now) => {
-        (now?.sign_offs.size else 0) <= (was?.sign_offs.size else 0) + 1
-      }),
-    )
-    proved require kept_individual
-
-    kept_revisions = tx.keeps_rule(
-      "a plan never changes without a new revision",
-      packages.all_changes(before.packages, (_, was, now) => {
-        (was, now) is not (some(a), some(b))
-          or b.revision > a.revision
-          or (b.revision == a.revision and b.plan == a.plan)
-      }),
-    )
-    proved require kept_revisions
-
-    kept_reviews = tx.keeps_rule(
-      "no approval is carried over to a changed plan or stone, unless it's postponed or put back",
-      packages.all_changes(before.packages, (_, was, now) => {
-        (was, now) is not (some(a), some(b))
-          or approves_only_what_was_read(a, b)
-          or is_postponement(a, b, tx)
-          or is_one_reinstatement(a, b, tx)
-      }),
-    )
-    proved require kept_reviews
-
-    // A replan is worked out before its change, where a proof of the change can't see it. So this
-    // is checked at each change, and proved of `Package.replanned`.
-    tx.guard_rule(
-      "a package keeps its survey, and a stone that was declined stays declined",
-      packages.all_changes(before.packages, (_, was, now) => {
-        (was, now) is not (some(a), some(b))
-          or (b.upload == a.upload and Set.of(b.declined()).has_all(Set.of(a.declined())))
-      }),
-    )
-
-    // An upload is worked out before its change too.
-    tx.guard_rule(
-      "no survey has seen a correction that is still to come",
-      packages.all_changes(before.packages, (_, _, now) => {
-        now is not some(package) or package.upload.corrections_seen <= history.corrections
-      }),
-    )
-
+    // These are only proved, and never run. state_spec.stet says what each means.
     if not tx.skips_proof {
       proved require if before.keeps_packages_apart() { after.keeps_packages_apart() }
       proved require if before.starts_after_approval() { after.starts_after_approval() }
@@ -127,22 +38,130 @@ pub State is saved_state.Stored {
       proved require if before.matches_walls(this_week) { after.matches_walls(this_week) }
       proved require after.keeps_booked_numbers(before, this_week)
       proved require if before.avoids(before.closures, this_week) {
-        after.avoids(closures, this_week)
+        after.avoids(after.closures, this_week)
       }
     }
-
-    tx.guard_rule(
-      "there are at most 500 walls",
-      walls.size() <= max(max_walls, before.walls.size()),
-      message: "There are too many walls.",
-    )
-
-    tx.guard_rule(
-      "there are at most 10,000 packages",
-      packages.size() <= max(max_packages, before.packages.size()),
-      message: "There are too many packages.",
-    )
   }
+}
+
+fn rules_for_walls(before: State, after: State, edit tx: Tx) {
+  kept_walls = tx.keeps_rule(
+    "only a caretaker or an engineer records a wall",
+    after.walls.all_changes(before.walls, (_, _, _) => may(tx.role, :record_walls)),
+  )
+  proved require kept_walls
+
+  kept_marks = tx.keeps_rule(
+    "a wall is never removed, and only an engineer alters a structural stone",
+    after.walls.all_changes(before.walls, (_, was, now) => match (was, now) {
+      (some(a), some(b)) => may(tx.role, :alter_structural) or layout.keeps_structural_stones(a, b)
+      (some(_), none) => false
+      (none, _) => true
+    }),
+  )
+  proved require kept_marks
+}
+
+fn rules_for_limits(before: State, after: State, edit tx: Tx) {
+  kept_limits = tx.keeps_rule(
+    "only an engineer sets the limits",
+    after.limits == before.limits or may(tx.role, :set_limits),
+  )
+  proved require kept_limits
+
+  kept_closures = tx.keeps_rule(
+    "only an engineer sets the closures",
+    after.closures == before.closures or may(tx.role, :set_limits),
+  )
+  proved require kept_closures
+}
+
+fn rules_for_approvals(before: State, after: State, edit tx: Tx) {
+  kept_approved = tx.keeps_rule(
+    "an approved package changes only by the engineer's withdrawal, postponement or reinstatement",
+    after.packages.all_changes(before.packages, (_, was, now) => match (was, now) {
+      (some(a), some(b)) => not a.is_approved()
+        or is_one_withdrawal(a, b, tx)
+        or is_postponement(a, b, tx)
+        or is_one_reinstatement(a, b, tx)
+      (some(a), none) => not a.is_approved()
+      (none, _) => true
+    }),
+  )
+  proved require kept_approved
+
+  kept_signatures = tx.keeps_rule(
+    "only an engineer approves a package or a stone, and in their own name",
+    after.packages.all_changes(before.packages, (_, was, now) => {
+      now is not some(package) or is_truly_signed(was, package, tx)
+    }),
+  )
+  proved require kept_signatures
+
+  kept_individual = tx.keeps_rule(
+    "structural stones are approved one at a time",
+    after.packages.all_changes(before.packages, (_, was, now) => {
+      (now?.sign_offs.size else 0) <= (was?.sign_offs.size else 0) + 1
+    }),
+  )
+  proved require kept_individual
+}
+
+fn rules_for_revisions(before: State, after: State, edit tx: Tx) {
+  kept_revisions = tx.keeps_rule(
+    "a plan never changes without a new revision",
+    after.packages.all_changes(before.packages, (_, was, now) => {
+      (was, now) is not (some(a), some(b))
+        or b.revision > a.revision
+        or (b.revision == a.revision and b.plan == a.plan)
+    }),
+  )
+  proved require kept_revisions
+
+  kept_reviews = tx.keeps_rule(
+    "no approval is carried over to a changed plan or stone, unless it's postponed or put back",
+    after.packages.all_changes(before.packages, (_, was, now) => {
+      (was, now) is not (some(a), some(b))
+        or approves_only_what_was_read(a, b)
+        or is_postponement(a, b, tx)
+        or is_one_reinstatement(a, b, tx)
+    }),
+  )
+  proved require kept_reviews
+}
+
+fn rules_for_surveys(before: State, after: State, edit tx: Tx) {
+  // A replan is worked out before its change, where a proof of the change can't see it. So this
+  // is checked at each change, and proved of `Package.replanned`.
+  tx.guard_rule(
+    "a package keeps its survey, and a stone that was declined stays declined",
+    after.packages.all_changes(before.packages, (_, was, now) => {
+      (was, now) is not (some(a), some(b))
+        or (b.upload == a.upload and Set.of(b.declined()).has_all(Set.of(a.declined())))
+    }),
+  )
+
+  // An upload is worked out before its change too.
+  tx.guard_rule(
+    "no survey has seen a correction that is still to come",
+    after.packages.all_changes(before.packages, (_, _, now) => {
+      now is not some(package) or package.upload.corrections_seen <= after.history.corrections
+    }),
+  )
+}
+
+fn rules_for_capacity(before: State, after: State, edit tx: Tx) {
+  tx.guard_rule(
+    "there are at most 500 walls",
+    after.walls.size() <= max(max_walls, before.walls.size()),
+    message: "There are too many walls.",
+  )
+
+  tx.guard_rule(
+    "there are at most 10,000 packages",
+    after.packages.size() <= max(max_packages, before.packages.size()),
+    message: "There are too many packages.",
+  )
 }
 
 // Whether all that has happened is that the engineer making this change has withdrawn one stone,
