@@ -206,9 +206,9 @@ pub fn keeps_structural_stones(was: Wall, now: Wall) -> Bool {
   first_changed(all_stones(was).filter(stone => stone.is_structural), was, now) is none
 }
 
-// The structural places that a new record of a wall has unmarked or renumbered, or doesn't have.
-// They're in order of course, and then of position.
-pub fn unmarked_places(was: Wall, now: Wall) -> List<Place> {
+// The structural places that the engineer has to name in a new record of a wall, since it unmarks,
+// drops or renumbers them. They're in order of course, and then of position.
+pub fn places_to_name(was: Wall, now: Wall) -> List<Place> {
   claim every place: Place {
     result.has(place)
       == (is_structural_at(was, place)

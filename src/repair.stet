@@ -71,8 +71,9 @@ pub type Site {
 pub type NewDraft = Package
   where it.approval is none and it.sign_offs.is_empty() and it.withdrawals.is_empty()
 
-// The stones of its survey that a package will never take.
-pub data LeftOut { declined: List<StoneId> = [], renumbered: List<StoneId> = [] }
+// The stones of its survey that a package will never take. One is `in_doubt` if its place has been
+// renumbered, or a replan didn't recognize it there. Either way, its reason is `:renumbered`.
+pub data LeftOut { declined: List<StoneId> = [], in_doubt: List<StoneId> = [] }
 
 // Why a stone has to be refused, or none if it has to be accepted.
 spec fn why_refused(stone: StoneId, site: Site, left_out: LeftOut) -> Reason? {
@@ -81,7 +82,7 @@ spec fn why_refused(stone: StoneId, site: Site, left_out: LeftOut) -> Reason? {
 
 spec fn why_ruled_out(stone: StoneId, booked: [Removal], left_out: LeftOut) -> Reason? {
   if left_out.declined.has(stone) { return :declined }
-  if left_out.renumbered.has(stone) { return :renumbered }
+  if left_out.in_doubt.has(stone) { return :renumbered }
   if booked.any(removal => removal.id() == stone) { :already_booked } else { none }
 }
 
@@ -126,7 +127,7 @@ fn ruled_out(booked: [Removal], left_out: LeftOut) -> Map<StoneId, Reason> {
   claim every stone: StoneId { result.get(stone) == why_ruled_out(stone, booked, left_out) }
 
   var reasons = Map.of(booked, removal => (removal.id(), Reason.already_booked))
-  for stone in left_out.renumbered { reasons[stone] = :renumbered }
+  for stone in left_out.in_doubt { reasons[stone] = :renumbered }
   for stone in left_out.declined { reasons[stone] = :declined }
   reasons
 }
@@ -181,9 +182,9 @@ pub fn Package.replanned(self, site: Site, start: Week) -> NewDraft {
 
 fn Package.left_out(self, site: Site) -> LeftOut {
   earlier = @refusals.filter(refusal => refusal.reason is :renumbered).map(refusal => refusal.stone)
-  renumbered =
-    earlier + site.renumbered + sighting.renumbered(@upload.survey, @last_seen(), site.walls)
-  LeftOut { declined: @declined(), renumbered }
+  in_doubt =
+    earlier + site.renumbered + sighting.unrecognized(@upload.survey, @last_seen(), site.walls)
+  LeftOut { declined: @declined(), in_doubt }
 }
 
 // A draft that an older release saved has no sightings, but its plan has its stones' outlines.

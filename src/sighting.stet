@@ -1,6 +1,6 @@
-// A survey names stones by their places, and a correction to a wall can give those places to other
-// stones. The history misses one that keeps the numbers of stones and courses, or is older than it
-// is. So a replan also tells that from a new measurement by where the stones lie.
+// Recognizes a survey's stones by where they lie. A replan needs this as well as the history of
+// renumbering, which misses a correction that keeps the numbers of stones and courses, or is older
+// than the history.
 import ./layout { Outline, Place, StoneId }
 import ./masonry { Wall }
 import ./staging { WallStone }
@@ -48,14 +48,14 @@ pub fn sight_all(survey: Survey, walls: Walls) -> Sightings {
   sightings
 }
 
-// A stone that is just where it was isn't renumbered, and one that is clear of there is.
-spec fn is_fair_verdict(is_renumbered: Bool, was: Outline, now: Outline) -> Bool {
-  if is_renumbered { now != was } else { layout.share_wall_space(was, now) }
+// A stone that is just where it was is recognized, and one that is clear of there isn't.
+spec fn is_fair_verdict(is_lost: Bool, was: Outline, now: Outline) -> Bool {
+  if is_lost { now != was } else { layout.share_wall_space(was, now) }
 }
 
 // The survey's places that may no longer have the stones that it meant. If a wall has one, then a
 // place of that wall that had no stone is in doubt too, since a declined stone may have got it.
-pub fn renumbered(survey: Survey, last_seen: Sightings, walls: Walls) -> List<StoneId> {
+pub fn unrecognized(survey: Survey, last_seen: Sightings, walls: Walls) -> List<StoneId> {
   claim every found: WallStone {
     if is_in(walls, found) and last_seen.get(found.id()) is some(seen) {
       is_fair_verdict(result.has(found.id()), seen.outline, found.stone.outline)

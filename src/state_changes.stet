@@ -29,7 +29,7 @@ pub fn State.record_wall(edit self, name: Str, wall: Wall, unmark: Set<Text>) {
   claim @walls.differs_only_at(old @walls, name)
 
   if @walls.get(name) is some(was) {
-    unnamed = layout.unmarked_places(was, wall)
+    unnamed = layout.places_to_name(was, wall)
       .first_where(place => not unmark.has(layout.mark(name, place)))
     if unnamed is some(place) { fail Obstacle.would_unmark(StoneId { place, wall: name }) }
     @history.add(name, layout.renumbered(was, wall))
