@@ -9,7 +9,9 @@ import ./access { may }
 import ./approval
 import ./closures { ClosedWeeks, Closures, Period, is_closed }
 import ./history { History }
-import ./layout { Place, StoneId, is_renumbered, is_structural_at, touch_in_record }
+import ./layout {
+  Place, Stone, StoneId, is_in_wall, is_renumbered, is_structural_at, touch_in_record,
+}
 import ./limits { Limits, Removal, are_apart, cures_before, has_cured_by, number_out }
 import ./masonry { Wall }
 import ./repair { Booking, Move, Obstacle, Package, Postponement, Signature, Site, Upload }

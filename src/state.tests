@@ -252,7 +252,9 @@ test "a package keeps its survey, and a stone that was declined stays declined" 
 
 test "no survey has seen a correction that is still to come" {
   var before = State { limits: usual_limits }
-  for wall in [wall_of([[600]]), wall_of([[300, 300]])] { before.record_wall("pier", wall, Set()) }
+  for wall in [wall_of([[600]]), wall_of([[300, 300]])] {
+    before.record_wall("pier", wall, Set(), Role.caretaker.rank, weeks.monday(0))
+  }
 
   corrections_seen = each(0..3)
   upload = Upload { ..draft_of([entry(1, 1)]).upload, corrections_seen }

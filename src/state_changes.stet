@@ -13,22 +13,37 @@ pub fn State.close(edit self, closures: Closures, today: Date) {
   @closures = closures
 }
 
-// Other modules can change a wall only through this. `unmark` has the marks that the caller names.
-pub fn State.record_wall(edit self, name: Str, wall: Wall, unmark: Set<Text>) {
-  // It's refused just if a place would stop being structural, or is structural and would be
-  // renumbered, without being named.
+// Other modules can change a wall only through this. `unmark` has the marks that the caller names,
+// and `rank` is that of their role.
+pub fn State.record_wall(
+  edit self,
+  name: Str,
+  wall: Wall,
+  unmark: Set<Text>,
+  rank: Int,
+  today: Date,
+) {
   claim succeeds
-    == ((old @walls).row(name) is not some(was) or every place: Place {
-      if is_structural_at(was, place)
-          and (not is_structural_at(wall, place) or is_renumbered(was, wall, place)) {
-        unmark.has(layout.mark(name, place))
-      }
-    })
+    == ((old @walls).row(name) is not some(was)
+      or ((old self).can_correct(name, was, wall, rank, today)
+        and names_structural_places(unmark, name, was, wall)))
+  claim if (old @walls).row(name) is some(was) and fails {
+    (fails Obstacle.would_unmark(_)) == (old self).can_correct(name, was, wall, rank, today)
+  }
 
   claim if succeeds { @walls.row(name) == wall } else { identical(@walls, old @walls) }
   claim @walls.differs_only_at(old @walls, name)
 
   if @walls.get(name) is some(was) {
+    if not layout.keeps_structural_stones(was, wall) { access.permit(rank, :alter_structural) }
+
+    // Approved work was checked against these stones, so they're fixed until their mortar has
+    // cured.
+    booked = @booked_after(weeks.week_of(today), Set.of([copy name]))
+    if layout.first_changed(booked.map(removal => removal.stone), was, wall) is some(stone) {
+      fail Obstacle.in_approved_work(StoneId { place: stone.place, wall: name })
+    }
+
     unnamed = layout.places_to_name(was, wall)
       .first_where(place => not unmark.has(layout.mark(name, place)))
     if unnamed is some(place) { fail Obstacle.would_unmark(StoneId { place, wall: name }) }

@@ -2,7 +2,7 @@
 part of state
 
 // The approved removals from these walls that haven't cured by the start of `week`.
-pub fn State.booked_after(self, week: Int, walls: Set<Text>) -> List<Removal> {
+fn State.booked_after(self, week: Int, walls: Set<Text>) -> List<Removal> {
   claim every id: Text {
     if @packages.row(id) is some(package) and package.is_approved() {
       every removal in package.plan.removals {

@@ -231,6 +231,36 @@ spec fn State.has_room_for(self, removal: Removal, package: Package, today: Date
     }
 }
 
+// Whether a correction leaves alone the approved stones that haven't cured, and the structural ones
+// unless it's an engineer's.
+spec fn State.can_correct(self, name: Str, was: Wall, now: Wall, rank: Int, today: Date) -> Bool {
+  (may(rank, :alter_structural) or every stone: Stone {
+    if stone.is_structural and is_in_wall(stone, was) { is_left_alone(stone, was, now) }
+  })
+    and every removal: Removal {
+      if @has_approved(removal)
+          and removal.wall == name
+          and removal.cured_week() > weeks.week_of(today) {
+        is_left_alone(removal.stone, was, now)
+      }
+    }
+}
+
+spec fn is_left_alone(stone: Stone, was: Wall, now: Wall) -> Bool {
+  is_in_wall(stone, now) and not is_renumbered(was, now, stone.place)
+}
+
+// Whether `unmark` has each place that would stop being structural, or is structural and would be
+// renumbered.
+spec fn names_structural_places(unmark: Set<Text>, name: Str, was: Wall, now: Wall) -> Bool {
+  every place: Place {
+    if is_structural_at(was, place)
+        and (not is_structural_at(now, place) or is_renumbered(was, now, place)) {
+      unmark.has(layout.mark(name, place))
+    }
+  }
+}
+
 // All that a postponement needs of the other packages, which are the only ones in this State.
 spec fn State.can_move(self, before: Plan, after: Plan, this_week: Int) -> Bool {
   after.only_delays(before) and every at, now in after.removals {

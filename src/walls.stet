@@ -2,15 +2,15 @@
 import error
 import format
 import json { Json }
-import time { Date }
+import time
 import server/http { Request, Response, SignedIn }
 import server/verbs { Verbs }
 import ./access
-import ./layout { Contacts, Place, Stone, StoneId }
+import ./layout { Contacts, Place, Stone }
 import ./masonry { Wall, WallName }
 import ./problems { refused }
-import ./state { State, database }
-import ./weeks
+import ./repair { Obstacle }
+import ./state { database }
 
 pub fn add_routes(edit router: http.Router<Text>) {
   router.read("GET /walls", list)
@@ -76,20 +76,10 @@ fn record(caller: SignedIn<Text>, request: Request, name: WallName, new: NewWall
   database.write(request, caller, (state, tx) => {
     access.permit(tx.role, :record_walls)
     is_new = not state.walls.has(name)
-    if state.walls.get(name) is some(was) {
-      if not layout.keeps_structural_stones(was, wall) { access.permit(tx.role, :alter_structural) }
-      check_booked_stones(state, name, was, wall, time.date(tx.now))
+    state.record_wall(name, wall, unmark, tx.role, time.date(tx.now)) catch Obstacle(obstacle) {
+      fail refused(obstacle)
     }
 
-    state.record_wall(name, wall, unmark) catch obstacle { fail refused(obstacle) }
     http.json_of(if is_new { 201 } else { 200 }, summary(name, wall))
   })
-}
-
-// Approved work was checked against these stones, so they're fixed until their mortar has cured.
-fn check_booked_stones(state: State, name: Str, was: Wall, now: Wall, today: Date) {
-  booked = state.booked_after(weeks.week_of(today), Set.of([copy name]))
-  if layout.first_changed(booked.map(removal => removal.stone), was, now) is some(stone) {
-    fail refused(:in_approved_work(StoneId { place: stone.place, wall: name }))
-  }
 }
