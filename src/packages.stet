@@ -92,6 +92,7 @@ fn replan(caller: SignedIn<Text>, request: Request, id: Str, new: NewStart) -> R
 
     // It may have been approved, or had a stone declined, while it was being planned.
     current = error.found(state.packages.get(id))
+    current.check_is_draft() catch obstacle { fail refused(obstacle) }
     current.check_is_revision(package.revision - 1) catch obstacle { fail refused(obstacle) }
     state.packages.put(id, package)
     http.json_of(200, summary(id, package))

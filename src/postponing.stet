@@ -61,7 +61,7 @@ pub fn Package.with_postponement(self, wanted: Postponement, site: Site, by: Sig
   }
 
   @check_is_approved()
-  if wanted.revision != @revision { fail Obstacle.other_revision }
+  @check_is_revision(wanted.revision)
   named = named_stones(@plan, wanted, time.date(by.at))
   plan = @plan.restaged(named, site.booked, site.limits, wanted.start, site.closures)
 

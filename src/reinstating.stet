@@ -23,7 +23,7 @@ pub fn Package.to_put_back(self, stone: StoneId, revision: Int, today: Date) -> 
   }
 
   @check_is_approved()
-  if revision != @revision { fail Obstacle.other_revision }
+  @check_is_revision(revision)
   gone =
     @withdrawals.first_where(each => each.stone == stone) else fail Obstacle.not_withdrawn(stone)
   if weeks.monday(gone.week) <= today { fail Obstacle.stage_begun(stone) }

@@ -222,9 +222,8 @@ pub fn Package.check_is_approved(self) {
   if not @is_approved() { fail Obstacle.not_approved }
 }
 
-// Fails unless this is still a draft, and has the plan that the caller read.
+// Fails unless it has the plan that the caller read.
 pub fn Package.check_is_revision(self, revision: Int) {
-  @check_is_draft()
   if revision != @revision { fail Obstacle.other_revision }
 }
 
@@ -268,7 +267,7 @@ pub fn Package.withdraw(edit self, stone: StoneId, revision: Int, by: Signature)
   }
 
   @check_is_approved()
-  if revision != @revision { fail Obstacle.other_revision }
+  @check_is_revision(revision)
   gone = @plan.removals.first_where(removal => removal.id() == stone)
     else fail Obstacle.not_in_plan(stone)
   if weeks.monday(gone.week) <= time.date(by.at) { fail Obstacle.stage_begun(stone) }
@@ -305,6 +304,7 @@ pub fn Package.sign_off(edit self, stone: StoneId, revision: Int, by: Signature)
     other == stone or @sign_offs.get(other) == (old @sign_offs).get(other)
   }
 
+  @check_is_draft()
   @check_is_revision(revision)
   if not @plan.removals.any(removal => removal.stone.is_structural and removal.id() == stone) {
     fail Obstacle.not_structural(stone)

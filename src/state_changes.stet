@@ -90,6 +90,7 @@ pub fn State.approve(edit self, id: Str, revision: Int, by: Signature) {
   claim @packages.differs_only_at(old @packages, id)
 
   var package = error.found(@packages.get(id))
+  package.check_is_draft()
   package.check_is_revision(revision)
   today = time.date(by.at)
   approval.check(package, @site_for(package.upload, today), today)
