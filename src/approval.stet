@@ -4,7 +4,7 @@
 import time { Date }
 import ./closures { ClosedWeeks }
 import ./layout
-import ./limits { Clearance, Limits, Removal, are_apart, count_out, number_out }
+import ./limits { Limits, Removal, are_apart, count_out, number_out }
 import ./repair { Obstacle, Package, Site }
 import ./staging { Plan, WallStone, fits_with, is_in_open_weeks, is_same_stone }
 import ./survey { is_in }
@@ -37,19 +37,18 @@ pub fn check(package: Package, site: Site, today: Date) {
   }
 }
 
-// Like a postponed stone, it keeps the larger of today's clearance and its package's. `site` has
-// just its wall's work, and that includes the rest of its own package.
-pub fn check_put_back(removal: Removal, own_clearance: Clearance, site: Site) {
+// `site` has just its wall's work, and that includes the rest of its package, whose limits are
+// `own`.
+pub fn check_put_back(removal: Removal, own: Limits, site: Site) {
   proved require every other in site.booked { other.wall == removal.wall }
-  spec clearance = max(site.limits.clearance_mm, own_clearance)
+  spec clearance = max(site.limits.clearance_mm, own.clearance_mm)
   claim succeeds
     == (is_available(removal, site, site.booked)
       and staging.is_clear(removal, site.booked, clearance, site.closures)
       and number_out(site.booked, removal.wall, removal.week) < site.limits.max_out_per_wall)
 
-  limits = Limits { ..site.limits, clearance_mm: max(site.limits.clearance_mm, own_clearance) }
   check_stone(removal, site, site.booked)
-  check_room(removal, [removal], limits, site.booked)
+  check_room(removal, [removal], site.limits.for_approved_stone(own), site.booked)
   if ClosedWeeks(site.closures).has(removal.week) { fail Obstacle.week_closed(removal.id()) }
 }
 

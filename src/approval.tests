@@ -70,20 +70,24 @@ test "approved work under a stone is in its way until it has cured, however far 
 }
 
 // Checks stone 1/1, which was withdrawn from week 10.
-fn put_back_among(booked: List<Removal>, limits: Limits = usual_limits, own: Clearance = 0) {
+fn put_back_among(
+  booked: List<Removal>,
+  limits: Limits = usual_limits,
+  own: Limits = usual_limits,
+) {
   var walls: Walls = store.Table()
   walls.put("pier", pier())
   check_put_back(draft_of([entry(1, 1)]).plan.removals[0], own, Site { walls, limits, booked })
 }
 
 test "a stone that's put back keeps the larger of today's clearance and its package's" {
-  (today, own) = (each(0, 900), each(0, 900))
-  (booked, limits) =
-    (draft_of([entry(1, 3)]).plan.removals, Limits { ..usual_limits, clearance_mm: today })
-  if today == 0 and own == 0 {
-    put_back_among(booked, limits, own)
+  today = Limits { ..usual_limits, clearance_mm: each(0, 900) }
+  own = Limits { ..usual_limits, clearance_mm: each(0, 900) }
+  booked = draft_of([entry(1, 3)]).plan.removals
+  if today.clearance_mm == 0 and own.clearance_mm == 0 {
+    put_back_among(booked, today, own)
   } else {
-    expect put_back_among(booked, limits, own) fails Obstacle.clash(id_of(1, 1))
+    expect put_back_among(booked, today, own) fails Obstacle.clash(id_of(1, 1))
   }
 }
 

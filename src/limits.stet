@@ -17,6 +17,15 @@ pub data Limits is Json {
   curing_days: CuringDays,
 }
 
+// What today's limits are for a stone that's postponed or put back, if its package has `own`.
+pub fn Limits.for_approved_stone(self, own: Limits) -> Limits {
+  Limits {
+    clearance_mm: max(@clearance_mm, own.clearance_mm),
+    max_out_per_wall: @max_out_per_wall,
+    curing_days: own.curing_days,
+  }
+}
+
 // A stone that is out for one week. It keeps the curing time that it was planned with, whatever the
 // limits become.
 pub data Removal { wall: Text, stone: Stone, week: Week, curing_days: CuringDays }

@@ -58,10 +58,12 @@ pub type Package {
 
 pub Package is store.Row
 
-// What a plan has to work around. `booked` is its walls' approved work that may not have cured.
+// What a plan has to work around.
 pub type Site {
   pub walls: read Walls,
   pub limits: Limits,
+  // Its walls' approved work that hasn't cured, or has cured only since the survey. That's kept so
+  // that an old survey can't have the same stone replaced again.
   pub booked: List<Removal>,
   pub closures: Closures = [],
   // The survey's places that have been renumbered since it was uploaded.

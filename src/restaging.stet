@@ -70,11 +70,7 @@ pub fn Plan.restaged(
   lifted = @removals
     .filter(was => named.has(was.id()) or was.week > earliest)
     .sorted_by(was => was.order())
-  applied = Limits {
-    clearance_mm: max(limits.clearance_mm, @limits.clearance_mm),
-    max_out_per_wall: limits.max_out_per_wall,
-    curing_days: @limits.curing_days,
-  }
+  applied = limits.for_approved_stone(@limits)
 
   prove is_permutation(@removals, kept + lifted)
   prove every was in lifted { @removals.has(was) and was.week >= earliest }

@@ -198,15 +198,11 @@ pub fn State.reinstate(edit self, id: Str, stone: StoneId, revision: Int, by: Si
   today = time.date(by.at)
   removal = package.to_put_back(stone, revision, today)
 
-  // Work that has been done since the survey counts too, so that no stone is replaced twice. If the
-  // clock was set back, the survey may not be the earliest of these.
+  // If the clock was set back, the package may have been approved before it was surveyed.
   approved = package.approval else panic("it has just been checked")
-  since = min(package.upload.week(), weeks.week_of(min(time.date(approved.at), today)))
-  booked = @booked_after(since, Set.of([removal.wall]))
-  limits = @limits else panic("a package was approved under them")
-  renumbered = @renumbered_since(package.upload)
-  site = Site { walls: @walls, limits, booked, closures: @closures, renumbered }
-  approval.check_put_back(removal, package.plan.limits.clearance_mm, site)
+  site = @site_on(Set.of([removal.wall]), package.upload, min(time.date(approved.at), today))
+  approval.check_put_back(removal, package.plan.limits, site)
+  prove @number_approved(removal.wall, removal.week) < site.limits.max_out_per_wall
 
   spec before = package
   package.reinstate(removal, by)
@@ -219,8 +215,6 @@ pub fn State.reinstate(edit self, id: Str, stone: StoneId, revision: Int, by: Si
   prove every other: Removal {
     if @has_approved(other) { can_go_back_beside(removal, before, other) }
   }
-
-  prove @number_approved(removal.wall, removal.week) < limits.max_out_per_wall
 
   spec after = package
   @packages.put(id, package)

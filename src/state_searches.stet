@@ -128,8 +128,7 @@ fn State.first_booking(self, week: Int, wanted: fn(Removal) -> Bool) -> Booking?
   found.min_by(booking => booking.removal.order())
 }
 
-// It includes work that has been done since the survey, so that an old survey can't have the same
-// stone replaced again. It leaves out other walls, however much work they have.
+// It leaves out the walls that the survey doesn't name, however much work they have.
 pub fn State.site_for(self, upload: Upload, today: Date) -> Site {
   claim succeeds == (@limits is not none)
   claim if succeeds { @limits == result.limits and identical(result.walls, @walls) }
@@ -153,8 +152,15 @@ pub fn State.site_for(self, upload: Upload, today: Date) -> Site {
     }
   }
 
+  @site_on(upload.survey.walls(), upload, today)
+}
+
+// It has these walls' work that hadn't cured by the survey's week, or by that of `day`.
+fn State.site_on(self, walls: Set<Text>, upload: Upload, day: Date) -> Site {
+  from self
+
   limits = @limits else fail error.conflict("the engineer hasn't set the limits", code: "no_limits")
-  booked = @booked_after(min(upload.week(), weeks.week_of(today)), upload.survey.walls())
+  booked = @booked_after(min(upload.week(), weeks.week_of(day)), walls)
   Site { walls: @walls, limits, booked, closures: @closures, renumbered: @renumbered_since(upload) }
 }
 
