@@ -129,29 +129,7 @@ pub fn State.postpone(edit self, id: Str, wanted: Postponement, by: Signature) -
   site = others.site_for(was.upload, today)
   now = was.with_postponement(wanted, site, by)
   moves = repair.moves(was.plan, now.plan)
-
-  by_wall = moves.group_by(move => move.was.wall)
-
-  // If a later package has taken a stone again, its stage here ended before the clock was set back.
-  repeat = others.first_booking(weeks.week_of(today), other => {
-    by_wall.get(other.wall) is some(in_wall) and in_wall.any(move => move.is_repeated_by(other))
-  })
-
-  if repeat is some(booking) { fail Obstacle.stage_ended(booking.removal.id()) }
-
-  undermined = others.first_booking(weeks.week_of(today), upper => {
-    by_wall.get(upper.wall) is some(in_wall) and in_wall.any(move => move.undermines(upper))
-  })
-
-  if undermined is some(booking) { fail Obstacle.carries_approved_work(booking) }
-
-  prove every move in moves {
-    every other: Removal {
-      if others.has_approved(other) and other.week >= this_week {
-        not move.is_repeated_by(other) and not move.undermines(other)
-      }
-    }
-  }
+  others.check_moves(moves, weeks.week_of(today))
 
   prove every removal in was.plan.removals { was.upload.survey.names_wall(removal.wall) }
   prove every at, to in now.plan.removals {
@@ -164,6 +142,27 @@ pub fn State.postpone(edit self, id: Str, wanted: Postponement, by: Signature) -
   @packages.put(id, now)
   proof moves_keep_the_rules(old self, others, self, id, was, after, this_week)
   moves
+}
+
+// Fails if moving another package's stones would harm the work that's approved here.
+fn State.check_moves(self, moves: [Move], this_week: Int) {
+  proved require every move in moves { move.now.wall == move.was.wall }
+  claim every move in moves {
+    every other: Removal {
+      if succeeds and @has_approved(other) and other.week >= this_week {
+        not move.is_repeated_by(other) and not move.undermines(other)
+      }
+    }
+  }
+
+  by_wall = moves.group_by(move => move.was.wall)
+
+  // If a later package has taken a stone again, its old stage ended before the clock was set back.
+  repeat = @first_harmed(by_wall, this_week, (move, other) => move.is_repeated_by(other))
+  if repeat is some(booking) { fail Obstacle.stage_ended(booking.removal.id()) }
+
+  undermined = @first_harmed(by_wall, this_week, (move, upper) => move.undermines(upper))
+  if undermined is some(booking) { fail Obstacle.carries_approved_work(booking) }
 }
 
 pub fn State.reinstate(edit self, id: Str, stone: StoneId, revision: Int, by: Signature) {

@@ -128,6 +128,18 @@ fn State.first_booking(self, week: Int, wanted: fn(Removal) -> Bool) -> Booking?
   found.min_by(booking => booking.removal.order())
 }
 
+// The first approved stone, from `week` on, that one of its own wall's moves `harms`.
+fn State.first_harmed(
+  self,
+  moves: Map<Text, List<Move>>,
+  week: Int,
+  harms: fn(Move, Removal) -> Bool,
+) -> Booking? {
+  @first_booking(week, other => {
+    moves.get(other.wall) is some(in_wall) and in_wall.any(move => harms(move, other))
+  })
+}
+
 // It leaves out the walls that the survey doesn't name, however much work they have.
 pub fn State.site_for(self, upload: Upload, today: Date) -> Site {
   claim succeeds == (@limits is not none)
