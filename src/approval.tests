@@ -1,7 +1,7 @@
 import server/store
 import ./limits { Limits }
 import ./masonry { Wall }
-import ./samples { draft_of, entry, id_of, pier, usual_limits }
+import ./samples { draft_of, entry, id_of, marking, pier, usual_limits }
 import ./survey { Walls }
 import ./weeks
 
@@ -28,8 +28,7 @@ test "a draft is out of date once the limits or one of its stones change" {
   var wall = pier()
   wall.courses[0].stones[3].length_mm = 700
   check_on(wall)
-  wall.courses[0].stones[2].structural = true
-  expect check_on(wall) fails Obstacle.stone_changed(id_of(1, 3))
+  expect check_on(marking(wall, [(1, 3)])) fails Obstacle.stone_changed(id_of(1, 3))
 }
 
 test "work that was approved meanwhile can be in the way" {
